@@ -1,0 +1,16 @@
+// The names and units that every part of the simulator shares.
+
+// A site's number is also its rank, so a greater SiteId outranks a lesser one.
+pub type SiteId = distinct u32
+
+// A record keeps its id wherever it moves.
+pub type RecordId = distinct u32
+
+// What a link starts from.
+pub type Source = users(SiteId) | record(RecordId)
+
+// A time or a delay, as the input gives it.
+pub type Ticks = Int where it >= 0
+
+// The simulated clock is wider than Ticks, so that adding up delays can't overflow it.
+pub type Time = i128

@@ -1,0 +1,11 @@
+#!/bin/sh
+# Tests the output and exit codes of the built program, $PROGRAM. It runs in an empty folder.
+set -eu
+
+printf 'sites low high\nrecord a low 100\n' > archive
+test "$("$PROGRAM" archive)" = "2 sites, 1 records"
+
+code=0
+"$PROGRAM" missing 2> err || code=$?
+test "$code" = 2
+grep -q 'no such file or folder' err
