@@ -1,0 +1,82 @@
+// Labels are how a site tells, without seeing the other heaps, which records are worth moving.
+//
+// Each reference to another site carries a label, and a record takes the strongest one that reaches
+// it. Near the users, a label counts the crossings from site to site. Around a dead loop that count
+// rises until it passes the horizon. From there on each reference carries a probe, and only the
+// strongest probe gets all the way round. It comes from the loop's highest site, which then knows
+// that there is a loop, and that it's the place to gather it.
+//
+// Labels only choose what moves. A stale one can waste bytes, but can't lose a record.
+import ./ids { RecordId, SiteId }
+
+pub type Hops = u32
+
+// A probe starts from the reference that `site` holds to `record`.
+pub data Probe { epoch: u32, site: SiteId, record: RecordId }
+
+pub type Label =
+  | near(Hops)        // A user is this many crossings away.
+  | far(Probe, Hops)  // No user is within the horizon. The probe has made this many crossings.
+  | unheard           // The reference is new, and its holder hasn't labeled it yet.
+
+// The label of a record that its own site's users reach.
+pub const local: Label = :near(0)
+
+pub fn Label.probe(self) -> Probe? {
+  if self is :far(probe, _) { probe } else { none }
+}
+
+pub fn Label.beats(self, other: Label) -> Bool {
+  // Nothing hides that a site's own users reach a record.
+  claim if other == local { not result }
+  claim if self == local and other != local { result }
+
+  match (self, other) {
+    (:near(hops), :near(other_hops)) => hops < other_hops
+    (:near(_), _) => true
+    (:far(probe, hops), :far(other_probe, other_hops)) => if probe == other_probe {
+      hops < other_hops
+    } else {
+      probe.beats(other_probe)
+    }
+    (:far(_, _), :unheard) => true
+    else => false
+  }
+}
+
+fn Probe.beats(self, other: Probe) -> Bool {
+  (@epoch, @site, shuffled(@record)) > (other.epoch, other.site, shuffled(other.record))
+}
+
+// Breaks ties between one site's probes. If they went by plain ids, then in a loop that's numbered
+// in order, each probe would get past all the weaker ones, and the messages would be quadratic.
+fn shuffled(record: RecordId) -> u32 { u32(record) *% 0x9e37_79b1 }
+
+// One site's reference to a record that's elsewhere, and the label that it last sent for it.
+pub data Crossing { site: SiteId, record: RecordId, previous: Label }
+
+// Returns the label to send along a reference, given the strongest one that reaches it.
+pub fn Crossing.next_label(self, reaching: Label, horizon: Hops) -> Label {
+  // A record looks near exactly if its referrer is inside the horizon, and it never looks local.
+  claim (result is :near(_)) == (reaching is :near(hops) and hops < horizon)
+  claim result != local and result != :unheard
+
+  // Probes only get stronger, so one whose source has gone can't circle forever.
+  claim if @previous is :far(_, _) { not @previous.beats(result) }
+
+  if reaching is :near(hops) and hops < horizon { return :near(hops + 1) }
+
+  epoch = max(reaching.probe()?.epoch else 0, @previous.probe()?.epoch else 0)
+  var label = @own_probe(epoch)
+  if reaching is :far(probe, hops) and Label.far(probe, hops + 1).beats(label) {
+    label = :far(probe, hops + 1)
+  }
+
+  // A weaker label means that the path from the old probe's source was cut. That probe may still
+  // be keeping itself alive in a loop downstream, so a new epoch overrides it.
+  if @previous is :far(_, _) and @previous.beats(label) { @own_probe(epoch + 1) } else { label }
+}
+
+fn Crossing.own_probe(self, epoch: u32) -> Label {
+  :far(Probe { epoch, site: @site, record: @record }, 0)
+}
