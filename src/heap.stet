@@ -1,0 +1,201 @@
+// One site's heap, and its ordinary local collection. That keeps whatever the site's users or other
+// sites reach, gives each survivor the strongest label that reaches it, and frees the rest.
+//
+// A collection has the result of a full trace, but only visits the part that a change could affect.
+import ./ids { RecordId, SiteId }
+import ./label { Label, local }
+
+pub type SlotId = index of LocalHeap.slots
+
+// Another site that refers to a slot. `count` is the references that it was given and hasn't
+// released, including those on the wire in either direction.
+pub data Holder { site: SiteId, count: Int, label: Label }
+
+// One end of a link. `twin` is the position of the other end in its own list, so that a link into
+// a popular record can be removed without a search.
+pub data End { slot: SlotId, twin: u32 }
+
+// A site has at most one slot for a record, whether the record is here or elsewhere. So the links
+// to a record don't change when it arrives or leaves, and only its slot's `state` does.
+pub type Slot<State: Copy> {
+  pub readonly record: RecordId,
+  pub state: State,  // What the site knows about the record. The collector ignores it.
+  pub readonly links: List<End> = [],
+  pub readonly referrers: List<End> = [],
+  pub readonly holders: List<Holder> = [],
+  pub readonly user_links: Int = 0,
+  pub readonly label: Label = :unheard,
+  is_stale: Bool = false,  // The next collection has to work out the label again.
+}
+
+pub type LocalHeap<State: Copy> {
+  slots: List<Slot<State>> = [],
+  pub readonly ids: Map<RecordId, SlotId> = Map(),
+  vacant: List<SlotId> = [],
+  stale: List<SlotId> = [],
+}
+
+// `traced` has every slot whose label may have changed.
+pub data Collection<State> { traced: List<SlotId>, freed: List<(RecordId, State)> }
+
+pub fn LocalHeap.new() -> LocalHeap<State> { LocalHeap {} }
+pub fn LocalHeap.find(self, record: RecordId) -> SlotId? { @ids.get(record) }
+pub fn LocalHeap.slot(self, id: SlotId) -> edit Slot<State> { @slots[id] }
+pub fn LocalHeap.has_changed(self) -> Bool { not @stale.is_empty() }
+
+// The next collection frees the new slot, unless something refers to it by then.
+pub fn LocalHeap.add(edit self, record: RecordId, take state: State) -> SlotId {
+  slot = Slot { record, state }
+  id = @vacant.pop() else SlotId(@slots.size)
+  if Int(id) == @slots.size { @slots.push(slot) } else { @slots[id] = slot }
+  if @ids.put(record, id) is not none { panic("a site has one slot for a record") }
+  @touch(id)
+  id
+}
+
+// Has the next collection trace the slot.
+pub fn LocalHeap.touch(edit self, id: SlotId) {
+  if id.is_stale { return }
+  id.is_stale = true
+  @stale.push(id)
+}
+
+// A label has started to reach the slot.
+fn LocalHeap.gain(edit self, id: SlotId, label: Label) {
+  if label.beats(id.label) { @touch(id) }
+}
+
+// A label has stopped reaching the slot by one path.
+fn LocalHeap.lose(edit self, id: SlotId, label: Label) {
+  if label == id.label and id.user_links == 0 { @touch(id) }
+}
+
+pub fn LocalHeap.link_from_users(edit self, to: SlotId) {
+  to.user_links += 1
+  @gain(to, local)
+}
+
+pub fn LocalHeap.unlink_from_users(edit self, to: SlotId) {
+  require to.user_links > 0
+
+  to.user_links -= 1
+  @lose(to, local)
+}
+
+pub fn LocalHeap.link(edit self, from: SlotId, to: SlotId) {
+  link = End { slot: to, twin: u32(to.referrers.size) }
+  to.referrers.push(End { slot: from, twin: u32(from.links.size) })
+  from.links.push(link)
+  @gain(to, from.label)
+}
+
+pub fn LocalHeap.unlink(edit self, from: SlotId, to: SlotId) {
+  at = from.links.find_where(link => link.slot == to) else panic("the link exists")
+  @detach(from, at)
+  @lose(to, from.label)
+}
+
+fn LocalHeap.detach(edit self, from: SlotId, at: Size) {
+  End { slot: to, twin } = from.links[at]
+  to.referrers.swap_remove(twin)
+  if to.referrers.get(twin) is some(moved) { @slots[moved.slot].links[moved.twin].twin = twin }
+  from.links.swap_remove(at)
+  if from.links.get(at) is some(moved) { @slots[moved.slot].referrers[moved.twin].twin = u32(at) }
+}
+
+// Counts one more reference that `site` holds. The label is only used if it held none before.
+pub fn LocalHeap.hold(edit self, id: SlotId, site: SiteId, label: Label) {
+  if edit id.holders.first_where(holder => holder.site == site) is some(holder) {
+    holder.count += 1
+    return
+  }
+
+  id.holders.push(Holder { site, count: 1, label })
+  @gain(id, label)
+}
+
+pub fn LocalHeap.release(edit self, id: SlotId, site: SiteId, count: Int) {
+  at = @slots[id].holder_position(site)
+  if count > id.holders[at].count { panic("a site only releases what it was given") }
+  id.holders[at].count -= count
+  if id.holders[at].count == 0 { @lose(id, id.holders.swap_remove(at).label) }
+}
+
+pub fn LocalHeap.set_holder_label(edit self, id: SlotId, site: SiteId, label: Label) {
+  at = @slots[id].holder_position(site)
+  @lose(id, replace(edit id.holders[at].label, label))
+  @gain(id, label)
+}
+
+fn Slot.holder_position(self, site: SiteId) -> Size {
+  @holders.find_where(holder => holder.site == site) else panic("only a holder speaks for a slot")
+}
+
+pub fn LocalHeap.collect(edit self) -> Collection<State> {
+  @spread_staleness()
+  region = @stale.take()
+
+  // The strongest labels go first, so that no slot is labeled twice.
+  var seeds = region.filter_map(id => (id, try @label_from_outside(id)))
+  seeds.sort_with((a, b) => a.1.beats(b.1))
+  var traced = List<SlotId>()
+  for (id, label) in seeds { @flood(id, label, edit traced) }
+
+  var freed = List<(RecordId, State)>()
+  for id in region {
+    if not id.is_stale { continue }
+    for at in reverse 0..id.links.size { @detach(id, at) }
+    @ids.swap_remove(id.record)
+    @vacant.push(id)
+    freed.push((id.record, id.state))
+  }
+
+  Collection { traced, freed }
+}
+
+// A slot may owe its label to a stale referrer only if the two labels are the same.
+fn LocalHeap.spread_staleness(edit self) {
+  var next = 0
+  while next < @stale.size {
+    id = @stale[next]
+    for at in 0..id.links.size { @lose(id.links[at].slot, id.label) }
+    next += 1
+  }
+}
+
+// Returns the strongest label that reaches the slot without passing through a stale one.
+fn LocalHeap.label_from_outside(self, id: SlotId) -> Label? {
+  if id.user_links > 0 { return local }
+
+  var best: Label? = none
+  for holder in id.holders { best = stronger(holder.label, best) }
+  for referrer in id.referrers {
+    if not referrer.slot.is_stale { best = stronger(referrer.slot.label, best) }
+    if best == local { break }
+  }
+
+  best
+}
+
+fn stronger(label: Label, best: Label?) -> Label {
+  if best is some(other) and other.beats(label) { other } else { label }
+}
+
+// Labels all that `start` reaches, apart from what already has as strong a label.
+fn LocalHeap.flood(edit self, start: SlotId, label: Label, edit traced: List<SlotId>) {
+  var next = traced.size
+  @offer(start, label, edit traced)
+  while next < traced.size {
+    id = traced[next]
+    for at in 0..id.links.size { @offer(id.links[at].slot, label, edit traced) }
+    next += 1
+  }
+}
+
+fn LocalHeap.offer(edit self, id: SlotId, label: Label, edit traced: List<SlotId>) {
+  if id.is_stale or label.beats(id.label) {
+    id.label = label
+    id.is_stale = false
+    traced.push(id)
+  }
+}

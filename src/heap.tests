@@ -1,0 +1,118 @@
+import random
+import ./label { Probe }
+
+// The plain version: lists of facts, and a full trace that repeats until nothing changes.
+type Plain {
+  records: List<RecordId> = [],
+  roots: List<RecordId> = [],
+  links: List<(RecordId, RecordId)> = [],
+  holds: Map<(RecordId, SiteId), Label> = Map(),
+  labels: Map<RecordId, Label> = Map(),
+}
+
+fn Plain.raise(edit self, record: RecordId, label: Label) -> Bool {
+  if @labels.get(record) is some(had) and not label.beats(had) { return false }
+  @labels[record] = label
+  true
+}
+
+fn Plain.collect(edit self) {
+  @labels.clear()
+  for root in copy @roots { _ = @raise(root, :near(0)) }
+  for (record, _), label in copy @holds { _ = @raise(record, label) }
+  var is_changing = true
+  while is_changing {
+    is_changing = false
+    for (from, to) in copy @links {
+      if @labels.get(from) is some(label) and @raise(to, label) { is_changing = true }
+    }
+  }
+
+  @records.retain(record => @labels.has(record))
+  @links.retain(((from, _)) => @labels.has(from))
+}
+
+const some_labels: List<Label> = [
+  :near(1),
+  :near(2),
+  :far(Probe { epoch: 0, site: 1, record: 0 }, 0),
+  :far(Probe { epoch: 0, site: 1, record: 0 }, 3),
+  :far(Probe { epoch: 1, site: 0, record: 0 }, 0),
+  :unheard,
+]
+
+// Makes the same random change to both.
+fn change_both(edit heap: LocalHeap<Bool>, edit plain: Plain, edit rng: random.Rng) {
+  (a, b) = (RecordId(rng.below(12)), RecordId(rng.below(12)))
+  for record in [a, b] {
+    if heap.find(record) is none { _ = heap.add(record, true) }
+    plain.records.push_unique(record)
+  }
+
+  (site, label) = (SiteId(rng.below(2)), some_labels[rng.below(some_labels.size)])
+  match rng.below(9) {
+    0 => {
+      heap.link_from_users(heap.ids[a])
+      plain.roots.push(a)
+    }
+    1 | 2 => if plain.roots.size > 0 {
+      heap.unlink_from_users(heap.ids[plain.roots.swap_remove(rng.below(plain.roots.size))])
+    }
+    3..=5 => {
+      heap.link(heap.ids[a], heap.ids[b])
+      plain.links.push((a, b))
+    }
+    6 => if plain.links.size > 0 {
+      (from, to) = plain.links.swap_remove(rng.below(plain.links.size))
+      heap.unlink(heap.ids[from], heap.ids[to])
+    }
+    7 => {
+      if plain.holds.put((a, site), label) is none {
+        heap.hold(heap.ids[a], site, label)
+      } else {
+        heap.set_holder_label(heap.ids[a], site, label)
+      }
+    }
+    else => if plain.holds.swap_remove((a, site)) is not none { heap.release(heap.ids[a], site, 1) }
+  }
+}
+
+test "a collection has the result of a full trace" (seed: u32) {
+  var rng = random.new(seed), heap = LocalHeap<Bool>.new(), plain = Plain {}
+  for _ in 0..30 {
+    for _ in 0..rng.below(15) { change_both(edit heap, edit plain, edit rng) }
+    (had, old_labels) = (plain.records, plain.labels)
+    collection = heap.collect()
+    plain.collect()
+
+    expect Map.of_pairs(heap.ids.map((record, id) => (record, heap.slot(id).label))) == plain.labels
+    expect collection.freed.map(each => each.0).sorted()
+      == had.filter(record => not plain.labels.has(record)).sorted()
+    for record, label in plain.labels {
+      if old_labels.get(record) != label { expect collection.traced.has(heap.ids[record]) }
+    }
+  }
+}
+
+test "a slot stays until its holder has released every reference" {
+  var heap = LocalHeap<Bool>.new()
+  id = heap.add(7, true)
+  for _ in 0..3 { heap.hold(id, 1, :unheard) }
+  heap.release(id, 1, 2)
+  expect heap.collect().freed.is_empty()
+  heap.release(id, 1, 1)
+  expect heap.collect().freed == [(7, true)]
+}
+
+test "a collection leaves alone what a change can't affect" {
+  var heap = LocalHeap<Bool>.new()
+  ids = List.filled_by(100, record => heap.add(RecordId(record), true))
+  heap.link_from_users(ids[0])
+  for i in 1..100 { heap.link(ids[i - 1], ids[i]) }
+  expect heap.collect().traced.size == 100
+
+  heap.hold(ids[1], 1, :near(1))
+  heap.unlink(ids[97], ids[98])
+  collection = heap.collect()
+  expect collection.traced.is_empty() and collection.freed.size == 2
+}
