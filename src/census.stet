@@ -1,0 +1,102 @@
+// The true state of the whole archive, which no site can see. It checks the script and the
+// collectors, and recognizes the loops among what they reclaim. Nothing in it guides a site.
+import graph { Graph }
+import ./ids { RecordId, SiteId, Source }
+
+pub type Whereabouts = unborn | resting(SiteId) | reclaimed
+
+type Entry {
+  whereabouts: Whereabouts = :unborn,
+  links: List<RecordId> = [],
+  referrer_count: Int = 0,  // The links to it from users, and from records that still exist.
+  node: Size = 0,           // Its position among the records that were reclaimed with it.
+}
+
+pub type Census { entries: List<Entry>, user_links: Map<(SiteId, RecordId), Int> = Map() }
+
+pub fn Census.new(record_count: Size) -> Census {
+  Census { entries: List.filled(record_count, Entry {}) }
+}
+
+fn Census.entry(self, record: RecordId) -> edit Entry { @entries[Int(record)] }
+pub fn Census.whereabouts(self, record: RecordId) -> Whereabouts { @entry(record).whereabouts }
+
+pub fn Census.settle(edit self, record: RecordId, site: SiteId) {
+  @entry(record).whereabouts = :resting(site)
+}
+
+pub fn Census.has_link(self, from: Source, to: RecordId) -> Bool {
+  match from {
+    :users(site) => @user_links.has((site, to))
+    :record(record) => @entry(record).links.has(to)
+  }
+}
+
+pub fn Census.link(edit self, from: Source, to: RecordId) {
+  match from {
+    :users(site) => @user_links.increment((site, to))
+    :record(record) => @entry(record).links.push(to)
+  }
+
+  @entry(to).referrer_count += 1
+}
+
+pub fn Census.unlink(edit self, from: Source, to: RecordId) {
+  match from {
+    :users(site) => {
+      @user_links[(site, to)] -= 1
+      if @user_links[(site, to)] == 0 { @user_links.swap_remove((site, to)) }
+    }
+    :record(record) => {
+      edit links = @entry(record).links
+      links.remove(links.find(to) else panic("the link exists"))
+    }
+  }
+
+  @entry(to).referrer_count -= 1
+}
+
+// Notes what one collection reclaimed, and returns the loops in it, with their records in order.
+// Loops that share a record count as one. Panics if a link that's left would dangle, which is also
+// why a loop can't be spread over two collections.
+pub fn Census.reclaim(edit self, site: SiteId, records: [RecordId]) -> List<List<RecordId>> {
+  for node, record in records {
+    edit entry = @entry(record)
+    if entry.whereabouts != :resting(site) { panic("a site only reclaims its own records") }
+    entry.whereabouts = :reclaimed
+    entry.node = node
+  }
+
+  var links = Graph()
+  for record in records {
+    for target in @entry(record).links.take() {
+      edit entry = @entry(target)
+      entry.referrer_count -= 1
+      if entry.whereabouts is :reclaimed { links.add(entry.node) }
+    }
+
+    links.end_node()
+  }
+
+  if records.any(record => @entry(record).referrer_count > 0) {
+    panic("nothing links to a reclaimed record")
+  }
+
+  components = links.strongly_connected_components()
+  var loops = List<List<RecordId>>()
+  for component in 0..components.count {
+    nodes = components.members(component)
+    if links.is_on_cycle(components, nodes[0]) {
+      loops.push(nodes.map(node => records[node]).sorted())
+    }
+  }
+
+  loops.sorted_by(members => members[0])
+}
+
+// Counts the records that no user reaches, and that haven't been reclaimed.
+pub fn Census.count_garbage(self) -> Int {
+  links = Graph.of(@entries, (edit node, entry) => for to in entry.links { node.add(Int(to)) })
+  live = links.reachable(@user_links.map(((_, record), _) => Int(record)))
+  @entries.count(entry => entry.whereabouts is not :unborn | :reclaimed) - live.size
+}
