@@ -1,0 +1,166 @@
+// Runs the sites, the network and the script on one clock, until nothing is left to do.
+import ./census { Census }
+import ./ids { RecordId, SiteId, Source, Ticks, Time }
+import ./label { Hops }
+import ./message { Message }
+import ./network { Network }
+import ./scenario { Mistake, Scenario, Step }
+import ./site { Site }
+
+pub type Period = Int where it >= 1
+
+pub data Settings {
+  period: Period = 10,  // Sites collect at multiples of this time, if anything has changed.
+  delay: Ticks = 5,     // The delay of a link that the scenario doesn't mention.
+  horizon: Hops = 16,   // A record is suspect if it's more crossings than this from every user.
+}
+
+pub type Event = reclaimed(RecordId, SiteId) | loop_gone(List<RecordId>, SiteId)
+
+pub data Traffic { messages: Int = 0, overhead_bytes: Int = 0 }
+
+pub type Simulation {
+  scenario: read Scenario,
+  settings: Settings,
+  sites: List<Site>,
+  network: Network<List<Message>>,
+  census: Census,
+  next_step: Size = 0,
+  next_collections: List<Time?>,  // By site. An entry in the agenda that differs is out of date.
+  agenda: Heap<(Time, SiteId)> = Heap(),
+  pub readonly now: Time = 0,
+  pub readonly events: List<Event> = [],  // What happened in the last call of `advance`.
+  pub readonly traffic: Traffic = Traffic {},
+}
+
+pub fn Simulation.new(scenario: Scenario, settings: Settings) -> Simulation {
+  Simulation {
+    scenario,
+    settings,
+    sites: List.filled_by(scenario.sites.size, rank => Site(SiteId(rank), settings.horizon)),
+    network: Network(settings.delay),
+    census: Census(scenario.records.size),
+    next_collections: List.filled(scenario.sites.size, none),
+  }
+}
+
+// Does the next thing, or returns false if there's none. At any one time, packets arrive first,
+// then the script makes its changes, and then sites collect.
+pub fn Simulation.advance(edit self) -> Bool {
+  @events.clear()
+  arrival = @network.next_arrival()
+  change = @next_change()
+  collection = @agenda.peek()?.0
+  @now = earlier(arrival, earlier(change, collection)) else {
+    if @census.count_garbage() > 0 { panic("all garbage is reclaimed in the end") }
+    return false
+  }
+
+  if arrival == @now { @deliver() } else if change == @now { @run_script() } else { @collect() }
+  true
+}
+
+fn earlier(a: Time?, b: Time?) -> Time? {
+  if a is some(one) and b is some(other) { min(one, other) } else { a else b }
+}
+
+fn Simulation.site(self, id: SiteId) -> edit Site { @sites[Int(id)] }
+
+fn Simulation.deliver(edit self) {
+  packet = @network.take_next() else panic("a packet is due")
+  for message in packet.contents { @site(packet.to).receive(packet.from, message) }
+  @follow_up(packet.to)
+}
+
+fn Simulation.collect(edit self) {
+  (time, id) = @agenda.pop((a, b) => a < b) else panic("a collection is due")
+  if @next_collections[Int(id)] != time { return }
+  @next_collections[Int(id)] = none
+
+  records = @site(id).collect()
+  if not records.is_empty() {
+    for record in records { @events.push(:reclaimed(record, id)) }
+    for members in take @census.reclaim(id, records) { @events.push(:loop_gone(members, id)) }
+  }
+
+  @follow_up(id)
+}
+
+// Sends what the site has to say, and schedules its next collection if it needs one.
+fn Simulation.follow_up(edit self, id: SiteId) {
+  for (to, messages) in take @site(id).take_outbox().into_list() {
+    @traffic.messages += messages.size
+    @traffic.overhead_bytes += messages.sum(message => message.overhead())
+    @network.send(@now, id, to, messages)
+  }
+
+  if not @site(id).has_work() { return }
+  due = (@now / @settings.period + 1) * @settings.period
+  if @next_collections[Int(id)] is some(planned) and planned <= due { return }
+  @next_collections[Int(id)] = due
+  @agenda.push((due, id), (a, b) => a < b)
+}
+
+fn Simulation.next_change(self) -> Time? { i128((try @scenario.script.get(@next_step)).time) }
+
+// The changes that have the same time are made together, with no collection between them.
+fn Simulation.run_script(edit self) {
+  rest = @scenario.script[@next_step..]
+  batch = rest[..rest.partition_point(step => step.time == rest[0].time)]
+  for step in batch { @apply(step) }
+  @next_step += batch.size
+}
+
+fn Simulation.apply(edit self, step: Step) {
+  match step.change {
+    :create(record) => {
+      home = @scenario.record(record).home
+      @site(home).create(record)
+      @census.settle(record, home)
+      @follow_up(home)
+    }
+    :link(from, to) => {
+      (holder, home) = (@locate(from, step), @locate(:record(to), step))
+      if not @site(holder).knows(to) {
+        @site(home).export_record(to, holder)
+        @site(holder).import_record(to, home)
+        @follow_up(home)
+      }
+
+      @site(holder).link(from, to)
+      @census.link(from, to)
+      @follow_up(holder)
+    }
+    :unlink(from, to) => {
+      holder = @locate_link(from, to, step)
+      @site(holder).unlink(from, to)
+      @census.unlink(from, to)
+      @follow_up(holder)
+    }
+    :read(from, to) => _ = @locate_link(from, to, step)
+    :delay(one, other, delay) => @network.set_delay(one, other, delay)
+  }
+}
+
+// Returns the site that the source is at, or fails if it's a record that doesn't exist now.
+fn Simulation.locate(self, source: Source, step: Step) -> SiteId {
+  name = @scenario.source_name(source)
+  match source {
+    :users(site) => site
+    :record(record) => match @census.whereabouts(record) {
+      :resting(site) => site
+      :unborn => fail mistake(step, "{name} doesn't exist yet at time {step.time}")
+      :reclaimed => fail mistake(step, "{name} was garbage, and is gone by time {@now}")
+    }
+  }
+}
+
+fn Simulation.locate_link(self, from: Source, to: RecordId, step: Step) -> SiteId {
+  site = @locate(from, step)
+  if @census.has_link(from, to) { return site }
+  fail mistake(step, "{@scenario.source_name(from)} has no link to {@scenario.record(to).name}")
+}
+
+fn mistake(step: Step, take message: Text) -> Mistake {
+  Mistake { position: step.position, message }
+}

@@ -1,0 +1,65 @@
+import ./scenario { parse }
+
+// Runs a scenario, and returns a line for each event.
+fn history(text: Str, settings: Settings = Settings {}) -> List<Text> {
+  input = parse("sites low mid high\n" + text.replace("; ", "\n"))
+  var simulation = Simulation(input, settings), lines = List<Text>()
+  while simulation.advance() {
+    for event in simulation.events { lines.push("{simulation.now} {describe(input, event)}") }
+  }
+
+  lines
+}
+
+fn describe(input: Scenario, event: Event) -> Text {
+  match event {
+    :reclaimed(record, site) => "free {input.record(record).name} {input.site_name(site)}"
+    :loop_gone(members, _) => "loop {members.map(each => input.record(each).name).join(" ")}"
+  }
+}
+
+fn complaint(text: Str) -> Text {
+  _ = history(text) catch e { return "{e.position.line}: {e.message}" }
+  "accepted"
+}
+
+test "a dead chain unravels from site to site, after each link's delay" {
+  expect history("""
+    record a high 1; record b low 1; record c mid 1
+    link high a; link a b; link b c; delay low high 42
+    at 100 unlink high a
+    """)
+    == ["110 free a high", "160 free b low", "170 free c mid"]
+}
+
+test "a loop inside one site goes in one collection" {
+  expect history("record a low 1; record b low 1; link a b; link b a")
+    == ["10 free a low", "10 free b low", "10 loop a b"]
+}
+
+test "users at another site keep a record" {
+  expect history("record a low 1; link high a; at 500 unlink high a") == ["520 free a low"]
+}
+
+test "a reference that's made again while its release is on the wire keeps the record" {
+  expect history("""
+    record a low 1; link high a; delay low high 100
+    at 10 unlink high a; at 50 link high a
+    """)
+    .is_empty()
+}
+
+test "the script can only change what exists" {
+  expect complaint("record a low 1; at 50 link low a") == "3: a was garbage, and is gone by time 50"
+  expect complaint("at 9 record a low 1; at 5 link low a") == "3: a doesn't exist yet at time 5"
+  expect complaint("record a low 1; link low a; unlink mid a") == "4: mid has no link to a"
+  expect complaint("record a low 1; read a a") == "3: a has no link to a"
+}
+
+test "the largest times don't overflow the clock" {
+  top = Int.max_value()
+  expect history("record a low 1; link high a; at {top} unlink high a", Settings {
+    period: top,
+    delay: top,
+  }) == ["{i128(top) * 3} free a low"]
+}
