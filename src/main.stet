@@ -1,12 +1,22 @@
-// The herd command. It reads its files as one scenario, and prints what's in it.
+// The herd command. It reads its files as one scenario, simulates it and prints a report.
 import cli
 import io
 import system
+import ./ids { Ticks }
+import ./label { Hops }
+import ./report { Report }
 import ./scenario { Mistake, Parser, Position, Scenario }
+import ./simulation { Period, Settings, Simulation }
+
+const defaults = Settings {}
 
 // Simulates sites that reclaim dead loops by moving their records together.
 data Options {
   files: Files,  // the records, the script and the link delays, or - for standard input
+  period: Period = defaults.period,  // ticks between a site's collections
+  delay: Ticks = defaults.delay,  // ticks that a message takes, on a link with no delay line
+  horizon: Hops = defaults.horizon,  // suspect a record that's more than N crossings from any user
+  trace: Bool,  // print every event, and not only the loops
 }
 
 type Files = List<cli.FileOrDash> where it.size > 0
@@ -26,14 +36,24 @@ fn read_scenario(files: [cli.FileOrDash]) -> Scenario {
   parser.finish()
 }
 
-fn run(options: Options) {
+fn simulate_files(options: Options) {
   input = read_scenario(options.files)
-  Console.print("{input.sites.size} sites, {input.records.size} records")
+  settings = Settings { period: options.period, delay: options.delay, horizon: options.horizon }
+  io.with_stdout(write => {
+    var run = Simulation(input, settings), output = Report(input, options.trace), lines = ""
+    while run.advance() {
+      for event in run.events { output.add(run.now, event, edit lines) }
+      write(lines)
+      lines.clear()
+    }
+
+    write(output.summary(run.now, run.traffic))
+  })
 }
 
 fn main() -> u8 {
   options = cli.read<Options>("herd") catch e { return cli.report(e) }
-  run(options) catch e {
+  simulate_files(options) catch e {
     return match e {
       Mistake(mistake) => {
         file = options.files[mistake.position.file].text()

@@ -1,8 +1,15 @@
 // These tests run the real main on a simulated machine.
 import server/scenarios { CommandResult, run_command }
 
-const archive =
-  "sites low high\nrecord a low 100\nrecord b high 50\nlink a b\nlink b a\nlink low a\n"
+const archive = """
+  sites low high
+  record a low 100
+  record b high 50
+  link a a
+  link a b
+  link low a
+
+  """
 
 fn with_tool(scene: fn()) {
   files = [("archive", archive), ("script", "at 100 unlink low a\n"), ("typo", "\nlink a c\n")]
@@ -10,7 +17,19 @@ fn with_tool(scene: fn()) {
 }
 
 test "reads several files, or standard input, as one scenario" with scenarios {
-  expected = CommandResult { stdout: "2 sites, 2 records\n" }
+  expected = CommandResult {
+    stdout: """
+          110  loop [a] from 1 site disappears at low
+          120  all quiet
+
+      loops      1
+      reclaimed  150 bytes in 2 records
+      overhead   19 bytes in 2 messages
+      live       0 records
+
+      """,
+  }
+
   with_tool(() => {
     expect run_command("archive script") == expected
     expect run_command("- script", input: archive) == expected
@@ -23,6 +42,15 @@ test "a mistake exits with 1, and a file or an option that can't be used with 2"
       == CommandResult { exit_code: 1, stderr: "herd: typo:2: no earlier line declares c\n" }
     expect run_command("x")
       == CommandResult { exit_code: 2, stderr: "herd: \"x\": no such file or folder\n" }
-    expect run_command("").exit_code == 2
+    expect run_command("archive script script")
+      == CommandResult { exit_code: 1, stderr: "herd: script:1: low has no link to a\n" }
+    expect run_command(each("", "archive --period 0", "archive --horizon -1")).exit_code == 2
+  })
+}
+
+test "the options set the timing, and ask for a trace" with scenarios {
+  with_tool(() => {
+    output = run_command("archive script --trace --period 7 --delay 100").stdout
+    expect output.contains("105  low reclaims a\n") and output.contains("210  high reclaims b\n")
   })
 }

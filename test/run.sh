@@ -3,7 +3,7 @@
 set -eu
 
 printf 'sites low high\nrecord a low 100\n' > archive
-test "$("$PROGRAM" archive)" = "2 sites, 1 records"
+"$PROGRAM" archive | grep -q "reclaimed  100 bytes in 1 record"
 
 code=0
 "$PROGRAM" missing 2> err || code=$?

@@ -1,0 +1,36 @@
+import ./scenario { parse }
+
+// Records r0 to r7, of the given size, spread over the sites low and high.
+fn archive(size: Int) -> Scenario {
+  lines = List.filled_by(8, i => "record r{i} {if i % 2 == 0 { "low" } else { "high" }} {size}")
+  parse("sites low high\n" + lines.join("\n"))
+}
+
+fn printed(edit report: Report, event: Event) -> Text {
+  var out = ""
+  report.add(120, event, edit out)
+  out
+}
+
+test "a loop always has a line, and other events only in a trace" {
+  input = archive(10)
+  var quiet = Report(input, false), tracing = Report(input, true)
+  expect printed(edit quiet, :reclaimed(2, 1)) == ""
+  expect printed(edit tracing, :reclaimed(2, 1)) == "    120  high reclaims r2\n"
+  expect printed(edit quiet, :loop_gone([0, 2], 0))
+    == "    120  loop [r0 r2] from 1 site disappears at low\n"
+}
+
+test "a long loop is named by its first records" {
+  input = archive(10)
+  var report = Report(input, false)
+  expect printed(edit report, :loop_gone([0, 1, 2, 3, 4, 5, 6, 7], 1))
+    .contains("[r0 r1 r2 r3 r4 r5 and 2 more] from 2 sites")
+}
+
+test "totals of the largest sizes are exact" {
+  input = archive(Int.max_value())
+  var report = Report(input, false)
+  for record in 0..2 { _ = printed(edit report, :reclaimed(RecordId(record), 0)) }
+  expect report.summary(0, Traffic {}).contains("18,446,744,073,709,551,614 bytes in 2 records")
+}
