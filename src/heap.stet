@@ -16,10 +16,10 @@ pub data Holder { site: SiteId, count: Int, label: Label }
 pub data End { slot: SlotId, twin: u32 }
 
 // A site has at most one slot for a record, whether the record is here or elsewhere. So the links
-// to a record don't change when it arrives or leaves, and only its slot's `state` does.
-pub type Slot<State: Copy> {
+// to a record don't change when it arrives or leaves, and only its slot's `place` does.
+pub type Slot<Place: Copy> {
   pub readonly record: RecordId,
-  pub state: State,  // What the site knows about the record. The collector ignores it.
+  pub place: Place,  // Where the record is. The collector ignores it.
   pub readonly links: List<End> = [],
   pub readonly referrers: List<End> = [],
   pub readonly holders: List<Holder> = [],
@@ -28,24 +28,24 @@ pub type Slot<State: Copy> {
   is_stale: Bool = false,  // The next collection has to work out the label again.
 }
 
-pub type LocalHeap<State: Copy> {
-  slots: List<Slot<State>> = [],
+pub type LocalHeap<Place: Copy> {
+  slots: List<Slot<Place>> = [],
   pub readonly ids: Map<RecordId, SlotId> = Map(),
   vacant: List<SlotId> = [],
   stale: List<SlotId> = [],
 }
 
 // `traced` has every slot whose label may have changed.
-pub data Collection<State> { traced: List<SlotId>, freed: List<(RecordId, State)> }
+pub data Collection<Place> { traced: List<SlotId>, freed: List<(RecordId, Place)> }
 
-pub fn LocalHeap.new() -> LocalHeap<State> { LocalHeap {} }
+pub fn LocalHeap.new() -> LocalHeap<Place> { LocalHeap {} }
 pub fn LocalHeap.find(self, record: RecordId) -> SlotId? { @ids.get(record) }
-pub fn LocalHeap.slot(self, id: SlotId) -> edit Slot<State> { @slots[id] }
+pub fn LocalHeap.slot(self, id: SlotId) -> edit Slot<Place> { @slots[id] }
 pub fn LocalHeap.has_changed(self) -> Bool { not @stale.is_empty() }
 
 // The next collection frees the new slot, unless something refers to it by then.
-pub fn LocalHeap.add(edit self, record: RecordId, take state: State) -> SlotId {
-  slot = Slot { record, state }
+pub fn LocalHeap.add(edit self, record: RecordId, take place: Place) -> SlotId {
+  slot = Slot { record, place }
   id = @vacant.pop() else SlotId(@slots.size)
   if Int(id) == @slots.size { @slots.push(slot) } else { @slots[id] = slot }
   if @ids.put(record, id) is not none { panic("a site has one slot for a record") }
@@ -95,6 +95,14 @@ pub fn LocalHeap.unlink(edit self, from: SlotId, to: SlotId) {
   @lose(to, from.label)
 }
 
+// Removes all of a slot's links, and returns their targets.
+pub fn LocalHeap.take_links(edit self, from: SlotId) -> List<SlotId> {
+  targets = from.links.map(link => link.slot)
+  for at in reverse 0..targets.size { @detach(from, at) }
+  for target in targets { @lose(target, from.label) }
+  targets
+}
+
 fn LocalHeap.detach(edit self, from: SlotId, at: Size) {
   End { slot: to, twin } = from.links[at]
   to.referrers.swap_remove(twin)
@@ -131,7 +139,7 @@ fn Slot.holder_position(self, site: SiteId) -> Size {
   @holders.find_where(holder => holder.site == site) else panic("only a holder speaks for a slot")
 }
 
-pub fn LocalHeap.collect(edit self) -> Collection<State> {
+pub fn LocalHeap.collect(edit self) -> Collection<Place> {
   @spread_staleness()
   region = @stale.take()
 
@@ -141,13 +149,13 @@ pub fn LocalHeap.collect(edit self) -> Collection<State> {
   var traced = List<SlotId>()
   for (id, label) in seeds { @flood(id, label, edit traced) }
 
-  var freed = List<(RecordId, State)>()
+  var freed = List<(RecordId, Place)>()
   for id in region {
     if not id.is_stale { continue }
     for at in reverse 0..id.links.size { @detach(id, at) }
     @ids.swap_remove(id.record)
     @vacant.push(id)
-    freed.push((id.record, id.state))
+    freed.push((id.record, id.place))
   }
 
   Collection { traced, freed }

@@ -77,7 +77,7 @@ fn Simulation.collect(edit self) {
   if @next_collections[Int(id)] != time { return }
   @next_collections[Int(id)] = none
 
-  records = @site(id).collect()
+  records = @site(id).collect().reclaimed
   if not records.is_empty() {
     for record in records { @events.push(:reclaimed(record, id)) }
     for members in take @census.reclaim(id, records) { @events.push(:loop_gone(members, id)) }

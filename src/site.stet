@@ -3,25 +3,34 @@
 // A reference to another site is counted at both ends. The holder releases its count once a
 // collection finds that nothing here needs the reference, and the slot at the other end stays
 // until every count is released.
-import ./heap { LocalHeap, SlotId }
+part migration
+
+import ./heap { LocalHeap, Slot, SlotId }
 import ./ids { RecordId, SiteId, Source }
-import ./label { Crossing, Hops, Label }
-import ./message { Message }
+import ./label { Crossing, Hops, Label, local }
+import ./message { Message, Target }
 
 // Where a record that isn't here can be found.
 data Exit {
   site: SiteId,
+  kind: ExitKind,
   count: Int = 1,          // The references that we have from that site.
   sent: Label = :unheard,  // The last label that we sent it.
 }
 
+type ExitKind =
+  | direct  // The record is, or once was, at that site.
+  | note    // The same, and it was here before that.
+  | relay   // That site only lent us its own reference, until the record's home grants us one.
+
 type Place = here | away(Exit)
-data State { place: Place }
+
+pub data Sweep { reclaimed: List<RecordId> = [], dropped_notes: List<RecordId> = [] }
 
 pub type Site {
   id: SiteId,
   horizon: Hops,
-  heap: LocalHeap<State> = LocalHeap(),
+  heap: LocalHeap<Place> = LocalHeap(),
   outbox: Map<SiteId, List<Message>> = Map(),
 }
 
@@ -32,7 +41,7 @@ pub fn Site.knows(self, record: RecordId) -> Bool { @heap.find(record) is not no
 // Returns the messages to send, by their destination.
 pub fn Site.take_outbox(edit self) -> Map<SiteId, List<Message>> { replace(edit @outbox, Map()) }
 
-pub fn Site.create(edit self, record: RecordId) { _ = @heap.add(record, State { place: :here }) }
+pub fn Site.create(edit self, record: RecordId) { _ = @heap.add(record, :here) }
 
 // With `import_record` at the holder, this sets up a reference for a link in the script. A user has
 // just handled the record, so it starts out as near.
@@ -41,7 +50,7 @@ pub fn Site.export_record(edit self, record: RecordId, holder: SiteId) {
 }
 
 pub fn Site.import_record(edit self, record: RecordId, home: SiteId) {
-  _ = @heap.add(record, State { place: :away(Exit { site: home }) })
+  _ = @heap.add(record, :away(Exit { site: home, kind: :direct }))
 }
 
 pub fn Site.link(edit self, from: Source, to: RecordId) {
@@ -62,29 +71,36 @@ pub fn Site.receive(edit self, from: SiteId, message: Message) {
   match message {
     :label(record, label) => @heap.set_holder_label(@slot_id(record), from, label)
     :release(record, count) => @heap.release(@slot_id(record), from, count)
+    :move(record) => @admit(record, from)
+    :link(record, to, target) => @admit_link(record, to, target, from)
+    :refer(record, holder) => @refer(record, holder)
+    :grant(record) => @accept_grant(record, from)
   }
 }
 
-// Runs a local collection, and returns the records that it reclaimed.
-pub fn Site.collect(edit self) -> List<RecordId> {
+// Runs a local collection.
+pub fn Site.collect(edit self) -> Sweep {
   collection = @heap.collect()
-  var reclaimed = List<RecordId>()
-  for (record, state) in collection.freed {
-    match state.place {
-      :here => reclaimed.push(record)
-      :away(exit) => @send(exit.site, :release(record, exit.count))
+  var sweep = Sweep {}
+  for (record, place) in collection.freed {
+    match place {
+      :here => sweep.reclaimed.push(record)
+      :away(exit) => {
+        @send(exit.site, :release(record, exit.count))
+        if exit.kind is :note { sweep.dropped_notes.push(record) }
+      }
     }
   }
 
   for id in collection.traced { @send_label(id) }
-  reclaimed
+  sweep
 }
 
 // Only a change is sent, so an archive that's at rest is silent.
 fn Site.send_label(edit self, id: SlotId) {
   edit slot = @heap.slot(id)
   (record, reaching) = (slot.record, slot.label)
-  if edit slot.state.place is :away(exit) {
+  if edit slot.place is :away(exit) {
     label = Crossing { site: @id, record, previous: exit.sent }.next_label(reaching, @horizon)
     if label == exit.sent { return }
     exit.sent = label

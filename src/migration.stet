@@ -1,0 +1,100 @@
+// How a record moves while every link to it keeps working.
+//
+// Its slot at the old site becomes a forwarding note, which holds a reference to the new home. The
+// new home grants each holder a direct reference, and the holder then releases the note. A release
+// follows all that its sender sent down the same wire, so the note outlasts whatever needs it.
+part of site
+
+// Sends the record, and leaves a note. `send_links` has to follow in the same packet.
+fn Site.depart(edit self, id: SlotId, to: SiteId) {
+  // Migration only goes upward, and leaves alone what this site's users reach.
+  proved require to > @id
+  proved require @heap.slot(id).label != local
+
+  record = @heap.slot(id).record
+  @heap.slot(id).place = :away(Exit { site: to, kind: :note })
+  @send(to, :move(record))
+  @send_label(id)
+  for holder in copy @heap.slot(id).holders {
+    if holder.site != to { @send(to, :refer(record, holder.site)) }
+  }
+}
+
+// A link can't just name its target's site, since that site might drop the target before it heard
+// of the new holder. So we lend our own reference, and keep it until the receiver has a direct one.
+fn Site.send_links(edit self, id: SlotId, to: SiteId) {
+  Slot { record, label, .. } = @heap.slot(id)
+  for target in @heap.take_links(id) {
+    is_known = @heap.slot(target).place is :away(exit) and exit.site == to
+    if not is_known { @heap.hold(target, to, label) }
+    @send(to, :link(record, @heap.slot(target).record, if is_known { :known } else { :lent }))
+  }
+}
+
+fn Site.admit(edit self, record: RecordId, from: SiteId) {
+  id = @heap.find(record) else @heap.add(record, :here)
+  if replace(edit @heap.slot(id).place, :here) is :away(exit) {
+    @send(exit.site, :release(record, exit.count))
+  }
+
+  @heap.hold(id, from, :unheard)
+}
+
+fn Site.admit_link(edit self, record: RecordId, to: RecordId, target: Target, from: SiteId) {
+  if target is :lent { @accept_loan(to, from) }
+  @link(:record(record), to)
+}
+
+// A loan never replaces a reference that we have, or two sites could end up relaying to each other.
+fn Site.accept_loan(edit self, record: RecordId, from: SiteId) {
+  id = @heap.find(record) else {
+    _ = @heap.add(record, :away(Exit { site: from, kind: :relay }))
+    @send(from, :refer(record, @id))
+    return
+  }
+
+  if edit @heap.slot(id).place is :away(exit) and exit.site == from {
+    exit.count += 1
+  } else {
+    @send(from, :release(record, 1))
+  }
+}
+
+fn Site.refer(edit self, record: RecordId, holder: SiteId) {
+  id = @slot_id(record)
+  if @heap.slot(id).place is :away(exit) {
+    @send(exit.site, :refer(record, holder))
+  } else if holder != @id {
+    @heap.hold(id, holder, :unheard)
+    @send(holder, :grant(record))
+  }
+}
+
+fn Site.accept_grant(edit self, record: RecordId, from: SiteId) {
+  if @heap.find(record) is some(id)
+      and @heap.slot(id).place is :away(before)
+      and before.after_grant(from) is some(exit) {
+    @heap.slot(id).place = :away(exit)
+    if before.site == from { return }
+    @send(before.site, :release(record, before.count))
+    if exit.sent != :unheard { @send(from, :label(record, exit.sent)) }
+  } else {
+    @send(from, :release(record, 1))
+  }
+}
+
+// Returns none if the grant is out of date. Records only move upward, so of two homes, the higher
+// is the newer, whichever grant arrives first.
+fn Exit.after_grant(self, home: SiteId) -> Exit? {
+  // A grant is refused exactly if we know of a newer home, so a note never comes to point downward.
+  claim (result is none) == (@kind != :relay and @site > home)
+  claim if result is some(exit) { exit.site == home and exit.kind != :relay }
+
+  if @kind != :relay and home < @site { return none }
+  Exit {
+    site: home,
+    kind: if @kind == :note { :note } else { :direct },
+    count: if home == @site { @count + 1 } else { 1 },
+    sent: @sent,
+  }
+}
