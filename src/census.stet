@@ -3,7 +3,7 @@
 import graph { Graph }
 import ./ids { RecordId, SiteId, Source }
 
-pub type Whereabouts = unborn | resting(SiteId) | reclaimed
+pub type Whereabouts = unborn | resting(SiteId) | moving | reclaimed
 
 type Entry {
   whereabouts: Whereabouts = :unborn,
@@ -23,6 +23,12 @@ pub fn Census.whereabouts(self, record: RecordId) -> Whereabouts { @entry(record
 
 pub fn Census.settle(edit self, record: RecordId, site: SiteId) {
   @entry(record).whereabouts = :resting(site)
+}
+
+pub fn Census.depart(edit self, record: RecordId, from: SiteId) {
+  if replace(edit @entry(record).whereabouts, :moving) != :resting(from) {
+    panic("a site only ships its own records")
+  }
 }
 
 pub fn Census.has_link(self, from: Source, to: RecordId) -> Bool {

@@ -16,6 +16,7 @@ data Options {
   period: Period = defaults.period,  // ticks between a site's collections
   delay: Ticks = defaults.delay,  // ticks that a message takes, on a link with no delay line
   horizon: Hops = defaults.horizon,  // suspect a record that's more than N crossings from any user
+  patience: Hops = defaults.patience,  // crossings that a loop waits for a higher site to claim it
   trace: Bool,  // print every event, and not only the loops
 }
 
@@ -38,7 +39,13 @@ fn read_scenario(files: [cli.FileOrDash]) -> Scenario {
 
 fn simulate_files(options: Options) {
   input = read_scenario(options.files)
-  settings = Settings { period: options.period, delay: options.delay, horizon: options.horizon }
+  settings = Settings {
+    period: options.period,
+    delay: options.delay,
+    horizon: options.horizon,
+    patience: options.patience,
+  }
+
   io.with_stdout(write => {
     var run = Simulation(input, settings), output = Report(input, options.trace), lines = ""
     while run.advance() {

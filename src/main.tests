@@ -19,11 +19,12 @@ fn with_tool(scene: fn()) {
 test "reads several files, or standard input, as one scenario" with scenarios {
   expected = CommandResult {
     stdout: """
-          110  loop [a] from 1 site disappears at low
+          110  loop [a] from 1 site disappears at low: shipped 0 of 100 bytes
           120  all quiet
 
       loops      1
       reclaimed  150 bytes in 2 records
+      shipped    0 bytes in 0 moves
       overhead   19 bytes in 2 messages
       live       0 records
 

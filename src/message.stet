@@ -1,10 +1,11 @@
 // What sites say to each other, and what that costs.
-import ./ids { RecordId, SiteId }
-import ./label { Label }
+import ./ids { RecordId, SiteId, Time }
+import ./label { Label, Probe }
 
 pub type Message =
   | label(RecordId, Label)  // My reference to your record now has this label.
   | release(RecordId, Int)  // I give up this many references to your record.
+  | summons(RecordId, Probe, Time)  // Your reference is on this probe's loop, which leaves then.
   | move(RecordId)  // This record is now yours, and I hold one reference to it.
   | link(RecordId, RecordId, Target)  // A link of a record that moves in this same packet.
   | refer(RecordId, SiteId)  // Pass this on to the record's home: that site needs its address.
@@ -15,13 +16,14 @@ pub type Target =
   | known  // My own reference leads to you.
   | lent   // You hold one more reference to my slot, which leads to it.
 
-// The bytes that a message would take on the wire, with a byte for each tag and four for each id or
-// number. A moved record's own bytes are counted apart.
+// The bytes that a message would take on the wire, with a byte for each tag, eight for a time and
+// four for any other number. A moved record's own bytes are counted apart.
 pub fn Message.overhead(self) -> Int {
   match self {
     :label(_, :near(_)) => 10
     :label(_, _) => 22
     :release(_, _) | :link(_, _, _) | :refer(_, _) => 9
+    :summons(_, _, _) => 25
     :move(_) | :grant(_) => 5
   }
 }

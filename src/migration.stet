@@ -38,6 +38,10 @@ fn Site.admit(edit self, record: RecordId, from: SiteId) {
   }
 
   @heap.hold(id, from, :unheard)
+
+  // A call that the slot had as a reference didn't put the record in line to leave.
+  @herd.calls.swap_remove(record)
+  @heap.touch(id)
 }
 
 fn Site.admit_link(edit self, record: RecordId, to: RecordId, target: Target, from: SiteId) {

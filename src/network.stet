@@ -25,7 +25,7 @@ fn Wire.carry(edit self, now: Time) -> Time {
 
 pub type Network<T> {
   default_delay: Ticks,
-  wires: Map<(SiteId, SiteId), Wire> = Map(),
+  wires: Map<SiteId, Map<SiteId, Wire>> = Map(),  // By sender, and then by receiver.
   packets: Heap<Packet<T>> = Heap(),
   sent_count: Int = 0,
 }
@@ -44,11 +44,19 @@ pub fn Network.send(edit self, now: Time, from: SiteId, to: SiteId, take content
   @sent_count += 1
 }
 
+// Returns the longest delay among the links that the site has used, or been given a delay for.
+pub fn Network.slowest_delay(self, site: SiteId) -> Ticks {
+  wires = @wires.get(site) else return 0
+  var slowest: Ticks = 0
+  for _, wire in wires { slowest = max(slowest, wire.delay) }
+  slowest
+}
+
 pub fn Network.next_arrival(self) -> Time? { @packets.peek()?.arrival }
 pub fn Network.take_next(edit self) -> Packet<T>? { @packets.pop(arrives_before) }
 
 fn Network.wire(edit self, from: SiteId, to: SiteId) -> edit Wire {
-  @wires.get_or_insert((from, to), Wire { delay: @default_delay })
+  @wires.get_or_insert(from, Map()).get_or_insert(to, Wire { delay: @default_delay })
 }
 
 fn arrives_before<T>(a: Packet<T>, b: Packet<T>) -> Bool {

@@ -16,6 +16,7 @@ test "a link has its own delay in both directions, or else the default" {
   network.send(101, 1, 0, 2)
   network.send(102, 0, 2, 3)
   expect deliver_all(edit network) == [(107, 3), (130, 1), (131, 2)]
+  expect network.slowest_delay(0) == 30 and network.slowest_delay(2) == 0
 }
 
 test "a wire keeps its order however its delay changes" (delays: List<Ticks>) {

@@ -11,6 +11,7 @@ pub type Report {
   loop_count: Int = 0,
   reclaimed_count: Int = 0,
   reclaimed_bytes: i128 = 0,
+  move_counts: Map<RecordId, Int> = Map(),
 }
 
 pub fn Report.new(scenario: Scenario, is_tracing: Bool) -> Report {
@@ -25,6 +26,8 @@ pub fn Report.add(edit self, time: Time, event: Event, edit out: Text) {
       @reclaimed_bytes += @scenario.record(record).size
     }
     :loop_gone(_, _) => @loop_count += 1
+    :shipped(record, _, _) => @move_counts.increment(record)
+    :note_dropped(_, _) | :script_waits(_) => {}
   }
 
   if @is_tracing or event is :loop_gone(_, _) {
@@ -34,7 +37,10 @@ pub fn Report.add(edit self, time: Time, event: Event, edit out: Text) {
 
 fn Report.describe(self, event: Event) -> Text {
   match event {
-    :reclaimed(record, site) => "{@scenario.site_name(site)} reclaims {@name(record)}"
+    :shipped(record, from, to) => "{@site(from)} ships {@name(record)} to {@site(to)}"
+    :note_dropped(record, site) => "{@site(site)} drops its forwarding note for {@name(record)}"
+    :script_waits(record) => "the script waits for {@name(record)} to arrive"
+    :reclaimed(record, site) => "{@site(site)} reclaims {@name(record)}"
     :loop_gone(members, site) => @describe_loop(members, site)
   }
 }
@@ -48,18 +54,27 @@ fn Report.describe_loop(self, members: [RecordId], site: SiteId) -> Text {
   var homes = members.map(record => @scenario.record(record).home).sorted()
   homes.dedup()
   sites = homes.size.with_noun("site", "sites")
-  "loop [{names}] from {sites} disappears at {@scenario.site_name(site)}"
+  size = members.sum(record => i128(@scenario.record(record).size))
+  shipped = members.sum(record => @bytes_shipped(record)).text().with_commas()
+  "loop [{names}] from {sites} disappears at {@site(site)}: shipped {shipped} of {bytes(size)}"
 }
 
+fn Report.bytes_shipped(self, record: RecordId) -> i128 {
+  i128(@scenario.record(record).size) * (@move_counts.get(record) else 0)
+}
+
+fn Report.site(self, site: SiteId) -> Str { @scenario.site_name(site) }
 fn Report.name(self, record: RecordId) -> Str { @scenario.record(record).name }
 
 pub fn Report.summary(self, time: Time, traffic: Traffic) -> Text {
+  shipped = @move_counts.keys().sum(record => @bytes_shipped(record))
   left = @scenario.records.size - @reclaimed_count
   """
     {time.text().pad_start(7)}  all quiet
 
     loops      {@loop_count.with_commas()}
     reclaimed  {bytes(@reclaimed_bytes)} in {count(@reclaimed_count, "record")}
+    shipped    {bytes(shipped)} in {count(@move_counts.values().sum(), "move")}
     overhead   {bytes(traffic.overhead_bytes)} in {count(traffic.messages, "message")}
     live       {count(left, "record")}
 

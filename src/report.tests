@@ -18,7 +18,7 @@ test "a loop always has a line, and other events only in a trace" {
   expect printed(edit quiet, :reclaimed(2, 1)) == ""
   expect printed(edit tracing, :reclaimed(2, 1)) == "    120  high reclaims r2\n"
   expect printed(edit quiet, :loop_gone([0, 2], 0))
-    == "    120  loop [r0 r2] from 1 site disappears at low\n"
+    == "    120  loop [r0 r2] from 1 site disappears at low: shipped 0 of 20 bytes\n"
 }
 
 test "a long loop is named by its first records" {
@@ -33,4 +33,12 @@ test "totals of the largest sizes are exact" {
   var report = Report(input, false)
   for record in 0..2 { _ = printed(edit report, :reclaimed(RecordId(record), 0)) }
   expect report.summary(0, Traffic {}).contains("18,446,744,073,709,551,614 bytes in 2 records")
+}
+
+test "a record's bytes count each time that it moves" {
+  input = archive(1000)
+  var report = Report(input, false)
+  for record in [0, 0, 2] { _ = printed(edit report, :shipped(RecordId(record), 0, 1)) }
+  expect printed(edit report, :loop_gone([0, 1, 3], 1)).ends_with("shipped 2,000 of 3,000 bytes\n")
+  expect report.summary(0, Traffic {}).contains("shipped    3,000 bytes in 3 moves")
 }

@@ -4,8 +4,8 @@ import ./ids { RecordId, SiteId, Source, Ticks, Time }
 import ./label { Hops }
 import ./message { Message }
 import ./network { Network }
-import ./scenario { Mistake, Scenario, Step }
-import ./site { Site }
+import ./scenario { Change, Mistake, Scenario, Step }
+import ./site { Site, Sweep }
 
 pub type Period = Int where it >= 1
 
@@ -13,9 +13,15 @@ pub data Settings {
   period: Period = 10,  // Sites collect at multiples of this time, if anything has changed.
   delay: Ticks = 5,     // The delay of a link that the scenario doesn't mention.
   horizon: Hops = 16,   // A record is suspect if it's more crossings than this from every user.
+  patience: Hops = 8,   // The crossings that a loop waits, in case a higher site is on it too.
 }
 
-pub type Event = reclaimed(RecordId, SiteId) | loop_gone(List<RecordId>, SiteId)
+pub type Event =
+  | shipped(RecordId, SiteId, SiteId)
+  | note_dropped(RecordId, SiteId)
+  | script_waits(RecordId)
+  | reclaimed(RecordId, SiteId)
+  | loop_gone(List<RecordId>, SiteId)
 
 pub data Traffic { messages: Int = 0, overhead_bytes: Int = 0 }
 
@@ -26,6 +32,7 @@ pub type Simulation {
   network: Network<List<Message>>,
   census: Census,
   next_step: Size = 0,
+  awaited: RecordId? = none,      // The script is waiting for this record to arrive.
   next_collections: List<Time?>,  // By site. An entry in the agenda that differs is out of date.
   agenda: Heap<(Time, SiteId)> = Heap(),
   pub readonly now: Time = 0,
@@ -37,7 +44,10 @@ pub fn Simulation.new(scenario: Scenario, settings: Settings) -> Simulation {
   Simulation {
     scenario,
     settings,
-    sites: List.filled_by(scenario.sites.size, rank => Site(SiteId(rank), settings.horizon)),
+    sites: List.filled_by(scenario.sites.size, rank => {
+      is_highest = rank == scenario.sites.size - 1
+      Site(SiteId(rank), settings.horizon, if is_highest { 0 } else { settings.patience })
+    }),
     network: Network(settings.delay),
     census: Census(scenario.records.size),
     next_collections: List.filled(scenario.sites.size, none),
@@ -50,7 +60,7 @@ pub fn Simulation.advance(edit self) -> Bool {
   @events.clear()
   arrival = @network.next_arrival()
   change = @next_change()
-  collection = @agenda.peek()?.0
+  collection = @next_collection()
   @now = earlier(arrival, earlier(change, collection)) else {
     if @census.count_garbage() > 0 { panic("all garbage is reclaimed in the end") }
     return false
@@ -68,16 +78,33 @@ fn Simulation.site(self, id: SiteId) -> edit Site { @sites[Int(id)] }
 
 fn Simulation.deliver(edit self) {
   packet = @network.take_next() else panic("a packet is due")
-  for message in packet.contents { @site(packet.to).receive(packet.from, message) }
+  for message in packet.contents {
+    if message is :move(record) {
+      @census.settle(record, packet.to)
+      if @awaited == record { @awaited = none }
+    }
+
+    @site(packet.to).receive(packet.from, message)
+  }
+
   @follow_up(packet.to)
 }
 
+fn Simulation.next_collection(edit self) -> Time? {
+  loop {
+    (time, id) = try @agenda.peek()
+    if @next_collections[Int(id)] == time { return time }
+    @agenda.pop((a, b) => a < b)
+  }
+}
+
 fn Simulation.collect(edit self) {
-  (time, id) = @agenda.pop((a, b) => a < b) else panic("a collection is due")
-  if @next_collections[Int(id)] != time { return }
+  (_, id) = @agenda.pop((a, b) => a < b) else panic("a collection is due")
   @next_collections[Int(id)] = none
 
-  records = @site(id).collect().reclaimed
+  pace = i128(@settings.period) + @network.slowest_delay(id)
+  Sweep { reclaimed: records, dropped_notes } = @site(id).collect(@now, pace)
+  for record in dropped_notes { @events.push(:note_dropped(record, id)) }
   if not records.is_empty() {
     for record in records { @events.push(:reclaimed(record, id)) }
     for members in take @census.reclaim(id, records) { @events.push(:loop_gone(members, id)) }
@@ -90,25 +117,56 @@ fn Simulation.collect(edit self) {
 fn Simulation.follow_up(edit self, id: SiteId) {
   for (to, messages) in take @site(id).take_outbox().into_list() {
     @traffic.messages += messages.size
-    @traffic.overhead_bytes += messages.sum(message => message.overhead())
+    for message in messages {
+      @traffic.overhead_bytes += message.overhead()
+      if message is :move(record) {
+        @census.depart(record, id)
+        @events.push(:shipped(record, id, to))
+      }
+    }
+
     @network.send(@now, id, to, messages)
   }
 
-  if not @site(id).has_work() { return }
-  due = (@now / @settings.period + 1) * @settings.period
+  ready = @site(id).next_work(@now) else return
+  due = (ready / @settings.period + 1) * @settings.period
   if @next_collections[Int(id)] is some(planned) and planned <= due { return }
   @next_collections[Int(id)] = due
   @agenda.push((due, id), (a, b) => a < b)
 }
 
-fn Simulation.next_change(self) -> Time? { i128((try @scenario.script.get(@next_step)).time) }
+fn Simulation.next_change(self) -> Time? {
+  if @awaited is not none { return none }
+  max(@now, i128((try @scenario.script.get(@next_step)).time))
+}
 
 // The changes that have the same time are made together, with no collection between them.
 fn Simulation.run_script(edit self) {
   rest = @scenario.script[@next_step..]
   batch = rest[..rest.partition_point(step => step.time == rest[0].time)]
+  for step in batch {
+    if @obstacle(step.change) is some(record) {
+      @awaited = record
+      @events.push(:script_waits(record))
+      return
+    }
+  }
+
   for step in batch { @apply(step) }
   @next_step += batch.size
+}
+
+// Returns a record that the change has to handle, but that's on the wire.
+fn Simulation.obstacle(self, change: Change) -> RecordId? {
+  match change {
+    :link(from, to) => @in_transit(from) else @in_transit(:record(to))
+    :unlink(from, _) | :read(from, _) => @in_transit(from)
+    :create(_) | :delay(_, _, _) => none
+  }
+}
+
+fn Simulation.in_transit(self, source: Source) -> RecordId? {
+  if source is :record(record) and @census.whereabouts(record) is :moving { record } else { none }
 }
 
 fn Simulation.apply(edit self, step: Step) {
@@ -149,6 +207,7 @@ fn Simulation.locate(self, source: Source, step: Step) -> SiteId {
     :users(site) => site
     :record(record) => match @census.whereabouts(record) {
       :resting(site) => site
+      :moving => panic("the script waits for a record that's on the wire")
       :unborn => fail mistake(step, "{name} doesn't exist yet at time {step.time}")
       :reclaimed => fail mistake(step, "{name} was garbage, and is gone by time {@now}")
     }

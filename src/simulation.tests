@@ -13,6 +13,9 @@ fn history(text: Str, settings: Settings = Settings {}) -> List<Text> {
 
 fn describe(input: Scenario, event: Event) -> Text {
   match event {
+    :shipped(record, _, to) => "ship {input.record(record).name} {input.site_name(to)}"
+    :note_dropped(record, site) => "drop {input.record(record).name} {input.site_name(site)}"
+    :script_waits(record) => "wait {input.record(record).name}"
     :reclaimed(record, site) => "free {input.record(record).name} {input.site_name(site)}"
     :loop_gone(members, _) => "loop {members.map(each => input.record(each).name).join(" ")}"
   }
@@ -62,4 +65,44 @@ test "the largest times don't overflow the clock" {
     period: top,
     delay: top,
   }) == ["{i128(top) * 3} free a low"]
+}
+
+const ring = "record a low 1; record b mid 1; record c high 1; link a b; link b c; link c a"
+
+// The events of the given kinds, without their times.
+fn only(kinds: [Str], lines: [Text]) -> List<Text> {
+  lines.map(line => Text(line.cut(' ').1 else "")).filter(line => kinds.has(line.cut(' ').0))
+}
+
+test "a dead loop goes straight to its highest site, and disappears once the notes are gone" {
+  expect only(["ship", "drop", "loop"], history(ring))
+    == ["ship a high", "ship b high", "drop a low", "drop b mid", "loop a b c"]
+}
+
+test "what hangs off a loop, or leads into it, isn't shipped" {
+  lines = history("{ring}; record head low 1; link head c; record tail low 1; link c tail")
+  expect only(["ship"], lines) == ["ship a high", "ship b high"]
+  expect only(["free"], lines).size == 5
+}
+
+test "a live loop within the horizon stays put" { expect history("{ring}; link low a").is_empty() }
+
+test "beyond the horizon, a live loop moves once, and a live chain not at all" {
+  near_sighted = Settings { horizon: 0 }
+  chain = "record x high 1; record y low 1; record z high 1; link low x; link x y; link y z"
+  expect history(chain, near_sighted).is_empty()
+  expect only(["ship", "free"], history("{chain}; link z y", near_sighted)) == ["ship y high"]
+}
+
+test "a loop isn't sent to a higher site that only used to refer to it" {
+  expect only(
+    ["ship", "loop"],
+    history(
+      """
+        record a low 1; record b mid 1; link a b; link b a
+        record x low 1; record y high 1; link x y; link y x; link y a
+        """,
+      Settings { horizon: 1 },
+    ),
+  ) == ["ship x high", "loop x y", "ship a mid", "loop a b"]
 }

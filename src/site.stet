@@ -3,11 +3,11 @@
 // A reference to another site is counted at both ends. The holder releases its count once a
 // collection finds that nothing here needs the reference, and the slot at the other end stays
 // until every count is released.
-part migration
+part herding, migration
 
 import ./heap { LocalHeap, Slot, SlotId }
-import ./ids { RecordId, SiteId, Source }
-import ./label { Crossing, Hops, Label, local }
+import ./ids { RecordId, SiteId, Source, Time }
+import ./label { Crossing, Hops, Label, Probe, local }
 import ./message { Message, Target }
 
 // Where a record that isn't here can be found.
@@ -30,13 +30,23 @@ pub data Sweep { reclaimed: List<RecordId> = [], dropped_notes: List<RecordId> =
 pub type Site {
   id: SiteId,
   horizon: Hops,
+  patience: Hops,  // How long a loop that we find waits for a higher site to claim it.
   heap: LocalHeap<Place> = LocalHeap(),
+  herd: Herd = Herd {},
   outbox: Map<SiteId, List<Message>> = Map(),
 }
 
-pub fn Site.new(id: SiteId, horizon: Hops) -> Site { Site { id, horizon } }
-pub fn Site.has_work(self) -> Bool { @heap.has_changed() }
+pub fn Site.new(id: SiteId, horizon: Hops, patience: Hops) -> Site {
+  Site { id, horizon, patience }
+}
+
 pub fn Site.knows(self, record: RecordId) -> Bool { @heap.find(record) is not none }
+
+// Returns the time from which a collection would have something to do.
+pub fn Site.next_work(self, now: Time) -> Time? {
+  if @heap.has_changed() or not @herd.summonses.is_empty() { return now }
+  max(now, (try @herd.departures.peek()).0)
+}
 
 // Returns the messages to send, by their destination.
 pub fn Site.take_outbox(edit self) -> Map<SiteId, List<Message>> { replace(edit @outbox, Map()) }
@@ -56,7 +66,11 @@ pub fn Site.import_record(edit self, record: RecordId, home: SiteId) {
 pub fn Site.link(edit self, from: Source, to: RecordId) {
   match from {
     :users(_) => @heap.link_from_users(@slot_id(to))
-    :record(record) => @heap.link(@slot_id(record), @slot_id(to))
+    :record(record) => {
+      id = @slot_id(record)
+      @heap.link(id, @slot_id(to))
+      if @heap.slot(id).label is :far(_, _) { @heap.touch(id) }  // The link may put it on a loop.
+    }
   }
 }
 
@@ -69,8 +83,12 @@ pub fn Site.unlink(edit self, from: Source, to: RecordId) {
 
 pub fn Site.receive(edit self, from: SiteId, message: Message) {
   match message {
-    :label(record, label) => @heap.set_holder_label(@slot_id(record), from, label)
+    :label(record, label) => {
+      @heap.set_holder_label(@slot_id(record), from, label)
+      @summon(from, record, label)
+    }
     :release(record, count) => @heap.release(@slot_id(record), from, count)
+    :summons(record, probe, departure) => @herd.summonses.push((record, Call { probe, departure }))
     :move(record) => @admit(record, from)
     :link(record, to, target) => @admit_link(record, to, target, from)
     :refer(record, holder) => @refer(record, holder)
@@ -78,11 +96,13 @@ pub fn Site.receive(edit self, from: SiteId, message: Message) {
   }
 }
 
-// Runs a local collection.
-pub fn Site.collect(edit self) -> Sweep {
+// Runs a local collection, and ships the records that are due to leave. `pace` is about how long
+// news takes to cross from one site's collection to another's.
+pub fn Site.collect(edit self, now: Time, pace: Time) -> Sweep {
   collection = @heap.collect()
   var sweep = Sweep {}
   for (record, place) in collection.freed {
+    @herd.calls.swap_remove(record)
     match place {
       :here => sweep.reclaimed.push(record)
       :away(exit) => {
@@ -93,6 +113,8 @@ pub fn Site.collect(edit self) -> Sweep {
   }
 
   for id in collection.traced { @send_label(id) }
+  @update_calls(collection.traced, now, pace)
+  @ship_due(now)
   sweep
 }
 

@@ -11,7 +11,7 @@ fn Site.mail(edit self) -> List<(SiteId, Message)> {
 
 // The low site, with record 1, which links to record 2 at the high site.
 fn low_site() -> Site {
-  var site = Site(low, 4)
+  var site = Site(low, 4, 0)
   site.create(1)
   site.import_record(2, high)
   site.link(:record(1), 2)
@@ -21,21 +21,21 @@ fn low_site() -> Site {
 test "a reference is labeled once, and released when its referrer is reclaimed" {
   var site = low_site()
   site.link(:users(low), 1)
-  expect site.collect() == Sweep {} and site.mail() == [(high, :label(2, :near(1)))]
-  expect not site.has_work() and site.collect() == Sweep {} and site.mail().is_empty()
+  expect site.collect(0, 1) == Sweep {} and site.mail() == [(high, :label(2, :near(1)))]
+  expect site.next_work(0) is none and site.collect(0, 1) == Sweep {} and site.mail().is_empty()
 
   site.unlink(:users(low), 1)
-  expect site.collect().reclaimed == [1] and site.mail() == [(high, :release(2, 1))]
+  expect site.collect(0, 1).reclaimed == [1] and site.mail() == [(high, :release(2, 1))]
 }
 
 test "another site's reference keeps a record, and its label is passed on" {
   var site = low_site()
   site.export_record(1, high)
   site.receive(high, :label(1, :near(3)))
-  expect site.collect() == Sweep {} and site.mail() == [(high, :label(2, :near(4)))]
+  expect site.collect(0, 1) == Sweep {} and site.mail() == [(high, :label(2, :near(4)))]
 
   site.receive(high, :release(1, 1))
-  expect site.collect().reclaimed == [1]
+  expect site.collect(0, 1).reclaimed == [1]
 }
 
 // The low site, just after it has sent record 1, which mid holds, to the high site.
@@ -44,7 +44,7 @@ fn site_with_note() -> Site {
   site.import_record(3, mid)
   site.link(:record(1), 3)
   site.export_record(1, mid)
-  _ = site.collect()
+  _ = site.collect(0, 1)
   _ = site.mail()
   id = site.slot_id(1)
   site.depart(id, high)
@@ -65,7 +65,7 @@ test "a record leaves with its links, and its new home is asked to update the ho
 
 test "a note forwards until its last holder releases it, and so does a lent reference" {
   var site = site_with_note()
-  expect site.collect() == Sweep {} and site.knows(1) and not site.knows(2) and site.knows(3)
+  expect site.collect(0, 1) == Sweep {} and site.knows(1) and not site.knows(2) and site.knows(3)
   _ = site.mail()
 
   site.receive(mid, :refer(1, 7))
@@ -74,12 +74,12 @@ test "a note forwards until its last holder releases it, and so does a lent refe
 
   site.receive(mid, :release(1, 1))
   site.receive(high, :release(3, 1))
-  expect site.collect() == Sweep { dropped_notes: [1] }
+  expect site.collect(0, 1) == Sweep { dropped_notes: [1] }
   expect site.mail() == [(high, :release(1, 1)), (mid, :release(3, 1))]
 }
 
 test "the new home grants its address, and trades a lent reference for a direct one" {
-  var site = Site(high, 4)
+  var site = Site(high, 4, 0)
   site.import_record(1, low)
   arrivals: List<Message> = [:move(1), :refer(1, mid), :link(1, 3, :lent)]
   for message in arrivals { site.receive(low, message) }
@@ -95,4 +95,38 @@ test "a grant that's out of date, or isn't needed, is given back" {
     site.receive(mid, :grant(RecordId(record)))
     expect site.mail() == [(mid, :release(RecordId(record), 1))]
   }
+}
+
+test "a site whose probe comes back summons the holder that brought it" {
+  var site = Site(high, 0, 3)
+  site.create(2)
+  site.import_record(1, low)
+  site.link(:record(2), 1)
+  site.export_record(2, low)
+  site.export_record(2, mid)
+  probe = Probe { epoch: 0, site: high, record: 1 }
+  site.receive(low, :label(2, :far(probe, 1)))
+  site.receive(mid, :label(2, :far(Probe { epoch: 0, site: mid, record: 2 }, 0)))
+  _ = site.collect(100, 10)
+  expect site.mail() == [(low, :label(1, :far(probe, 0))), (low, :summons(2, probe, 140))]
+  expect site.next_work(100) is none
+}
+
+test "a summoned record leaves on time, unless a user or a higher site has claimed it" {
+  var site = low_site()
+  site.export_record(1, mid)
+  probe = Probe { epoch: 0, site: mid, record: 1 }
+  site.receive(mid, :label(1, :far(probe, 0)))
+  site.receive(high, :summons(2, probe, 140))
+  _ = site.collect(100, 10)
+  expect site.mail().has((mid, :summons(1, probe, 140))) and site.next_work(100) == 140
+
+  rival = each("nobody", "user", "site")
+  if rival == "user" { site.link(:users(low), 1) }
+  if rival == "site" {
+    site.receive(mid, :label(1, :far(Probe { ..probe, site: high }, 1)))
+  }
+
+  _ = site.collect(140, 10)
+  expect site.mail().has((mid, :move(1))) == (rival == "nobody")
 }

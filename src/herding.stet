@@ -1,0 +1,122 @@
+// Which records move, where to, and when.
+//
+// When a site's own probe comes back to it, there's a loop of suspects, and no site on it is
+// higher. The site sends a summons back along the way that the probe came. Only the records on the
+// loop both carry the probe and lead back to its start, so what merely hangs off the loop is never
+// shipped.
+part of site
+
+// The probe whose loop a slot is on, and the time for that loop's records to leave.
+data Call { probe: Probe, departure: Time }
+
+type Herd {
+  calls: Map<RecordId, Call> = Map(),      // A call lasts as long as its slot carries its probe.
+  summonses: List<(RecordId, Call)> = [],  // Those that have come since the last collection.
+  departures: Heap<(Time, RecordId)> = Heap(),
+}
+
+// Brings the calls up to date with the labels, after a collection.
+fn Site.update_calls(edit self, traced: [SlotId], now: Time, pace: Time) {
+  if not @herd.calls.is_empty() {
+    for id in traced {
+      Slot { record, label, .. } = @heap.slot(id)
+      if @herd.calls.get(record) is some(call) and label.probe() != call.probe {
+        @herd.calls.swap_remove(record)
+      }
+    }
+  }
+
+  for id in traced {
+    if @find_call(id, now, pace) is some(call) { @spread_call(id, call) }
+  }
+
+  for (record, call) in @herd.summonses.take() {
+    if @heap.find(record) is some(id) { @spread_call(id, call) }
+  }
+}
+
+// Returns a call if the slot's own probe has come back, or if it links to a slot that's been
+// called.
+fn Site.find_call(self, id: SlotId, now: Time, pace: Time) -> Call? {
+  slot = @heap.slot(id)
+  :far(probe, hops) = slot.label else return none
+  if slot.place is :away(exit) {
+    if probe.site != @id or probe.record != slot.record or exit.sent.probe() != probe {
+      return none
+    }
+
+    // The summons has time to get round the loop, so that its records all leave together.
+    return Call { probe, departure: now + (i128(hops) + @patience) * pace }
+  }
+
+  for link in slot.links {
+    call = @herd.calls.get(@heap.slot(link.slot).record) else continue
+    if call.probe == probe { return call }
+  }
+
+  none
+}
+
+// Calls the slot, and all that leads to it with the same probe, here and at other sites.
+fn Site.spread_call(edit self, start: SlotId, call: Call) {
+  var pending: List<SlotId> = [start]
+  while pending.pop() is some(id) {
+    Slot { record, label, .. } = @heap.slot(id)
+    if label.probe() != call.probe or @herd.calls.has(record) { continue }
+    @herd.calls[record] = call
+    if @destination(id) is not none { @herd.departures.push((call.departure, record), is_sooner) }
+
+    for referrer in @heap.slot(id).referrers { pending.push(referrer.slot) }
+    for at in 0..@heap.slot(id).holders.size {
+      holder = @heap.slot(id).holders[at]
+      @summon(holder.site, record, holder.label)
+    }
+  }
+}
+
+// Tells a holder that its reference is on a loop, if its label has the probe of the slot's call.
+fn Site.summon(edit self, holder: SiteId, record: RecordId, label: Label) {
+  if label is :far(probe, _) and @herd.calls.get(record) is some(call) and call.probe == probe {
+    @send(holder, :summons(record, probe, call.departure))
+  }
+}
+
+// Returns the site that the slot's record has been called to, if it should go.
+fn Site.destination(self, id: SlotId) -> SiteId? {
+  slot = @heap.slot(id)
+  probe = try slot.label.probe()
+  if slot.place is :here and probe.site > @id and @herd.calls.has(slot.record) {
+    probe.site
+  } else {
+    none
+  }
+}
+
+// Returns the first record in line to leave, after dropping those whose calls no longer stand.
+fn Site.next_to_leave(edit self) -> (Time, SlotId, SiteId)? {
+  claim if result is some((_, id, to)) { to > @id and @heap.slot(id).label != local }
+
+  loop {
+    (time, record) = try @herd.departures.peek()
+    if @herd.calls.get(record)?.departure == time
+        and @heap.find(record) is some(id)
+        and @destination(id) is some(to) {
+      return (time, id, to)
+    }
+
+    @herd.departures.pop(is_sooner)
+  }
+}
+
+// All the records go before any of their links, so that a link between two of them needs no loan.
+fn Site.ship_due(edit self, now: Time) {
+  var leavers = List<(SlotId, SiteId)>()
+  while @next_to_leave() is some((time, id, to)) and time <= now {
+    @depart(id, to)
+    leavers.push((id, to))
+  }
+
+  for (id, to) in leavers { @send_links(id, to) }
+}
+
+fn is_sooner(a: (Time, RecordId), b: (Time, RecordId)) -> Bool { a < b }
