@@ -26,6 +26,7 @@ test "reads several files, or standard input, as one scenario" with scenarios {
       reclaimed  150 bytes in 2 records
       shipped    0 bytes in 0 moves
       overhead   19 bytes in 2 messages
+      reads      0 served, 0 of them forwarded
       live       0 records
 
       """,

@@ -1,8 +1,12 @@
 // What sites say to each other, and what that costs.
-import ./ids { RecordId, SiteId, Time }
+import ./ids { RecordId, SiteId, Source, Time }
 import ./label { Label, Probe }
 
+// A user's request to follow a link. `crossings` counts the wires that it has been down.
+pub data Read { from: Source, record: RecordId, crossings: u32 = 0 }
+
 pub type Message =
+  | read(Read)
   | label(RecordId, Label)  // My reference to your record now has this label.
   | release(RecordId, Int)  // I give up this many references to your record.
   | summons(RecordId, Probe, Time)  // Your reference is on this probe's loop, which leaves then.
@@ -20,6 +24,7 @@ pub type Target =
 // four for any other number. A moved record's own bytes are counted apart.
 pub fn Message.overhead(self) -> Int {
   match self {
+    :read(_) => 13
     :label(_, :near(_)) => 10
     :label(_, _) => 22
     :release(_, _) | :link(_, _, _) | :refer(_, _) => 9

@@ -1,5 +1,6 @@
 // Turns a simulation's events into the text that the command prints.
 import ./ids { RecordId, SiteId, Time }
+import ./message { Read }
 import ./scenario { Scenario }
 import ./simulation { Event, Traffic }
 
@@ -9,6 +10,9 @@ pub type Report {
   scenario: read Scenario,
   is_tracing: Bool,
   loop_count: Int = 0,
+  read_count: Int = 0,
+  // The reads that didn't find their record at the first site they tried.
+  forwarded_count: Int = 0,
   reclaimed_count: Int = 0,
   reclaimed_bytes: i128 = 0,
   move_counts: Map<RecordId, Int> = Map(),
@@ -27,6 +31,10 @@ pub fn Report.add(edit self, time: Time, event: Event, edit out: Text) {
     }
     :loop_gone(_, _) => @loop_count += 1
     :shipped(record, _, _) => @move_counts.increment(record)
+    :served(request, _) => {
+      @read_count += 1
+      if request.crossings > 1 { @forwarded_count += 1 }
+    }
     :note_dropped(_, _) | :script_waits(_) => {}
   }
 
@@ -39,6 +47,10 @@ fn Report.describe(self, event: Event) -> Text {
   match event {
     :shipped(record, from, to) => "{@site(from)} ships {@name(record)} to {@site(to)}"
     :note_dropped(record, site) => "{@site(site)} drops its forwarding note for {@name(record)}"
+    :served(Read { from, record, crossings }, site) => {
+      link = "{@scenario.source_name(from)} -> {@name(record)}"
+      "{@site(site)} serves the read {link}, after {count(crossings, "crossing")}"
+    }
     :script_waits(record) => "the script waits for {@name(record)} to arrive"
     :reclaimed(record, site) => "{@site(site)} reclaims {@name(record)}"
     :loop_gone(members, site) => @describe_loop(members, site)
@@ -76,6 +88,7 @@ pub fn Report.summary(self, time: Time, traffic: Traffic) -> Text {
     reclaimed  {bytes(@reclaimed_bytes)} in {count(@reclaimed_count, "record")}
     shipped    {bytes(shipped)} in {count(@move_counts.values().sum(), "move")}
     overhead   {bytes(traffic.overhead_bytes)} in {count(traffic.messages, "message")}
+    reads      {@read_count.with_commas()} served, {@forwarded_count.with_commas()} of them forwarded
     live       {count(left, "record")}
 
     """

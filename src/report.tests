@@ -42,3 +42,14 @@ test "a record's bytes count each time that it moves" {
   expect printed(edit report, :loop_gone([0, 1, 3], 1)).ends_with("shipped 2,000 of 3,000 bytes\n")
   expect report.summary(0, Traffic {}).contains("shipped    3,000 bytes in 3 moves")
 }
+
+test "a read counts as forwarded if it crossed more than once" {
+  input = archive(1)
+  var report = Report(input, true)
+  lines = List.filled_by(3, crossings => {
+    printed(edit report, :served(Read { from: :users(0), record: 1, crossings: u32(crossings) }, 1))
+  })
+
+  expect lines[2] == "    120  high serves the read low -> r1, after 2 crossings\n"
+  expect report.summary(0, Traffic {}).contains("3 served, 1 of them forwarded")
+}

@@ -2,7 +2,7 @@
 import ./census { Census }
 import ./ids { RecordId, SiteId, Source, Ticks, Time }
 import ./label { Hops }
-import ./message { Message }
+import ./message { Message, Read }
 import ./network { Network }
 import ./scenario { Change, Mistake, Scenario, Step }
 import ./site { Site, Sweep }
@@ -19,6 +19,7 @@ pub data Settings {
 pub type Event =
   | shipped(RecordId, SiteId, SiteId)
   | note_dropped(RecordId, SiteId)
+  | served(Read, SiteId)
   | script_waits(RecordId)
   | reclaimed(RecordId, SiteId)
   | loop_gone(List<RecordId>, SiteId)
@@ -115,6 +116,11 @@ fn Simulation.collect(edit self) {
 
 // Sends what the site has to say, and schedules its next collection if it needs one.
 fn Simulation.follow_up(edit self, id: SiteId) {
+  for request in @site(id).take_served() {
+    if @census.whereabouts(request.record) != :resting(id) { panic("a read finds its record") }
+    @events.push(:served(request, id))
+  }
+
   for (to, messages) in take @site(id).take_outbox().into_list() {
     @traffic.messages += messages.size
     for message in messages {
@@ -195,7 +201,11 @@ fn Simulation.apply(edit self, step: Step) {
       @census.unlink(from, to)
       @follow_up(holder)
     }
-    :read(from, to) => _ = @locate_link(from, to, step)
+    :read(from, to) => {
+      holder = @locate_link(from, to, step)
+      @site(holder).read(Read { from, record: to })
+      @follow_up(holder)
+    }
     :delay(one, other, delay) => @network.set_delay(one, other, delay)
   }
 }

@@ -15,6 +15,8 @@ fn describe(input: Scenario, event: Event) -> Text {
   match event {
     :shipped(record, _, to) => "ship {input.record(record).name} {input.site_name(to)}"
     :note_dropped(record, site) => "drop {input.record(record).name} {input.site_name(site)}"
+    :served(request, site) =>
+      "read {input.record(request.record).name} {input.site_name(site)} {request.crossings}"
     :script_waits(record) => "wait {input.record(record).name}"
     :reclaimed(record, site) => "free {input.record(record).name} {input.site_name(site)}"
     :loop_gone(members, _) => "loop {members.map(each => input.record(each).name).join(" ")}"
@@ -105,4 +107,35 @@ test "a loop isn't sent to a higher site that only used to refer to it" {
       Settings { horizon: 1 },
     ),
   ) == ["ship x high", "loop x y", "ship a mid", "loop a b"]
+}
+
+// With a horizon of 0, this loop is suspect although mid's users hold it. So a leaves low at time
+// 50, and reaches high at 55.
+const live_loop = "record a low 1; record b high 1; link a b; link b a; link mid a"
+
+test "a read finds its record before, during and after a move" {
+  lines = history(
+    "{live_loop}; at 40 read mid a; at 47 read mid a; at 58 read mid a; at 80 read mid a",
+    Settings { horizon: 0 },
+  )
+
+  expect lines == [
+    "45 read a low 1", "50 ship a high", "57 read a high 2", "68 read a high 2", "70 drop a low",
+    "85 read a high 1",
+  ]
+}
+
+test "a note waits for a read on a slow link" {
+  lines = history(
+    "{live_loop}; at 45 delay low mid 1000; at 45 read mid a; at 46 delay low mid 1",
+    Settings { horizon: 0 },
+  )
+
+  expect lines == ["50 ship a high", "1050 read a high 2", "1050 drop a low"]
+}
+
+test "a change to a record on the wire waits for it, and so does the rest of the script" {
+  lines = history("{live_loop}; at 51 unlink a b; at 52 read mid a", Settings { horizon: 0 })
+  expect lines
+    == ["50 ship a high", "51 wait a", "65 read a high 2", "70 drop a low", "70 free b high"]
 }

@@ -8,7 +8,7 @@ part herding, migration
 import ./heap { LocalHeap, Slot, SlotId }
 import ./ids { RecordId, SiteId, Source, Time }
 import ./label { Crossing, Hops, Label, Probe, local }
-import ./message { Message, Target }
+import ./message { Message, Read, Target }
 
 // Where a record that isn't here can be found.
 data Exit {
@@ -33,6 +33,7 @@ pub type Site {
   patience: Hops,  // How long a loop that we find waits for a higher site to claim it.
   heap: LocalHeap<Place> = LocalHeap(),
   herd: Herd = Herd {},
+  served: List<Read> = [],
   outbox: Map<SiteId, List<Message>> = Map(),
 }
 
@@ -50,6 +51,9 @@ pub fn Site.next_work(self, now: Time) -> Time? {
 
 // Returns the messages to send, by their destination.
 pub fn Site.take_outbox(edit self) -> Map<SiteId, List<Message>> { replace(edit @outbox, Map()) }
+
+// Returns the reads that have found their record here.
+pub fn Site.take_served(edit self) -> List<Read> { @served.take() }
 
 pub fn Site.create(edit self, record: RecordId) { _ = @heap.add(record, :here) }
 
@@ -81,8 +85,17 @@ pub fn Site.unlink(edit self, from: Source, to: RecordId) {
   }
 }
 
+// Serves the read, or sends it on along our reference or forwarding note.
+pub fn Site.read(edit self, request: Read) {
+  match @heap.slot(@slot_id(request.record)).place {
+    :here => @served.push(request)
+    :away(exit) => @send(exit.site, :read(Read { ..request, crossings: request.crossings + 1 }))
+  }
+}
+
 pub fn Site.receive(edit self, from: SiteId, message: Message) {
   match message {
+    :read(request) => @read(request)
     :label(record, label) => {
       @heap.set_holder_label(@slot_id(record), from, label)
       @summon(from, record, label)
