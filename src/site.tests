@@ -130,3 +130,49 @@ test "a summoned record leaves on time, unless a user or a higher site has claim
   _ = site.collect(140, 10)
   expect site.mail().has((mid, :move(1))) == (rival == "nobody")
 }
+
+// The low site, whose reference to record 2 has been called for this probe.
+fn called_site(probe: Probe) -> Site {
+  var site = low_site()
+  site.export_record(1, mid)
+  site.receive(mid, :label(1, :far(probe, 0)))
+  site.receive(high, :summons(2, probe, 140))
+  _ = site.collect(100, 10)
+  _ = site.mail()
+  site
+}
+
+const high_probe = Probe { epoch: 0, site: high, record: 9 }
+
+test "a holder that brings the probe late is summoned too" {
+  var site = called_site(high_probe)
+  site.export_record(1, high)
+  site.receive(high, :label(1, :far(high_probe, 5)))
+  expect site.mail() == [(high, :summons(1, high_probe, 140))]
+}
+
+test "a suspect that's linked into a called loop joins it" {
+  var site = called_site(high_probe)
+  site.create(3)
+  site.link(:record(1), 3)
+  _ = site.collect(110, 10)
+  site.link(:record(3), 2)
+  _ = site.collect(140, 10)
+  expect site.mail().has((high, :move(3)))
+}
+
+test "a record that arrives where its reference was called goes on with the loop" {
+  var site = Site(mid, 4, 0)
+  site.create(1)
+  site.import_record(2, low)
+  site.link(:record(1), 2)
+  site.export_record(1, high)
+  site.receive(high, :label(1, :far(high_probe, 0)))
+  site.receive(low, :summons(2, high_probe, 140))
+  _ = site.collect(100, 10)
+
+  arrivals: List<Message> = [:move(2), :link(2, 1, :known)]
+  for message in arrivals { site.receive(low, message) }
+  _ = site.collect(140, 10)
+  expect site.mail().has((high, :move(2)))
+}
