@@ -103,6 +103,8 @@ pub fn Census.reclaim(edit self, site: SiteId, records: [RecordId]) -> List<List
 // Counts the records that no user reaches, and that haven't been reclaimed.
 pub fn Census.count_garbage(self) -> Int {
   links = Graph.of(@entries, (edit node, entry) => for to in entry.links { node.add(Int(to)) })
+
+  // allow(slow-guard): this runs once, and the search is longer than the guard.
   live = links.reachable(@user_links.map(((_, record), _) => Int(record)))
   @entries.count(entry => entry.whereabouts is not :unborn | :reclaimed) - live.size
 }

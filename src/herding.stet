@@ -16,7 +16,7 @@ type Herd {
 }
 
 // Brings the calls up to date with the labels, after a collection.
-fn Site.update_calls(edit self, traced: [SlotId], now: Time, pace: Time) {
+fn Site.update_calls(edit self, traced: [SlotId], beat: Beat) {
   if not @herd.calls.is_empty() {
     for id in traced {
       Slot { record, label, .. } = @heap.slot(id)
@@ -27,7 +27,7 @@ fn Site.update_calls(edit self, traced: [SlotId], now: Time, pace: Time) {
   }
 
   for id in traced {
-    if @find_call(id, now, pace) is some(call) { @spread_call(id, call) }
+    if @find_call(id, beat) is some(call) { @spread_call(id, call) }
   }
 
   for (record, call) in @herd.summonses.take() {
@@ -37,7 +37,7 @@ fn Site.update_calls(edit self, traced: [SlotId], now: Time, pace: Time) {
 
 // Returns a call if the slot's own probe has come back, or if it links to a slot that's been
 // called.
-fn Site.find_call(self, id: SlotId, now: Time, pace: Time) -> Call? {
+fn Site.find_call(self, id: SlotId, beat: Beat) -> Call? {
   slot = @heap.slot(id)
   :far(probe, hops) = slot.label else return none
   if slot.place is :away(exit) {
@@ -46,7 +46,7 @@ fn Site.find_call(self, id: SlotId, now: Time, pace: Time) -> Call? {
     }
 
     // The summons has time to get round the loop, so that its records all leave together.
-    return Call { probe, departure: now + (i128(hops) + @patience) * pace }
+    return Call { probe, departure: beat.now + (i128(hops) + @patience) * beat.pace }
   }
 
   for link in slot.links {
@@ -109,10 +109,11 @@ fn Site.next_to_leave(edit self) -> (Time, SlotId, SiteId)? {
 }
 
 // All the records go before any of their links, so that a link between two of them needs no loan.
-fn Site.ship_due(edit self, now: Time) {
+fn Site.ship_due(edit self, beat: Beat) {
   var leavers = List<(SlotId, SiteId)>()
-  while @next_to_leave() is some((time, id, to)) and time <= now {
+  while @next_to_leave() is some((time, id, to)) and time <= beat.now {
     @depart(id, to)
+    @send_label(id, beat)
     leavers.push((id, to))
   }
 

@@ -14,3 +14,7 @@ pub type Ticks = Int where it >= 0
 
 // The simulated clock is wider than Ticks, so that adding up delays can't overflow it.
 pub type Time = i128
+
+pub fn earlier(a: Time?, b: Time?) -> Time? {
+  if a is some(one) and b is some(other) { min(one, other) } else { a else b }
+}

@@ -14,7 +14,6 @@ fn Site.depart(edit self, id: SlotId, to: SiteId) {
   record = @heap.slot(id).record
   @heap.slot(id).place = :away(Exit { site: to, kind: :note })
   @send(to, :move(record))
-  @send_label(id)
   for holder in copy @heap.slot(id).holders {
     if holder.site != to { @send(to, :refer(record, holder.site)) }
   }
@@ -38,6 +37,7 @@ fn Site.admit(edit self, record: RecordId, from: SiteId) {
   }
 
   @heap.hold(id, from, :unheard)
+  @pacing.quiet_until.swap_remove(record)
 
   // A call that the slot had as a reference didn't put the record in line to leave.
   @herd.calls.swap_remove(record)

@@ -1,11 +1,11 @@
 // Runs the sites, the network and the script on one clock, until nothing is left to do.
 import ./census { Census }
-import ./ids { RecordId, SiteId, Source, Ticks, Time }
+import ./ids { RecordId, SiteId, Source, Ticks, Time, earlier }
 import ./label { Hops }
 import ./message { Message, Read }
 import ./network { Network }
 import ./scenario { Change, Mistake, Scenario, Step }
-import ./site { Site, Sweep }
+import ./site { Beat, Site, Sweep }
 
 pub type Period = Int where it >= 1
 
@@ -71,10 +71,6 @@ pub fn Simulation.advance(edit self) -> Bool {
   true
 }
 
-fn earlier(a: Time?, b: Time?) -> Time? {
-  if a is some(one) and b is some(other) { min(one, other) } else { a else b }
-}
-
 fn Simulation.site(self, id: SiteId) -> edit Site { @sites[Int(id)] }
 
 fn Simulation.deliver(edit self) {
@@ -104,7 +100,7 @@ fn Simulation.collect(edit self) {
   @next_collections[Int(id)] = none
 
   pace = i128(@settings.period) + @network.slowest_delay(id)
-  Sweep { reclaimed: records, dropped_notes } = @site(id).collect(@now, pace)
+  Sweep { reclaimed: records, dropped_notes } = @site(id).collect(Beat { now: @now, pace })
   for record in dropped_notes { @events.push(:note_dropped(record, id)) }
   if not records.is_empty() {
     for record in records { @events.push(:reclaimed(record, id)) }

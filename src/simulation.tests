@@ -249,3 +249,17 @@ test "every rule holds in a fixed set of runs, which is large enough to meet the
   set_time_limit(120s)
   for seed in 0..3000 { referee_random_run(seed) }
 }
+
+test "a long chain of loops doesn't cost a quadratic number of messages" {
+  var text = "sites s0 s1 s2 s3 s4 s5 s6 s7\n", rng = random.new(1)
+  for i in 0..1000 {
+    text.add("record a{i} s{rng.below(8)} 1\nrecord b{i} s{rng.below(8)} 1\n")
+    text.add("link a{i} b{i}\nlink b{i} a{i}\n")
+    if i > 0 { text.add("link a{i - 1} a{i}\n") }
+  }
+
+  input = parse(text)
+  var simulation = Simulation(input, Settings { horizon: 4 })
+  while simulation.advance() {}
+  expect simulation.traffic.messages < 150_000  // It takes 580,000 with no pacing.
+}

@@ -3,10 +3,10 @@
 // A reference to another site is counted at both ends. The holder releases its count once a
 // collection finds that nothing here needs the reference, and the slot at the other end stays
 // until every count is released.
-part herding, migration
+part herding, migration, pacing
 
 import ./heap { LocalHeap, Slot, SlotId }
-import ./ids { RecordId, SiteId, Source, Time }
+import ./ids { RecordId, SiteId, Source, Time, earlier }
 import ./label { Crossing, Hops, Label, Probe, local }
 import ./message { Message, Read, Target }
 
@@ -25,6 +25,9 @@ type ExitKind =
 
 type Place = here | away(Exit)
 
+// The time of a collection, and about how long news takes from one site's collection to another's.
+pub data Beat { now: Time, pace: Time }
+
 pub data Sweep { reclaimed: List<RecordId> = [], dropped_notes: List<RecordId> = [] }
 
 pub type Site {
@@ -33,6 +36,7 @@ pub type Site {
   patience: Hops,  // How long a loop that we find waits for a higher site to claim it.
   heap: LocalHeap<Place> = LocalHeap(),
   herd: Herd = Herd {},
+  pacing: Pacing = Pacing {},
   served: List<Read> = [],
   outbox: Map<SiteId, List<Message>> = Map(),
 }
@@ -44,9 +48,9 @@ pub fn Site.new(id: SiteId, horizon: Hops, patience: Hops) -> Site {
 pub fn Site.knows(self, record: RecordId) -> Bool { @heap.find(record) is not none }
 
 // Returns the time from which a collection would have something to do.
-pub fn Site.next_work(self, now: Time) -> Time? {
+pub fn Site.next_work(edit self, now: Time) -> Time? {
   if @heap.has_changed() or not @herd.summonses.is_empty() { return now }
-  max(now, (try @herd.departures.peek()).0)
+  max(now, try earlier(@herd.departures.peek()?.0, @pacing.next_retry()?.0))
 }
 
 // Returns the messages to send, by their destination.
@@ -109,13 +113,14 @@ pub fn Site.receive(edit self, from: SiteId, message: Message) {
   }
 }
 
-// Runs a local collection, and ships the records that are due to leave. `pace` is about how long
-// news takes to cross from one site's collection to another's.
-pub fn Site.collect(edit self, now: Time, pace: Time) -> Sweep {
+// Runs a local collection, and ships the records that are due to leave.
+pub fn Site.collect(edit self, beat: Beat) -> Sweep {
+  @retry_labels(beat.now)
   collection = @heap.collect()
   var sweep = Sweep {}
   for (record, place) in collection.freed {
     @herd.calls.swap_remove(record)
+    @pacing.quiet_until.swap_remove(record)
     match place {
       :here => sweep.reclaimed.push(record)
       :away(exit) => {
@@ -125,19 +130,19 @@ pub fn Site.collect(edit self, now: Time, pace: Time) -> Sweep {
     }
   }
 
-  for id in collection.traced { @send_label(id) }
-  @update_calls(collection.traced, now, pace)
-  @ship_due(now)
+  for id in collection.traced { @send_label(id, beat) }
+  @update_calls(collection.traced, beat)
+  @ship_due(beat)
   sweep
 }
 
 // Only a change is sent, so an archive that's at rest is silent.
-fn Site.send_label(edit self, id: SlotId) {
+fn Site.send_label(edit self, id: SlotId, beat: Beat) {
   edit slot = @heap.slot(id)
   (record, reaching) = (slot.record, slot.label)
   if edit slot.place is :away(exit) {
     label = Crossing { site: @id, record, previous: exit.sent }.next_label(reaching, @horizon)
-    if label == exit.sent { return }
+    if label == exit.sent or not @pacing.admit(record, label, @horizon, beat) { return }
     exit.sent = label
     @send(exit.site, :label(record, label))
   }

@@ -9,6 +9,8 @@ fn Site.mail(edit self) -> List<(SiteId, Message)> {
   mail
 }
 
+fn Site.collect_at(edit self, now: Time) -> Sweep { @collect(Beat { now, pace: 10 }) }
+
 // The low site, with record 1, which links to record 2 at the high site.
 fn low_site() -> Site {
   var site = Site(low, 4, 0)
@@ -21,21 +23,21 @@ fn low_site() -> Site {
 test "a reference is labeled once, and released when its referrer is reclaimed" {
   var site = low_site()
   site.link(:users(low), 1)
-  expect site.collect(0, 1) == Sweep {} and site.mail() == [(high, :label(2, :near(1)))]
-  expect site.next_work(0) is none and site.collect(0, 1) == Sweep {} and site.mail().is_empty()
+  expect site.collect_at(0) == Sweep {} and site.mail() == [(high, :label(2, :near(1)))]
+  expect site.next_work(0) is none and site.collect_at(0) == Sweep {} and site.mail().is_empty()
 
   site.unlink(:users(low), 1)
-  expect site.collect(0, 1).reclaimed == [1] and site.mail() == [(high, :release(2, 1))]
+  expect site.collect_at(0).reclaimed == [1] and site.mail() == [(high, :release(2, 1))]
 }
 
 test "another site's reference keeps a record, and its label is passed on" {
   var site = low_site()
   site.export_record(1, high)
   site.receive(high, :label(1, :near(3)))
-  expect site.collect(0, 1) == Sweep {} and site.mail() == [(high, :label(2, :near(4)))]
+  expect site.collect_at(0) == Sweep {} and site.mail() == [(high, :label(2, :near(4)))]
 
   site.receive(high, :release(1, 1))
-  expect site.collect(0, 1).reclaimed == [1]
+  expect site.collect_at(0).reclaimed == [1]
 }
 
 // The low site, just after it has sent record 1, which mid holds, to the high site.
@@ -44,10 +46,11 @@ fn site_with_note() -> Site {
   site.import_record(3, mid)
   site.link(:record(1), 3)
   site.export_record(1, mid)
-  _ = site.collect(0, 1)
+  _ = site.collect_at(0)
   _ = site.mail()
   id = site.slot_id(1)
   site.depart(id, high)
+  site.send_label(id, Beat { now: 0, pace: 10 })
   site.send_links(id, high)
   site
 }
@@ -56,8 +59,8 @@ test "a record leaves with its links, and its new home is asked to update the ho
   var site = site_with_note()
   expect site.mail() == [
     (high, :move(1)),
-    (high, :label(1, :near(2))),
     (high, :refer(1, mid)),
+    (high, :label(1, :near(2))),
     (high, :link(1, 2, :known)),
     (high, :link(1, 3, :lent)),
   ]
@@ -65,7 +68,7 @@ test "a record leaves with its links, and its new home is asked to update the ho
 
 test "a note forwards until its last holder releases it, and so does a lent reference" {
   var site = site_with_note()
-  expect site.collect(0, 1) == Sweep {} and site.knows(1) and not site.knows(2) and site.knows(3)
+  expect site.collect_at(0) == Sweep {} and site.knows(1) and not site.knows(2) and site.knows(3)
   _ = site.mail()
 
   site.receive(mid, :refer(1, 7))
@@ -74,7 +77,7 @@ test "a note forwards until its last holder releases it, and so does a lent refe
 
   site.receive(mid, :release(1, 1))
   site.receive(high, :release(3, 1))
-  expect site.collect(0, 1) == Sweep { dropped_notes: [1] }
+  expect site.collect_at(0) == Sweep { dropped_notes: [1] }
   expect site.mail() == [(high, :release(1, 1)), (mid, :release(3, 1))]
 }
 
@@ -107,7 +110,7 @@ test "a site whose probe comes back summons the holder that brought it" {
   probe = Probe { epoch: 0, site: high, record: 1 }
   site.receive(low, :label(2, :far(probe, 1)))
   site.receive(mid, :label(2, :far(Probe { epoch: 0, site: mid, record: 2 }, 0)))
-  _ = site.collect(100, 10)
+  _ = site.collect_at(100)
   expect site.mail() == [(low, :label(1, :far(probe, 0))), (low, :summons(2, probe, 140))]
   expect site.next_work(100) is none
 }
@@ -118,7 +121,7 @@ test "a summoned record leaves on time, unless a user or a higher site has claim
   probe = Probe { epoch: 0, site: mid, record: 1 }
   site.receive(mid, :label(1, :far(probe, 0)))
   site.receive(high, :summons(2, probe, 140))
-  _ = site.collect(100, 10)
+  _ = site.collect_at(100)
   expect site.mail().has((mid, :summons(1, probe, 140))) and site.next_work(100) == 140
 
   rival = each("nobody", "user", "site")
@@ -127,7 +130,7 @@ test "a summoned record leaves on time, unless a user or a higher site has claim
     site.receive(mid, :label(1, :far(Probe { ..probe, site: high }, 1)))
   }
 
-  _ = site.collect(140, 10)
+  _ = site.collect_at(140)
   expect site.mail().has((mid, :move(1))) == (rival == "nobody")
 }
 
@@ -137,7 +140,7 @@ fn called_site(probe: Probe) -> Site {
   site.export_record(1, mid)
   site.receive(mid, :label(1, :far(probe, 0)))
   site.receive(high, :summons(2, probe, 140))
-  _ = site.collect(100, 10)
+  _ = site.collect_at(100)
   _ = site.mail()
   site
 }
@@ -155,9 +158,9 @@ test "a suspect that's linked into a called loop joins it" {
   var site = called_site(high_probe)
   site.create(3)
   site.link(:record(1), 3)
-  _ = site.collect(110, 10)
+  _ = site.collect_at(110)
   site.link(:record(3), 2)
-  _ = site.collect(140, 10)
+  _ = site.collect_at(140)
   expect site.mail().has((high, :move(3)))
 }
 
@@ -169,10 +172,23 @@ test "a record that arrives where its reference was called goes on with the loop
   site.export_record(1, high)
   site.receive(high, :label(1, :far(high_probe, 0)))
   site.receive(low, :summons(2, high_probe, 140))
-  _ = site.collect(100, 10)
+  _ = site.collect_at(100)
 
   arrivals: List<Message> = [:move(2), :link(2, 1, :known)]
   for message in arrivals { site.receive(low, message) }
-  _ = site.collect(140, 10)
+  _ = site.collect_at(140)
   expect site.mail().has((high, :move(2)))
+}
+
+test "after a well-traveled probe, the next one waits, and only the latest is sent" {
+  var site = low_site()
+  site.export_record(1, mid)
+  for epoch in 0..3 {
+    site.receive(mid, :label(1, :far(Probe { ..high_probe, epoch: u32(epoch) }, 9)))
+    _ = site.collect_at(10 * epoch)
+  }
+
+  expect site.mail() == [(high, :label(2, :far(high_probe, 10)))] and site.next_work(20) == 100
+  _ = site.collect_at(100)
+  expect site.mail() == [(high, :label(2, :far(Probe { ..high_probe, epoch: 2 }, 10)))]
 }
