@@ -263,3 +263,40 @@ test "a long chain of loops doesn't cost a quadratic number of messages" {
   while simulation.advance() {}
   expect simulation.traffic.messages < 150_000  // It takes 580,000 with no pacing.
 }
+
+test "a plain ring ships the least that it could, whatever the ranks and delays" (seed: Int) {
+  var rng = random.new(seed)
+  names = ["low", "mid", "high"]
+  homes = List.filled_by(rng.between(1, 40), _ => rng.below(3))
+  var lines = List.filled_by(homes.size, i => "record r{i} {names[homes[i]]} 1")
+  for i in 0..homes.size { lines.push("link r{i} r{(i + 1) % homes.size}") }
+  for i in 0..3 {
+    lines.push("delay {names[i]} {names[(i + 1) % 3]} {rng.below(200)}")
+  }
+
+  top = homes.max() else panic("the ring has a record")
+  var expected = List<Text>()
+  for i, home in homes {
+    if home != top { expected.push("ship r{i} {names[top]}") }
+  }
+
+  settings = Settings { horizon: u32(rng.below(20)), patience: u32(rng.below(3)) }
+  expect only(["ship"], history(lines.join("\n"), settings)).sorted() == expected.sorted()
+}
+
+test "with patience, loops that share a record go straight to the highest site of them all" {
+  figure_eight = """
+    record a low 1; record b mid 1; record c high 1
+    link a b; link b a; link b c; link c b; delay mid high 100
+    """
+  expect only(["ship"], history(figure_eight, Settings { horizon: 0 })).sorted()
+    == ["ship a high", "ship b high"]
+}
+
+test "a live loop stays put if any of it is within the horizon" {
+  // The loop's nearest record is two crossings from the users.
+  live = "{ring}; record door mid 1; link low door; link door a"
+  expect history(live, Settings { horizon: 2 }).is_empty()
+  expect only(["ship", "free"], history(live, Settings { horizon: 1 }))
+    == ["ship a high", "ship b high"]
+}
