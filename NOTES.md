@@ -12,3 +12,16 @@
 5. A forwarding note stays until nothing in flight can need it, and then it goes.
 6. Every dead loop disappears in the end, and is reported once.
 7. Few bytes are shipped: a record that isn't on a loop stays where it is.
+
+## Other rules
+- Links between sites lose nothing and keep their order, even when a delay is shortened. Sites don't crash.
+- The script runs in order of time, and lines with the same time run in the order they were read, with no collection between them. So link a new record at the time that it's created, or it's garbage.
+- A `link`, an `unlink` or a `record` takes effect at once and costs no message. Only a `read` crosses the network.
+- If a change needs a record that's on the wire, the script waits for it to arrive, and later lines wait too. A `read` doesn't wait for its target.
+- The script may name garbage that hasn't been reclaimed yet, and a link can bring it back to life. Naming a record that's gone, or a link that doesn't exist, ends the run as a mistake.
+- A link that's made twice has to be removed twice.
+- Loops that share a record are reported as one. A loop inside one site is reported too. "From 3 sites" counts the sites where its records were created.
+- A live loop that's wholly beyond the horizon is gathered like a dead one, and then stays there.
+- A found loop waits one crossing for each that its probe made, plus the patience, so that its records leave together. A crossing is taken to be the period plus the summoning site's slowest link. The highest site of all needs no patience.
+- The overhead counts 5 to 25 bytes for each message (src/message.stet), including a moved record's links.
+- Times, delays and sizes are whole numbers from 0 to 2^63 - 1.

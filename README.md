@@ -1,4 +1,78 @@
 # herd
 
-A simulator that reclaims dead loops spanning several sites, by moving their records together until
-an ordinary local collection can see the whole loop.
+A simulator of an archive whose sites each collect their own heap, so that a dead loop across sites
+would stay forever. It moves such a loop's records to the loop's highest-ranked site, where an
+ordinary local collection reclaims them, and reports when each loop disappears and the bytes shipped.
+
+    $ stet build -o tmp/herd
+    $ tmp/herd examples/archive.txt examples/script.txt
+        590  loop [census index manifest] from 3 sites disappears at oslo: shipped 5,000 of 7,000 bytes
+       1480  loop [deed map] from 2 sites disappears at bergen: shipped 500 of 70,500 bytes
+       1480  all quiet
+
+    loops      2
+    reclaimed  977,500 bytes in 6 records
+    shipped    5,500 bytes in 3 moves
+    overhead   1,173 bytes in 90 messages
+    reads      1 served, 0 of them forwarded
+    live       2 records
+
+`shipped` is the records' own bytes, and `overhead` is all that the sites say to each other. To watch
+a forwarding note at work, run `tmp/herd examples/moving.txt --horizon 0 --trace`.
+
+## Input
+The files are read as one scenario, and `-` is standard input. `#` starts a comment. A name has to be
+declared before it's used. FROM is a record, or a site, which stands for that site's users.
+
+| Line | Meaning |
+|-|-|
+| `sites NAME...` | Declares sites. Each outranks all those before it. |
+| `record NAME SITE BYTES` | Creates a record at a site. |
+| `link FROM RECORD`, `unlink FROM RECORD` | Adds or removes a link. |
+| `read FROM RECORD` | Follows a link, over the network and through any forwarding notes. |
+| `delay SITE SITE TICKS` | Sets a link's delay, in both directions. |
+| `at TIME CHANGE` | Does any of these but `sites` at that time. The default is time 0. |
+
+| Option | Default | Meaning |
+|-|-|-|
+| `--period N` | 10 | Ticks between a site's collections. |
+| `--delay N` | 5 | The delay of a link that has no `delay` line. |
+| `--horizon N` | 16 | A record is suspect if it's more than N site crossings from every user. With less, dead loops go sooner, and more live ones move. |
+| `--patience N` | 8 | The crossings that a loop waits, in case it's part of a larger one with a higher site. With less, loops go sooner, and more records move twice. |
+| `--trace` | | Prints every move, read, dropped note and reclaimed record too. |
+
+It exits with 1 for a mistake in the scenario, which it names by file and line, and with 2 for a bad
+option or a file that it can't read.
+
+## How it works
+A site sees only its own heap and its messages.
+
+1. Each reference between sites is labeled with its distance from the users. Around a dead loop, that
+   rises until it passes the horizon (src/label.stet).
+2. Suspect references then carry probes, and only the highest site's probe gets round the loop. That
+   site summons the loop's records, and nothing that merely hangs off it (src/herding.stet).
+3. They go straight there, and leave forwarding notes until every holder has the new address and has
+   released the old one (src/migration.stet).
+4. The loop is now inside one heap, and its next collections free it (src/heap.stet).
+
+A million records in small loops on 16 sites take 15 to 20 seconds and 900 MB.
+
+## What's checked
+**Proved**
+- A site only ships a record to a higher-ranked site.
+- A site never ships a record that its collection marked as reached by its own users. The marking is
+  only tested.
+- A site refuses a record's address if it knows of a higher, and so newer, home.
+- A packet is never timed to arrive before its link's delay, or before an earlier packet on that link.
+  Delivering packets by those times is only tested.
+
+**Checked on every run,** which panics otherwise: nothing links to a reclaimed record, every message
+finds the record or note that it needs, and no garbage is left at the end.
+
+**Only tested**
+- Every rule in NOTES.md, against a plain model, on thousands of random scenarios in which users
+  change and read links while records move and delays change.
+- A collection, which only visits what changed, against a full trace.
+- A plain ring ships the least that it could: each record that isn't at its highest site, once. Loops
+  that share records often do too, but some of their records may move more than once.
+- The parser, the report and the exit codes.
