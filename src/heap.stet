@@ -25,7 +25,8 @@ pub type Slot<Place: Copy> {
   pub readonly holders: List<Holder> = [],
   pub readonly user_links: Int = 0,
   pub readonly label: Label = :unheard,
-  is_stale: Bool = false,  // The next collection has to work out the label again.
+  is_stale: Bool = false,    // The next collection has to work out the label again.
+  has_gained: Bool = false,  // Something stronger than `label` may reach it now.
 }
 
 pub type LocalHeap<Place: Copy> {
@@ -62,7 +63,9 @@ pub fn LocalHeap.touch(edit self, id: SlotId) {
 
 // A label has started to reach the slot.
 fn LocalHeap.gain(edit self, id: SlotId, label: Label) {
-  if label.beats(id.label) { @touch(id) }
+  if not label.beats(id.label) { return }
+  id.has_gained = true
+  @touch(id)
 }
 
 // A label has stopped reaching the slot by one path.
@@ -179,7 +182,9 @@ fn LocalHeap.label_from_outside(self, id: SlotId) -> Label? {
   for holder in id.holders { best = stronger(holder.label, best) }
   for referrer in id.referrers {
     if not referrer.slot.is_stale { best = stronger(referrer.slot.label, best) }
-    if best == local { break }
+
+    // A popular record has many referrers, so stop as soon as none of the rest could do better.
+    if best == id.label and not id.has_gained { break }
   }
 
   best
@@ -204,6 +209,7 @@ fn LocalHeap.offer(edit self, id: SlotId, label: Label, edit traced: List<SlotId
   if id.is_stale or label.beats(id.label) {
     id.label = label
     id.is_stale = false
+    id.has_gained = false
     traced.push(id)
   }
 }
