@@ -41,7 +41,7 @@ fn Site.find_call(self, id: SlotId, beat: Beat) -> Call? {
   slot = @heap.slot(id)
   :far(probe, hops) = slot.label else return none
   if slot.place is :away(exit) {
-    if probe.site != @id or probe.record != slot.record or exit.sent.probe() != probe {
+    if probe.site != @id or probe.record != slot.record or exit.label.probe() != probe {
       return none
     }
 
@@ -113,7 +113,7 @@ fn Site.ship_due(edit self, beat: Beat) {
   var leavers = List<(SlotId, SiteId)>()
   while @next_to_leave() is some((time, id, to)) and time <= beat.now {
     @depart(id, to)
-    @send_label(id, beat)
+    @update_label(id, beat)
     leavers.push((id, to))
   }
 

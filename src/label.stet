@@ -52,7 +52,7 @@ fn Probe.beats(self, other: Probe) -> Bool {
 // in order, each probe would get past all the weaker ones, and the messages would be quadratic.
 fn shuffled(record: RecordId) -> u32 { u32(record) *% 0x9e37_79b1 }
 
-// One site's reference to a record that's elsewhere, and the label that it last sent for it.
+// One site's reference to a record that's elsewhere, and the label that it last gave it.
 pub data Crossing { site: SiteId, record: RecordId, previous: Label }
 
 // Returns the label to send along a reference, given the strongest one that reaches it.

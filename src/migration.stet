@@ -81,7 +81,7 @@ fn Site.accept_grant(edit self, record: RecordId, from: SiteId) {
     @heap.slot(id).place = :away(exit)
     if before.site == from { return }
     @send(before.site, :release(record, before.count))
-    if exit.sent != :unheard { @send(from, :label(record, exit.sent)) }
+    if exit.label != :unheard { @send(from, :label(record, exit.label)) }
   } else {
     @send(from, :release(record, 1))
   }
@@ -99,6 +99,6 @@ fn Exit.after_grant(self, home: SiteId) -> Exit? {
     site: home,
     kind: if @kind == :note { :note } else { :direct },
     count: if home == @site { @count + 1 } else { 1 },
-    sent: @sent,
+    label: @label,
   }
 }

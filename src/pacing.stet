@@ -8,7 +8,7 @@ part of site
 
 type Pacing {
   quiet_until: Map<RecordId, Time> = Map(),
-  retries: Heap<(Time, RecordId)> = Heap(),  // When to look again at a label that was held back.
+  retries: Heap<(Time, RecordId)> = Heap(),  // When to send a label that was held back.
 }
 
 // Returns whether the reference may send this label now, and if so, notes that it has.
@@ -40,10 +40,18 @@ fn Pacing.next_retry(edit self) -> (Time, RecordId)? {
   }
 }
 
-// Has this collection trace the references whose wait is over.
-fn Site.retry_labels(edit self, now: Time) {
-  while @pacing.next_retry() is some((time, record)) and time <= now {
+// Sends the labels whose wait is over. One that's back to what was last sent still goes, since a
+// summons for it may have been ignored meanwhile, and only a label makes the other site repeat it.
+fn Site.retry_labels(edit self, beat: Beat) {
+  while @pacing.next_retry() is some((time, record)) and time <= beat.now {
+    :away(exit) = @heap.slot(@slot_id(record)).place else panic("only a reference is paced")
     @pacing.quiet_until.swap_remove(record)
-    @heap.touch(@slot_id(record))
+    @send_label(record, exit, beat)
+  }
+}
+
+fn Site.send_label(edit self, record: RecordId, exit: Exit, beat: Beat) {
+  if @pacing.admit(record, exit.label, @horizon, beat) {
+    @send(exit.site, :label(record, exit.label))
   }
 }

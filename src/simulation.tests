@@ -264,6 +264,16 @@ test "a long chain of loops doesn't cost a quadratic number of messages" {
   expect simulation.traffic.messages < 150_000  // It takes 580,000 with no pacing.
 }
 
+test "a summons that comes while a passing probe is held back isn't lost" {
+  // The loop of x and y reaches b through z, and its probe comes late, down the slow link.
+  scene = """
+    record a mid 1; record x low 1; record z mid 1; record y high 1; record b high 1
+    link a b; link b a; link x y; link y x; link x z; link y z; link z b; delay low mid 147
+    """
+  settings = Settings { period: 4, delay: 11, horizon: 0, patience: 1 }
+  expect only(["loop"], history(scene, settings)) == ["loop x y", "loop a b"]
+}
+
 test "a plain ring ships the least that it could, whatever the ranks and delays" (seed: Int) {
   var rng = random.new(seed)
   names = ["low", "mid", "high"]

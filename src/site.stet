@@ -14,8 +14,8 @@ import ./message { Message, Read, Target }
 data Exit {
   site: SiteId,
   kind: ExitKind,
-  count: Int = 1,          // The references that we have from that site.
-  sent: Label = :unheard,  // The last label that we sent it.
+  count: Int = 1,           // The references that we have from that site.
+  label: Label = :unheard,  // The label that we've sent it, or are waiting to send.
 }
 
 type ExitKind =
@@ -115,7 +115,6 @@ pub fn Site.receive(edit self, from: SiteId, message: Message) {
 
 // Runs a local collection, and ships the records that are due to leave.
 pub fn Site.collect(edit self, beat: Beat) -> Sweep {
-  @retry_labels(beat.now)
   collection = @heap.collect()
   var sweep = Sweep {}
   for (record, place) in collection.freed {
@@ -130,21 +129,22 @@ pub fn Site.collect(edit self, beat: Beat) -> Sweep {
     }
   }
 
-  for id in collection.traced { @send_label(id, beat) }
+  for id in collection.traced { @update_label(id, beat) }
+  @retry_labels(beat)
   @update_calls(collection.traced, beat)
   @ship_due(beat)
   sweep
 }
 
 // Only a change is sent, so an archive that's at rest is silent.
-fn Site.send_label(edit self, id: SlotId, beat: Beat) {
+fn Site.update_label(edit self, id: SlotId, beat: Beat) {
   edit slot = @heap.slot(id)
   (record, reaching) = (slot.record, slot.label)
   if edit slot.place is :away(exit) {
-    label = Crossing { site: @id, record, previous: exit.sent }.next_label(reaching, @horizon)
-    if label == exit.sent or not @pacing.admit(record, label, @horizon, beat) { return }
-    exit.sent = label
-    @send(exit.site, :label(record, label))
+    label = Crossing { site: @id, record, previous: exit.label }.next_label(reaching, @horizon)
+    if label == exit.label { return }
+    exit.label = label
+    @send_label(record, exit, beat)
   }
 }
 

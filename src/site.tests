@@ -50,7 +50,7 @@ fn site_with_note() -> Site {
   _ = site.mail()
   id = site.slot_id(1)
   site.depart(id, high)
-  site.send_label(id, Beat { now: 0, pace: 10 })
+  site.update_label(id, Beat { now: 0, pace: 10 })
   site.send_links(id, high)
   site
 }
