@@ -158,11 +158,19 @@ fn Referee.see_change(edit self, input: Scenario, change: Change) {
   if change is :read(from, to) { @open_reads.push((from, to)) }
 }
 
-fn Referee.see_event(edit self, event: Event) {
+fn Referee.see_event(edit self, event: Event, census: Census) {
   match event {
     :shipped(record, from, to) => {
       expect @sites[record] == from and to > from
-      used_here = @archive.reached(start => start == :users(from), each => @sites.get(each) == from)
+
+      // A record that's still on its way to the site isn't a path inside it.
+      used_here = @archive.reached(
+        start => start == :users(from),
+        each => {
+          @sites.get(each) == from and (each == record or census.whereabouts(each) != :moving)
+        },
+      )
+
       expect not used_here.has(record)
       expect @every_link.loop_of(record).has(record)
       @sites[record] = to
@@ -221,7 +229,7 @@ fn referee_run(edit lines: List<Text>, settings: Settings) -> Bool {
     }
 
     steps_seen = simulation.next_step
-    for event in simulation.events { referee.see_event(event) }
+    for event in simulation.events { referee.see_event(event, simulation.census) }
   }
 
   expect steps_seen == input.script.size
