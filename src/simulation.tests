@@ -1,6 +1,12 @@
 import random
-import ./plain { Archive, random_lines }
 import ./scenario { parse }
+
+// What the referee sees of a run, between two of its steps.
+pub data View { steps_done: Size, sites: [Site], census: read Census }
+
+pub fn view_of(run: Simulation) -> View {
+  View { steps_done: run.next_step, sites: run.sites, census: run.census }
+}
 
 // Runs a scenario, and returns a line for each event.
 fn history(text: Str, settings: Settings = Settings {}) -> List<Text> {
@@ -140,122 +146,6 @@ test "a change to a record on the wire waits for it, and so does the rest of the
   lines = history("{live_loop}; at 51 unlink a b; at 52 read mid a", Settings { horizon: 0 })
   expect lines
     == ["50 ship a high", "51 wait a", "65 read a high 2", "70 drop a low", "70 free b high"]
-}
-
-// Follows a run in the plain model, and checks the rules in NOTES.md at each event.
-type Referee {
-  archive: Archive = Archive {},
-  every_link: Archive = Archive {},      // Links are never taken out of this one.
-  sites: Map<RecordId, SiteId> = Map(),  // Where each record is, or is going.
-  open_reads: List<(Source, RecordId)> = [],
-  unreported: List<List<RecordId>> = [],  // Loops that have lost a record.
-}
-
-fn Referee.see_change(edit self, input: Scenario, change: Change) {
-  @archive.apply(change)
-  if change is :link(_, _) { @every_link.apply(change) }
-  if change is :create(record) { @sites[record] = input.record(record).home }
-  if change is :read(from, to) { @open_reads.push((from, to)) }
-}
-
-fn Referee.see_event(edit self, event: Event, census: Census) {
-  match event {
-    :shipped(record, from, to) => {
-      expect @sites[record] == from and to > from
-
-      // A record that's still on its way to the site isn't a path inside it.
-      used_here = @archive.reached(
-        start => start == :users(from),
-        each => {
-          @sites.get(each) == from and (each == record or census.whereabouts(each) != :moving)
-        },
-      )
-
-      expect not used_here.has(record)
-      expect @every_link.loop_of(record).has(record)
-      @sites[record] = to
-    }
-    :served(request, site) => {
-      expect @sites[request.record] == site
-      @open_reads.remove(@open_reads.find((request.from, request.record)) else panic("not asked"))
-    }
-    :reclaimed(record, site) => {
-      expect @sites.swap_remove(record) == site
-      expect not @archive.live().has(record)
-      members = @archive.loop_of(record)
-      if not members.is_empty() { @unreported.push_unique(members) }
-    }
-    :loop_gone(members, _) => {
-      expect members.all(record => not @sites.has(record))
-      @unreported.remove(@unreported.find(members) else panic("not a loop, or reported twice"))
-    }
-    :note_dropped(_, _) | :script_waits(_) => {}
-  }
-}
-
-// In the end no garbage is left, and no note: a site only knows its records and what they link to.
-fn Referee.see_end(self, input: Scenario, sites: [Site]) {
-  expect Set.of(@sites.keys()) == @archive.live()
-  expect @open_reads.is_empty() and @unreported.is_empty()
-  for rank, site in sites {
-    for index in 0..input.records.size {
-      (id, record) = (SiteId(rank), RecordId(index))
-      is_linked = @archive.links.any(
-        ((from, to)) => to == record and match from {
-          :users(owner) => owner == id
-          :record(referrer) => @sites.get(referrer) == id
-        }
-      )
-
-      expect site.knows(record) == (is_linked or @sites.get(record) == id)
-    }
-  }
-}
-
-// Returns false if the script named a record that was gone, after taking that line out.
-fn referee_run(edit lines: List<Text>, settings: Settings) -> Bool {
-  input = parse(lines.join("\n"))
-  var simulation = Simulation(input, settings), referee = Referee {}, steps_seen = 0
-  loop {
-    is_running = simulation.advance() catch mistake {
-      expect mistake.message.contains("is gone") or mistake.message.contains("has no link")
-      lines.remove(mistake.position.line - 1)
-      return false
-    }
-
-    if not is_running { break }
-    for step in input.script[steps_seen..simulation.next_step] {
-      referee.see_change(input, step.change)
-    }
-
-    steps_seen = simulation.next_step
-    for event in simulation.events { referee.see_event(event, simulation.census) }
-  }
-
-  expect steps_seen == input.script.size
-  referee.see_end(input, simulation.sites)
-  true
-}
-
-fn referee_random_run(seed: Int) {
-  var rng = random.new(seed), lines = random_lines(edit rng)
-  settings = Settings {
-    period: rng.between(1, 12),
-    delay: rng.below(20),
-    horizon: u32(rng.below(4)),
-    patience: u32(rng.below(3)),
-  }
-
-  while not referee_run(edit lines, settings) {}
-}
-
-test "every rule holds while users and all the sites act at once" (seed: Int) {
-  referee_random_run(seed)
-}
-
-test "every rule holds in a fixed set of runs, which is large enough to meet the rarer races" {
-  set_time_limit(120s)
-  for seed in 0..3000 { referee_random_run(seed) }
 }
 
 test "a long chain of loops doesn't cost a quadratic number of messages" {
