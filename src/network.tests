@@ -1,3 +1,5 @@
+pub fn packets_on<T>(network: Network<T>) -> [Packet<T>] { network.packets.unordered() }
+
 // Returns each packet's time of arrival and its contents.
 fn deliver_all(edit network: Network<Int>) -> List<(Time, Int)> {
   var delivered = List<(Time, Int)>()

@@ -4,7 +4,7 @@ import ./ids { RecordId, SiteId, Source }
 import ./plain { Archive, random_lines }
 import ./scenario { Change, Scenario, parse }
 import ./simulation { Event, Settings, Simulation, View, view_of }
-import ./site { Site }
+import ./site { Site, next_hop, references_given, references_held }
 
 // Follows a run in the plain model, and checks the rules in NOTES.md at each event.
 type Referee {
@@ -57,6 +57,52 @@ fn Referee.see_event(edit self, event: Event, view: View) {
   }
 }
 
+// The two ends of a reference agree on its count, once what's on the wire is added in.
+fn check_counts(view: View) {
+  var unexplained = Map<(RecordId, SiteId, SiteId), Int>()  // By record, holder and host.
+  for site in view.sites {
+    for given in references_given(site) {
+      expect given.count > 0
+      unexplained.get_or_insert((given.record, given.holder, given.host), 0) += given.count
+    }
+
+    for held in references_held(site) {
+      expect held.count > 0
+      unexplained.get_or_insert((held.record, held.holder, held.host), 0) -= held.count
+    }
+  }
+
+  for packet in view.packets {
+    (from, to) = (packet.from, packet.to)
+    expect from != to
+    for message in packet.contents {
+      match message {
+        :grant(record) | :link(_, record, :lent) =>
+          unexplained.get_or_insert((record, to, from), 0) -= 1
+        :release(record, count) => unexplained.get_or_insert((record, from, to), 0) -= count
+        :move(record) => unexplained.get_or_insert((record, from, to), 0) += 1
+        :link(_, _, :known) | :read(_) | :label(_, _) | :summons(_, _, _) | :refer(_, _) => {}
+      }
+    }
+  }
+
+  expect unexplained.filter((_, count) => count != 0).is_empty()
+}
+
+// Every reference leads to its record, or to the wire that it's on, whether or not anyone reads it.
+fn Referee.check_routes(self, view: View) {
+  for site in view.sites {
+    for held in references_held(site) {
+      var at = held.holder, crossings = 0
+      while at != @sites[held.record] {
+        expect view.sites[Int(at)].knows(held.record) and crossings < view.sites.size
+        at = next_hop(view.sites[Int(at)], held.record) else panic("a record has one home")
+        crossings += 1
+      }
+    }
+  }
+}
+
 // In the end no garbage is left, and no note: a site only knows its records and what they link to.
 fn Referee.see_end(self, input: Scenario, sites: [Site]) {
   expect Set.of(@sites.keys()) == @archive.live()
@@ -93,6 +139,8 @@ fn referee_run(edit lines: List<Text>, settings: Settings) -> Bool {
 
     steps_seen = view.steps_done
     for event in simulation.events { referee.see_event(event, view) }
+    check_counts(view)
+    referee.check_routes(view)
   }
 
   expect steps_seen == input.script.size

@@ -1,11 +1,22 @@
 import random
+import ./network { Packet, packets_on }
 import ./scenario { parse }
 
 // What the referee sees of a run, between two of its steps.
-pub data View { steps_done: Size, sites: [Site], census: read Census }
+pub data View {
+  steps_done: Size,
+  sites: [Site],
+  packets: [Packet<List<Message>>],
+  census: read Census,
+}
 
 pub fn view_of(run: Simulation) -> View {
-  View { steps_done: run.next_step, sites: run.sites, census: run.census }
+  View {
+    steps_done: run.next_step,
+    sites: run.sites,
+    packets: packets_on(run.network),
+    census: run.census,
+  }
 }
 
 // Runs a scenario, and returns a line for each event.

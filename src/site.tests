@@ -2,6 +2,34 @@ const low: SiteId = 0
 const mid: SiteId = 1
 const high: SiteId = 2
 
+// One end's count of the references that `holder` has to a record's slot at `host`.
+pub data Tally { record: RecordId, holder: SiteId, host: SiteId, count: Int }
+
+// Returns the references that the site believes it holds.
+pub fn references_held(site: Site) -> List<Tally> {
+  site.heap.ids.filter_map((record, id) => {
+    :away(exit) = site.heap.slot(id).place else return none
+    Tally { record, holder: site.id, host: exit.site, count: exit.count }
+  })
+}
+
+// Returns the references that the site believes it has given out.
+pub fn references_given(site: Site) -> List<Tally> {
+  var tallies = List<Tally>()
+  for record, id in site.heap.ids {
+    for holder in site.heap.slot(id).holders {
+      tallies.push(Tally { record, holder: holder.site, host: site.id, count: holder.count })
+    }
+  }
+
+  tallies
+}
+
+// Returns the site that this one would pass a read on to, or none if the record is here.
+pub fn next_hop(site: Site, record: RecordId) -> SiteId? {
+  if site.heap.slot(site.slot_id(record)).place is :away(exit) { exit.site } else { none }
+}
+
 // Returns what the site has sent since the last call.
 fn Site.mail(edit self) -> List<(SiteId, Message)> {
   var mail = List<(SiteId, Message)>()
