@@ -19,6 +19,7 @@
 - A `link`, an `unlink` or a `record` takes effect at once and costs no message. Only a `read` crosses the network.
 - If a change needs a record that's on the wire, the script waits for it to arrive, and later lines wait too. A `read` doesn't wait for its target.
 - The script may name garbage that hasn't been reclaimed yet, and a link can bring it back to life. Naming a record that's gone, or a link that doesn't exist, ends the run as a mistake.
+- A note is dropped at its site's first collection after the last holder has released it. If that site's own records or users still link to the record, they keep an ordinary reference to it.
 - A link that's made twice has to be removed twice.
 - Loops that share a record are reported as one. A loop inside one site is reported too. "From 3 sites" counts the sites where its records were created.
 - A live loop that's wholly beyond the horizon is gathered like a dead one, and then stays there.

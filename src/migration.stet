@@ -28,6 +28,26 @@ fn Site.send_links(edit self, id: SlotId, to: SiteId) {
     if not is_known { @heap.hold(target, to, label) }
     @send(to, :link(record, @heap.slot(target).record, if is_known { :known } else { :lent }))
   }
+
+  @review_note(id)
+}
+
+// Returns whether the slot is a note that no other site holds, and that so has nothing to forward.
+fn Site.is_spent_note(self, id: SlotId) -> Bool {
+  slot = @heap.slot(id)
+  slot.place is :away(exit) and exit.kind is :note and slot.holders.is_empty()
+}
+
+// Has the next collection look at a spent note, even if the site's own links would keep its slot.
+fn Site.review_note(edit self, id: SlotId) {
+  if @is_spent_note(id) { @heap.touch(id) }
+}
+
+// Returns whether the slot was a spent note. What's left is an ordinary reference, for our links.
+fn Site.retire_note(edit self, id: SlotId) -> Bool {
+  if not @is_spent_note(id) { return false }
+  if edit @heap.slot(id).place is :away(exit) { exit.kind = :direct }
+  true
 }
 
 fn Site.admit(edit self, record: RecordId, from: SiteId) {

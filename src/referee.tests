@@ -1,9 +1,9 @@
 // Holds whole runs, most of them random, to the rules in NOTES.md.
 import random
-import ./ids { RecordId, SiteId, Source }
+import ./ids { RecordId, SiteId, Source, Time }
 import ./plain { Archive, random_lines }
 import ./scenario { Change, Scenario, parse }
-import ./simulation { Event, Settings, Simulation, View, view_of }
+import ./simulation { Event, Period, Settings, Simulation, View, view_of }
 import ./site { Site, next_hop, references_given, references_held }
 
 // Follows a run in the plain model, and checks the rules in NOTES.md at each event.
@@ -13,6 +13,8 @@ type Referee {
   sites: Map<RecordId, SiteId> = Map(),  // Where each record is, or is going.
   open_reads: List<(Source, RecordId)> = [],
   unreported: List<List<RecordId>> = [],  // Loops that have lost a record.
+  // The forwarding notes that stand, and since when nothing has needed each.
+  notes: Map<(RecordId, SiteId), Time?> = Map(),
 }
 
 fn Referee.see_change(edit self, input: Scenario, change: Change) {
@@ -38,6 +40,7 @@ fn Referee.see_event(edit self, event: Event, view: View) {
       expect not used_here.has(record)
       expect @every_link.loop_of(record).has(record)
       @sites[record] = to
+      @notes[(record, from)] = none
     }
     :served(request, site) => {
       expect @sites[request.record] == site
@@ -53,7 +56,8 @@ fn Referee.see_event(edit self, event: Event, view: View) {
       expect members.all(record => not @sites.has(record))
       @unreported.remove(@unreported.find(members) else panic("not a loop, or reported twice"))
     }
-    :note_dropped(_, _) | :script_waits(_) => {}
+    :note_dropped(record, site) => expect @notes.swap_remove((record, site)) is some(some(_))
+    :script_waits(_) => {}
   }
 }
 
@@ -103,11 +107,42 @@ fn Referee.check_routes(self, view: View) {
   }
 }
 
-// In the end no garbage is left, and no note: a site only knows its records and what they link to.
+// A note stays while it's needed, and goes at its site's next collection after that.
+fn Referee.check_notes(edit self, view: View, now: Time, period: Period) {
+  for (record, site), edit idle_since in @notes {
+    if is_needed(record, site, view) {
+      expect idle_since is none and view.sites[Int(site)].knows(record)
+    } else {
+      since = idle_since else now
+      expect now <= since + period
+      idle_since = since
+    }
+  }
+}
+
+// Returns whether another site, or a message on the wire, counts on the host's slot for a record.
+fn is_needed(record: RecordId, host: SiteId, view: View) -> Bool {
+  is_held = view.sites.any(
+    site => references_held(site).any(held => held.record == record and held.host == host)
+  )
+
+  is_held or view.packets.any(packet => packet.contents.any(message => match message {
+    :read(request) => packet.to == host and request.record == record
+    :label(about, _) | :release(about, _) | :refer(about, _) =>
+      packet.to == host and about == record
+    :grant(about) | :link(_, about, :lent) => packet.from == host and about == record
+    :link(_, about, :known) => packet.to == host and about == record
+    :summons(_, _, _) | :move(_) => false
+  }))
+}
+
+// In the end no garbage is left, and no note. A site only knows its own records and what they link
+// to, and has the true address of each.
 fn Referee.see_end(self, input: Scenario, sites: [Site]) {
   expect Set.of(@sites.keys()) == @archive.live()
-  expect @open_reads.is_empty() and @unreported.is_empty()
+  expect @open_reads.is_empty() and @unreported.is_empty() and @notes.is_empty()
   for rank, site in sites {
+    expect references_held(site).all(held => held.host == @sites[held.record])
     for index in 0..input.records.size {
       (id, record) = (SiteId(rank), RecordId(index))
       is_linked = @archive.links.any(
@@ -141,6 +176,7 @@ fn referee_run(edit lines: List<Text>, settings: Settings) -> Bool {
     for event in simulation.events { referee.see_event(event, view) }
     check_counts(view)
     referee.check_routes(view)
+    referee.check_notes(view, simulation.now, settings.period)
   }
 
   expect steps_seen == input.script.size

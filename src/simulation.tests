@@ -153,6 +153,15 @@ test "a note waits for a read on a slow link" {
   expect lines == ["50 ship a high", "1050 read a high 2", "1050 drop a low"]
 }
 
+test "a note goes although its own site still links to the record" {
+  scene = """
+    record door mid 1; record x mid 1; record y high 1
+    link low door; link door x; link x y; link y x; at 200 read door x
+    """
+  expect history(scene, Settings { horizon: 0 })
+    == ["50 ship x high", "60 drop x mid", "205 read x high 1"]
+}
+
 test "a change to a record on the wire waits for it, and so does the rest of the script" {
   lines = history("{live_loop}; at 51 unlink a b; at 52 read mid a", Settings { horizon: 0 })
   expect lines

@@ -20,7 +20,7 @@ data Exit {
 
 type ExitKind =
   | direct  // The record is, or once was, at that site.
-  | note    // The same, and it was here before that.
+  | note    // The same, and it was here before that, so we forward for its old holders.
   | relay   // That site only lent us its own reference, until the record's home grants us one.
 
 type Place = here | away(Exit)
@@ -104,7 +104,11 @@ pub fn Site.receive(edit self, from: SiteId, message: Message) {
       @heap.set_holder_label(@slot_id(record), from, label)
       @summon(from, record, label)
     }
-    :release(record, count) => @heap.release(@slot_id(record), from, count)
+    :release(record, count) => {
+      id = @slot_id(record)
+      @heap.release(id, from, count)
+      @review_note(id)
+    }
     :summons(record, probe, departure) => @herd.summonses.push((record, Call { probe, departure }))
     :move(record) => @admit(record, from)
     :link(record, to, target) => @admit_link(record, to, target, from)
@@ -129,7 +133,11 @@ pub fn Site.collect(edit self, beat: Beat) -> Sweep {
     }
   }
 
-  for id in collection.traced { @update_label(id, beat) }
+  for id in collection.traced {
+    if @retire_note(id) { sweep.dropped_notes.push(@heap.slot(id).record) }
+    @update_label(id, beat)
+  }
+
   @retry_labels(beat)
   @update_calls(collection.traced, beat)
   @ship_due(beat)
