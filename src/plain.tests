@@ -1,4 +1,4 @@
-// A plain model of the archive, which knows nothing of labels, references or notes, and a maker of
+// A plain model of the archive, which knows nothing of labels, references or notes, and makers of
 // random scenarios. The simulation's tests hold the real thing against them.
 import random
 import ./ids { RecordId, SiteId, Source }
@@ -85,4 +85,104 @@ pub fn random_lines(edit rng: random.Rng) -> List<Text> {
   }
 
   lines
+}
+
+pub type Shape = chain | ring | double_list | parent_tree | tangle
+
+// Returns the links between the records 0 to size - 1. Record 0 reaches all the others.
+pub fn Shape.links(self, size: Int, edit rng: random.Rng) -> List<(Int, Int)> {
+  var links = List<(Int, Int)>()
+  for i in 1..size {
+    parent = if self is :parent_tree { rng.below(i) } else { i - 1 }
+    links.push((parent, i))
+    if self is :double_list | :parent_tree { links.push((i, parent)) }
+    if self is :tangle and rng.chance(0.5) { links.push((i, rng.below(size))) }
+  }
+
+  if self is :ring | :tangle { links.push((size - 1, 0)) }
+  links
+}
+
+// Writes a script in which whole structures come and go.
+type Author {
+  rng: random.Rng,
+  site_count: Int,
+  record_count: Int = 0,
+  time: Int = 0,
+  lines: List<Text> = [],
+  links: List<(Text, Text)> = [],
+  anchors: List<(Text, Text)> = [],  // The links that the structures were first hung from.
+}
+
+fn Author.write(edit self, change: Str) { @lines.push("at {@time} {change}") }
+fn Author.some_site(edit self) -> Text { "s{@rng.below(@site_count)}" }
+
+// Favors the newest records, which are the likeliest to exist still.
+fn Author.some_record(edit self) -> Text {
+  "r{@record_count - 1 - @rng.below(@rng.between(1, @record_count))}"
+}
+
+fn Author.link(edit self, from: Str, to: Str) {
+  @write("link {from} {to}")
+  @links.push((from, to))
+}
+
+fn Author.add_structure(edit self) {
+  (first, size) = (@record_count, @rng.between(1, 25))
+  from = if first > 0 and @rng.chance(0.5) { @some_record() } else { @some_site() }
+  for i in first..first + size {
+    bytes = @rng.below(Int(10).pow(@rng.below(13)))
+    @write("record r{i} {@some_site()} {bytes}")
+  }
+
+  @record_count += size
+  for (one, other) in Shape.all[@rng.below(Shape.all.size)].links(size, edit @rng) {
+    @link("r{first + one}", "r{first + other}")
+  }
+
+  @write("link {from} r{first}")
+  @anchors.push((from, "r{first}"))
+}
+
+fn Author.add_change(edit self) {
+  match @rng.below(10) {
+    0 => {
+      (one, offset) = (@rng.below(@site_count), @rng.between(1, @site_count - 1))
+      delay = @rng.below(if @rng.chance(0.3) { 300 } else { 10 })
+      @write("delay s{one} s{(one + offset) % @site_count} {delay}")
+    }
+    1 | 2 => @link(if @rng.chance(0.15) { @some_site() } else { @some_record() }, @some_record())
+    3 | 4 => if @links.size > 0 {
+      (from, to) = @links.swap_remove(@rng.below(@links.size))
+      @write("unlink {from} {to}")
+    }
+    5 => if @anchors.size > 0 {
+      (from, to) = @anchors.swap_remove(@rng.below(@anchors.size))
+      @write("unlink {from} {to}")
+    }
+    else => if @rng.choice(@links) is some((from, to)) { @write("read {from} {to}") }
+  }
+}
+
+// Returns the lines of a larger scenario, on up to 12 sites. Its records have any size and are made
+// as it goes, in structures that can reach past the default horizon. Some of its pauses are long
+// enough for the archive to come to rest. Its script may name records that are garbage.
+pub fn wide_lines(edit rng: random.Rng) -> List<Text> {
+  var author = Author { rng: random.new(rng.next()), site_count: rng.between(2, 12) }
+  author.lines.push("sites {List.filled_by(author.site_count, i => "s{i}").join(" ")}")
+  for _ in 0..rng.between(1, 4) {
+    author.add_structure()
+    for _ in 0..rng.below(20) {
+      author.time += rng.below(
+        if rng.chance(0.1) { 5000 } else if rng.chance(0.4) { 300 } else { 20 }
+      )
+      author.add_change()
+    }
+  }
+
+  for (from, to) in copy author.anchors {
+    if rng.chance(0.7) { author.write("unlink {from} {to}") }
+  }
+
+  author.lines
 }

@@ -1,8 +1,9 @@
 // Holds whole runs, most of them random, to the rules in NOTES.md.
 import random
 import ./ids { RecordId, SiteId, Source, Time }
-import ./plain { Archive, random_lines }
-import ./scenario { Change, Scenario, parse }
+import ./plain { Archive, random_lines, wide_lines }
+import ./report { Report }
+import ./scenario { Change, Mistake, Scenario, parse }
 import ./simulation { Event, Period, Settings, Simulation, View, view_of }
 import ./site { Site, next_hop, references_given, references_held }
 
@@ -13,6 +14,8 @@ type Referee {
   sites: Map<RecordId, SiteId> = Map(),  // Where each record is, or is going.
   open_reads: List<(Source, RecordId)> = [],
   unreported: List<List<RecordId>> = [],  // Loops that have lost a record.
+  shipped_sizes: List<Int> = [],
+  reclaimed_sizes: List<Int> = [],
   // The forwarding notes that stand, and since when nothing has needed each.
   notes: Map<(RecordId, SiteId), Time?> = Map(),
 }
@@ -24,7 +27,7 @@ fn Referee.see_change(edit self, input: Scenario, change: Change) {
   if change is :read(from, to) { @open_reads.push((from, to)) }
 }
 
-fn Referee.see_event(edit self, event: Event, view: View) {
+fn Referee.see_event(edit self, input: Scenario, event: Event, view: View) {
   match event {
     :shipped(record, from, to) => {
       expect @sites[record] == from and to > from
@@ -40,6 +43,7 @@ fn Referee.see_event(edit self, event: Event, view: View) {
       expect not used_here.has(record)
       expect @every_link.loop_of(record).has(record)
       @sites[record] = to
+      @shipped_sizes.push(input.record(record).size)
       @notes[(record, from)] = none
     }
     :served(request, site) => {
@@ -49,6 +53,7 @@ fn Referee.see_event(edit self, event: Event, view: View) {
     :reclaimed(record, site) => {
       expect @sites.swap_remove(record) == site
       expect not @archive.live().has(record)
+      @reclaimed_sizes.push(input.record(record).size)
       members = @archive.loop_of(record)
       if not members.is_empty() { @unreported.push_unique(members) }
     }
@@ -157,23 +162,43 @@ fn Referee.see_end(self, input: Scenario, sites: [Site]) {
   }
 }
 
-// Returns false if the script named a record that was gone, after taking that line out.
-fn referee_run(edit lines: List<Text>, settings: Settings) -> Bool {
-  input = parse(lines.join("\n"))
-  var simulation = Simulation(input, settings), referee = Referee {}, steps_seen = 0
-  loop {
-    is_running = simulation.advance() catch mistake {
-      expect mistake.message.contains("is gone") or mistake.message.contains("has no link")
-      lines.remove(mistake.position.line - 1)
-      return false
-    }
+// The report's totals count each record's own size, each time that it's shipped or reclaimed.
+fn Referee.see_summary(self, summary: Str) {
+  for (title, sizes) in [("shipped  ", @shipped_sizes), ("reclaimed", @reclaimed_sizes)] {
+    total = sizes.sum().with_noun("byte", "bytes")
+    expect summary.contains("{title}  {total} in {sizes.size.with_commas()} ")
+  }
+}
 
-    if not is_running { break }
+// Reads the scenario, without the lines that name a record or a link that's gone by their time.
+fn playable(take lines: List<Text>, settings: Settings) -> Scenario {
+  loop {
+    input = parse(lines.join("\n"))
+    mistake = first_mistake(input, settings) else return input
+    expect mistake.message.contains("is gone") or mistake.message.contains("has no link")
+    lines.remove(mistake.position.line - 1)
+  }
+}
+
+fn first_mistake(input: Scenario, settings: Settings) -> Mistake? {
+  var simulation = Simulation(input, settings)
+  while (simulation.advance() catch mistake { return mistake }) {}
+  none
+}
+
+// Returns the number of moves.
+fn referee_run(input: Scenario, settings: Settings) -> ignorable Size {
+  var simulation = Simulation(input, settings), referee = Referee {}, steps_seen = 0
+  var report = Report(input, false), printed = ""
+  while simulation.advance() {
     view = view_of(simulation)
     for step in input.script[steps_seen..view.steps_done] { referee.see_change(input, step.change) }
-
     steps_seen = view.steps_done
-    for event in simulation.events { referee.see_event(event, view) }
+    for event in simulation.events {
+      referee.see_event(input, event, view)
+      report.add(simulation.now, event, edit printed)
+    }
+
     check_counts(view)
     referee.check_routes(view)
     referee.check_notes(view, simulation.now, settings.period)
@@ -181,19 +206,31 @@ fn referee_run(edit lines: List<Text>, settings: Settings) -> Bool {
 
   expect steps_seen == input.script.size
   referee.see_end(input, view_of(simulation).sites)
-  true
+  referee.see_summary(report.summary(simulation.now, simulation.traffic))
+  referee.shipped_sizes.size
 }
 
-fn referee_random_run(seed: Int) {
-  var rng = random.new(seed), lines = random_lines(edit rng)
-  settings = Settings {
+fn hasty_settings(edit rng: random.Rng) -> Settings {
+  Settings {
     period: rng.between(1, 12),
     delay: rng.below(20),
     horizon: u32(rng.below(4)),
     patience: u32(rng.below(3)),
   }
+}
 
-  while not referee_run(edit lines, settings) {}
+fn referee_random_run(seed: Int) {
+  var rng = random.new(seed)
+  lines = random_lines(edit rng)
+  settings = hasty_settings(edit rng)
+  referee_run(playable(lines, settings), settings)
+}
+
+fn referee_wide_run(seed: Int) -> ignorable Size {
+  var rng = random.new(seed)
+  lines = wide_lines(edit rng)
+  settings = if rng.chance(0.6) { Settings {} } else { hasty_settings(edit rng) }
+  referee_run(playable(lines, settings), settings)
 }
 
 test "every rule holds while users and all the sites act at once" (seed: Int) {
@@ -203,4 +240,14 @@ test "every rule holds while users and all the sites act at once" (seed: Int) {
 test "every rule holds in a fixed set of runs, which is large enough to meet the rarer races" {
   set_time_limit(120s)
   for seed in 0..3000 { referee_random_run(seed) }
+}
+
+test "every rule holds in a larger archive that grows, mostly with the defaults" (seed: Int) {
+  referee_wide_run(seed)
+}
+
+test "every rule holds in a fixed set of larger runs" {
+  set_time_limit(120s)
+  moves = List.filled_by(300, seed => referee_wide_run(seed))
+  expect moves.count(count => count > 0) > 200  // Runs in which nothing moves would test little.
 }
