@@ -3,6 +3,7 @@
 ## Open questions
 - **Is a record "reachable from its own site's users" if the only path leaves the site and comes back?** We take the rule to mean by links inside the site, since that is all that a site's collector can see. To rule out every detour, a site would have to know what is garbage before it moves anything, and then it wouldn't need to move it. A record that is reached only by a detour, or through a record that is still on the wire, can move, but only if it's on a loop that last looked to be beyond the horizon of every user.
 - **Must the site that a record moves to refer to it directly?** We take "toward" to allow a chain of references, so a record goes straight to the highest site of its loop. Going one referrer at a time would ship the same bytes again and again.
+- **May a record still move just after its loop is broken?** We allow it, and rule 7 says for how long. A site can't know of a link that another site has only just removed, so no protocol that sends messages could promise otherwise. Sites could narrow the gap by sending round word that a loop is off, at the cost of a new kind of message.
 
 ## Rules that must always hold
 1. No record that a user can reach is ever reclaimed.
@@ -11,7 +12,7 @@
 4. A record only moves to a higher-ranked site, so it can't bounce forever.
 5. A forwarding note stays until nothing in flight can need it, and then it goes.
 6. Every dead loop disappears in the end, and is reported once.
-7. Few bytes are shipped: a record that isn't on a loop stays where it is.
+7. Few bytes are shipped: a record that isn't on a loop stays where it is. A link that's been removed may count toward a loop until the archive next comes to rest, with nothing on the wire and no collection to come.
 
 ## Other rules
 - Links between sites lose nothing and keep their order, even when a delay is shortened. Sites don't crash.
@@ -24,5 +25,6 @@
 - Loops that share a record are reported as one. A loop inside one site is reported too. "From 3 sites" counts the sites where its records were created.
 - A live loop that's wholly beyond the horizon is gathered like a dead one, and then stays there.
 - A found loop waits one crossing for each that its probe made, plus the patience, so that its records leave together. A crossing is taken to be the period plus the summoning site's slowest link. The highest site of all needs no patience.
+- Removing a link from a record that's waiting to leave calls off its move, and those of the waiting records at its site that lead to it, unless they still lead on round the loop. Records at other sites may go all the same.
 - The overhead counts 5 to 25 bytes for each message (src/message.stet), including a moved record's links.
 - Times, delays and sizes are whole numbers from 0 to 2^63 - 1.

@@ -74,6 +74,18 @@ fn Site.spread_call(edit self, start: SlotId, call: Call) {
   }
 }
 
+// Withdraws the calls of the slot, and of all that leads to it here. The next collection calls back
+// those that still lead on round the loop.
+fn Site.withdraw_call(edit self, start: SlotId) {
+  if @herd.calls.is_empty() { return }
+  var pending: List<SlotId> = [start]
+  while pending.pop() is some(id) {
+    if @herd.calls.swap_remove(@heap.slot(id).record) is none { continue }
+    @heap.touch(id)
+    for referrer in @heap.slot(id).referrers { pending.push(referrer.slot) }
+  }
+}
+
 // Tells a holder that its reference is on a loop, if its label has the probe of the slot's call.
 fn Site.summon(edit self, holder: SiteId, record: RecordId, label: Label) {
   if label is :far(probe, _) and @herd.calls.get(record) is some(call) and call.probe == probe {

@@ -10,7 +10,7 @@ import ./site { Site, next_hop, references_given, references_held }
 // Follows a run in the plain model, and checks the rules in NOTES.md at each event.
 type Referee {
   archive: Archive = Archive {},
-  every_link: Archive = Archive {},      // Links are never taken out of this one.
+  recent: Archive = Archive {},          // This also has the links removed since the last rest.
   sites: Map<RecordId, SiteId> = Map(),  // Where each record is, or is going.
   open_reads: List<(Source, RecordId)> = [],
   unreported: List<List<RecordId>> = [],  // Loops that have lost a record.
@@ -22,7 +22,7 @@ type Referee {
 
 fn Referee.see_change(edit self, input: Scenario, change: Change) {
   @archive.apply(change)
-  if change is :link(_, _) { @every_link.apply(change) }
+  if change is :link(_, _) { @recent.apply(change) }
   if change is :create(record) { @sites[record] = input.record(record).home }
   if change is :read(from, to) { @open_reads.push((from, to)) }
 }
@@ -41,7 +41,7 @@ fn Referee.see_event(edit self, input: Scenario, event: Event, view: View) {
       )
 
       expect not used_here.has(record)
-      expect @every_link.loop_of(record).has(record)
+      expect @recent.loop_of(record).has(record)
       @sites[record] = to
       @shipped_sizes.push(input.record(record).size)
       @notes[(record, from)] = none
@@ -199,6 +199,7 @@ fn referee_run(input: Scenario, settings: Settings) -> ignorable Size {
       report.add(simulation.now, event, edit printed)
     }
 
+    if view.is_at_rest { referee.recent = referee.archive }
     check_counts(view)
     referee.check_routes(view)
     referee.check_notes(view, simulation.now, settings.period)

@@ -5,6 +5,7 @@ import ./scenario { parse }
 // What the referee sees of a run, between two of its steps.
 pub data View {
   steps_done: Size,
+  is_at_rest: Bool,  // No packet is on the wire, and no site has a collection to come.
   sites: [Site],
   packets: [Packet<List<Message>>],
   census: read Census,
@@ -13,6 +14,7 @@ pub data View {
 pub fn view_of(run: Simulation) -> View {
   View {
     steps_done: run.next_step,
+    is_at_rest: run.network.next_arrival() is none and run.next_collections.all(at => at is none),
     sites: run.sites,
     packets: packets_on(run.network),
     census: run.census,
@@ -126,6 +128,32 @@ test "a loop isn't sent to a higher site that only used to refer to it" {
       Settings { horizon: 1 },
     ),
   ) == ["ship x high", "loop x y", "ship a mid", "loop a b"]
+}
+
+// Left alone, x leaves for mid at time 320.
+const pair = "record x low 1000; record y mid 1; link x y; link y x"
+
+test "a record stays if its own site removes the link that put it on a loop" {
+  expect history(pair).has("320 ship x mid")
+  expect history("{pair}; at 310 link high y; at 310 unlink x y").is_empty()
+}
+
+test "so do the records that led round the loop through it, even on a loop of their own" {
+  scene = """
+    record w low 1; record x low 1; record y mid 1; link y w; link w x; link x w; link x y
+    at 310 link high y; at 310 unlink x y
+    """
+  expect history(scene).is_empty()
+}
+
+test "a record that still has a way round its loop leaves on time" {
+  expect history("{pair}; link x y; at 310 unlink x y") == history(pair)
+}
+
+test "a link that another site removes counts toward a loop only while the news is on its way" {
+  cut_at = each(100, 200, 300, 319)
+  lines = history("{pair}; at {cut_at} unlink y x; at {cut_at} link high y")
+  expect only(["ship"], lines) == if cut_at == 319 { ["ship x mid"] } else { [] }
 }
 
 // With a horizon of 0, this loop is suspect although mid's users hold it. So a leaves low at time

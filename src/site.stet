@@ -85,7 +85,11 @@ pub fn Site.link(edit self, from: Source, to: RecordId) {
 pub fn Site.unlink(edit self, from: Source, to: RecordId) {
   match from {
     :users(_) => @heap.unlink_from_users(@slot_id(to))
-    :record(record) => @heap.unlink(@slot_id(record), @slot_id(to))
+    :record(record) => {
+      id = @slot_id(record)
+      @heap.unlink(id, @slot_id(to))
+      @withdraw_call(id)  // The link may have been its way round a loop.
+    }
   }
 }
 
