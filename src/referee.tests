@@ -10,8 +10,9 @@ import ./site { Site, next_hop, references_given, references_held }
 // Follows a run in the plain model, and checks the rules in NOTES.md at each event.
 type Referee {
   archive: Archive = Archive {},
-  recent: Archive = Archive {},          // This also has the links removed since the last rest.
+  recent: Archive = Archive {},  // This also has the links removed since the last rest.
   sites: Map<RecordId, SiteId> = Map(),  // Where each record is, or is going.
+  last_sites: Map<RecordId, SiteId> = Map(),  // The same, and it keeps those that are reclaimed.
   open_reads: List<(Source, RecordId)> = [],
   unreported: List<List<RecordId>> = [],  // Loops that have lost a record.
   shipped_sizes: List<Int> = [],
@@ -23,7 +24,11 @@ type Referee {
 fn Referee.see_change(edit self, input: Scenario, change: Change) {
   @archive.apply(change)
   if change is :link(_, _) { @recent.apply(change) }
-  if change is :create(record) { @sites[record] = input.record(record).home }
+  if change is :create(record) {
+    @sites[record] = input.record(record).home
+    @last_sites[record] = input.record(record).home
+  }
+
   if change is :read(from, to) { @open_reads.push((from, to)) }
 }
 
@@ -41,7 +46,10 @@ fn Referee.see_event(edit self, input: Scenario, event: Event, view: View) {
       )
 
       expect not used_here.has(record)
-      expect @recent.loop_of(record).has(record)
+
+      // It's on a loop, and goes no higher than some record of that loop has gone.
+      expect @recent.loop_of(record).any(member => @last_sites[member] >= to)
+      @last_sites[record] = to
       @sites[record] = to
       @shipped_sizes.push(input.record(record).size)
       @notes[(record, from)] = none

@@ -1,5 +1,6 @@
 import random
 import ./network { Packet, packets_on }
+import ./plain { Shape }
 import ./scenario { parse }
 
 // What the referee sees of a run, between two of its steps.
@@ -238,6 +239,64 @@ test "a plain ring ships the least that it could, whatever the ranks and delays"
 
   settings = Settings { horizon: u32(rng.below(20)), patience: u32(rng.below(3)) }
   expect only(["ship"], history(lines.join("\n"), settings)).sorted() == expected.sorted()
+}
+
+// What it took to gather one dead structure, against the least that it could have taken.
+data Cost { bytes: Int, least_bytes: Int, most_moves: Int }
+
+// The records have random sites and sizes, the links random delays, and the settings are the
+// default.
+fn cost_of(shape: Shape, size: Int, site_count: Int, edit rng: random.Rng) -> Cost {
+  var lines = List.filled_by(site_count, i => "sites s{i}")
+  for i in 0..size {
+    lines.push("record r{i} s{rng.below(site_count)} {rng.between(500, 1500)}")
+  }
+
+  for (from, to) in shape.links(size, edit rng) { lines.push("link r{from} r{to}") }
+  for one in 0..site_count {
+    for other in 0..one { lines.push("delay s{one} s{other} {rng.below(100)}") }
+  }
+
+  input = parse(lines.join("\n"))
+  var simulation = Simulation(input, Settings {}), moves = Map<RecordId, Int>()
+  while simulation.advance() {
+    for event in simulation.events {
+      if event is :shipped(record, _, _) { moves.increment(record) }
+    }
+  }
+
+  top = input.records.map(record => record.home).max()
+  Cost {
+    bytes: moves.map((record, count) => input.record(record).size * count).sum(),
+    least_bytes: input.records.filter(record => record.home != top).sum(record => record.size),
+    most_moves: moves.values().max() else 0,
+  }
+}
+
+test "small loops that share records ship the least that they could" {
+  var rng = random.new(1)
+  shape = each(Shape.double_list, :parent_tree, :tangle)
+  for _ in 0..300 {
+    cost = cost_of(shape, rng.between(1, 10), rng.between(2, 16), edit rng)
+    expect cost.bytes == cost.least_bytes
+  }
+}
+
+test "so do a bushy tree with parent links and a tangle, of 300 records on 16 sites" {
+  var rng = random.new(each(0..10))
+  cost = cost_of(each(Shape.parent_tree, :tangle), 300, 16, edit rng)
+  expect cost.bytes == cost.least_bytes
+}
+
+// Parts of a long list are gathered before the highest site's probe gets to them, and move again.
+// These limits are just above what's measured, so that a change for the worse is noticed.
+test "a long doubly linked list ships a little more" {
+  set_time_limit(120s)
+  (size, site_count, most_percent) = each((30, 16, 110), (300, 16, 115), (500, 50, 150))
+  var rng = random.new(1)
+  costs = List.filled_by(3000 / size, _ => cost_of(:double_list, size, site_count, edit rng))
+  expect 100 * costs.sum(cost => cost.bytes) <= most_percent * costs.sum(cost => cost.least_bytes)
+  expect costs.all(cost => cost.most_moves <= 3 and 10 * cost.bytes <= 16 * cost.least_bytes)
 }
 
 test "with patience, loops that share a record go straight to the highest site of them all" {

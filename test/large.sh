@@ -1,6 +1,6 @@
 #!/bin/sh
-# Runs large archives through the built program, $PROGRAM. Every loop has to disappear, and only the
-# records that aren't at their loop's highest site may move, once each.
+# Runs large archives through the built program, $PROGRAM. Every loop has to disappear. Of a ring,
+# only the records that aren't at its highest site may move, once each.
 set -eu
 
 # Writes a scenario with $1 rings of $2 records on 16 sites, and the least moves that it needs.
@@ -44,3 +44,20 @@ check() {
 
 check 100000 5
 check 1 100000
+
+# A doubly linked list is a chain of loops that share records, so some of them may move again.
+awk 'BEGIN {
+  srand(1)
+  for (site = 0; site < 50; site++) print "sites s" site
+  for (i = 0; i < 10000; i++) {
+    home = int(rand() * 50)
+    if (home != 49) moves++
+    print "record r" i, "s" home, 1
+    if (i > 0) print "link r" i, "r" i - 1 "\nlink r" i - 1, "r" i
+  }
+
+  print moves > "least"
+}' > scenario
+"$PROGRAM" scenario | tr -d , > out
+grep -qx "loops      1" out
+test "$(awk '$1 == "shipped" { print $2 }' out)" -le $(($(cat least) * 16 / 10))
