@@ -7,7 +7,7 @@ pub type Packet<T> {
   pub to: SiteId,
   pub contents: T,
   arrival: Time,
-  serial: Int,  // Packets that arrive at the same time are delivered in the order they were sent.
+  serial: Int,  // The number of packets that were sent before it.
 }
 
 // One direction of the link between two sites.
@@ -29,6 +29,29 @@ pub type Network<T> {
   packets: Heap<Packet<T>> = Heap(),
   sent_count: Int = 0,
 }
+  claim is_heap(@packets.items(), arrives_before)
+  claim every packet in @packets.items() {
+    packet.serial < @sent_count and packet.arrival <= last_arrival(@wires, packet.from, packet.to)
+  }
+  // No packet is due before one that was sent earlier on its wire.
+  claim every first in @packets.items() {
+    every second in @packets.items() {
+      if was_sent_before(first, second) { first.arrival <= second.arrival }
+    }
+  }
+
+// Returns whether both packets are on the same wire, and the first was put there earlier.
+spec fn was_sent_before<T>(first: Packet<T>, second: Packet<T>) -> Bool {
+  first.from == second.from and first.to == second.to and first.serial < second.serial
+}
+
+spec fn last_arrival(wires: Map<SiteId, Map<SiteId, Wire>>, from: SiteId, to: SiteId) -> Int {
+  if wires.get(from) is some(row) and row.get(to) is some(wire) {
+    Int(wire.last_arrival)
+  } else {
+    0
+  }
+}
 
 pub fn Network.new(default_delay: Ticks) -> Network<T> { Network { default_delay } }
 
@@ -39,6 +62,15 @@ pub fn Network.set_delay(edit self, one: SiteId, other: SiteId, delay: Ticks) {
 }
 
 pub fn Network.send(edit self, now: Time, from: SiteId, to: SiteId, take contents: T) {
+  // The packet is added behind all the others, and none is lost.
+  claim any packet in @packets.items() {
+    packet.from == from
+      and packet.to == to
+      and identical(packet.contents, contents)
+      and packet.serial == old @sent_count
+      and is_permutation(@packets.items(), (old @packets).items() + [packet])
+  }
+
   arrival = @wire(from, to).carry(now)
   @packets.push(Packet { from, to, contents, arrival, serial: @sent_count }, arrives_before)
   @sent_count += 1
@@ -53,7 +85,23 @@ pub fn Network.slowest_delay(self, site: SiteId) -> Ticks {
 }
 
 pub fn Network.next_arrival(self) -> Time? { @packets.peek()?.arrival }
-pub fn Network.take_next(edit self) -> Packet<T>? { @packets.pop(arrives_before) }
+
+pub fn Network.take_next(edit self) -> Packet<T>? {
+  // A packet is delivered once, and only after all that were sent before it on its wire.
+  claim (result is none) == (old @packets).is_empty()
+  claim if result is some(packet) {
+    is_permutation(@packets.items() + [packet], (old @packets).items())
+      and every other in @packets.items() { not was_sent_before(other, packet) }
+  }
+
+  // It's the one that `next_arrival` spoke of, and none is due sooner.
+  claim result?.arrival == (old self).next_arrival()
+  claim if result is some(packet) {
+    every other in @packets.items() { packet.arrival <= other.arrival }
+  }
+
+  @packets.pop(arrives_before)
+}
 
 fn Network.wire(edit self, from: SiteId, to: SiteId) -> edit Wire {
   @wires.get_or_insert(from, Map()).get_or_insert(to, Wire { delay: @default_delay })
