@@ -2,10 +2,12 @@
 // sites reach, gives each survivor the strongest label that reaches it, and frees the rest.
 //
 // A collection has the result of a full trace, but only visits the part that a change could affect.
+part tracing
+
 import ./ids { RecordId, SiteId }
 import ./label { Label, local }
 
-pub type SlotId = index of LocalHeap.slots
+pub type SlotId = index of Graph.slots
 
 // Another site that refers to a slot. `count` is the references that it was given and hasn't
 // released, including those on the wire in either direction.
@@ -19,7 +21,7 @@ pub data End { slot: SlotId, twin: u32 }
 // to a record don't change when it arrives or leaves, and only its slot's `place` does.
 pub type Slot<Place: Copy> {
   pub readonly record: RecordId,
-  pub place: Place,  // Where the record is. The collector ignores it.
+  pub readonly place: Place,  // Where the record is. The collector ignores it.
   pub readonly links: List<End> = [],
   pub readonly referrers: List<End> = [],
   pub readonly holders: List<Holder> = [],
@@ -30,7 +32,7 @@ pub type Slot<Place: Copy> {
 }
 
 pub type LocalHeap<Place: Copy> {
-  slots: List<Slot<Place>> = [],
+  graph: Graph<Place> = Graph {},
   pub readonly ids: Map<RecordId, SlotId> = Map(),
   vacant: List<SlotId> = [],
   stale: List<SlotId> = [],
@@ -41,14 +43,16 @@ pub data Collection<Place> { traced: List<SlotId>, freed: List<(RecordId, Place)
 
 pub fn LocalHeap.new() -> LocalHeap<Place> { LocalHeap {} }
 pub fn LocalHeap.find(self, record: RecordId) -> SlotId? { @ids.get(record) }
-pub fn LocalHeap.slot(self, id: SlotId) -> edit Slot<Place> { @slots[id] }
+pub fn LocalHeap.slot(self, id: SlotId) -> read Slot<Place> { @graph.slots[id] }
 pub fn LocalHeap.has_changed(self) -> Bool { not @stale.is_empty() }
+
+pub fn LocalHeap.set_place(edit self, id: SlotId, take place: Place) { id.place = place }
 
 // The next collection frees the new slot, unless something refers to it by then.
 pub fn LocalHeap.add(edit self, record: RecordId, take place: Place) -> SlotId {
   slot = Slot { record, place }
-  id = @vacant.pop() else SlotId(@slots.size)
-  if Int(id) == @slots.size { @slots.push(slot) } else { @slots[id] = slot }
+  id = @vacant.pop() else SlotId(@graph.slots.size)
+  if Int(id) == @graph.slots.size { @graph.slots.push(slot) } else { @graph.slots[id] = slot }
   if @ids.put(record, id) is not none { panic("a site has one slot for a record") }
   @touch(id)
   id
@@ -74,8 +78,8 @@ fn LocalHeap.lose(edit self, id: SlotId, label: Label) {
 }
 
 pub fn LocalHeap.link_from_users(edit self, to: SlotId) {
-  to.user_links += 1
   @gain(to, local)
+  to.user_links += 1
 }
 
 pub fn LocalHeap.unlink_from_users(edit self, to: SlotId) {
@@ -86,32 +90,22 @@ pub fn LocalHeap.unlink_from_users(edit self, to: SlotId) {
 }
 
 pub fn LocalHeap.link(edit self, from: SlotId, to: SlotId) {
-  link = End { slot: to, twin: u32(to.referrers.size) }
-  to.referrers.push(End { slot: from, twin: u32(from.links.size) })
-  from.links.push(link)
   @gain(to, from.label)
+  @graph.attach(from, to)
 }
 
 pub fn LocalHeap.unlink(edit self, from: SlotId, to: SlotId) {
   at = from.links.find_where(link => link.slot == to) else panic("the link exists")
-  @detach(from, at)
+  @graph.detach(from, at)
   @lose(to, from.label)
 }
 
 // Removes all of a slot's links, and returns their targets.
 pub fn LocalHeap.take_links(edit self, from: SlotId) -> List<SlotId> {
   targets = from.links.map(link => link.slot)
-  for at in reverse 0..targets.size { @detach(from, at) }
+  @graph.detach_all(from)
   for target in targets { @lose(target, from.label) }
   targets
-}
-
-fn LocalHeap.detach(edit self, from: SlotId, at: Size) {
-  End { slot: to, twin } = from.links[at]
-  to.referrers.swap_remove(twin)
-  if to.referrers.get(twin) is some(moved) { @slots[moved.slot].links[moved.twin].twin = twin }
-  from.links.swap_remove(at)
-  if from.links.get(at) is some(moved) { @slots[moved.slot].referrers[moved.twin].twin = u32(at) }
 }
 
 // Counts one more reference that `site` holds. The label is only used if it held none before.
@@ -126,14 +120,14 @@ pub fn LocalHeap.hold(edit self, id: SlotId, site: SiteId, label: Label) {
 }
 
 pub fn LocalHeap.release(edit self, id: SlotId, site: SiteId, count: Int) {
-  at = @slots[id].holder_position(site)
+  at = @graph.slots[id].holder_position(site)
   if count > id.holders[at].count { panic("a site only releases what it was given") }
   id.holders[at].count -= count
   if id.holders[at].count == 0 { @lose(id, id.holders.swap_remove(at).label) }
 }
 
 pub fn LocalHeap.set_holder_label(edit self, id: SlotId, site: SiteId, label: Label) {
-  at = @slots[id].holder_position(site)
+  at = @graph.slots[id].holder_position(site)
   @lose(id, replace(edit id.holders[at].label, label))
   @gain(id, label)
 }
@@ -145,17 +139,11 @@ fn Slot.holder_position(self, site: SiteId) -> Size {
 pub fn LocalHeap.collect(edit self) -> Collection<Place> {
   @spread_staleness()
   region = @stale.take()
-
-  // The strongest labels go first, so that no slot is labeled twice.
-  var seeds = region.filter_map(id => (id, try @label_from_outside(id)))
-  seeds.sort_with((a, b) => a.1.beats(b.1))
-  var traced = List<SlotId>()
-  for (id, label) in seeds { @flood(id, label, edit traced) }
-
+  traced = @graph.trace(region)
   var freed = List<(RecordId, Place)>()
   for id in region {
     if not id.is_stale { continue }
-    for at in reverse 0..id.links.size { @detach(id, at) }
+    @graph.detach_all(id)
     @ids.swap_remove(id.record)
     @vacant.push(id)
     freed.push((id.record, id.place))
@@ -171,45 +159,5 @@ fn LocalHeap.spread_staleness(edit self) {
     id = @stale[next]
     for at in 0..id.links.size { @lose(id.links[at].slot, id.label) }
     next += 1
-  }
-}
-
-// Returns the strongest label that reaches the slot without passing through a stale one.
-fn LocalHeap.label_from_outside(self, id: SlotId) -> Label? {
-  if id.user_links > 0 { return local }
-
-  var best: Label? = none
-  for holder in id.holders { best = stronger(holder.label, best) }
-  for referrer in id.referrers {
-    if not referrer.slot.is_stale { best = stronger(referrer.slot.label, best) }
-
-    // A popular record has many referrers, so stop as soon as none of the rest could do better.
-    if best == id.label and not id.has_gained { break }
-  }
-
-  best
-}
-
-fn stronger(label: Label, best: Label?) -> Label {
-  if best is some(other) and other.beats(label) { other } else { label }
-}
-
-// Labels all that `start` reaches, apart from what already has as strong a label.
-fn LocalHeap.flood(edit self, start: SlotId, label: Label, edit traced: List<SlotId>) {
-  var next = traced.size
-  @offer(start, label, edit traced)
-  while next < traced.size {
-    id = traced[next]
-    for at in 0..id.links.size { @offer(id.links[at].slot, label, edit traced) }
-    next += 1
-  }
-}
-
-fn LocalHeap.offer(edit self, id: SlotId, label: Label, edit traced: List<SlotId>) {
-  if id.is_stale or label.beats(id.label) {
-    id.label = label
-    id.is_stale = false
-    id.has_gained = false
-    traced.push(id)
   }
 }

@@ -12,7 +12,7 @@ fn Site.depart(edit self, id: SlotId, to: SiteId) {
   proved require @heap.slot(id).label != local
 
   record = @heap.slot(id).record
-  @heap.slot(id).place = :away(Exit { site: to, kind: :note })
+  @heap.set_place(id, :away(Exit { site: to, kind: :note }))
   @send(to, :move(record))
   for holder in copy @heap.slot(id).holders {
     if holder.site != to { @send(to, :refer(record, holder.site)) }
@@ -46,16 +46,17 @@ fn Site.review_note(edit self, id: SlotId) {
 // Returns whether the slot was a spent note. What's left is an ordinary reference, for our links.
 fn Site.retire_note(edit self, id: SlotId) -> Bool {
   if not @is_spent_note(id) { return false }
-  if edit @heap.slot(id).place is :away(exit) { exit.kind = :direct }
+  if @heap.slot(id).place is :away(exit) {
+    @heap.set_place(id, :away(Exit { ..exit, kind: :direct }))
+  }
+
   true
 }
 
 fn Site.admit(edit self, record: RecordId, from: SiteId) {
   id = @heap.find(record) else @heap.add(record, :here)
-  if replace(edit @heap.slot(id).place, :here) is :away(exit) {
-    @send(exit.site, :release(record, exit.count))
-  }
-
+  if @heap.slot(id).place is :away(exit) { @send(exit.site, :release(record, exit.count)) }
+  @heap.set_place(id, :here)
   @heap.hold(id, from, :unheard)
   @pacing.quiet_until.swap_remove(record)
 
@@ -77,8 +78,8 @@ fn Site.accept_loan(edit self, record: RecordId, from: SiteId) {
     return
   }
 
-  if edit @heap.slot(id).place is :away(exit) and exit.site == from {
-    exit.count += 1
+  if @heap.slot(id).place is :away(exit) and exit.site == from {
+    @heap.set_place(id, :away(Exit { ..exit, count: exit.count + 1 }))
   } else {
     @send(from, :release(record, 1))
   }
@@ -98,7 +99,7 @@ fn Site.accept_grant(edit self, record: RecordId, from: SiteId) {
   if @heap.find(record) is some(id)
       and @heap.slot(id).place is :away(before)
       and before.after_grant(from) is some(exit) {
-    @heap.slot(id).place = :away(exit)
+    @heap.set_place(id, :away(exit))
     if before.site == from { return }
     @send(before.site, :release(record, before.count))
     if exit.label != :unheard { @send(from, :label(record, exit.label)) }

@@ -150,14 +150,13 @@ pub fn Site.collect(edit self, beat: Beat) -> Sweep {
 
 // Only a change is sent, so an archive that's at rest is silent.
 fn Site.update_label(edit self, id: SlotId, beat: Beat) {
-  edit slot = @heap.slot(id)
-  (record, reaching) = (slot.record, slot.label)
-  if edit slot.place is :away(exit) {
-    label = Crossing { site: @id, record, previous: exit.label }.next_label(reaching, @horizon)
-    if label == exit.label { return }
-    exit.label = label
-    @send_label(record, exit, beat)
-  }
+  Slot { record, place, label: reaching, .. } = @heap.slot(id)
+  :away(before) = place else return
+  label = Crossing { site: @id, record, previous: before.label }.next_label(reaching, @horizon)
+  if label == before.label { return }
+  exit = Exit { ..before, label }
+  @heap.set_place(id, :away(exit))
+  @send_label(record, exit, beat)
 }
 
 fn Site.send(edit self, to: SiteId, take message: Message) {
