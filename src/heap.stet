@@ -37,6 +37,40 @@ pub type LocalHeap<Place: Copy> {
   vacant: List<SlotId> = [],
   stale: List<SlotId> = [],
 }
+  claim @graph.is_marking_sound()
+  claim every record, id in @ids { @graph.slots.get(Int(id))?.record == record }
+  // No link dangles, and a slot that's been freed has no links.
+  claim every from: SlotId {
+    every to: SlotId {
+      if @graph.has_link(from, to) { @graph.is_listed(@ids, from) and @graph.is_listed(@ids, to) }
+    }
+  }
+  claim every id: SlotId {
+    if @graph.slots.get(Int(id)) is some(slot) {
+      if @graph.is_listed(@ids, id) {
+        slot.is_stale == @stale.has(id)
+      } else {
+        slot.is_stale and slot.user_links <= 0
+      }
+    }
+  }
+  claim has_no_repeats(@stale) and every id in @stale { @graph.is_listed(@ids, id) }
+  claim has_no_repeats(@vacant) and every id in @vacant {
+    Int(id) < @graph.slots.size and not @graph.is_listed(@ids, id)
+  }
+
+spec fn has_no_repeats<T: Exact>(items: [T]) -> Bool {
+  every j in 0..items.size {
+    every i in 0..j { not identical(items[i], items[j]) }
+  }
+}
+
+spec fn Graph.is_listed(self, ids: Map<RecordId, SlotId>, id: SlotId) -> Bool {
+  @slots.get(Int(id)) is some(slot) and ids.get(slot.record) == id
+}
+
+// Returns whether the slot exists, and hasn't been freed.
+pub spec fn LocalHeap.is_in_use(self, id: SlotId) -> Bool { @graph.is_listed(@ids, id) }
 
 // `traced` has every slot whose label may have changed.
 pub data Collection<Place> { traced: List<SlotId>, freed: List<(RecordId, Place)> }
@@ -50,6 +84,8 @@ pub fn LocalHeap.set_place(edit self, id: SlotId, take place: Place) { id.place 
 
 // The next collection frees the new slot, unless something refers to it by then.
 pub fn LocalHeap.add(edit self, record: RecordId, take place: Place) -> SlotId {
+  claim @is_in_use(result)
+
   slot = Slot { record, place }
   id = @vacant.pop() else SlotId(@graph.slots.size)
   if Int(id) == @graph.slots.size { @graph.slots.push(slot) } else { @graph.slots[id] = slot }
@@ -78,6 +114,8 @@ fn LocalHeap.lose(edit self, id: SlotId, label: Label) {
 }
 
 pub fn LocalHeap.link_from_users(edit self, to: SlotId) {
+  proved require @is_in_use(to)
+
   @gain(to, local)
   to.user_links += 1
 }
@@ -90,6 +128,8 @@ pub fn LocalHeap.unlink_from_users(edit self, to: SlotId) {
 }
 
 pub fn LocalHeap.link(edit self, from: SlotId, to: SlotId) {
+  proved require @is_in_use(from) and @is_in_use(to)
+
   @gain(to, from.label)
   @graph.attach(from, to)
 }
@@ -137,11 +177,60 @@ fn Slot.holder_position(self, site: SiteId) -> Size {
 }
 
 pub fn LocalHeap.collect(edit self) -> Collection<Place> {
+  claim not @has_changed()
+
+  // It keeps a slot that a user links to, that another site holds, or that a kept slot links to.
+  claim every id: SlotId {
+    if (old self).is_in_use(id) {
+      @is_in_use(id)
+        or ((old self).slot(id).user_links <= 0 and (old self).slot(id).holders.is_empty())
+    }
+  }
+
+  claim every from: SlotId {
+    every to: SlotId {
+      @graph.has_link(from, to) == ((old self).graph.has_link(from, to) and @is_in_use(from))
+    }
+  }
+
   @spread_staleness()
+  spec unmarked = @graph
   region = @stale.take()
   traced = @graph.trace(region)
+  spec marked = @graph
+  prove every id: SlotId {
+    if (old self).is_in_use(id) and unmarked.standing(id) == 0 { region.has(id) }
+  }
+
+  prove every id: SlotId {
+    if marked.standing(id) > 0 { (old self).is_in_use(id) }
+  }
+
+  prove every id: SlotId {
+    if (old self).is_in_use(id) { marked.slots[id].is_due(marked.standing(id)) }
+  }
+
   var freed = List<(RecordId, Place)>()
-  for id in region {
+  for done, id in region {
+    invariant @graph.is_relinked(marked) and @stale.is_empty()
+    invariant every record, each in @ids { (old self).ids.get(record) == each }
+    invariant every each: SlotId {
+      @graph.is_listed(@ids, each)
+        == ((old self).is_in_use(each)
+          and (marked.standing(each) > 0 or any i in done..region.size { region[i] == each }))
+    }
+
+    invariant every from: SlotId {
+      every to: SlotId {
+        @graph.has_link(from, to)
+          == ((old self).graph.has_link(from, to) and @graph.is_listed(@ids, from))
+      }
+    }
+
+    invariant has_no_repeats(@vacant) and every each in @vacant {
+      Int(each) < @graph.slots.size and not @graph.is_listed(@ids, each)
+    }
+
     if not id.is_stale { continue }
     @graph.detach_all(id)
     @ids.swap_remove(id.record)
@@ -154,10 +243,19 @@ pub fn LocalHeap.collect(edit self) -> Collection<Place> {
 
 // A slot may owe its label to a stale referrer only if the two labels are the same.
 fn LocalHeap.spread_staleness(edit self) {
+  claim @graph.is_relabeled(old @graph) and identical(@ids, old @ids)
+
   var next = 0
   while next < @stale.size {
+    invariant @graph.is_relabeled(old @graph) and identical(@ids, old @ids)
+
     id = @stale[next]
-    for at in 0..id.links.size { @lose(id.links[at].slot, id.label) }
+    for at in 0..id.links.size {
+      invariant @graph.is_relabeled(old @graph) and identical(@ids, old @ids)
+
+      @lose(id.links[at].slot, id.label)
+    }
+
     next += 1
   }
 }

@@ -1,0 +1,277 @@
+// The slots as a graph: the links between them, and the trace that spreads labels along those.
+part of heap
+
+type Graph<Place: Copy> { slots: List<Slot<Place>> = [] }
+  // Each link is in its target's referrers, and each referrer has its link.
+  claim every from, slot in @slots {
+    every at, link in slot.links {
+      @slots.get(Int(link.slot)) is some(target) and is_end(target.referrers, link.twin, from, at)
+    }
+  }
+  claim every to, slot in @slots {
+    every at, referrer in slot.referrers {
+      @slots.get(Int(referrer.slot)) is some(source) and is_end(source.links, referrer.twin, to, at)
+    }
+  }
+
+spec fn is_end(ends: [End], at: Int, slot: Int, twin: Int) -> Bool {
+  0 <= at < ends.size and Int(ends[at].slot) == slot and ends[at].twin == twin
+}
+
+spec fn Graph.has_link(self, from: SlotId, to: SlotId) -> Bool {
+  @slots.get(Int(from)) is some(slot) and any link in slot.links { link.slot == to }
+}
+
+// Nothing but links differs.
+spec fn Graph.is_relinked(self, before: Graph<Place>) -> Bool {
+  @slots.size == before.slots.size and every at, slot in @slots {
+    identical(slot, Slot { ..before.slots[at], links: slot.links, referrers: slot.referrers })
+  }
+}
+
+// Nothing but labels, and whether they're stale, differs.
+spec fn Graph.is_relabeled(self, before: Graph<Place>) -> Bool {
+  @slots.size == before.slots.size and every at, slot in @slots {
+    identical(slot, Slot {
+      ..before.slots[at],
+      label: slot.label,
+      is_stale: slot.is_stale,
+      has_gained: slot.has_gained,
+    })
+  }
+}
+
+// All that the proofs need to know of a label: a slot is stale (0), kept (1), or kept as one that
+// this site's users reach (2). A trace only raises it.
+spec fn Graph.standing(self, id: SlotId) -> Int {
+  if @slots.get(Int(id)) is some(slot) and not slot.is_stale { standing_of(slot.label) } else { 0 }
+}
+
+spec fn standing_of(label: Label) -> Int {
+  if label == local { 2 } else { 1 }
+}
+
+// Whatever the users reach in one step is marked, or the next trace will see that it should be.
+spec fn Graph.is_marking_sound(self) -> Bool {
+  every id: SlotId {
+    if @slots.get(Int(id)) is some(slot) and slot.user_links > 0 {
+      slot.label == local or slot.is_stale
+    }
+  }
+    and every from: SlotId {
+      every to: SlotId {
+        if @has_link(from, to) and @standing(from) == 2 {
+          @slots.get(Int(to)) is some(slot)
+            and (slot.label == local or (slot.is_stale and slot.has_gained))
+        }
+      }
+    }
+}
+
+// The slot has at least the standing that its own users and holders give it.
+spec fn Slot.is_due(self, standing: Int) -> Bool {
+  (@user_links <= 0 or standing == 2) and (@holders.is_empty() or standing > 0)
+}
+
+fn Graph.attach(edit self, from: SlotId, to: SlotId) {
+  claim @is_relinked(old self)
+  claim every a: SlotId {
+    every b: SlotId {
+      @has_link(a, b) == ((old self).has_link(a, b) or (a == from and b == to))
+    }
+  }
+
+  link = End { slot: to, twin: u32(to.referrers.size) }
+  to.referrers.push(End { slot: from, twin: u32(from.links.size) })
+  from.links.push(link)
+}
+
+fn Graph.detach(edit self, from: SlotId, at: Size) {
+  claim @is_relinked(old self)
+  claim @slots[from].links.size == (old self).slots[from].links.size - 1
+  claim every a: SlotId {
+    every b: SlotId {
+      @has_link(a, b) == (old self).has_link(a, b)
+        or (a == from and b == (old self).slots[from].links[at].slot and not @has_link(a, b))
+    }
+  }
+
+  End { slot: to, twin } = from.links[at]
+  to.referrers.swap_remove(twin)
+  if to.referrers.get(twin) is some(moved) { @slots[moved.slot].links[moved.twin].twin = twin }
+  from.links.swap_remove(at)
+  if from.links.get(at) is some(moved) { @slots[moved.slot].referrers[moved.twin].twin = u32(at) }
+}
+
+fn Graph.detach_all(edit self, from: SlotId) {
+  claim @is_relinked(old self)
+  claim every a: SlotId {
+    every b: SlotId { @has_link(a, b) == ((old self).has_link(a, b) and a != from) }
+  }
+
+  for at in reverse 0..from.links.size {
+    invariant @is_relinked(old self) and Int(from) < @slots.size and @slots[from].links.size == at
+    invariant every a: SlotId {
+      every b: SlotId { a == from or @has_link(a, b) == (old self).has_link(a, b) }
+    }
+
+    @detach(from, at)
+  }
+}
+
+// Labels what's still reached among the stale slots, which `region` lists, and leaves the rest
+// stale. Returns every slot whose label may have changed.
+fn Graph.trace(edit self, region: [SlotId]) -> List<SlotId> {
+  proved require @is_marking_sound()
+  proved require every from: SlotId {
+    every to: SlotId {
+      if @has_link(from, to) and @standing(to) == 0 { region.has(to) }
+    }
+  }
+
+  claim @is_relabeled(old self)
+  claim every id: SlotId { @standing(id) >= (old self).standing(id) }
+  claim every id: SlotId {
+    if @standing(id) > 0 { (old self).standing(id) > 0 or region.has(id) }
+  }
+
+  claim every id in region {
+    @slots.get(Int(id)) is some(slot) and slot.is_due(@standing(id))
+  }
+
+  claim every from: SlotId {
+    every to: SlotId {
+      if (old self).has_link(from, to) { @standing(to) >= @standing(from) }
+    }
+  }
+
+  // The strongest labels go first, so that no slot is labeled twice.
+  var seeds = region.filter_map(id => (id, try @label_from_outside(id)))
+  seeds.sort_with((a, b) => a.1.beats(b.1))
+  var traced = List<SlotId>()
+  prove every seed in seeds { region.has(seed.0) }
+  prove every id in region {
+    Int(id) < @slots.size
+      and if @label_from_outside(id) is some(label) { seeds.has((id, label)) } else { true }
+  }
+
+  for done, (id, label) in seeds {
+    invariant @is_relabeled(old self)
+    invariant every each: SlotId { @standing(each) >= (old self).standing(each) }
+    invariant every each: SlotId {
+      if @standing(each) > 0 { (old self).standing(each) > 0 or region.has(each) }
+    }
+
+    invariant every i in 0..done { @standing(seeds[i].0) >= standing_of(seeds[i].1) }
+    invariant every from: SlotId {
+      every to: SlotId {
+        if (old self).has_link(from, to) and @standing(from) > (old self).standing(from) {
+          @standing(to) >= @standing(from)
+        }
+      }
+    }
+
+    @flood(id, label, edit traced)
+  }
+
+  traced
+}
+
+// Returns the strongest label that reaches the slot without passing through a stale one.
+fn Graph.label_from_outside(self, id: SlotId) -> Label? {
+  proved require @is_marking_sound()
+  spec standing = if result is some(label) { standing_of(label) } else { 0 }
+  claim @slots.get(Int(id)) is some(slot) and slot.is_due(standing)
+  claim every from: SlotId {
+    if @has_link(from, id) { standing >= @standing(from) }
+  }
+
+  if id.user_links > 0 { return local }
+
+  var best: Label? = none
+  for done, holder in id.holders {
+    invariant done == 0 or best is not none
+
+    best = stronger(holder.label, best)
+  }
+
+  for done, referrer in id.referrers {
+    spec so_far = if best is some(label) { standing_of(label) } else { 0 }
+
+    invariant @slots[id].holders.is_empty() or best is not none
+    invariant every i in 0..done { so_far >= @standing(@slots[id].referrers[i].slot) }
+
+    if not referrer.slot.is_stale { best = stronger(referrer.slot.label, best) }
+
+    // A popular record has many referrers, so stop as soon as none of the rest could do better.
+    if best == id.label and not id.has_gained { break }
+  }
+
+  best
+}
+
+fn stronger(label: Label, best: Label?) -> Label {
+  if best is some(other) and other.beats(label) { other } else { label }
+}
+
+// Any slot whose standing has changed has risen to the label's, and is `start` or a link's target.
+spec fn Graph.has_spread(self, before: Graph<Place>, start: SlotId, label: Label) -> Bool {
+  every id: SlotId {
+    if @standing(id) != before.standing(id) {
+      before.standing(id) < @standing(id)
+        and @standing(id) == standing_of(label)
+        and (id == start or any from: SlotId { before.has_link(from, id) })
+    }
+  }
+}
+
+// If the slot's standing has risen, what it links to has as much.
+spec fn Graph.is_passed_on(self, before: Graph<Place>, from: SlotId) -> Bool {
+  @standing(from) == before.standing(from) or every to: SlotId {
+    if before.has_link(from, to) { @standing(to) >= @standing(from) }
+  }
+}
+
+// Labels all that `start` reaches, apart from what already has as strong a label.
+fn Graph.flood(edit self, start: SlotId, label: Label, edit traced: List<SlotId>) {
+  claim @is_relabeled(old self) and @standing(start) >= standing_of(label)
+  claim @has_spread(old self, start, label)
+  claim every from: SlotId { @is_passed_on(old self, from) }
+
+  var next = traced.size
+  @offer(start, label, edit traced)
+  while next < traced.size {
+    invariant @is_relabeled(old self) and @standing(start) >= standing_of(label)
+    invariant @has_spread(old self, start, label)
+    invariant every from: SlotId {
+      @is_passed_on(old self, from) or any i in next..traced.size { traced[i] == from }
+    }
+
+    id = traced[next]
+    for at in 0..id.links.size {
+      invariant @is_relabeled(old self) and @standing(start) >= standing_of(label)
+      invariant @has_spread(old self, start, label)
+      invariant next < traced.size and traced[next] == id
+      invariant every from: SlotId {
+        @is_passed_on(old self, from) or any i in next..traced.size { traced[i] == from }
+      }
+
+      invariant every i in 0..at {
+        @standing((old self).slots[id].links[i].slot) >= standing_of(label)
+      }
+
+      @offer(id.links[at].slot, label, edit traced)
+    }
+
+    next += 1
+  }
+}
+
+fn Graph.offer(edit self, id: SlotId, label: Label, edit traced: List<SlotId>) {
+  if id.is_stale or label.beats(id.label) {
+    id.label = label
+    id.is_stale = false
+    id.has_gained = false
+    traced.push(id)
+  }
+}
