@@ -72,6 +72,37 @@ spec fn Graph.is_listed(self, ids: Map<RecordId, SlotId>, id: SlotId) -> Bool {
 // Returns whether the slot exists, and hasn't been freed.
 pub spec fn LocalHeap.is_in_use(self, id: SlotId) -> Bool { @graph.is_listed(@ids, id) }
 
+// Returns whether this site's users reach the slot by the links in this heap. It ignores labels.
+pub spec fn LocalHeap.users_reach(self, id: SlotId) -> Bool {
+  any path: List<SlotId> { @graph.is_path_from_users(path) and path.last() == id }
+}
+
+spec fn Graph.is_path_from_users(self, path: [SlotId]) -> Bool {
+  path.first() is some(start)
+    and @slots.get(Int(start)) is some(slot)
+    and slot.user_links > 0
+    and every i in 1..path.size { @has_link(path[i - 1], path[i]) }
+}
+
+// Until the next change, a collection's marks cover everything that the users reach.
+pub proof fn marks_are_complete<Place: Copy>(heap: LocalHeap<Place>, id: SlotId) {
+  require not heap.has_changed()
+  claim if heap.users_reach(id) { heap.is_in_use(id) and heap.slot(id).label == local }
+
+  prove every path: List<SlotId> {
+    if heap.graph.is_path_from_users(path) { heap.graph.standing(path[path.size - 1]) == 2 }
+  } by {
+    path_is_marked(heap, path, path.size - 1)
+  }
+}
+
+proof fn path_is_marked<Place: Copy>(heap: LocalHeap<Place>, path: [SlotId], at: Int) {
+  require not heap.has_changed(), heap.graph.is_path_from_users(path), 0 <= at < path.size
+  claim heap.graph.standing(path[at]) == 2
+
+  if at > 0 { path_is_marked(heap, path, at - 1) }
+}
+
 // `traced` has every slot whose label may have changed.
 pub data Collection<Place> { traced: List<SlotId>, freed: List<(RecordId, Place)> }
 

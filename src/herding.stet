@@ -107,6 +107,7 @@ fn Site.destination(self, id: SlotId) -> SiteId? {
 // Returns the first record in line to leave, after dropping those whose calls no longer stand.
 fn Site.next_to_leave(edit self) -> (Time, SlotId, SiteId)? {
   claim if result is some((_, id, to)) { to > @id and @heap.slot(id).label != local }
+  claim if result is some((_, id, _)) { @heap.is_in_use(id) }
 
   loop {
     (time, record) = try @herd.departures.peek()
@@ -122,8 +123,12 @@ fn Site.next_to_leave(edit self) -> (Time, SlotId, SiteId)? {
 
 // All the records go before any of their links, so that a link between two of them needs no loan.
 fn Site.ship_due(edit self, beat: Beat) {
+  proved require not @heap.has_changed()
+
   var leavers = List<(SlotId, SiteId)>()
   while @next_to_leave() is some((time, id, to)) and time <= beat.now {
+    invariant not @heap.has_changed()
+
     @depart(id, to)
     @update_label(id, beat)
     leavers.push((id, to))

@@ -10,9 +10,12 @@ fn Site.depart(edit self, id: SlotId, to: SiteId) {
   // Migration only goes upward, and leaves alone what this site's users reach.
   proved require to > @id
   proved require @heap.slot(id).label != local
+  proved require @heap.is_in_use(id) and not @heap.has_changed()  // So that label is up to date.
+  claim not @heap.has_changed()
 
   record = @heap.slot(id).record
   @heap.set_place(id, :away(Exit { site: to, kind: :note }))
+  proof marks_are_complete(@heap, id)
   @send(to, :move(record))
   for holder in copy @heap.slot(id).holders {
     if holder.site != to { @send(to, :refer(record, holder.site)) }

@@ -5,7 +5,7 @@
 // until every count is released.
 part herding, migration, pacing
 
-import ./heap { LocalHeap, Slot, SlotId }
+import ./heap { LocalHeap, Slot, SlotId, marks_are_complete }
 import ./ids { RecordId, SiteId, Source, Time, earlier }
 import ./label { Crossing, Hops, Label, Probe, local }
 import ./message { Message, Read, Target }
@@ -160,6 +160,11 @@ fn Site.update_label(edit self, id: SlotId, beat: Beat) {
 }
 
 fn Site.send(edit self, to: SiteId, take message: Message) {
+  // A record only goes upward, and never while links inside this site lead to it from its users.
+  proved require if message is :move(record) {
+    to > @id and @heap.find(record) is some(id) and not @heap.users_reach(id)
+  }
+
   @outbox.get_or_insert(to, []).push(message)
 }
 
