@@ -58,6 +58,9 @@ pub type LocalHeap<Place: Copy> {
   claim has_no_repeats(@vacant) and every id in @vacant {
     Int(id) < @graph.slots.size and not @graph.is_listed(@ids, id)
   }
+  claim every method except [add, set_place, hold, release, collect] {
+    @has_same_accounts(old self)
+  }
 
 spec fn has_no_repeats<T: Exact>(items: [T]) -> Bool {
   every j in 0..items.size {
@@ -71,6 +74,37 @@ spec fn Graph.is_listed(self, ids: Map<RecordId, SlotId>, id: SlotId) -> Bool {
 
 // Returns whether the slot exists, and hasn't been freed.
 pub spec fn LocalHeap.is_in_use(self, id: SlotId) -> Bool { @graph.is_listed(@ids, id) }
+
+pub spec fn LocalHeap.place_of(self, record: RecordId) -> Place? {
+  @graph.slots.get(Int(try @ids.get(record)))?.place
+}
+
+// Returns how many references to the record's slot `site` has been given, and hasn't released.
+pub spec fn LocalHeap.given(self, record: RecordId, site: SiteId) -> Int {
+  if @ids.get(record) is some(id) and @graph.slots.get(Int(id)) is some(slot) {
+    count_for(slot.holders, site)
+  } else {
+    0
+  }
+}
+
+spec fn count_for(holders: [Holder], site: SiteId) -> Int {
+  holders.sum(holder => if holder.site == site { holder.count } else { 0 })
+}
+
+// Both heaps have the same slots for the same records, with the same places and counts.
+pub spec fn LocalHeap.has_same_accounts(self, before: LocalHeap<Place>) -> Bool {
+  @has_same_slots(before) and every record: RecordId {
+    identical(@place_of(record), before.place_of(record))
+      and every site: SiteId { @given(record, site) == before.given(record, site) }
+  }
+}
+
+pub spec fn LocalHeap.has_same_slots(self, before: LocalHeap<Place>) -> Bool {
+  identical(@ids, before.ids)
+    and @graph.slots.size == before.graph.slots.size
+    and every at, slot in @graph.slots { slot.record == before.graph.slots[at].record }
+}
 
 // Returns whether this site's users reach the slot by the links in this heap. It ignores labels.
 pub spec fn LocalHeap.users_reach(self, id: SlotId) -> Bool {
@@ -111,11 +145,25 @@ pub fn LocalHeap.find(self, record: RecordId) -> SlotId? { @ids.get(record) }
 pub fn LocalHeap.slot(self, id: SlotId) -> read Slot<Place> { @graph.slots[id] }
 pub fn LocalHeap.has_changed(self) -> Bool { not @stale.is_empty() }
 
-pub fn LocalHeap.set_place(edit self, id: SlotId, take place: Place) { id.place = place }
+pub fn LocalHeap.set_place(edit self, id: SlotId, take place: Place) {
+  claim @has_same_slots(old self)
+  claim every record: RecordId {
+    identical(
+      @place_of(record),
+      if @find(record) == id { some(place) } else { (old self).place_of(record) },
+    ) and every site: SiteId { @given(record, site) == (old self).given(record, site) }
+  }
+
+  id.place = place
+}
 
 // The next collection frees the new slot, unless something refers to it by then.
 pub fn LocalHeap.add(edit self, record: RecordId, take place: Place) -> SlotId {
-  claim @is_in_use(result)
+  claim @is_in_use(result) and @find(record) == result and (old self).find(record) is none
+  claim every each: RecordId {
+    identical(@place_of(each), if each == record { some(place) } else { (old self).place_of(each) })
+      and every site: SiteId { @given(each, site) == (old self).given(each, site) }
+  }
 
   slot = Slot { record, place }
   id = @vacant.pop() else SlotId(@graph.slots.size)
@@ -173,14 +221,34 @@ pub fn LocalHeap.unlink(edit self, from: SlotId, to: SlotId) {
 
 // Removes all of a slot's links, and returns their targets.
 pub fn LocalHeap.take_links(edit self, from: SlotId) -> List<SlotId> {
+  claim every target in result { @is_in_use(target) }
+
   targets = from.links.map(link => link.slot)
   @graph.detach_all(from)
   for target in targets { @lose(target, from.label) }
   targets
 }
 
+// The count of the references that `holder` has to the slot has changed by this much, and no other.
+pub spec fn LocalHeap.has_counted(
+  self,
+  before: LocalHeap<Place>,
+  id: SlotId,
+  holder: SiteId,
+  change: Int,
+) -> Bool {
+  @has_same_slots(before) and every record: RecordId {
+    identical(@place_of(record), before.place_of(record)) and every site: SiteId {
+      @given(record, site) - before.given(record, site)
+        == if @ids.get(record) == id and site == holder { change } else { 0 }
+    }
+  }
+}
+
 // Counts one more reference that `site` holds. The label is only used if it held none before.
 pub fn LocalHeap.hold(edit self, id: SlotId, site: SiteId, label: Label) {
+  claim @has_counted(old self, id, site, 1)
+
   if edit id.holders.first_where(holder => holder.site == site) is some(holder) {
     holder.count += 1
     return
@@ -191,6 +259,8 @@ pub fn LocalHeap.hold(edit self, id: SlotId, site: SiteId, label: Label) {
 }
 
 pub fn LocalHeap.release(edit self, id: SlotId, site: SiteId, count: Int) {
+  claim @has_counted(old self, id, site, -count)
+
   at = @graph.slots[id].holder_position(site)
   if count > id.holders[at].count { panic("a site only releases what it was given") }
   id.holders[at].count -= count
@@ -209,6 +279,21 @@ fn Slot.holder_position(self, site: SiteId) -> Size {
 
 pub fn LocalHeap.collect(edit self) -> Collection<Place> {
   claim not @has_changed()
+
+  // It changes no count, and reports each slot that it frees, once.
+  claim every record: RecordId {
+    every site: SiteId { @given(record, site) == (old self).given(record, site) }
+  }
+
+  claim has_no_repeats(result.freed.map(each => each.0))
+  claim every (record, place) in result.freed {
+    identical((old self).place_of(record), some(place)) and @place_of(record) is none
+  }
+
+  claim every record: RecordId {
+    identical(@place_of(record), (old self).place_of(record))
+      or any each in result.freed { each.0 == record }
+  }
 
   // It keeps a slot that a user links to, that another site holds, or that a kept slot links to.
   claim every id: SlotId {
@@ -260,6 +345,15 @@ pub fn LocalHeap.collect(edit self) -> Collection<Place> {
 
     invariant has_no_repeats(@vacant) and every each in @vacant {
       Int(each) < @graph.slots.size and not @graph.is_listed(@ids, each)
+    }
+
+    invariant has_no_repeats(freed.map(each => each.0))
+    invariant every (record, place) in freed {
+      identical((old self).place_of(record), some(place)) and not @ids.has(record)
+    }
+
+    invariant every record, _ in old @ids {
+      @ids.has(record) or any each in freed { each.0 == record }
     }
 
     if not id.is_stale { continue }
