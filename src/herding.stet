@@ -107,7 +107,7 @@ fn Site.destination(self, id: SlotId) -> SiteId? {
 // Returns the first record in line to leave, after dropping those whose calls no longer stand.
 fn Site.next_to_leave(edit self) -> (Time, SlotId, SiteId)? {
   claim if result is some((_, id, to)) { to > @id and @heap.slot(id).label != local }
-  claim if result is some((_, id, _)) { @heap.is_in_use(id) }
+  claim if result is some((_, id, _)) { @heap.is_in_use(id) and @heap.slot(id).place is :here }
 
   loop {
     (time, record) = try @herd.departures.peek()

@@ -32,3 +32,29 @@ pub fn Message.overhead(self) -> Int {
     :move(_) | :grant(_) => 5
   }
 }
+
+// The references to the sender's slot for this record that the message hands to its receiver.
+pub spec fn Message.gives(self, record: RecordId) -> Int {
+  match self {
+    :grant(about) | :link(_, about, :lent) => Int(about == record)
+    else => 0
+  }
+}
+
+// The references to the receiver's slot that it hands back. A move is a release in reverse: the
+// sender's note counts its reference before the new home does.
+pub spec fn Message.releases(self, record: RecordId) -> Int {
+  match self {
+    :release(about, count) if about == record => count
+    :move(about) if about == record => -1
+    else => 0
+  }
+}
+
+pub spec fn given_by(messages: [Message], record: RecordId) -> Int {
+  messages.sum(message => message.gives(record))
+}
+
+pub spec fn released_by(messages: [Message], record: RecordId) -> Int {
+  messages.sum(message => message.releases(record))
+}

@@ -11,6 +11,7 @@ fn Site.depart(edit self, id: SlotId, to: SiteId) {
   proved require to > @id
   proved require @heap.slot(id).label != local
   proved require @heap.is_in_use(id) and not @heap.has_changed()  // So that label is up to date.
+  proved require @heap.slot(id).place is :here
   claim not @heap.has_changed()
 
   record = @heap.slot(id).record
@@ -57,6 +58,8 @@ fn Site.retire_note(edit self, id: SlotId) -> Bool {
 }
 
 fn Site.admit(edit self, record: RecordId, from: SiteId) {
+  claim @has_booked(old self, from, :move(record))
+
   id = @heap.find(record) else @heap.add(record, :here)
   if @heap.slot(id).place is :away(exit) { @send(exit.site, :release(record, exit.count)) }
   @heap.set_place(id, :here)
@@ -69,12 +72,16 @@ fn Site.admit(edit self, record: RecordId, from: SiteId) {
 }
 
 fn Site.admit_link(edit self, record: RecordId, to: RecordId, target: Target, from: SiteId) {
+  claim @has_booked(old self, from, :link(record, to, target))
+
   if target is :lent { @accept_loan(to, from) }
   @link(:record(record), to)
 }
 
 // A loan never replaces a reference that we have, or two sites could end up relaying to each other.
 fn Site.accept_loan(edit self, record: RecordId, from: SiteId) {
+  claim @has_booked(old self, from, :grant(record))
+
   id = @heap.find(record) else {
     _ = @heap.add(record, :away(Exit { site: from, kind: :relay }))
     @send(from, :refer(record, @id))
@@ -99,6 +106,8 @@ fn Site.refer(edit self, record: RecordId, holder: SiteId) {
 }
 
 fn Site.accept_grant(edit self, record: RecordId, from: SiteId) {
+  claim @has_booked(old self, from, :grant(record))
+
   if @heap.find(record) is some(id)
       and @heap.slot(id).place is :away(before)
       and before.after_grant(from) is some(exit) {

@@ -3,12 +3,12 @@
 // A reference to another site is counted at both ends. The holder releases its count once a
 // collection finds that nothing here needs the reference, and the slot at the other end stays
 // until every count is released.
-part herding, migration, pacing
+part accounts, herding, migration, pacing
 
 import ./heap { LocalHeap, Slot, SlotId, marks_are_complete }
 import ./ids { RecordId, SiteId, Source, Time, earlier }
 import ./label { Crossing, Hops, Label, Probe, local }
-import ./message { Message, Read, Target }
+import ./message { Message, Read, Target, given_by, released_by }
 
 // Where a record that isn't here can be found.
 data Exit {
@@ -40,6 +40,18 @@ pub type Site {
   served: List<Read> = [],
   outbox: Map<SiteId, List<Message>> = Map(),
 }
+  // Whatever a site does by itself, it sends word of each reference that it gives or gives up.
+  claim every method except [
+    send,
+    take_outbox,
+    export_record,
+    import_record,
+    receive,
+    admit,
+    admit_link,
+    accept_loan,
+    accept_grant,
+  ] { @has_same_balances(old self) }
 
 pub fn Site.new(id: SiteId, horizon: Hops, patience: Hops) -> Site {
   Site { id, horizon, patience }
@@ -64,10 +76,14 @@ pub fn Site.create(edit self, record: RecordId) { _ = @heap.add(record, :here) }
 // With `import_record` at the holder, this sets up a reference for a link in the script. A user has
 // just handled the record, so it starts out as near.
 pub fn Site.export_record(edit self, record: RecordId, holder: SiteId) {
+  claim @has_booked(old self, holder, :release(record, -1))  // A release in reverse.
+
   @heap.hold(@slot_id(record), holder, :near(1))
 }
 
 pub fn Site.import_record(edit self, record: RecordId, home: SiteId) {
+  claim @has_booked(old self, home, :grant(record))
+
   _ = @heap.add(record, :away(Exit { site: home, kind: :direct }))
 }
 
@@ -102,6 +118,8 @@ pub fn Site.read(edit self, request: Read) {
 }
 
 pub fn Site.receive(edit self, from: SiteId, message: Message) {
+  claim @has_booked(old self, from, message)
+
   match message {
     :read(request) => @read(request)
     :label(record, label) => {
@@ -125,7 +143,20 @@ pub fn Site.receive(edit self, from: SiteId, message: Message) {
 pub fn Site.collect(edit self, beat: Beat) -> Sweep {
   collection = @heap.collect()
   var sweep = Sweep {}
-  for (record, place) in collection.freed {
+  for done, (record, place) in collection.freed {
+    invariant every each: RecordId {
+      every site: SiteId {
+        @credit(each, site) == (old self).credit(each, site)
+          and @debt(each, site)
+            == (old self).debt(each, site)
+              - (if any i in done..collection.freed.size { collection.freed[i].0 == each } {
+                count_at((old self).heap.place_of(each), site)
+              } else {
+                0
+              })
+      }
+    }
+
     @herd.calls.swap_remove(record)
     @pacing.quiet_until.swap_remove(record)
     match place {
@@ -163,6 +194,19 @@ fn Site.send(edit self, to: SiteId, take message: Message) {
   // A record only goes upward, and never while links inside this site lead to it from its users.
   proved require if message is :move(record) {
     to > @id and @heap.find(record) is some(id) and not @heap.users_reach(id)
+  }
+
+  claim every site: SiteId {
+    @mail_to(site) == (old self).mail_to(site) + (if site == to { [message] } else { [] })
+  }
+
+  claim every record: RecordId {
+    every site: SiteId {
+      @credit(record, site)
+          == (old self).credit(record, site) - (if site == to { message.gives(record) } else { 0 })
+        and @debt(record, site)
+          == (old self).debt(record, site) + (if site == to { message.releases(record) } else { 0 })
+    }
   }
 
   @outbox.get_or_insert(to, []).push(message)
