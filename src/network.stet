@@ -53,6 +53,8 @@ spec fn last_arrival(wires: Map<SiteId, Map<SiteId, Wire>>, from: SiteId, to: Si
   }
 }
 
+pub spec fn Network.in_flight(self) -> [Packet<T>] { @packets.items() }
+
 pub fn Network.new(default_delay: Ticks) -> Network<T> { Network { default_delay } }
 
 // Sets the delay in both directions, for the packets that are sent from now on.

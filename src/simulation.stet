@@ -2,7 +2,7 @@
 import ./census { Census }
 import ./ids { RecordId, SiteId, Source, Ticks, Time, earlier }
 import ./label { Hops }
-import ./message { Message, Read }
+import ./message { Message, Read, given_by, released_by }
 import ./network { Network }
 import ./scenario { Change, Mistake, Scenario, Step }
 import ./site { Beat, Site, Sweep }
@@ -40,6 +40,29 @@ pub type Simulation {
   pub readonly events: List<Event> = [],  // What happened in the last call of `advance`.
   pub readonly traffic: Traffic = Traffic {},
 }
+  // The two ends of every reference agree on its count, once what's on the wire is added in.
+  claim every reference: Reference { discrepancy(@sites, @network, reference) == 0 }
+
+// What `holder` has of the slot that `host` keeps for a record.
+data Reference { record: RecordId, holder: SiteId, host: SiteId }
+
+// Returns how many the host counts, beyond those that are held or are on their way there or back.
+spec fn discrepancy(sites: [Site], network: Network<List<Message>>, reference: Reference) -> Int {
+  Reference { record, holder, host } = reference
+  if Int(holder) >= sites.size or Int(host) >= sites.size { return 0 }
+  sites[Int(host)].credit(record, holder)
+    - sites[Int(holder)].debt(record, host)
+    - network.in_flight().sum(packet => reference.count_in(packet.from, packet.to, packet.contents))
+}
+
+spec fn Reference.count_in(self, from: SiteId, to: SiteId, messages: [Message]) -> Int {
+  (if from == @host and to == @holder { given_by(messages, @record) } else { 0 })
+    + (if from == @holder and to == @host { released_by(messages, @record) } else { 0 })
+}
+
+spec fn Reference.is_among(self, sites: [Site]) -> Bool {
+  Int(@holder) < sites.size and Int(@host) < sites.size
+}
 
 pub fn Simulation.new(scenario: Scenario, settings: Settings) -> Simulation {
   Simulation {
@@ -75,13 +98,20 @@ fn Simulation.site(self, id: SiteId) -> edit Site { @sites[Int(id)] }
 
 fn Simulation.deliver(edit self) {
   packet = @network.take_next() else panic("a packet is due")
-  for message in packet.contents {
+  for done, message in packet.contents {
+    invariant every reference: Reference {
+      if reference.is_among(@sites) {
+        discrepancy(@sites, @network, reference)
+          == reference.count_in(packet.from, packet.to, packet.contents[done..])
+      }
+    }
+
     if message is :move(record) {
       @census.settle(record, packet.to)
       if @awaited == record { @awaited = none }
     }
 
-    @site(packet.to).receive(packet.from, message)
+    @sites[Int(packet.to)].receive(packet.from, message)
   }
 
   @follow_up(packet.to)
@@ -117,7 +147,22 @@ fn Simulation.follow_up(edit self, id: SiteId) {
     @events.push(:served(request, id))
   }
 
-  for (to, messages) in take @site(id).take_outbox().into_list() {
+  spec sender = @sites[Int(id)]
+  mail = @site(id).take_outbox().into_list()
+  spec all_mail = mail
+  for done, (to, messages) in take mail {
+    invariant every reference: Reference {
+      if reference.is_among(@sites) {
+        spec other = if id == reference.host { reference.holder } else { reference.host }
+        discrepancy(@sites, @network, reference)
+          == if any i in done..all_mail.size { all_mail[i].0 == other } {
+            reference.count_in(id, other, sender.mail_to(other))
+          } else {
+            0
+          }
+      }
+    }
+
     @traffic.messages += messages.size
     for message in messages {
       @traffic.overhead_bytes += message.overhead()
@@ -183,7 +228,7 @@ fn Simulation.apply(edit self, step: Step) {
       (holder, home) = (@locate(from, step), @locate(:record(to), step))
       if not @site(holder).knows(to) {
         @site(home).export_record(to, holder)
-        @site(holder).import_record(to, home)
+        @sites[Int(holder)].import_record(to, home)
         @follow_up(home)
       }
 

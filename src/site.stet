@@ -54,6 +54,12 @@ pub type Site {
   ] { @has_same_balances(old self) }
 
 pub fn Site.new(id: SiteId, horizon: Hops, patience: Hops) -> Site {
+  claim every record: RecordId {
+    every site: SiteId {
+      result.credit(record, site) == 0 and result.debt(record, site) == 0
+    }
+  }
+
   Site { id, horizon, patience }
 }
 
@@ -66,7 +72,11 @@ pub fn Site.next_work(edit self, now: Time) -> Time? {
 }
 
 // Returns the messages to send, by their destination.
-pub fn Site.take_outbox(edit self) -> Map<SiteId, List<Message>> { replace(edit @outbox, Map()) }
+pub fn Site.take_outbox(edit self) -> Map<SiteId, List<Message>> {
+  claim identical(@heap, old @heap) and @outbox.is_empty() and identical(result, old @outbox)
+
+  replace(edit @outbox, Map())
+}
 
 // Returns the reads that have found their record here.
 pub fn Site.take_served(edit self) -> List<Read> { @served.take() }
