@@ -18,6 +18,10 @@ spec fn count_at(place: Place?, host: SiteId) -> Int {
   if place is some(:away(exit)) and exit.site == host { exit.count } else { 0 }
 }
 
+pub spec fn Site.refers_to(self, record: RecordId, host: SiteId) -> Bool {
+  @heap.place_of(record) is some(:away(exit)) and exit.site == host
+}
+
 pub spec fn Site.mail_to(self, site: SiteId) -> [Message] { @outbox.get(site) else [] }
 
 pub spec fn Site.has_same_balances(self, before: Site) -> Bool {

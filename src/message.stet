@@ -5,10 +5,13 @@ import ./label { Label, Probe }
 // A user's request to follow a link. `crossings` counts the wires that it has been down.
 pub data Read { from: Source, record: RecordId, crossings: u32 = 0 }
 
+// A number of references.
+pub type Count = Int where it >= 1
+
 pub type Message =
   | read(Read)
   | label(RecordId, Label)  // My reference to your record now has this label.
-  | release(RecordId, Int)  // I give up this many references to your record.
+  | release(RecordId, Count)  // I give up this many references to your record.
   | summons(RecordId, Probe, Time)  // Your reference is on this probe's loop, which leaves then.
   | move(RecordId)  // This record is now yours, and I hold one reference to it.
   | link(RecordId, RecordId, Target)  // A link of a record that moves in this same packet.
@@ -52,9 +55,13 @@ pub spec fn Message.releases(self, record: RecordId) -> Int {
 }
 
 pub spec fn given_by(messages: [Message], record: RecordId) -> Int {
+  claim result >= 0
+
   messages.sum(message => message.gives(record))
 }
 
 pub spec fn released_by(messages: [Message], record: RecordId) -> Int {
+  claim result >= 0 or messages.has(:move(record))
+
   messages.sum(message => message.releases(record))
 }

@@ -64,6 +64,21 @@ spec fn Reference.is_among(self, sites: [Site]) -> Bool {
   Int(@holder) < sites.size and Int(@host) < sites.size
 }
 
+// A record, or the note that it left, stays as long as another site's reference leads there. The
+// only reference that has nothing at its far end is a note whose record hasn't arrived yet.
+pub proof fn no_reference_dangles(run: Simulation, record: RecordId, holder: SiteId, host: SiteId) {
+  require Int(holder) < run.sites.size, Int(host) < run.sites.size
+  require run.sites[Int(holder)].refers_to(record, host)
+
+  claim run.sites[Int(host)].knows(record)
+    or run.sites[Int(holder)].mail_to(host).has(:move(record))
+    or any packet in run.network.in_flight() {
+      packet.from == holder and packet.to == host and packet.contents.has(:move(record))
+    }
+
+  prove discrepancy(run.sites, run.network, Reference { record, holder, host }) == 0
+}
+
 pub fn Simulation.new(scenario: Scenario, settings: Settings) -> Simulation {
   Simulation {
     scenario,

@@ -8,13 +8,13 @@ part accounts, herding, migration, pacing
 import ./heap { LocalHeap, Slot, SlotId, marks_are_complete }
 import ./ids { RecordId, SiteId, Source, Time, earlier }
 import ./label { Crossing, Hops, Label, Probe, local }
-import ./message { Message, Read, Target, given_by, released_by }
+import ./message { Count, Message, Read, Target, given_by, released_by }
 
 // Where a record that isn't here can be found.
 data Exit {
   site: SiteId,
   kind: ExitKind,
-  count: Int = 1,           // The references that we have from that site.
+  count: Count = 1,         // The references that we have from that site.
   label: Label = :unheard,  // The label that we've sent it, or are waiting to send.
 }
 
@@ -86,7 +86,7 @@ pub fn Site.create(edit self, record: RecordId) { _ = @heap.add(record, :here) }
 // With `import_record` at the holder, this sets up a reference for a link in the script. A user has
 // just handled the record, so it starts out as near.
 pub fn Site.export_record(edit self, record: RecordId, holder: SiteId) {
-  claim @has_booked(old self, holder, :release(record, -1))  // A release in reverse.
+  claim @has_booked(old self, holder, :move(record))  // The holder has one more, as after a move.
 
   @heap.hold(@slot_id(record), holder, :near(1))
 }
