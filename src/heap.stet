@@ -125,16 +125,7 @@ pub proof fn marks_are_complete<Place: Copy>(heap: LocalHeap<Place>, id: SlotId)
 
   prove every path: List<SlotId> {
     if heap.graph.is_path_from_users(path) { heap.graph.standing(path[path.size - 1]) == 2 }
-  } by {
-    path_is_marked(heap, path, path.size - 1)
   }
-}
-
-proof fn path_is_marked<Place: Copy>(heap: LocalHeap<Place>, path: [SlotId], at: Int) {
-  require not heap.has_changed(), heap.graph.is_path_from_users(path), 0 <= at < path.size
-  claim heap.graph.standing(path[at]) == 2
-
-  if at > 0 { path_is_marked(heap, path, at - 1) }
 }
 
 // `traced` has every slot whose label may have changed.
@@ -375,11 +366,7 @@ fn LocalHeap.spread_staleness(edit self) {
     invariant @graph.is_relabeled(old @graph) and identical(@ids, old @ids)
 
     id = @stale[next]
-    for at in 0..id.links.size {
-      invariant @graph.is_relabeled(old @graph) and identical(@ids, old @ids)
-
-      @lose(id.links[at].slot, id.label)
-    }
+    for at in 0..id.links.size { @lose(id.links[at].slot, id.label) }
 
     next += 1
   }

@@ -127,8 +127,6 @@ fn Site.ship_due(edit self, beat: Beat) {
 
   var leavers = List<(SlotId, SiteId)>()
   while @next_to_leave() is some((time, id, to)) and time <= beat.now {
-    invariant not @heap.has_changed()
-
     @depart(id, to)
     @update_label(id, beat)
     leavers.push((id, to))

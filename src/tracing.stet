@@ -157,7 +157,6 @@ fn Graph.trace(edit self, region: [SlotId]) -> List<SlotId> {
 
   for done, (id, label) in seeds {
     invariant @is_relabeled(old self)
-    invariant every each: SlotId { @standing(each) >= (old self).standing(each) }
     invariant every each: SlotId {
       if @standing(each) > 0 { (old self).standing(each) > 0 or region.has(each) }
     }
@@ -189,16 +188,11 @@ fn Graph.label_from_outside(self, id: SlotId) -> Label? {
   if id.user_links > 0 { return local }
 
   var best: Label? = none
-  for done, holder in id.holders {
-    invariant done == 0 or best is not none
-
-    best = stronger(holder.label, best)
-  }
+  for holder in id.holders { best = stronger(holder.label, best) }
 
   for done, referrer in id.referrers {
     spec so_far = if best is some(label) { standing_of(label) } else { 0 }
 
-    invariant @slots[id].holders.is_empty() or best is not none
     invariant every i in 0..done { so_far >= @standing(@slots[id].referrers[i].slot) }
 
     if not referrer.slot.is_stale { best = stronger(referrer.slot.label, best) }
@@ -243,15 +237,15 @@ fn Graph.flood(edit self, start: SlotId, label: Label, edit traced: List<SlotId>
   while next < traced.size {
     invariant @is_relabeled(old self) and @standing(start) >= standing_of(label)
     invariant @has_spread(old self, start, label)
+
+    // Each slot that has risen has passed the label on, or is still in line to.
     invariant every from: SlotId {
       @is_passed_on(old self, from) or any i in next..traced.size { traced[i] == from }
     }
 
     id = traced[next]
     for at in 0..id.links.size {
-      invariant @is_relabeled(old self) and @standing(start) >= standing_of(label)
       invariant @has_spread(old self, start, label)
-      invariant next < traced.size and traced[next] == id
       invariant every from: SlotId {
         @is_passed_on(old self, from) or any i in next..traced.size { traced[i] == from }
       }
