@@ -2,7 +2,7 @@
 // sites reach, gives each survivor the strongest label that reaches it, and frees the rest.
 //
 // A collection has the result of a full trace, but only visits the part that a change could affect.
-part tracing
+part heap_terms, tracing
 
 import ./ids { RecordId, SiteId }
 import ./label { Label, local }
@@ -37,7 +37,9 @@ pub type LocalHeap<Place: Copy> {
   vacant: List<SlotId> = [],
   stale: List<SlotId> = [],
 }
+  // What the users reach is marked, or will be by the next collection.
   claim @graph.is_marking_sound()
+  // `ids` lists the slots in use, each under its own record.
   claim every record, id in @ids { @graph.slots.get(Int(id))?.record == record }
   // No link dangles, and a slot that's been freed has no links.
   claim every from: SlotId {
@@ -45,6 +47,7 @@ pub type LocalHeap<Place: Copy> {
       if @graph.has_link(from, to) { @graph.is_listed(@ids, from) and @graph.is_listed(@ids, to) }
     }
   }
+  // `stale` lists the stale slots in use. One that's been freed stays stale, so it's never listed.
   claim every id: SlotId {
     if @graph.slots.get(Int(id)) is some(slot) {
       if @graph.is_listed(@ids, id) {
@@ -55,78 +58,14 @@ pub type LocalHeap<Place: Copy> {
     }
   }
   claim has_no_repeats(@stale) and every id in @stale { @graph.is_listed(@ids, id) }
+  // A slot is only used again once it's free.
   claim has_no_repeats(@vacant) and every id in @vacant {
     Int(id) < @graph.slots.size and not @graph.is_listed(@ids, id)
   }
+  // These five say for themselves which places and counts they change.
   claim every method except [add, set_place, hold, release, collect] {
     @has_same_accounts(old self)
   }
-
-spec fn has_no_repeats<T: Exact>(items: [T]) -> Bool {
-  every j in 0..items.size {
-    every i in 0..j { not identical(items[i], items[j]) }
-  }
-}
-
-spec fn Graph.is_listed(self, ids: Map<RecordId, SlotId>, id: SlotId) -> Bool {
-  @slots.get(Int(id)) is some(slot) and ids.get(slot.record) == id
-}
-
-// Returns whether the slot exists, and hasn't been freed.
-pub spec fn LocalHeap.is_in_use(self, id: SlotId) -> Bool { @graph.is_listed(@ids, id) }
-
-pub spec fn LocalHeap.place_of(self, record: RecordId) -> Place? {
-  @graph.slots.get(Int(try @ids.get(record)))?.place
-}
-
-// Returns how many references to the record's slot `site` has been given, and hasn't released.
-pub spec fn LocalHeap.given(self, record: RecordId, site: SiteId) -> Int {
-  if @ids.get(record) is some(id) and @graph.slots.get(Int(id)) is some(slot) {
-    count_for(slot.holders, site)
-  } else {
-    0
-  }
-}
-
-spec fn count_for(holders: [Holder], site: SiteId) -> Int {
-  holders.sum(holder => if holder.site == site { holder.count } else { 0 })
-}
-
-// Both heaps have the same slots for the same records, with the same places and counts.
-pub spec fn LocalHeap.has_same_accounts(self, before: LocalHeap<Place>) -> Bool {
-  @has_same_slots(before) and every record: RecordId {
-    identical(@place_of(record), before.place_of(record))
-      and every site: SiteId { @given(record, site) == before.given(record, site) }
-  }
-}
-
-pub spec fn LocalHeap.has_same_slots(self, before: LocalHeap<Place>) -> Bool {
-  identical(@ids, before.ids)
-    and @graph.slots.size == before.graph.slots.size
-    and every at, slot in @graph.slots { slot.record == before.graph.slots[at].record }
-}
-
-// Returns whether this site's users reach the slot by the links in this heap. It ignores labels.
-pub spec fn LocalHeap.users_reach(self, id: SlotId) -> Bool {
-  any path: List<SlotId> { @graph.is_path_from_users(path) and path.last() == id }
-}
-
-spec fn Graph.is_path_from_users(self, path: [SlotId]) -> Bool {
-  path.first() is some(start)
-    and @slots.get(Int(start)) is some(slot)
-    and slot.user_links > 0
-    and every i in 1..path.size { @has_link(path[i - 1], path[i]) }
-}
-
-// Until the next change, a collection's marks cover everything that the users reach.
-pub proof fn marks_are_complete<Place: Copy>(heap: LocalHeap<Place>, id: SlotId) {
-  require not heap.has_changed()
-  claim if heap.users_reach(id) { heap.is_in_use(id) and heap.slot(id).label == local }
-
-  prove every path: List<SlotId> {
-    if heap.graph.is_path_from_users(path) { heap.graph.standing(path[path.size - 1]) == 2 }
-  }
-}
 
 // `traced` has every slot whose label may have changed.
 pub data Collection<Place> { traced: List<SlotId>, freed: List<(RecordId, Place)> }
@@ -220,22 +159,6 @@ pub fn LocalHeap.take_links(edit self, from: SlotId) -> List<SlotId> {
   targets
 }
 
-// The count of the references that `holder` has to the slot has changed by this much, and no other.
-pub spec fn LocalHeap.has_counted(
-  self,
-  before: LocalHeap<Place>,
-  id: SlotId,
-  holder: SiteId,
-  change: Int,
-) -> Bool {
-  @has_same_slots(before) and every record: RecordId {
-    identical(@place_of(record), before.place_of(record)) and every site: SiteId {
-      @given(record, site) - before.given(record, site)
-        == if @ids.get(record) == id and site == holder { change } else { 0 }
-    }
-  }
-}
-
 // Counts one more reference that `site` holds. The label is only used if it held none before.
 pub fn LocalHeap.hold(edit self, id: SlotId, site: SiteId, label: Label) {
   claim @has_counted(old self, id, site, 1)
@@ -305,6 +228,8 @@ pub fn LocalHeap.collect(edit self) -> Collection<Place> {
   region = @stale.take()
   traced = @graph.trace(region)
   spec marked = @graph
+
+  // The trace has revived no freed slot, and has left stale only what no user or holder keeps.
   prove every id: SlotId {
     if (old self).is_in_use(id) and unmarked.standing(id) == 0 { region.has(id) }
   }
@@ -319,6 +244,7 @@ pub fn LocalHeap.collect(edit self) -> Collection<Place> {
 
   var freed = List<(RecordId, Place)>()
   for done, id in region {
+    // The stale slots before `done` are freed and reported, and nothing else has changed.
     invariant @graph.is_relinked(marked) and @stale.is_empty()
     invariant every record, each in @ids { (old self).ids.get(record) == each }
     invariant every each: SlotId {

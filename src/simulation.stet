@@ -114,6 +114,7 @@ fn Simulation.site(self, id: SiteId) -> edit Site { @sites[Int(id)] }
 fn Simulation.deliver(edit self) {
   packet = @network.take_next() else panic("a packet is due")
   for done, message in packet.contents {
+    // The counts are only out by the messages that are left in the packet.
     invariant every reference: Reference {
       if reference.is_among(@sites) {
         discrepancy(@sites, @network, reference)
@@ -166,6 +167,7 @@ fn Simulation.follow_up(edit self, id: SiteId) {
   mail = @site(id).take_outbox().into_list()
   spec all_mail = mail
   for done, (to, messages) in take mail {
+    // The counts are only out by the mail that's left the outbox, and isn't on the wire yet.
     invariant every reference: Reference {
       if reference.is_among(@sites) {
         spec other = if id == reference.host { reference.holder } else { reference.host }
@@ -243,6 +245,8 @@ fn Simulation.apply(edit self, step: Step) {
       (holder, home) = (@locate(from, step), @locate(:record(to), step))
       if not @site(holder).knows(to) {
         @site(home).export_record(to, holder)
+
+        // The counts disagree until this is done, so it can't go through a method of ours.
         @sites[Int(holder)].import_record(to, home)
         @follow_up(home)
       }

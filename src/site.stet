@@ -154,6 +154,7 @@ pub fn Site.collect(edit self, beat: Beat) -> Sweep {
   collection = @heap.collect()
   var sweep = Sweep {}
   for done, (record, place) in collection.freed {
+    // The debts are only short by the references that have been freed but not yet released.
     invariant every each: RecordId {
       every site: SiteId {
         @credit(each, site) == (old self).credit(each, site)

@@ -14,65 +14,6 @@ type Graph<Place: Copy> { slots: List<Slot<Place>> = [] }
     }
   }
 
-spec fn is_end(ends: [End], at: Int, slot: Int, twin: Int) -> Bool {
-  0 <= at < ends.size and Int(ends[at].slot) == slot and ends[at].twin == twin
-}
-
-spec fn Graph.has_link(self, from: SlotId, to: SlotId) -> Bool {
-  @slots.get(Int(from)) is some(slot) and any link in slot.links { link.slot == to }
-}
-
-// Nothing but links differs.
-spec fn Graph.is_relinked(self, before: Graph<Place>) -> Bool {
-  @slots.size == before.slots.size and every at, slot in @slots {
-    identical(slot, Slot { ..before.slots[at], links: slot.links, referrers: slot.referrers })
-  }
-}
-
-// Nothing but labels, and whether they're stale, differs.
-spec fn Graph.is_relabeled(self, before: Graph<Place>) -> Bool {
-  @slots.size == before.slots.size and every at, slot in @slots {
-    identical(slot, Slot {
-      ..before.slots[at],
-      label: slot.label,
-      is_stale: slot.is_stale,
-      has_gained: slot.has_gained,
-    })
-  }
-}
-
-// All that the proofs need to know of a label: a slot is stale (0), kept (1), or kept as one that
-// this site's users reach (2). A trace only raises it.
-spec fn Graph.standing(self, id: SlotId) -> Int {
-  if @slots.get(Int(id)) is some(slot) and not slot.is_stale { standing_of(slot.label) } else { 0 }
-}
-
-spec fn standing_of(label: Label) -> Int {
-  if label == local { 2 } else { 1 }
-}
-
-// Whatever the users reach in one step is marked, or the next trace will see that it should be.
-spec fn Graph.is_marking_sound(self) -> Bool {
-  every id: SlotId {
-    if @slots.get(Int(id)) is some(slot) and slot.user_links > 0 {
-      slot.label == local or slot.is_stale
-    }
-  }
-    and every from: SlotId {
-      every to: SlotId {
-        if @has_link(from, to) and @standing(from) == 2 {
-          @slots.get(Int(to)) is some(slot)
-            and (slot.label == local or (slot.is_stale and slot.has_gained))
-        }
-      }
-    }
-}
-
-// The slot has at least the standing that its own users and holders give it.
-spec fn Slot.is_due(self, standing: Int) -> Bool {
-  (@user_links <= 0 or standing == 2) and (@holders.is_empty() or standing > 0)
-}
-
 fn Graph.attach(edit self, from: SlotId, to: SlotId) {
   claim @is_relinked(old self)
   claim every a: SlotId {
@@ -135,6 +76,7 @@ fn Graph.trace(edit self, region: [SlotId]) -> List<SlotId> {
     if @standing(id) > 0 { (old self).standing(id) > 0 or region.has(id) }
   }
 
+  // Each slot ends with the standing that its users, its holders and its referrers give it.
   claim every id in region {
     @slots.get(Int(id)) is some(slot) and slot.is_due(@standing(id))
   }
@@ -206,24 +148,6 @@ fn Graph.label_from_outside(self, id: SlotId) -> Label? {
 
 fn stronger(label: Label, best: Label?) -> Label {
   if best is some(other) and other.beats(label) { other } else { label }
-}
-
-// Any slot whose standing has changed has risen to the label's, and is `start` or a link's target.
-spec fn Graph.has_spread(self, before: Graph<Place>, start: SlotId, label: Label) -> Bool {
-  every id: SlotId {
-    if @standing(id) != before.standing(id) {
-      before.standing(id) < @standing(id)
-        and @standing(id) == standing_of(label)
-        and (id == start or any from: SlotId { before.has_link(from, id) })
-    }
-  }
-}
-
-// If the slot's standing has risen, what it links to has as much.
-spec fn Graph.is_passed_on(self, before: Graph<Place>, from: SlotId) -> Bool {
-  @standing(from) == before.standing(from) or every to: SlotId {
-    if before.has_link(from, to) { @standing(to) >= @standing(from) }
-  }
 }
 
 // Labels all that `start` reaches, apart from what already has as strong a label.
