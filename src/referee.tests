@@ -5,7 +5,7 @@ import ./plain { Archive, random_lines, wide_lines }
 import ./report { Report }
 import ./scenario { Change, Mistake, Scenario, parse }
 import ./simulation { Event, Period, Settings, Simulation, View, view_of }
-import ./site { Site, next_hop, references_given, references_held }
+import ./site { Site, has_calls, next_hop, references_given, references_held }
 
 // Follows a run in the plain model, and checks the rules in NOTES.md at each event.
 type Referee {
@@ -72,6 +72,12 @@ fn Referee.see_event(edit self, input: Scenario, event: Event, view: View) {
     :note_dropped(record, site) => expect @notes.swap_remove((record, site)) is some(some(_))
     :script_waits(_) => {}
   }
+}
+
+// At rest, no site still takes a record to be on a loop, so the links removed so far stop counting.
+fn Referee.see_rest(edit self, view: View) {
+  expect not view.sites.any(site => has_calls(site))
+  @recent = @archive
 }
 
 // The two ends of a reference agree on its count, once what's on the wire is added in.
@@ -207,7 +213,7 @@ fn referee_run(input: Scenario, settings: Settings) -> ignorable Size {
       report.add(simulation.now, event, edit printed)
     }
 
-    if view.is_at_rest { referee.recent = referee.archive }
+    if view.is_at_rest { referee.see_rest(view) }
     check_counts(view)
     referee.check_routes(view)
     referee.check_notes(view, simulation.now, settings.period)

@@ -30,6 +30,8 @@ pub fn next_hop(site: Site, record: RecordId) -> SiteId? {
   if site.heap.slot(site.slot_id(record)).place is :away(exit) { exit.site } else { none }
 }
 
+pub fn has_calls(site: Site) -> Bool { not site.herd.calls.is_empty() }
+
 // Returns what the site has sent since the last call.
 fn Site.mail(edit self) -> List<(SiteId, Message)> {
   var mail = List<(SiteId, Message)>()
@@ -107,6 +109,18 @@ test "a note forwards until its last holder releases it, and so does a lent refe
   site.receive(high, :release(3, 1))
   expect site.collect_at(0) == Sweep { dropped_notes: [1] }
   expect site.mail() == [(high, :release(1, 1)), (mid, :release(3, 1))]
+}
+
+test "a note that no other site ever held goes at once, and leaves a reference for our own links" {
+  var site = low_site()
+  site.create(3)
+  site.link(:record(3), 1)
+  site.export_record(3, mid)
+  _ = site.collect_at(0)
+  id = site.slot_id(1)
+  site.depart(id, high)
+  site.send_links(id, high)
+  expect site.collect_at(10) == Sweep { dropped_notes: [1] } and next_hop(site, 1) == high
 }
 
 test "the new home grants its address, and trades a lent reference for a direct one" {
@@ -190,6 +204,25 @@ test "a suspect that's linked into a called loop joins it" {
   site.link(:record(3), 2)
   _ = site.collect_at(140)
   expect site.mail().has((high, :move(3)))
+}
+
+test "a suspect that links into two called loops joins the one whose probe it carries" {
+  var site = called_site(high_probe)
+  weaker = Probe { epoch: 0, site: mid, record: 8 }
+  site.import_record(4, mid)
+  for record in [3, 5] {
+    site.create(RecordId(record))
+    site.export_record(RecordId(record), mid)
+    site.receive(mid, :label(RecordId(record), :far(weaker, 0)))
+  }
+
+  site.link(:record(3), 4)
+  site.receive(mid, :summons(4, weaker, 130))
+  _ = site.collect_at(110)
+  site.link(:record(5), 2)
+  site.link(:record(5), 4)
+  _ = site.collect_at(130)
+  expect site.mail().has((mid, :move(5)))
 }
 
 test "a record that arrives where its reference was called goes on with the loop" {
