@@ -64,12 +64,14 @@ pub fn Network.set_delay(edit self, one: SiteId, other: SiteId, delay: Ticks) {
 }
 
 pub fn Network.send(edit self, now: Time, from: SiteId, to: SiteId, take contents: T) {
-  // The packet is added behind all the others, and none is lost.
+  // The packet is added behind all the others, is due no sooner than its delay, and none is lost.
   claim any packet in @packets.items() {
     packet.from == from
       and packet.to == to
       and identical(packet.contents, contents)
       and packet.serial == old @sent_count
+      and packet.arrival
+        >= now + ((old self).wires.get(from)?.get(to)?.delay else old @default_delay)
       and is_permutation(@packets.items(), (old @packets).items() + [packet])
   }
 
