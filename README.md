@@ -58,21 +58,43 @@ A site sees only its own heap and its messages.
 A million records in small loops on 16 sites take 15 to 20 seconds and 900 MB.
 
 ## What's checked
+The rules are numbered as in NOTES.md. A proof covers every run that doesn't panic.
+
 **Proved**
-- A site only ships a record to a higher-ranked site.
-- A site never ships a record that its collection marked as reached by its own users. The marking is
+- A site only ships a record to a higher-ranked site (rule 4).
+- A site never ships a record while links in its heap lead to it from its users (rule 2). That the
+  heap has just the links that the script made is only tested.
+- A collection never frees a record, a note or a reference that a user links to, that another site
+  holds, or that a surviving record at that site links to (rule 1). That it frees all the rest is
   only tested.
-- A site refuses a record's address if it knows of a higher, and so newer, home.
-- A packet is never timed to arrive before its link's delay, or before an earlier packet on that link.
-  Delivering packets by those times is only tested.
+- After every step, the two ends of every reference agree on its count, once the messages on their
+  way are added in. So a record or its note stays as long as another site's reference leads to it
+  (rules 1 and 5). That such references end at the record, that no read is still on its way when a
+  note goes, and that a note does go, aren't proved.
+- The network hands over each packet once, and after all those that were sent before it on its wire.
+  A packet is never due before its link's delay. Keeping the clock by those times is only tested.
+- The rule for a record's new address refuses it if a higher, and so newer, home is known. That a
+  site follows this rule is only tested.
 
 **Checked on every run,** which panics otherwise: nothing links to a reclaimed record, every message
 finds the record or note that it needs, and no garbage is left at the end.
 
 **Only tested**
-- Every rule in NOTES.md, against a plain model, on thousands of random scenarios in which users
-  change and read links while records move and delays change.
+- Rules 3, 6 and 7, and the rest of 1, 2 and 5. A referee (src/referee.tests) holds thousands of
+  random runs to all seven, against a plain model, while users change and read links, records move
+  and delays change. After every step it also compares the counts, follows every reference to its
+  record, and sees that each note goes within a period of its last use, and no sooner. The runs have
+  up to 12 sites and 100 records, and some use the default options.
 - A collection, which only visits what changed, against a full trace.
-- A plain ring ships the least that it could: each record that isn't at its highest site, once. Loops
-  that share records often do too, but some of their records may move more than once.
+- The bytes shipped. The least possible is each record that isn't at its loop's highest site, once.
+  These are results on the tests' samples, and not limits for every input:
+
+  | Dead structure | Ships |
+  |-|-|
+  | A plain ring | the least |
+  | A tree with parent links or a tangle, of up to 300 records on 16 sites | the least |
+  | A doubly linked list of up to 10 records | the least |
+  | A longer one, of up to 10,000 records on 50 sites | at most 1.6 times the least |
+
+  With more sites, a long list's records move more often: about twice each on 200 sites.
 - The parser, the report and the exit codes.
