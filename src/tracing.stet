@@ -160,7 +160,6 @@ fn Graph.flood(edit self, start: SlotId, label: Label, edit traced: List<SlotId>
   @offer(start, label, edit traced)
   while next < traced.size {
     invariant @is_relabeled(old self) and @standing(start) >= standing_of(label)
-    invariant @has_spread(old self, start, label)
 
     // Each slot that has risen has passed the label on, or is still in line to.
     invariant every from: SlotId {
