@@ -83,8 +83,8 @@ finds the record or note that it needs, and no garbage is left at the end.
 - Rules 3, 6 and 7, and the rest of 1, 2 and 5. A referee (src/referee.tests) holds thousands of
   random runs to all seven, against a plain model, while users change and read links, records move
   and delays change. After every step it also compares the counts, follows every reference to its
-  record, and sees that each note goes within a period of its last use, and no sooner. The runs have
-  up to 12 sites and 100 records, and some use the default options.
+  record, and sees that each note stays while it's needed, and goes within a period after. The runs
+  have up to 12 sites and 100 records, and some use the default options.
 - A collection, which only visits what changed, against a full trace.
 - The bytes shipped. The least possible is each record that isn't at its loop's highest site, once.
   These are results on the tests' samples, and not limits for every input:
