@@ -134,6 +134,22 @@ test "a loop isn't sent to a higher site that only used to refer to it" {
 // Left alone, x leaves for mid at time 320.
 const pair = "record x low 1000; record y mid 1; link x y; link y x"
 
+test "a loop disappears at the same time, however busy its sites are with other records" {
+  var busy = Text(pair)
+  for time in 5..600 by 10 {
+    busy.add("; at {time} record l{time} low 1; at {time} record m{time} mid 1")
+  }
+
+  settings = Settings { delay: each(5, 10) }
+  expect history(busy, settings).filter(line => line.contains(" x"))
+    == history(pair, settings).filter(line => line.contains(" x"))
+}
+
+test "a record that's created at the time of a collection lasts until the next" {
+  earlier_line = each("", "at 95 record other low 1")
+  expect complaint("{earlier_line}; at 100 record a low 1; at 105 link low a") == "accepted"
+}
+
 test "a record stays if its own site removes the link that put it on a loop" {
   expect history(pair).has("320 ship x mid")
   expect history("{pair}; at 310 link high y; at 310 unlink x y").is_empty()
