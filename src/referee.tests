@@ -3,7 +3,7 @@ import random
 import ./ids { RecordId, SiteId, Source, Time }
 import ./plain { Archive, random_lines, wide_lines }
 import ./report { Report }
-import ./scenario { Change, Mistake, Scenario, parse }
+import ./scenario { Change, Mistake, Record, Scenario, Step, parse }
 import ./simulation { Event, Period, Settings, Simulation, View, view_of }
 import ./site { Site, has_calls, next_hop, references_given, references_held }
 
@@ -265,4 +265,36 @@ test "every rule holds in a fixed set of larger runs" {
   set_time_limit(120s)
   moves = List.filled_by(300, seed => referee_wide_run(seed))
   expect moves.count(count => count > 0) > 200  // Runs in which nothing moves would test little.
+}
+
+// Returns each event with its time, apart from the reclaiming of records from `first_extra` on.
+fn timeline(input: Scenario, settings: Settings, first_extra: RecordId) -> List<(Time, Event)> {
+  var simulation = Simulation(input, settings), events = List<(Time, Event)>()
+  while simulation.advance() {
+    for event in simulation.events {
+      if event is :reclaimed(record, _) and record >= first_extra { continue }
+      events.push((simulation.now, event))
+    }
+  }
+
+  events
+}
+
+// Each extra record makes its site collect when it might have been idle.
+test "records that nothing links to make no difference to the others" (seed: Int) {
+  var rng = random.new(seed)
+  lines = random_lines(edit rng)
+  settings = hasty_settings(edit rng)
+  idle = playable(lines, settings)
+
+  var busy = copy idle
+  for _ in 0..300 {
+    change = Change.create(RecordId(busy.records.size))
+    busy.script.push(Step { ..idle.script[0], time: rng.below(600), change })
+    busy.records.push(Record { name: "extra", home: SiteId(rng.below(idle.sites.size)), size: 1 })
+  }
+
+  busy.script.sort_by_int(step => step.time)
+  first_extra = RecordId(idle.records.size)
+  expect timeline(busy, settings, first_extra) == timeline(idle, settings, first_extra)
 }
