@@ -16,6 +16,7 @@
 
 ## Other rules
 - Links between sites lose nothing and keep their order, even when a delay is shortened. Sites don't crash.
+- Sites collect at multiples of the period, before anything else that happens at that time. So a change or a packet at time 100 is first seen by the collection at 110.
 - The script runs in order of time, and lines with the same time run in the order they were read, with no collection between them. So link a new record at the time that it's created, or it's garbage.
 - A `link`, an `unlink` or a `record` takes effect at once and costs no message. Only a `read` crosses the network.
 - If a change needs a record that's on the wire, the script waits for it to arrive, and later lines wait too. A `read` doesn't wait for its target.

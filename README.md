@@ -6,9 +6,9 @@ ordinary local collection reclaims them, and reports when each loop disappears a
 
     $ stet build -o tmp/herd
     $ tmp/herd examples/archive.txt examples/script.txt
-        590  loop [census index manifest] from 3 sites disappears at oslo: shipped 5,000 of 7,000 bytes
-       1480  loop [deed map] from 2 sites disappears at bergen: shipped 500 of 70,500 bytes
-       1480  all quiet
+        580  loop [census index manifest] from 3 sites disappears at oslo: shipped 5,000 of 7,000 bytes
+       1460  loop [deed map] from 2 sites disappears at bergen: shipped 500 of 70,500 bytes
+       1460  all quiet
 
     loops      2
     reclaimed  977,500 bytes in 6 records

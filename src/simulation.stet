@@ -93,8 +93,9 @@ pub fn Simulation.new(scenario: Scenario, settings: Settings) -> Simulation {
   }
 }
 
-// Does the next thing, or returns false if there's none. At any one time, packets arrive first,
-// then the script makes its changes, and then sites collect.
+// Does the next thing, or returns false if there's none. At any one time, sites collect first,
+// then packets arrive, and then the script makes its changes. So nothing that happens now can join
+// a collection that some other change has booked for now.
 pub fn Simulation.advance(edit self) -> Bool {
   @events.clear()
   arrival = @network.next_arrival()
@@ -105,7 +106,7 @@ pub fn Simulation.advance(edit self) -> Bool {
     return false
   }
 
-  if arrival == @now { @deliver() } else if change == @now { @run_script() } else { @collect() }
+  if collection == @now { @collect() } else if arrival == @now { @deliver() } else { @run_script() }
   true
 }
 
@@ -193,10 +194,15 @@ fn Simulation.follow_up(edit self, id: SiteId) {
   }
 
   ready = @site(id).next_work(@now) else return
-  due = (ready / @settings.period + 1) * @settings.period
+  due = collection_time(@now, ready, @settings.period)
   if @next_collections[Int(id)] is some(planned) and planned <= due { return }
   @next_collections[Int(id)] = due
   @agenda.push((due, id), (a, b) => a < b)
+}
+
+// Returns the first collection that's still to come, and isn't before the work is ready.
+fn collection_time(now: Time, ready: Time, period: Period) -> Time {
+  (max(now, ready - 1) / period + 1) * period
 }
 
 fn Simulation.next_change(self) -> Time? {

@@ -88,7 +88,7 @@ test "the largest times don't overflow the clock" {
   expect history("record a low 1; link high a; at {top} unlink high a", Settings {
     period: top,
     delay: top,
-  }) == ["{i128(top) * 3} free a low"]
+  }) == ["{i128(top) * 4} free a low"]
 }
 
 const ring = "record a low 1; record b mid 1; record c high 1; link a b; link b c; link c a"
@@ -195,7 +195,7 @@ test "a note waits for a read on a slow link" {
     Settings { horizon: 0 },
   )
 
-  expect lines == ["50 ship a high", "1050 read a high 2", "1050 drop a low"]
+  expect lines == ["50 ship a high", "1050 drop a low", "1050 read a high 2"]
 }
 
 test "a note goes although its own site still links to the record" {
@@ -204,7 +204,7 @@ test "a note goes although its own site still links to the record" {
     link low door; link door x; link x y; link y x; at 200 read door x
     """
   expect history(scene, Settings { horizon: 0 })
-    == ["50 ship x high", "60 drop x mid", "205 read x high 1"]
+    == ["50 ship x high", "70 drop x mid", "205 read x high 1"]
 }
 
 test "a change to a record on the wire waits for it, and so does the rest of the script" {
