@@ -145,6 +145,13 @@ test "a loop disappears at the same time, however busy its sites are with other 
     == history(pair, settings).filter(line => line.contains(" x"))
 }
 
+test "a link with the default delay counts as a site's slowest, whether or not it's been used" {
+  scene = "{pair}; delay low mid 1"
+  extra = each("delay mid high 500", "record z high 1; link mid z")
+  settings = Settings { delay: 500 }
+  expect history("{scene}; {extra}", settings) == history(scene, settings)
+}
+
 test "a record that's created at the time of a collection lasts until the next" {
   earlier_line = each("", "at 95 record other low 1")
   expect complaint("{earlier_line}; at 100 record a low 1; at 105 link low a") == "accepted"
