@@ -267,12 +267,12 @@ test "every rule holds in a fixed set of larger runs" {
   expect moves.count(count => count > 0) > 200  // Runs in which nothing moves would test little.
 }
 
-// Returns each event with its time, apart from the reclaiming of records from `first_extra` on.
-fn timeline(input: Scenario, settings: Settings, first_extra: RecordId) -> List<(Time, Event)> {
+// Returns each event with its time, apart from the reclaiming of the records named "extra".
+fn timeline(input: Scenario, settings: Settings) -> List<(Time, Event)> {
   var simulation = Simulation(input, settings), events = List<(Time, Event)>()
   while simulation.advance() {
     for event in simulation.events {
-      if event is :reclaimed(record, _) and record >= first_extra { continue }
+      if event is :reclaimed(record, _) and input.record(record).name == "extra" { continue }
       events.push((simulation.now, event))
     }
   }
@@ -295,6 +295,22 @@ test "records that nothing links to make no difference to the others" (seed: Int
   }
 
   busy.script.sort_by_int(step => step.time)
-  first_extra = RecordId(idle.records.size)
-  expect timeline(busy, settings, first_extra) == timeline(idle, settings, first_extra)
+  expect timeline(busy, settings) == timeline(idle, settings)
+}
+
+test "a delay line that repeats the default makes no difference" (seed: Int) {
+  var rng = random.new(seed)
+  lines = random_lines(edit rng)
+  settings = hasty_settings(edit rng)
+  implicit = playable(lines, settings)
+
+  var explicit = copy implicit
+  for one in 0..implicit.sites.size {
+    for other in 0..one {
+      change = Change.delay(SiteId(one), SiteId(other), settings.delay)
+      explicit.script.insert(0, Step { ..implicit.script[0], change })
+    }
+  }
+
+  expect timeline(explicit, settings) == timeline(implicit, settings)
 }
