@@ -80,10 +80,10 @@ pub fn Network.send(edit self, now: Time, from: SiteId, to: SiteId, take content
   @sent_count += 1
 }
 
-// Returns the longest delay among the links that the site has used, or been given a delay for.
-pub fn Network.slowest_delay(self, site: SiteId) -> Ticks {
-  wires = @wires.get(site) else return 0
-  var slowest: Ticks = 0
+// Returns the longest delay among the site's links. It has one to each of the other sites.
+pub fn Network.slowest_delay(self, site: SiteId, site_count: Size) -> Ticks {
+  wires = @wires.get(site) else return @default_delay
+  var slowest: Ticks = if wires.size < site_count - 1 { @default_delay } else { 0 }
   for _, wire in wires { slowest = max(slowest, wire.delay) }
   slowest
 }

@@ -146,7 +146,7 @@ fn Simulation.collect(edit self) {
   (_, id) = @agenda.pop((a, b) => a < b) else panic("a collection is due")
   @next_collections[Int(id)] = none
 
-  pace = i128(@settings.period) + @network.slowest_delay(id)
+  pace = i128(@settings.period) + @network.slowest_delay(id, @sites.size)
   Sweep { reclaimed: records, dropped_notes } = @site(id).collect(Beat { now: @now, pace })
   for record in dropped_notes { @events.push(:note_dropped(record, id)) }
   if not records.is_empty() {
