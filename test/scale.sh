@@ -1,0 +1,21 @@
+#!/bin/sh
+# Runs long scripts of small changes through the built program, $PROGRAM. Each takes it a few
+# seconds, but would take minutes if a change cost time in proportion to the archive.
+set -eu
+
+# Plays the file `scenario` with the options that follow $1, and expects $1 records to be left.
+play() {
+  live=$1
+  shift
+  (ulimit -t 30 && "$PROGRAM" scenario "$@" > out)
+  tail -n 1 out | tr -d , | grep -qx "live       $live records\?"
+}
+
+echo "a catalog loses its entries, one at a time"
+awk 'BEGIN {
+  n = 500000
+  print "sites low high\nrecord catalog low 1\nlink low catalog"
+  for (i = 0; i < n; i++) print "record r" i, "low 1\nlink catalog r" i
+  for (i = 0; i < n; i++) print "at", 100 + i, "unlink catalog r" (i * 7919) % n
+}' > scenario
+play 1
