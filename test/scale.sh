@@ -19,3 +19,24 @@ awk 'BEGIN {
   for (i = 0; i < n; i++) print "at", 100 + i, "unlink catalog r" (i * 7919) % n
 }' > scenario
 play 1
+
+# Every kind of change, at either end of a record's many links. With a horizon of 0 it's a suspect.
+for link in "hub r%d" "r%d hub"; do
+  awk -v link="$link" 'BEGIN {
+    n = 400000
+    print "sites low high\nrecord hub low 1\nlink high hub"
+    for (i = 0; i < n; i++) {
+      print "record r" i, "low 1\nlink high r" i
+      printf "at %d link " link "\n", 100 + 10 * i, i
+    }
+
+    for (i = 0; i < n; i++) {
+      printf "at %d read " link "\n", 100 + 10 * (n + i), (i * 7919) % n
+      printf "at %d unlink " link "\n", 100 + 10 * (2 * n + i), (i * 7919) % n
+    }
+  }' > scenario
+  for horizon in 16 0; do
+    echo "many links like $link are made, read and removed, with a horizon of $horizon"
+    play 400001 --horizon $horizon
+  done
+done
