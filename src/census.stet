@@ -7,9 +7,9 @@ pub type Whereabouts = unborn | resting(SiteId) | moving | reclaimed
 
 type Entry {
   whereabouts: Whereabouts = :unborn,
-  links: List<RecordId> = [],
+  links: Map<RecordId, Int> = Map(),  // How many times it links to each target.
   referrer_count: Int = 0,  // The links to it from users, and from records that still exist.
-  node: Size = 0,           // Its position among the records that were reclaimed with it.
+  node: Size = 0,  // Its position among the records that were reclaimed with it.
 }
 
 pub type Census { entries: List<Entry>, user_links: Map<(SiteId, RecordId), Int> = Map() }
@@ -41,7 +41,7 @@ pub fn Census.has_link(self, from: Source, to: RecordId) -> Bool {
 pub fn Census.link(edit self, from: Source, to: RecordId) {
   match from {
     :users(site) => @user_links.increment((site, to))
-    :record(record) => @entry(record).links.push(to)
+    :record(record) => @entry(record).links.increment(to)
   }
 
   @entry(to).referrer_count += 1
@@ -49,17 +49,16 @@ pub fn Census.link(edit self, from: Source, to: RecordId) {
 
 pub fn Census.unlink(edit self, from: Source, to: RecordId) {
   match from {
-    :users(site) => {
-      @user_links[(site, to)] -= 1
-      if @user_links[(site, to)] == 0 { @user_links.swap_remove((site, to)) }
-    }
-    :record(record) => {
-      edit links = @entry(record).links
-      links.remove(links.find(to) else panic("the link exists"))
-    }
+    :users(site) => decrement(edit @user_links, (site, to))
+    :record(record) => decrement(edit @entry(record).links, to)
   }
 
   @entry(to).referrer_count -= 1
+}
+
+fn decrement<K: Key + Copy>(edit counts: Map<K, Int>, key: K) {
+  counts[key] -= 1
+  if counts[key] == 0 { counts.swap_remove(key) }
 }
 
 // Notes what one collection reclaimed, and returns the loops in it, with their records in order.
@@ -75,9 +74,9 @@ pub fn Census.reclaim(edit self, site: SiteId, records: [RecordId]) -> List<List
 
   var links = Graph()
   for record in records {
-    for target in @entry(record).links.take() {
+    for target, count in replace(edit @entry(record).links, Map()) {
       edit entry = @entry(target)
-      entry.referrer_count -= 1
+      entry.referrer_count -= count
       if entry.whereabouts is :reclaimed { links.add(entry.node) }
     }
 
@@ -102,7 +101,7 @@ pub fn Census.reclaim(edit self, site: SiteId, records: [RecordId]) -> List<List
 
 // Counts the records that no user reaches, and that haven't been reclaimed.
 pub fn Census.count_garbage(self) -> Int {
-  links = Graph.of(@entries, (edit node, entry) => for to in entry.links { node.add(Int(to)) })
+  links = Graph.of(@entries, (edit node, entry) => for to, _ in entry.links { node.add(Int(to)) })
 
   // allow(slow-guard): this runs once, and the search is longer than the guard.
   live = links.reachable(@user_links.map(((_, record), _) => Int(record)))

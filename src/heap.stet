@@ -144,7 +144,7 @@ pub fn LocalHeap.link(edit self, from: SlotId, to: SlotId) {
 }
 
 pub fn LocalHeap.unlink(edit self, from: SlotId, to: SlotId) {
-  at = from.links.find_where(link => link.slot == to) else panic("the link exists")
+  at = @graph.find_link(from, to) else panic("the link exists")
   @graph.detach(from, at)
   @lose(to, from.label)
 }

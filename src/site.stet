@@ -103,7 +103,9 @@ pub fn Site.link(edit self, from: Source, to: RecordId) {
     :record(record) => {
       id = @slot_id(record)
       @heap.link(id, @slot_id(to))
-      if @heap.slot(id).label is :far(_, _) { @heap.touch(id) }  // The link may put it on a loop.
+
+      // The link may put it on a loop that's been called. A later call will find it by itself.
+      if @herd.calls.has(to) and not @herd.calls.has(record) { @heap.touch(id) }
     }
   }
 }

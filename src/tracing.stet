@@ -27,6 +27,15 @@ fn Graph.attach(edit self, from: SlotId, to: SlotId) {
   from.links.push(link)
 }
 
+// Returns the link's position among those of `from`. It searches whichever end has fewer.
+fn Graph.find_link(self, from: SlotId, to: SlotId) -> Size? {
+  claim (result is not none) == @has_link(from, to)
+  claim if result is some(at) { @slots[from].links.get(at)?.slot == to }
+
+  if from.links.size <= to.referrers.size { return from.links.find_where(link => link.slot == to) }
+  Size(try to.referrers.first_where(referrer => referrer.slot == from)?.twin)
+}
+
 fn Graph.detach(edit self, from: SlotId, at: Size) {
   claim @is_relinked(old self)
   claim @slots[from].links.size == (old self).slots[from].links.size - 1
