@@ -40,3 +40,14 @@ for link in "hub r%d" "r%d hub"; do
     play 400001 --horizon $horizon
   done
 done
+
+echo "each snapshot links to the last, and the users hold only the newest"
+awk 'BEGIN {
+  print "sites low high\nrecord r0 low 1\nlink low r0"
+  for (i = 1; i < 200000; i++) {
+    at = "at " 10 * i
+    print at, "record r" i, "low 1\n" at, "link r" i, "r" i - 1
+    print at, "link low r" i "\n" at, "unlink low r" i - 1
+  }
+}' > scenario
+play 200000
