@@ -1,5 +1,6 @@
 import random
 import ./label { Probe }
+import ./plain { Shape }
 
 // The plain version: lists of facts, and a full trace that repeats until nothing changes.
 type Plain {
@@ -115,4 +116,51 @@ test "a collection leaves alone what a change can't affect" {
   heap.unlink(ids[97], ids[98])
   collection = heap.collect()
   expect collection.traced.is_empty() and collection.freed.size == 2
+}
+
+fn add_slot(edit heap: LocalHeap<Bool>) -> SlotId { heap.add(RecordId(heap.ids.size), true) }
+
+// Everyday changes to a live structure. None of them alters the label of a slot that was there.
+type Edit = new_root | insertion | passing_referrer
+
+test "a change to a large live structure traces only the slots around it" {
+  (shape, is_held_by_users) = (each(Shape.all), each(true, false))
+  var rng = random.new(each(0..3)), heap = LocalHeap<Bool>.new()
+  var ids = List.filled_by(1000, _ => add_slot(edit heap))
+  var links = shape.links(ids.size, edit rng).map(((from, to)) => (ids[from], ids[to]))
+  for (from, to) in links { heap.link(from, to) }
+  var root = ids[0]
+  if is_held_by_users { heap.link_from_users(root) } else { heap.hold(root, 1, :near(1)) }
+  _ = heap.collect()
+
+  for _ in 0..200 {
+    new = add_slot(edit heap)
+    other = ids[rng.below(ids.size)]
+    match Edit.all[rng.below(Edit.all.size)] {
+      :new_root => {
+        heap.link(new, root)
+        if is_held_by_users { heap.link_from_users(new) } else { heap.hold(new, 1, :near(1)) }
+        if is_held_by_users { heap.unlink_from_users(root) } else { heap.release(root, 1, 1) }
+        root = new
+        ids.push(new)
+      }
+      :insertion => {
+        (from, to) = links.swap_remove(rng.below(links.size))
+        heap.link(from, new)
+        heap.link(new, to)
+        heap.unlink(from, to)
+        links.extend([(from, new), (new, to)])
+        ids.push(new)
+      }
+      :passing_referrer => {
+        parent = if rng.chance(0.5) { root } else { other }
+        heap.link(parent, new)
+        heap.link(new, other)
+        expect heap.collect().traced == [new]
+        heap.unlink(parent, new)
+      }
+    }
+
+    expect heap.collect().traced.size <= 1 and heap.ids.size == ids.size
+  }
 }
