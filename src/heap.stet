@@ -1,8 +1,9 @@
 // One site's heap, and its ordinary local collection. That keeps whatever the site's users or other
 // sites reach, gives each survivor the strongest label that reaches it, and frees the rest.
 //
-// A collection has the result of a full trace, but only visits the part that a change could affect.
-part heap_terms, tracing
+// A collection has the result of a full trace, but only visits the slots whose labels change, and
+// those that it can't quickly tell are still supported.
+part heap_terms, support, tracing
 
 import ./ids { RecordId, SiteId }
 import ./label { Label, local }
@@ -29,6 +30,7 @@ pub type Slot<Place: Copy> {
   pub readonly label: Label = :unheard,
   is_stale: Bool = false,    // The next collection has to work out the label again.
   has_gained: Bool = false,  // Something stronger than `label` may reach it now.
+  depth: Depth = :new,
 }
 
 pub type LocalHeap<Place: Copy> {
@@ -36,6 +38,7 @@ pub type LocalHeap<Place: Copy> {
   pub readonly ids: Map<RecordId, SlotId> = Map(),
   vacant: List<SlotId> = [],
   stale: List<SlotId> = [],
+  doubted: List<SlotId> = [],  // These have lost one source of their label, and may have no other.
 }
   // What the users reach is marked, or will be by the next collection.
   claim @graph.is_marking_sound()
@@ -73,7 +76,7 @@ pub data Collection<Place> { traced: List<SlotId>, freed: List<(RecordId, Place)
 pub fn LocalHeap.new() -> LocalHeap<Place> { LocalHeap {} }
 pub fn LocalHeap.find(self, record: RecordId) -> SlotId? { @ids.get(record) }
 pub fn LocalHeap.slot(self, id: SlotId) -> read Slot<Place> { @graph.slots[id] }
-pub fn LocalHeap.has_changed(self) -> Bool { not @stale.is_empty() }
+pub fn LocalHeap.has_changed(self) -> Bool { not @stale.is_empty() or not @doubted.is_empty() }
 
 pub fn LocalHeap.set_place(edit self, id: SlotId, take place: Place) {
   claim @has_same_slots(old self)
@@ -117,9 +120,14 @@ fn LocalHeap.gain(edit self, id: SlotId, label: Label) {
   @touch(id)
 }
 
-// A label has stopped reaching the slot by one path.
+// The slot's users, or one of its holders, have stopped giving it a label.
 fn LocalHeap.lose(edit self, id: SlotId, label: Label) {
-  if label == id.label and id.user_links == 0 { @touch(id) }
+  if label == id.label { @doubted.push(id) }
+}
+
+// A link has stopped passing on its label.
+fn LocalHeap.lose_link(edit self, from: SlotId, to: SlotId) {
+  if @graph.supports(from, to) { @doubted.push(to) }
 }
 
 pub fn LocalHeap.link_from_users(edit self, to: SlotId) {
@@ -146,7 +154,7 @@ pub fn LocalHeap.link(edit self, from: SlotId, to: SlotId) {
 pub fn LocalHeap.unlink(edit self, from: SlotId, to: SlotId) {
   at = @graph.find_link(from, to) else panic("the link exists")
   @graph.detach(from, at)
-  @lose(to, from.label)
+  @lose_link(from, to)
 }
 
 // Removes all of a slot's links, and returns their targets.
@@ -155,7 +163,7 @@ pub fn LocalHeap.take_links(edit self, from: SlotId) -> List<SlotId> {
 
   targets = from.links.map(link => link.slot)
   @graph.detach_all(from)
-  for target in targets { @lose(target, from.label) }
+  for target in targets { @lose_link(from, target) }
   targets
 }
 
@@ -223,7 +231,7 @@ pub fn LocalHeap.collect(edit self) -> Collection<Place> {
     }
   }
 
-  @spread_staleness()
+  @settle_doubts()
   spec unmarked = @graph
   region = @stale.take()
   traced = @graph.trace(region)
@@ -283,17 +291,19 @@ pub fn LocalHeap.collect(edit self) -> Collection<Place> {
   Collection { traced, freed }
 }
 
-// A slot may owe its label to a stale referrer only if the two labels are the same.
-fn LocalHeap.spread_staleness(edit self) {
-  claim @graph.is_relabeled(old @graph) and identical(@ids, old @ids)
+// Makes stale each doubted slot that has no other support, and doubts those that it supported.
+fn LocalHeap.settle_doubts(edit self) {
+  claim @graph.is_relabeled(old @graph) and identical(@ids, old @ids) and @doubted.is_empty()
 
-  var next = 0
-  while next < @stale.size {
+  var search = Search { budget: @stale.size + looks_per_change * @doubted.size }
+  while @doubted.pop() is some(id) {
     invariant @graph.is_relabeled(old @graph) and identical(@ids, old @ids)
 
-    id = @stale[next]
-    for at in 0..id.links.size { @lose(id.links[at].slot, id.label) }
-
-    next += 1
+    :at(depth) = id.depth else continue
+    search.budget += looks_per_doubt
+    if @graph.find_support(id, depth, edit search) { continue }
+    for at in 0..id.links.size { @lose_link(id, id.links[at].slot) }
+    id.depth = :lost
+    @touch(id)
   }
 }

@@ -92,6 +92,12 @@ test "a collection has the result of a full trace" (seed: u32) {
     for record, label in plain.labels {
       if old_labels.get(record) != label { expect collection.traced.has(heap.ids[record]) }
     }
+
+    for _, id in heap.ids {
+      slot = heap.slot(id)
+      expect slot.is_source_of(slot.label)
+        or slot.referrers.any(referrer => heap.graph.supports(referrer.slot, id))
+    }
   }
 }
 

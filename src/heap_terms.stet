@@ -98,7 +98,7 @@ spec fn Graph.is_relinked(self, before: Graph<Place>) -> Bool {
   }
 }
 
-// Nothing but labels, and whether they're stale, differs.
+// Nothing but labels, their depths and whether they're stale, differs.
 spec fn Graph.is_relabeled(self, before: Graph<Place>) -> Bool {
   @slots.size == before.slots.size and every at, slot in @slots {
     identical(slot, Slot {
@@ -106,6 +106,7 @@ spec fn Graph.is_relabeled(self, before: Graph<Place>) -> Bool {
       label: slot.label,
       is_stale: slot.is_stale,
       has_gained: slot.has_gained,
+      depth: slot.depth,
     })
   }
 }

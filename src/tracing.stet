@@ -195,6 +195,7 @@ fn Graph.flood(edit self, start: SlotId, label: Label, edit traced: List<SlotId>
 
 fn Graph.offer(edit self, id: SlotId, label: Label, edit traced: List<SlotId>) {
   if id.is_stale or label.beats(id.label) {
+    id.depth = @depth_for(id, label)
     id.label = label
     id.is_stale = false
     id.has_gained = false
