@@ -39,6 +39,12 @@ pub type Network<T> {
       if was_sent_before(first, second) { first.arrival <= second.arrival }
     }
   }
+  // Only `set_delay` changes a link's delay. `wire` just lends a wire to the other methods.
+  claim every method except [set_delay, wire] {
+    every from: SiteId {
+      every to: SiteId { @delay(from, to) == (old self).delay(from, to) }
+    }
+  }
 
 // Returns whether both packets are on the same wire, and the first was put there earlier.
 spec fn was_sent_before<T>(first: Packet<T>, second: Packet<T>) -> Bool {
@@ -55,23 +61,45 @@ spec fn last_arrival(wires: Map<SiteId, Map<SiteId, Wire>>, from: SiteId, to: Si
 
 pub spec fn Network.in_flight(self) -> [Packet<T>] { @packets.items() }
 
-pub fn Network.new(default_delay: Ticks) -> Network<T> { Network { default_delay } }
+spec fn Network.delay(self, from: SiteId, to: SiteId) -> Ticks {
+  @wires.get(from)?.get(to)?.delay else @default_delay
+}
+
+pub fn Network.new(default_delay: Ticks) -> Network<T> {
+  claim every from: SiteId {
+    every to: SiteId { result.delay(from, to) == default_delay }
+  }
+
+  Network { default_delay }
+}
 
 // Sets the delay in both directions, for the packets that are sent from now on.
 pub fn Network.set_delay(edit self, one: SiteId, other: SiteId, delay: Ticks) {
+  claim every from: SiteId {
+    every to: SiteId {
+      @delay(from, to)
+        == if (from == one and to == other) or (from == other and to == one) {
+          delay
+        } else {
+          (old self).delay(from, to)
+        }
+    }
+  }
+
   @wire(one, other).delay = delay
   @wire(other, one).delay = delay
 }
 
 pub fn Network.send(edit self, now: Time, from: SiteId, to: SiteId, take contents: T) {
-  // The packet is added behind all the others, is due no sooner than its delay, and none is lost.
+  // The packet is added behind all the others, and none is lost. It's due after its delay, or
+  // with the last packet on its wire if that's later.
   claim any packet in @packets.items() {
     packet.from == from
       and packet.to == to
       and identical(packet.contents, contents)
       and packet.serial == old @sent_count
       and packet.arrival
-        >= now + ((old self).wires.get(from)?.get(to)?.delay else old @default_delay)
+        == max(now + (old self).delay(from, to), last_arrival(old @wires, from, to))
       and is_permutation(@packets.items(), (old @packets).items() + [packet])
   }
 
