@@ -42,7 +42,7 @@ declared before it's used. FROM is a record, or a site, which stands for that si
 | `--trace` | | Prints every move, read, dropped note and reclaimed record too. |
 
 It exits with 1 for a mistake in the scenario, which it names by file and line, and with 2 for a bad
-option or a file that it can't read.
+option, a file that it can't read or output that it can't write.
 
 ## How it works
 A site sees only its own heap and its messages.
@@ -55,15 +55,23 @@ A site sees only its own heap and its messages.
    released the old one (src/migration.stet).
 4. The loop is now inside one heap, and its next collections free it (src/heap.stet).
 
-A million records in small loops on 16 sites take 15 to 20 seconds and 900 MB.
+A million records in small loops on 16 sites take 15 to 20 seconds and 950 MB. A change takes time
+in proportion to the labels that it alters, or at worst to all that lies beyond it at its site. Two
+kinds of input alter so many labels that the time grows much faster than they do:
+
+| On 16 sites | 10,000 records | 40,000 records |
+|-|-|-|
+| A live doubly linked list that grows a record at a time | 25 seconds | minutes |
+| A dead chain in which each record also links to a random older one | 2 seconds | 25 seconds |
 
 ## What's checked
 The rules are numbered as in NOTES.md. A proof covers every run that doesn't panic.
 
 **Proved**
 - A site only ships a record to a higher-ranked site (rule 4).
-- A site never ships a record while links in its heap lead to it from its users (rule 2). That the
-  heap has just the links that the script made is only tested.
+- A site never ships a record while links in its heap lead to it from its users (rule 2). A path
+  that leaves the site and comes back doesn't count. That the heap has just the links that the
+  script made is only tested.
 - A collection never frees a record, a note or a reference that a user links to, that another site
   holds, or that a surviving record at that site links to (rule 1). That it frees all the rest is
   only tested.
@@ -72,7 +80,8 @@ The rules are numbered as in NOTES.md. A proof covers every run that doesn't pan
   (rules 1 and 5). That such references end at the record, that no read is still on its way when a
   note goes, and that a note does go, aren't proved.
 - The network hands over each packet once, and after all those that were sent before it on its wire.
-  A packet is never due before its link's delay. Keeping the clock by those times is only tested.
+  A packet is due after the delay that was last set for its link, or with the packet ahead of it if
+  that's later. Keeping the clock by those times is only tested.
 - The rule for a record's new address refuses it if a higher, and so newer, home is known. That a
   site follows this rule is only tested.
 
@@ -85,7 +94,10 @@ finds the record or note that it needs, and no garbage is left at the end.
   and delays change. After every step it also compares the counts, follows every reference to its
   record, and sees that each note stays while it's needed, and goes within a period after. The runs
   have up to 12 sites and 100 records, and some use the default options.
-- A collection, which only visits what changed, against a full trace.
+- A collection against a full trace, and that everyday changes to a large heap trace only a few
+  records. Scripts of over a million such changes run in seconds (test/scale.sh).
+- Unlinked records make no difference to when anything happens to the others, and nor does a `delay`
+  line that repeats the default.
 - The bytes shipped. The least possible is each record that isn't at its loop's highest site, once.
   These are results on the tests' samples, and not limits for every input:
 
