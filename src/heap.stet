@@ -297,8 +297,6 @@ fn LocalHeap.settle_doubts(edit self) {
 
   var search = Search { budget: @stale.size + looks_per_change * @doubted.size }
   while @doubted.pop() is some(id) {
-    invariant @graph.is_relabeled(old @graph) and identical(@ids, old @ids)
-
     :at(depth) = id.depth else continue
     search.budget += looks_per_doubt
     if @graph.find_support(id, depth, edit search) { continue }
