@@ -1,7 +1,7 @@
 # Notes
 
 ## Open questions
-- **Is a record "reachable from its own site's users" if the only path leaves the site and comes back?** We take the rule to mean by links inside the site, since that is all that a site's collector can see. To rule out every detour, a site would have to know what is garbage before it moves anything, and then it wouldn't need to move it. A record that is reached only by a detour, or through a record that is still on the wire, can move, but only if it's on a loop that last looked to be beyond the horizon of every user. With the defaults, that takes a chain of about 18 records that go back and forth between two sites, and end in a loop.
+- **Is a record "reachable from its own site's users" if the only path leaves the site and comes back?** We take the rule to mean by links inside the site, since that is all that a site's collector can see. To rule out every detour, a site would have to know what is garbage before it moves anything, and then it wouldn't need to move it. A record that is reached only by a detour, or through a record that is still on the wire, can move, but only if it's on a loop that last looked to be beyond the horizon of every user. With the defaults, a chain of 20 records that goes back and forth between two sites, and ends in a loop, is enough.
 - **Should a long live structure with back links be gathered?** It is, since its far part is a loop beyond the horizon. A live doubly linked list of 10,000 records on 16 sites ships about its own size, with nothing to reclaim, and that includes 595 records from the site whose users hold it. Only a horizon as deep as the list prevents that, and every dead loop then takes that much longer to go.
 - **Must the site that a record moves to refer to it directly?** We take "toward" to allow a chain of references, so a record goes straight to the highest site of its loop. Going one referrer at a time would ship the same bytes again and again.
 - **May a record still move just after its loop is broken?** We allow it, and rule 7 says for how long. A site can't know of a link that another site has only just removed, so no protocol that sends messages could promise otherwise. But the gap can be long if the records stay live beyond the horizon: where the summoning site has one link of 100,000 ticks, a record has left a million ticks after its loop was broken. Sites could narrow it by sending round word that a loop is off, at the cost of more messages.

@@ -55,9 +55,9 @@ A site sees only its own heap and its messages.
    released the old one (src/migration.stet).
 4. The loop is now inside one heap, and its next collections free it (src/heap.stet).
 
-A million records in small loops on 16 sites take 15 to 20 seconds and 950 MB. A change takes time
-in proportion to the labels that it alters, or at worst to all that lies beyond it at its site. Two
-kinds of input alter so many labels that the time grows much faster than they do:
+A million records in small loops on 16 sites take 15 to 20 seconds and 950 MB. Most changes only cost
+time for the records whose labels they alter, and for those records' links. But some inputs alter
+so many labels that the time grows much faster than their size:
 
 | On 16 sites | 10,000 records | 40,000 records |
 |-|-|-|
