@@ -56,3 +56,91 @@ test "the options set the timing, and ask for a trace" with scenarios {
     expect output.contains("105  low reclaims a\n") and output.contains("210  high reclaims b\n")
   })
 }
+
+// Expects a run to print just this. The scenario's lines are separated by semicolons.
+fn expect_printed(options: Str, scenario: Str, take stdout: Text) {
+  input = scenario.replace("; ", "\n")
+  with_tool(() => {
+    expect run_command("- {options}", input: input) == CommandResult { stdout }
+  })
+}
+
+const pair = "sites a b c; record x a 1000; record y b 1; link x y; link y x"
+
+test "a loop doesn't wait for an idle link, whether a line or --delay makes it slow"
+    with scenarios {
+  (options, line) = each(("", "delay b c 100000"), ("--delay 500", "delay a b 5"))
+  expect_printed(
+    options,
+    "{pair}; {line}",
+    """
+          350  loop [x y] from 2 sites disappears at b: shipped 1,000 of 1,001 bytes
+          350  all quiet
+
+      loops      1
+      reclaimed  1,001 bytes in 2 records
+      shipped    1,000 bytes in 1 move
+      overhead   504 bytes in 42 messages
+      reads      0 served, 0 of them forwarded
+      live       0 records
+
+      """,
+  )
+}
+
+test "a loop doesn't wait for a slow link that's busy with other records" with scenarios {
+  expect_printed(
+    "",
+    "{pair}; record z c 7; link b z; read b z; delay b c 100000",
+    """
+          350  loop [x y] from 2 sites disappears at b: shipped 1,000 of 1,001 bytes
+       100020  all quiet
+
+      loops      1
+      reclaimed  1,001 bytes in 2 records
+      shipped    1,000 bytes in 1 move
+      overhead   527 bytes in 44 messages
+      reads      1 served, 0 of them forwarded
+      live       1 record
+
+      """,
+  )
+}
+
+test "a loop doesn't wait for a slow link to a record that hangs off it" with scenarios {
+  expect_printed(
+    "",
+    "{pair}; record scan c 5000; link y scan; delay b c 100000",
+    """
+          350  loop [x y] from 2 sites disappears at b: shipped 1,000 of 1,001 bytes
+       100360  all quiet
+
+      loops      1
+      reclaimed  6,001 bytes in 3 records
+      shipped    1,000 bytes in 1 move
+      overhead   685 bytes in 59 messages
+      reads      0 served, 0 of them forwarded
+      live       0 records
+
+      """,
+  )
+}
+
+test "a loop does wait for a slow link of its own" with scenarios {
+  expect_printed(
+    "",
+    "{pair}; delay a b 200; delay b c 100000",
+    """
+         6090  loop [x y] from 2 sites disappears at b: shipped 1,000 of 1,001 bytes
+         6090  all quiet
+
+      loops      1
+      reclaimed  1,001 bytes in 2 records
+      shipped    1,000 bytes in 1 move
+      overhead   504 bytes in 42 messages
+      reads      0 served, 0 of them forwarded
+      live       0 records
+
+      """,
+  )
+}
