@@ -103,6 +103,39 @@ pub fn Shape.links(self, size: Int, edit rng: random.Rng) -> List<(Int, Int)> {
   links
 }
 
+// Returns lines to add to a scenario whose records are r0 and so on, and that leaves the outposts
+// alone. They give the outposts' links delays, and make a structure on any of the sites that users
+// read and let go. The scenario's records link into it, but it never leads back to them.
+pub fn bystander_lines(
+  sites: [Text],
+  outposts: [Text],
+  record_count: Int,
+  edit rng: random.Rng,
+) -> List<Text> {
+  size = rng.between(1, 20)
+  var lines = List.filled_by(size, i => "record e{i} {sites[rng.below(sites.size)]} 1")
+  for (from, to) in Shape.all[rng.below(Shape.all.size)].links(size, edit rng) {
+    lines.push("link e{from} e{to}")
+  }
+
+  for _ in 0..rng.below(8) { lines.push("link r{rng.below(record_count)} e{rng.below(size)}") }
+  for _ in 0..rng.below(4) {
+    (link, end) = ("{sites[rng.below(sites.size)]} e{rng.below(size)}", rng.between(1, 500))
+    lines.extend(["link {link}", "at {rng.below(end)} read {link}", "at {end} unlink {link}"])
+  }
+
+  for outpost in outposts {
+    for site in sites {
+      if site == outpost or rng.chance(0.3) { continue }
+      time = if rng.chance(0.7) { 0 } else { rng.below(500) }
+      delay = rng.below(if rng.chance(0.3) { 5000 } else { 50 })
+      lines.push("at {time} delay {outpost} {site} {delay}")
+    }
+  }
+
+  lines
+}
+
 // Writes a script in which whole structures come and go.
 type Author {
   rng: random.Rng,

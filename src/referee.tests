@@ -1,7 +1,7 @@
 // Holds whole runs, most of them random, to the rules in NOTES.md.
 import random
 import ./ids { RecordId, SiteId, Source, Time }
-import ./plain { Archive, random_lines, wide_lines }
+import ./plain { Archive, bystander_lines, random_lines, wide_lines }
 import ./report { Report }
 import ./scenario { Change, Mistake, Record, Scenario, Step, parse }
 import ./simulation { Event, Period, Settings, Simulation, View, view_of }
@@ -313,4 +313,83 @@ test "a delay line that repeats the default makes no difference" (seed: Int) {
   }
 
   expect timeline(explicit, settings) == timeline(implicit, settings)
+}
+
+// All that the command prints with --trace, and the links that were crossed, in either direction.
+data Printout { text: Text = "", crossed: Set<(SiteId, SiteId)> = Set() }
+
+fn printout(input: Scenario, settings: Settings) -> Printout {
+  var simulation = Simulation(input, settings), report = Report(input, true), result = Printout {}
+  while simulation.advance() {
+    for event in simulation.events { report.add(simulation.now, event, edit result.text) }
+    for packet in view_of(simulation).packets {
+      result.crossed.extend([(packet.from, packet.to), (packet.to, packet.from)])
+    }
+  }
+
+  result.text.add(report.summary(simulation.now, simulation.traffic))
+  result
+}
+
+test "the delay of a link that nothing crosses changes nothing that's printed" (seed: Int) {
+  var rng = random.new(seed)
+  lines = wide_lines(edit rng)
+  settings = if rng.chance(0.5) { Settings {} } else { hasty_settings(edit rng) }
+  input = playable(lines, settings)
+  before = printout(input, settings)
+
+  var retimed = copy input
+  for edit step in retimed.script {
+    if step.change is :delay(one, other, _) and not before.crossed.has((one, other)) {
+      step.change = :delay(one, other, rng.below(100_000))
+    }
+  }
+
+  // The links that are crossed keep the old default, and the rest get a new one.
+  for (one, other) in before.crossed {
+    retimed.script.insert(0, Step { ..input.script[0], change: :delay(one, other, settings.delay) })
+  }
+
+  expect printout(retimed, Settings { ..settings, delay: rng.below(100_000) }).text == before.text
+}
+
+// Returns the moves and the loops of the records whose names begin with r, with their times.
+fn herding_of(take lines: List<Text>, settings: Settings) -> List<Text> {
+  printout(playable(lines, settings), settings).text
+    .lines()
+    .filter(line => line.contains(" ships r") or line.contains(" loop [r"))
+    .map(line => Text(line))
+    .sorted()
+}
+
+fn check_bystanders(seed: Int) {
+  var rng = random.new(seed)
+  settings = hasty_settings(edit rng)
+
+  // A delay that's shortened makes packets queue behind whatever else is on that wire (NOTES.md).
+  var lines =
+    random_lines(edit rng).filter(line => not line.contains("delay") or line.starts_with("at 0 "))
+  own_sites = lines[0].words().map(word => Text(word)).split_off(1)
+  for at, one in own_sites {
+    for other in own_sites[..at] { lines.insert(1, "delay {one} {other} {rng.below(40)}") }
+  }
+
+  outposts = List.filled_by(rng.between(1, 3), i => "outpost{i}")
+  var ranked = own_sites + outposts
+  rng.shuffle(edit ranked)
+  lines[0] = "sites {ranked.join(" ")}"
+
+  record_count = lines.count(line => line.starts_with("record"))
+  busy = lines + bystander_lines(ranked, outposts, record_count, edit rng)
+  expect herding_of(busy, Settings { ..settings, delay: rng.below(5000) })
+    == herding_of(lines, settings)
+}
+
+test "no loop depends on a link to a site where nothing leads to it" (seed: Int) {
+  check_bystanders(seed)
+}
+
+test "nor does one in a fixed set of runs" {
+  set_time_limit(120s)
+  for seed in 0..1000 { check_bystanders(seed) }
 }
