@@ -11,6 +11,7 @@
 5. A forwarding note stays until nothing in flight can need it, and then it goes.
 6. Every dead loop disappears in the end, and is reported once.
 7. Few bytes are shipped: a record that isn't on a loop stays where it is. A link that's been removed may count toward a loop until the archive next comes to rest, with nothing on the wire and no collection to come.
+8. A loop's time depends only on the links among the sites that have held its records, or have held records or users that led to it. Changing the delay of a link that nothing ever crosses changes nothing that herd prints.
 
 ## Other rules
 - Links between sites lose nothing and keep their order, even when a delay is shortened. Sites don't crash.
@@ -26,8 +27,9 @@
 - A record goes straight to the highest site of its loop, whether or not that site refers to it directly.
 - A live loop that's wholly beyond the horizon may be gathered like a dead one, even if it's part of a larger loop that users are near. It then stays there. So a long live list with back links ships about its own size.
 - A record may still move after another site has broken its loop, for as long as rule 7 allows.
-- A found loop waits one crossing for each that its probe made, plus the patience, so that its records leave together. A crossing is taken to be the period plus the summoning site's slowest link, whether or not the loop uses that link. The highest site of all needs no patience.
+- A found loop waits one crossing for each that its probe made, plus the patience, so that its records leave together. The highest site of all needs no patience.
+- A crossing is taken to be the period plus the delay, as it is now, of the slowest link that the news of the loop came by, or that leads into a record on its way. Since others may be slower still, a found loop adds the amount by which that link is slower than the one that its probe left by. So if the links that count (rule 8) all have one delay, a crossing is the period plus that delay.
 - Removing a link from a record that's waiting to leave calls off its move, and those of the waiting records at its site that lead to it, unless they still lead on round the loop. Records at other sites may go all the same.
-- The overhead counts 5 to 25 bytes for each message (src/message.stet), including a moved record's links.
+- The overhead counts 5 to 25 bytes for each message (src/message.stet), including a moved record's links. It doesn't count a label's word of the slowest link.
 - The two deep shapes in README.md may take as long to simulate as it says.
 - Times, delays and sizes are whole numbers from 0 to 2^63 - 1.

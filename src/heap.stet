@@ -18,6 +18,9 @@ pub data Holder { site: SiteId, count: Int, label: Label }
 // a popular record can be removed without a search.
 pub data End { slot: SlotId, twin: u32 }
 
+// What a trace did to a slot's label. The first one always counts as changing it.
+pub type TraceOutcome = untraced | changed | confirmed
+
 // A site has at most one slot for a record, whether the record is here or elsewhere. So the links
 // to a record don't change when it arrives or leaves, and only its slot's `place` does.
 pub type Slot<Place: Copy> {
@@ -28,6 +31,7 @@ pub type Slot<Place: Copy> {
   pub readonly holders: List<Holder> = [],
   pub readonly user_links: Int = 0,
   pub readonly label: Label = :unheard,
+  pub readonly last_trace: TraceOutcome = :untraced,
   is_stale: Bool = false,    // The next collection has to work out the label again.
   has_gained: Bool = false,  // Something stronger than `label` may reach it now.
   depth: Depth = :new,
@@ -189,10 +193,18 @@ pub fn LocalHeap.release(edit self, id: SlotId, site: SiteId, count: Int) {
   if id.holders[at].count == 0 { @lose(id, id.holders.swap_remove(at).label) }
 }
 
-pub fn LocalHeap.set_holder_label(edit self, id: SlotId, site: SiteId, label: Label) {
+// Returns whether this may change the slot's own label, in which case a collection has work to do.
+pub fn LocalHeap.set_holder_label(
+  edit self,
+  id: SlotId,
+  site: SiteId,
+  label: Label,
+) -> ignorable Bool {
   at = @graph.slots[id].holder_position(site)
-  @lose(id, replace(edit id.holders[at].label, label))
+  before = replace(edit id.holders[at].label, label)
+  @lose(id, before)
   @gain(id, label)
+  before == id.label or label.beats(id.label)
 }
 
 fn Slot.holder_position(self, site: SiteId) -> Size {

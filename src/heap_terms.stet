@@ -104,6 +104,7 @@ spec fn Graph.is_relabeled(self, before: Graph<Place>) -> Bool {
     identical(slot, Slot {
       ..before.slots[at],
       label: slot.label,
+      last_trace: slot.last_trace,
       is_stale: slot.is_stale,
       has_gained: slot.has_gained,
       depth: slot.depth,

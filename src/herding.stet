@@ -46,7 +46,8 @@ fn Site.find_call(self, id: SlotId, beat: Beat) -> Call? {
     }
 
     // The summons has time to get round the loop, so that its records all leave together.
-    return Call { probe, departure: beat.now + (i128(hops) + @patience) * beat.pace }
+    pace = beat.cautious_pace(@slowest_wire(id, exit), @wire_to(exit.site))
+    return Call { probe, departure: beat.now + (i128(hops) + @patience) * pace }
   }
 
   for link in slot.links {

@@ -6,6 +6,9 @@ pub type SiteId = distinct u32
 // A record keeps its id wherever it moves.
 pub type RecordId = distinct u32
 
+// One direction of the link between two sites.
+pub data WireId { from: SiteId, to: SiteId }
+
 // What a link starts from.
 pub type Source = users(SiteId) | record(RecordId)
 

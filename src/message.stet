@@ -1,5 +1,5 @@
 // What sites say to each other, and what that costs.
-import ./ids { RecordId, SiteId, Source, Time }
+import ./ids { RecordId, SiteId, Source, Time, WireId }
 import ./label { Label, Probe }
 
 // A user's request to follow a link. `crossings` counts the wires that it has been down.
@@ -10,7 +10,8 @@ pub type Count = Int where it >= 1
 
 pub type Message =
   | read(Read)
-  | label(RecordId, Label)  // My reference to your record now has this label.
+  // My reference to your record now has this label, and this is the slowest wire behind that news.
+  | label(RecordId, Label, WireId)
   | release(RecordId, Count)  // I give up this many references to your record.
   | summons(RecordId, Probe, Time)  // Your reference is on this probe's loop, which leaves then.
   | move(RecordId)  // This record is now yours, and I hold one reference to it.
@@ -24,12 +25,13 @@ pub type Target =
   | lent   // You hold one more reference to my slot, which leads to it.
 
 // The bytes that a message would take on the wire, with a byte for each tag, eight for a time and
-// four for any other number. A moved record's own bytes are counted apart.
+// four for any other number. A moved record's own bytes are counted apart. A label's wire only sets
+// the simulated timers, and isn't counted.
 pub fn Message.overhead(self) -> Int {
   match self {
     :read(_) => 13
-    :label(_, :near(_)) => 10
-    :label(_, _) => 22
+    :label(_, :near(_), _) => 10
+    :label(_, _, _) => 22
     :release(_, _) | :link(_, _, _) | :refer(_, _) => 9
     :summons(_, _, _) => 25
     :move(_) | :grant(_) => 5

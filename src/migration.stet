@@ -64,7 +64,7 @@ fn Site.admit(edit self, record: RecordId, from: SiteId) {
   if @heap.slot(id).place is :away(exit) { @send(exit.site, :release(record, exit.count)) }
   @heap.set_place(id, :here)
   @heap.hold(id, from, :unheard)
-  @pacing.quiet_until.swap_remove(record)
+  @pacing.quiet.swap_remove(record)
 
   // A call that the slot had as a reference didn't put the record in line to leave.
   @herd.calls.swap_remove(record)
@@ -114,7 +114,7 @@ fn Site.accept_grant(edit self, record: RecordId, from: SiteId) {
     @heap.set_place(id, :away(exit))
     if before.site == from { return }
     @send(before.site, :release(record, before.count))
-    if exit.label != :unheard { @send(from, :label(record, exit.label)) }
+    if exit.label != :unheard { @send(from, :label(record, exit.label, @wire_to(from))) }
   } else {
     @send(from, :release(record, 1))
   }

@@ -1,6 +1,6 @@
 // The wires between sites. A wire loses nothing, and delivers packets in the order they were sent.
 // Forwarding notes depend on that order: a site's release can't overtake its own reads.
-import ./ids { SiteId, Ticks, Time }
+import ./ids { SiteId, Ticks, Time, WireId }
 
 pub type Packet<T> {
   pub from: SiteId,
@@ -108,12 +108,11 @@ pub fn Network.send(edit self, now: Time, from: SiteId, to: SiteId, take content
   @sent_count += 1
 }
 
-// Returns the longest delay among the site's links. It has one to each of the other sites.
-pub fn Network.slowest_delay(self, site: SiteId, site_count: Size) -> Ticks {
-  wires = @wires.get(site) else return @default_delay
-  var slowest: Ticks = if wires.size < site_count - 1 { @default_delay } else { 0 }
-  for _, wire in wires { slowest = max(slowest, wire.delay) }
-  slowest
+pub fn Network.delay_of(self, wire: WireId) -> Ticks {
+  claim result == @delay(wire.from, wire.to)
+
+  wires = @wires.get(wire.from) else return @default_delay
+  wires.get(wire.to)?.delay else @default_delay
 }
 
 pub fn Network.next_arrival(self) -> Time? { @packets.peek()?.arrival }

@@ -18,15 +18,8 @@ test "a link has its own delay in both directions, or else the default" {
   network.send(101, 1, 0, 2)
   network.send(102, 0, 2, 3)
   expect deliver_all(edit network) == [(107, 3), (130, 1), (131, 2)]
-  expect network.slowest_delay(0, 3) == 30 and network.slowest_delay(2, 3) == 5
-}
-
-test "the default delay is a site's slowest only while one of its links has it" {
-  var network = Network<Int>.new(5)
-  network.set_delay(0, 1, 2)
-  expect network.slowest_delay(0, 3) == 5
-  network.set_delay(0, 2, 1)
-  expect network.slowest_delay(0, 3) == 2
+  expect network.delay_of(WireId { from: 1, to: 0 }) == 30
+  expect network.delay_of(WireId { from: each(0, 1, 3), to: 2 }) == 5
 }
 
 test "a wire keeps its order however its delay changes" (delays: List<Ticks>) {

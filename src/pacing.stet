@@ -6,26 +6,37 @@
 // n log n messages, and not n squared.
 part of site
 
+// A reference's wait, and the slowest wire behind the last label that it sent or held back.
+data Quiet { until: Time, slowest: WireId }
+
 type Pacing {
-  quiet_until: Map<RecordId, Time> = Map(),
+  quiet: Map<RecordId, Quiet> = Map(),
   retries: Heap<(Time, RecordId)> = Heap(),  // When to send a label that was held back.
 }
 
 // Returns whether the reference may send this label now, and if so, notes that it has.
-fn Pacing.admit(edit self, record: RecordId, label: Label, horizon: Hops, beat: Beat) -> Bool {
+fn Pacing.admit(
+  edit self,
+  record: RecordId,
+  label: Label,
+  slowest: WireId,
+  horizon: Hops,
+  beat: Beat,
+) -> Bool {
   // News that a user is near is never held back.
   claim if label is :near(_) { result }
 
   // A young probe isn't either, since it may be about to find the loop at the chain's head.
   if label is :far(_, hops) and hops > horizon {
-    if @quiet_until.get(record) is some(time) and beat.now < time {
-      @retries.push((time, record), is_sooner)
+    if edit @quiet.get(record) is some(quiet) and beat.now < quiet.until {
+      quiet.slowest = slowest
+      @retries.push((quiet.until, record), is_sooner)
       return false
     }
 
-    @quiet_until[record] = beat.now + beat.pace * hops
+    @quiet[record] = Quiet { until: beat.now + beat.pace(slowest) * hops, slowest }
   } else {
-    @quiet_until.swap_remove(record)
+    @quiet.swap_remove(record)
   }
 
   true
@@ -35,7 +46,7 @@ fn Pacing.admit(edit self, record: RecordId, label: Label, horizon: Hops, beat: 
 fn Pacing.next_retry(edit self) -> (Time, RecordId)? {
   loop {
     (time, record) = try @retries.peek()
-    if @quiet_until.get(record) == time { return (time, record) }
+    if @quiet.get(record)?.until == time { return (time, record) }
     @retries.pop(is_sooner)
   }
 }
@@ -45,13 +56,13 @@ fn Pacing.next_retry(edit self) -> (Time, RecordId)? {
 fn Site.retry_labels(edit self, beat: Beat) {
   while @pacing.next_retry() is some((time, record)) and time <= beat.now {
     :away(exit) = @heap.slot(@slot_id(record)).place else panic("only a reference is paced")
-    @pacing.quiet_until.swap_remove(record)
-    @send_label(record, exit, beat)
+    quiet = @pacing.quiet.swap_remove(record) else panic("a retry has a wait")
+    @send_label(record, exit, quiet.slowest, beat)
   }
 }
 
-fn Site.send_label(edit self, record: RecordId, exit: Exit, beat: Beat) {
-  if @pacing.admit(record, exit.label, @horizon, beat) {
-    @send(exit.site, :label(record, exit.label))
+fn Site.send_label(edit self, record: RecordId, exit: Exit, slowest: WireId, beat: Beat) {
+  if @pacing.admit(record, exit.label, slowest, @horizon, beat) {
+    @send(exit.site, :label(record, exit.label, slowest))
   }
 }

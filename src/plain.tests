@@ -118,7 +118,10 @@ pub fn bystander_lines(
     lines.push("link e{from} e{to}")
   }
 
-  for _ in 0..rng.below(8) { lines.push("link r{rng.below(record_count)} e{rng.below(size)}") }
+  for _ in 0..rng.below(8) {
+    lines.push("link r{rng.below(record_count)} e{rng.below(size)}")
+  }
+
   for _ in 0..rng.below(4) {
     (link, end) = ("{sites[rng.below(sites.size)]} e{rng.below(size)}", rng.between(1, 500))
     lines.extend(["link {link}", "at {rng.below(end)} read {link}", "at {end} unlink {link}"])

@@ -104,7 +104,7 @@ fn check_counts(view: View) {
           unexplained.get_or_insert((record, to, from), 0) -= 1
         :release(record, count) => unexplained.get_or_insert((record, from, to), 0) -= count
         :move(record) => unexplained.get_or_insert((record, from, to), 0) += 1
-        :link(_, _, :known) | :read(_) | :label(_, _) | :summons(_, _, _) | :refer(_, _) => {}
+        :link(_, _, :known) | :read(_) | :label(_, _, _) | :summons(_, _, _) | :refer(_, _) => {}
       }
     }
   }
@@ -147,7 +147,7 @@ fn is_needed(record: RecordId, host: SiteId, view: View) -> Bool {
 
   is_held or view.packets.any(packet => packet.contents.any(message => match message {
     :read(request) => packet.to == host and request.record == record
-    :label(about, _) | :release(about, _) | :refer(about, _) =>
+    :label(about, _, _) | :release(about, _) | :refer(about, _) =>
       packet.to == host and about == record
     :grant(about) | :link(_, about, :lent) => packet.from == host and about == record
     :link(_, about, :known) => packet.to == host and about == record

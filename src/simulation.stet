@@ -146,8 +146,8 @@ fn Simulation.collect(edit self) {
   (_, id) = @agenda.pop((a, b) => a < b) else panic("a collection is due")
   @next_collections[Int(id)] = none
 
-  pace = i128(@settings.period) + @network.slowest_delay(id, @sites.size)
-  Sweep { reclaimed: records, dropped_notes } = @site(id).collect(Beat { now: @now, pace })
+  beat = Beat { now: @now, period: @settings.period, network: @network }
+  Sweep { reclaimed: records, dropped_notes } = @sites[Int(id)].collect(beat)
   for record in dropped_notes { @events.push(:note_dropped(record, id)) }
   if not records.is_empty() {
     for record in records { @events.push(:reclaimed(record, id)) }

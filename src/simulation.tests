@@ -145,11 +145,28 @@ test "a loop disappears at the same time, however busy its sites are with other 
     == history(pair, settings).filter(line => line.contains(" x"))
 }
 
-test "a link with the default delay counts as a site's slowest, whether or not it's been used" {
+test "a link with the default delay makes no difference, whether or not it's been used" {
   scene = "{pair}; delay low mid 1"
   extra = each("delay mid high 500", "record z high 1; link mid z")
   settings = Settings { delay: 500 }
   expect history("{scene}; {extra}", settings) == history(scene, settings)
+}
+
+test "a loop goes by the delay that its link has now, and not the one that its probe met" {
+  expect history("{pair}; delay low mid 200").has("5470 ship x mid")
+  expect history("{pair}; delay low mid 200; at 3500 delay low mid 5").has("3720 ship x mid")
+}
+
+test "a loop doesn't wait for a link that only led to its referrer before the loop was there" {
+  scene = """
+    record door low 1; record hub mid 1; link door hub; link mid door
+    record far high 1; link low far; link far door; at 10000 unlink mid door
+    at 20000 link mid door; at 20000 unlink far door
+    at 30000 record x low 1; at 30000 record y mid 1; at 30000 link x y; at 30000 link y x
+    at 30000 link hub x; at 31000 unlink mid door
+    """
+  slow = history("{scene}; delay low high 1000")
+  expect only(["loop"], slow) == ["loop x y"] and slow.last() == history(scene).last()
 }
 
 test "a record that's created at the time of a collection lasts until the next" {
@@ -329,6 +346,14 @@ test "with patience, loops that share a record go straight to the highest site o
     """
   expect only(["ship"], history(figure_eight, Settings { horizon: 0 })).sorted()
     == ["ship a high", "ship b high"]
+}
+
+test "so do they if the slow link is far from the sites that find the first loop" {
+  list = """
+    record a low 1; record b mid 1; record c low 1; record d high 1
+    link a b; link b a; link b c; link c b; link c d; link d c; delay low high {each(100, 100_000)}
+    """
+  expect only(["ship"], history(list)).sorted() == ["ship a high", "ship b high", "ship c high"]
 }
 
 test "a live loop stays put if any of it is within the horizon" {

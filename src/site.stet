@@ -3,12 +3,13 @@
 // A reference to another site is counted at both ends. The holder releases its count once a
 // collection finds that nothing here needs the reference, and the slot at the other end stays
 // until every count is released.
-part accounts, herding, migration, pacing
+part accounts, herding, migration, news, pacing
 
 import ./heap { LocalHeap, Slot, SlotId, marks_are_complete }
-import ./ids { RecordId, SiteId, Source, Time, earlier }
+import ./ids { RecordId, SiteId, Source, Ticks, Time, WireId, earlier }
 import ./label { Crossing, Hops, Label, Probe, local }
 import ./message { Count, Message, Read, Target, given_by, released_by }
+import ./network { Network }
 
 // Where a record that isn't here can be found.
 data Exit {
@@ -25,8 +26,8 @@ type ExitKind =
 
 type Place = here | away(Exit)
 
-// The time of a collection, and about how long news takes from one site's collection to another's.
-pub data Beat { now: Time, pace: Time }
+// The time of a collection, and what sets the pace of news. A site only asks `network` for delays.
+pub data Beat { now: Time, period: Ticks, network: read Network<List<Message>> }
 
 pub data Sweep { reclaimed: List<RecordId> = [], dropped_notes: List<RecordId> = [] }
 
@@ -36,6 +37,7 @@ pub type Site {
   patience: Hops,  // How long a loop that we find waits for a higher site to claim it.
   heap: LocalHeap<Place> = LocalHeap(),
   herd: Herd = Herd {},
+  news: News = News {},
   pacing: Pacing = Pacing {},
   served: List<Read> = [],
   outbox: Map<SiteId, List<Message>> = Map(),
@@ -134,8 +136,9 @@ pub fn Site.receive(edit self, from: SiteId, message: Message) {
 
   match message {
     :read(request) => @read(request)
-    :label(record, label) => {
-      @heap.set_holder_label(@slot_id(record), from, label)
+    :label(record, label, slowest) => {
+      id = @slot_id(record)
+      if @heap.set_holder_label(id, from, label) { @news.arrivals.push((id, slowest)) }
       @summon(from, record, label)
     }
     :release(record, count) => {
@@ -171,7 +174,7 @@ pub fn Site.collect(edit self, beat: Beat) -> Sweep {
     }
 
     @herd.calls.swap_remove(record)
-    @pacing.quiet_until.swap_remove(record)
+    @pacing.quiet.swap_remove(record)
     match place {
       :here => sweep.reclaimed.push(record)
       :away(exit) => {
@@ -181,6 +184,7 @@ pub fn Site.collect(edit self, beat: Beat) -> Sweep {
     }
   }
 
+  @news.spread(@id, @heap, collection.traced, beat)
   for id in collection.traced {
     if @retire_note(id) { sweep.dropped_notes.push(@heap.slot(id).record) }
     @update_label(id, beat)
@@ -189,6 +193,7 @@ pub fn Site.collect(edit self, beat: Beat) -> Sweep {
   @retry_labels(beat)
   @update_calls(collection.traced, beat)
   @ship_due(beat)
+  @news.forget(collection.traced)
   sweep
 }
 
@@ -200,7 +205,7 @@ fn Site.update_label(edit self, id: SlotId, beat: Beat) {
   if label == before.label { return }
   exit = Exit { ..before, label }
   @heap.set_place(id, :away(exit))
-  @send_label(record, exit, beat)
+  @send_label(record, exit, @slowest_wire(id, exit), beat)
 }
 
 fn Site.send(edit self, to: SiteId, take message: Message) {

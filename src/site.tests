@@ -39,7 +39,12 @@ fn Site.mail(edit self) -> List<(SiteId, Message)> {
   mail
 }
 
-fn Site.collect_at(edit self, now: Time) -> Sweep { @collect(Beat { now, pace: 10 }) }
+// Unless the network says otherwise, news takes 10 ticks to get from any site to the next.
+fn Site.collect_at(edit self, now: Time, network: Network<List<Message>> = Network(5)) -> Sweep {
+  @collect(Beat { now, period: 5, network })
+}
+
+fn wire(from: SiteId, to: SiteId) -> WireId { WireId { from, to } }
 
 // The low site, with record 1, which links to record 2 at the high site.
 fn low_site() -> Site {
@@ -53,7 +58,8 @@ fn low_site() -> Site {
 test "a reference is labeled once, and released when its referrer is reclaimed" {
   var site = low_site()
   site.link(:users(low), 1)
-  expect site.collect_at(0) == Sweep {} and site.mail() == [(high, :label(2, :near(1)))]
+  expect site.collect_at(0) == Sweep {}
+    and site.mail() == [(high, :label(2, :near(1), wire(low, high)))]
   expect site.next_work(0) is none and site.collect_at(0) == Sweep {} and site.mail().is_empty()
 
   site.unlink(:users(low), 1)
@@ -63,8 +69,9 @@ test "a reference is labeled once, and released when its referrer is reclaimed" 
 test "another site's reference keeps a record, and its label is passed on" {
   var site = low_site()
   site.export_record(1, high)
-  site.receive(high, :label(1, :near(3)))
-  expect site.collect_at(0) == Sweep {} and site.mail() == [(high, :label(2, :near(4)))]
+  site.receive(high, :label(1, :near(3), wire(high, low)))
+  expect site.collect_at(0) == Sweep {}
+    and site.mail() == [(high, :label(2, :near(4), wire(high, low)))]
 
   site.receive(high, :release(1, 1))
   expect site.collect_at(0).reclaimed == [1]
@@ -80,7 +87,8 @@ fn site_with_note() -> Site {
   _ = site.mail()
   id = site.slot_id(1)
   site.depart(id, high)
-  site.update_label(id, Beat { now: 0, pace: 10 })
+  network = Network<List<Message>>.new(5)
+  site.update_label(id, Beat { now: 0, period: 5, network })
   site.send_links(id, high)
   site
 }
@@ -90,7 +98,7 @@ test "a record leaves with its links, and its new home is asked to update the ho
   expect site.mail() == [
     (high, :move(1)),
     (high, :refer(1, mid)),
-    (high, :label(1, :near(2))),
+    (high, :label(1, :near(2), wire(low, high))),
     (high, :link(1, 2, :known)),
     (high, :link(1, 3, :lent)),
   ]
@@ -150,10 +158,11 @@ test "a site whose probe comes back summons the holder that brought it" {
   site.export_record(2, low)
   site.export_record(2, mid)
   probe = Probe { epoch: 0, site: high, record: 1 }
-  site.receive(low, :label(2, :far(probe, 1)))
-  site.receive(mid, :label(2, :far(Probe { epoch: 0, site: mid, record: 2 }, 0)))
+  site.receive(low, :label(2, :far(probe, 1), wire(low, high)))
+  site.receive(mid, :label(2, :far(Probe { epoch: 0, site: mid, record: 2 }, 0), wire(mid, high)))
   _ = site.collect_at(100)
-  expect site.mail() == [(low, :label(1, :far(probe, 0))), (low, :summons(2, probe, 140))]
+  expect site.mail()
+    == [(low, :label(1, :far(probe, 0), wire(mid, high))), (low, :summons(2, probe, 140))]
   expect site.next_work(100) is none
 }
 
@@ -161,7 +170,7 @@ test "a summoned record leaves on time, unless a user or a higher site has claim
   var site = low_site()
   site.export_record(1, mid)
   probe = Probe { epoch: 0, site: mid, record: 1 }
-  site.receive(mid, :label(1, :far(probe, 0)))
+  site.receive(mid, :label(1, :far(probe, 0), wire(mid, low)))
   site.receive(high, :summons(2, probe, 140))
   _ = site.collect_at(100)
   expect site.mail().has((mid, :summons(1, probe, 140))) and site.next_work(100) == 140
@@ -169,7 +178,7 @@ test "a summoned record leaves on time, unless a user or a higher site has claim
   rival = each("nobody", "user", "site")
   if rival == "user" { site.link(:users(low), 1) }
   if rival == "site" {
-    site.receive(mid, :label(1, :far(Probe { ..probe, site: high }, 1)))
+    site.receive(mid, :label(1, :far(Probe { ..probe, site: high }, 1), wire(mid, low)))
   }
 
   _ = site.collect_at(140)
@@ -180,7 +189,7 @@ test "a summoned record leaves on time, unless a user or a higher site has claim
 fn called_site(probe: Probe) -> Site {
   var site = low_site()
   site.export_record(1, mid)
-  site.receive(mid, :label(1, :far(probe, 0)))
+  site.receive(mid, :label(1, :far(probe, 0), wire(mid, low)))
   site.receive(high, :summons(2, probe, 140))
   _ = site.collect_at(100)
   _ = site.mail()
@@ -192,7 +201,7 @@ const high_probe = Probe { epoch: 0, site: high, record: 9 }
 test "a holder that brings the probe late is summoned too" {
   var site = called_site(high_probe)
   site.export_record(1, high)
-  site.receive(high, :label(1, :far(high_probe, 5)))
+  site.receive(high, :label(1, :far(high_probe, 5), wire(high, low)))
   expect site.mail() == [(high, :summons(1, high_probe, 140))]
 }
 
@@ -213,7 +222,7 @@ test "a suspect that links into two called loops joins the one whose probe it ca
   for record in [3, 5] {
     site.create(RecordId(record))
     site.export_record(RecordId(record), mid)
-    site.receive(mid, :label(RecordId(record), :far(weaker, 0)))
+    site.receive(mid, :label(RecordId(record), :far(weaker, 0), wire(mid, low)))
   }
 
   site.link(:record(3), 4)
@@ -231,7 +240,7 @@ test "a record that arrives where its reference was called goes on with the loop
   site.import_record(2, low)
   site.link(:record(1), 2)
   site.export_record(1, high)
-  site.receive(high, :label(1, :far(high_probe, 0)))
+  site.receive(high, :label(1, :far(high_probe, 0), wire(high, mid)))
   site.receive(low, :summons(2, high_probe, 140))
   _ = site.collect_at(100)
 
@@ -245,11 +254,56 @@ test "after a well-traveled probe, the next one waits, and only the latest is se
   var site = low_site()
   site.export_record(1, mid)
   for epoch in 0..3 {
-    site.receive(mid, :label(1, :far(Probe { ..high_probe, epoch: u32(epoch) }, 9)))
+    site.receive(mid, :label(1, :far(Probe { ..high_probe, epoch: u32(epoch) }, 9), wire(mid, low)))
     _ = site.collect_at(10 * epoch)
   }
 
-  expect site.mail() == [(high, :label(2, :far(high_probe, 10)))] and site.next_work(20) == 100
+  expect site.mail() == [(high, :label(2, :far(high_probe, 10), wire(mid, low)))]
+    and site.next_work(20) == 100
   _ = site.collect_at(100)
-  expect site.mail() == [(high, :label(2, :far(Probe { ..high_probe, epoch: 2 }, 10)))]
+  expect site.mail()
+    == [(high, :label(2, :far(Probe { ..high_probe, epoch: 2 }, 10), wire(mid, low)))]
+}
+
+const outpost: SiteId = 3
+
+fn slow_outpost() -> Network<List<Message>> {
+  var network = Network<List<Message>>.new(5)
+  network.set_delay(mid, outpost, 1000)
+  network
+}
+
+test "news passes on its slowest wire to what it changes, and to nothing else" {
+  var site = low_site()
+  site.create(3)
+  site.import_record(4, high)
+  site.link(:record(3), 4)
+  for record in [1, 3] { site.export_record(RecordId(record), mid) }
+  _ = site.collect_at(0)
+  _ = site.mail()
+
+  site.receive(mid, :label(1, :near(2), wire(outpost, mid)))
+  site.receive(mid, :label(3, :near(2), wire(mid, low)))
+  _ = site.collect_at(10, slow_outpost())
+  mail = site.mail()
+  expect mail.has((high, :label(2, :near(3), wire(outpost, mid))))
+  expect mail.has((high, :label(4, :near(3), wire(mid, low))))
+
+  site.receive(mid, :label(1, :near(3), wire(mid, low)))
+  _ = site.collect_at(20, slow_outpost())
+  expect site.mail() == [(high, :label(2, :near(4), wire(mid, low)))]
+}
+
+test "a label that calls for no collection isn't kept for a later one" {
+  var site = low_site()
+  site.link(:users(low), 1)
+  site.export_record(1, mid)
+  _ = site.collect_at(0)
+  _ = site.mail()
+
+  site.receive(mid, :label(1, :near(2), wire(outpost, mid)))
+  expect site.next_work(0) is none
+  site.unlink(:users(low), 1)
+  _ = site.collect_at(500, slow_outpost())
+  expect site.mail() == [(high, :label(2, :near(3), wire(mid, low)))]
 }

@@ -196,6 +196,8 @@ fn Graph.flood(edit self, start: SlotId, label: Label, edit traced: List<SlotId>
 fn Graph.offer(edit self, id: SlotId, label: Label, edit traced: List<SlotId>) {
   if id.is_stale or label.beats(id.label) {
     id.depth = @depth_for(id, label)
+    is_same = label == id.label and id.last_trace != :untraced
+    id.last_trace = if is_same { :confirmed } else { :changed }
     id.label = label
     id.is_stale = false
     id.has_gained = false
