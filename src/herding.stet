@@ -35,8 +35,8 @@ fn Site.update_calls(edit self, traced: [SlotId], beat: Beat) {
   }
 }
 
-// Returns a call if the slot's own probe has come back, or if it links to a slot that's been
-// called.
+// Returns a call if the slot's own probe has come back, or if it has none yet and links to a slot
+// that's been called.
 fn Site.find_call(self, id: SlotId, beat: Beat) -> Call? {
   slot = @heap.slot(id)
   :far(probe, hops) = slot.label else return none
@@ -50,6 +50,7 @@ fn Site.find_call(self, id: SlotId, beat: Beat) -> Call? {
     return Call { probe, departure: beat.now + (i128(hops) + @patience) * pace }
   }
 
+  if @herd.calls.is_empty() or @herd.calls.has(slot.record) { return none }
   for link in slot.links {
     call = @herd.calls.get(@heap.slot(link.slot).record) else continue
     if call.probe == probe { return call }
