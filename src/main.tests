@@ -144,3 +144,76 @@ test "a loop does wait for a slow link of its own" with scenarios {
       """,
   )
 }
+
+// With these options, x is on the wire from 3040 to 4040. The loop of p and q has no part in that.
+const slow_move = "--horizon 0 --delay 1000"
+const two_loops = """
+  sites a b c; record x a 1000; record y c 1; link x y; link y x; link b x
+  record p b 10; record q b 20; link p q; link q p; link b p
+  """
+
+test "a read from a moving record waits by itself" with scenarios {
+  expect_printed(
+    slow_move,
+    "{two_loops}; at 3100 read x y; at 3200 unlink b p",
+    """
+         3210  loop [p q] from 1 site disappears at b: shipped 0 of 30 bytes
+         7060  all quiet
+
+      loops      1
+      reclaimed  30 bytes in 2 records
+      shipped    1,000 bytes in 1 move
+      overhead   293 bytes in 18 messages
+      reads      1 served, 0 of them forwarded
+      live       2 records
+      late       1 line, by up to 940 ticks
+
+      """,
+  )
+}
+
+test "a change to a moving record holds up the script, and the summary says so" with scenarios {
+  script = "at 3100 unlink x y; at 3200 unlink b p; at 3200 read b x; at 4040 read b x"
+  expect_printed(
+    slow_move,
+    "{two_loops}; {script}",
+    """
+         4050  loop [p q] from 1 site disappears at b: shipped 0 of 30 bytes
+         7060  all quiet
+
+      loops      1
+      reclaimed  31 bytes in 3 records
+      shipped    1,000 bytes in 1 move
+      overhead   345 bytes in 22 messages
+      reads      2 served, 2 of them forwarded
+      live       1 record
+      late       3 lines, by up to 940 ticks
+
+      """,
+  )
+}
+
+test "a waiting read is made before a later change to its link" with scenarios {
+  expect_printed(
+    "{slow_move} --trace",
+    "{two_loops}; at 3100 read x y; at 3200 unlink x y",
+    """
+         3040  a ships x to c
+         3100  the read x -> y waits for x to arrive
+         3200  the script waits for x to arrive
+         4040  c serves the read x -> y, after 0 crossings
+         4060  c reclaims y
+         6050  a drops its forwarding note for x
+         7060  all quiet
+
+      loops      0
+      reclaimed  1 byte in 1 record
+      shipped    1,000 bytes in 1 move
+      overhead   293 bytes in 18 messages
+      reads      1 served, 0 of them forwarded
+      live       3 records
+      late       2 lines, by up to 940 ticks
+
+      """,
+  )
+}
