@@ -184,6 +184,43 @@ fn Referee.see_summary(self, summary: Str) {
   }
 }
 
+// Works out when each line of the script is made, and holds the summary to that.
+type Timekeeper {
+  now: Time = 0,
+  waiting: List<Step> = [],  // The reads whose FROM is on the wire.
+  owes_reads: Bool = false,  // A record has just arrived, and its reads haven't been made yet.
+  waits: List<Time> = [],    // How late each line was.
+}
+
+// `steps` are the lines that the script has just got past, and `open_reads` haven't been served.
+fn Timekeeper.see(edit self, now: Time, steps: [Step], open_reads: Size, view: View) {
+  // A read is made as soon as its record arrives, and before any later line.
+  if @owes_reads { expect now == @now and steps.is_empty() }
+  @now = now
+  for step in replace(edit @waiting, []) + steps {
+    if step.change is :read(:record(from), _) and view.census.whereabouts(from) is :moving {
+      @waiting.push(step)
+    } else {
+      expect now >= step.time
+      if now > step.time { @waits.push(now - step.time) }
+    }
+  }
+
+  on_wire = view.packets.sum(packet => packet.contents.count(message => message is :read(_)))
+  expect on_wire + @waiting.size <= open_reads
+  @owes_reads = on_wire + @waiting.size < open_reads
+}
+
+fn Timekeeper.see_summary(self, summary: Str) {
+  longest = @waits.max() else {
+    expect not summary.contains("late")
+    return
+  }
+
+  (lines, ticks) = (@waits.size.with_noun("line", "lines"), Int(longest).with_noun("tick", "ticks"))
+  expect summary.ends_with("\nlate       {lines}, by up to {ticks}\n")
+}
+
 // Reads the scenario, without the lines that name a record or a link that's gone by their time.
 fn playable(take lines: List<Text>, settings: Settings) -> Scenario {
   loop {
@@ -203,16 +240,18 @@ fn first_mistake(input: Scenario, settings: Settings) -> Mistake? {
 // Returns the number of moves.
 fn referee_run(input: Scenario, settings: Settings) -> ignorable Size {
   var simulation = Simulation(input, settings), referee = Referee {}, steps_seen = 0
-  var report = Report(input, false), printed = ""
+  var report = Report(input, false), printed = "", timekeeper = Timekeeper {}
   while simulation.advance() {
     view = view_of(simulation)
-    for step in input.script[steps_seen..view.steps_done] { referee.see_change(input, step.change) }
+    steps = input.script[steps_seen..view.steps_done]
+    for step in steps { referee.see_change(input, step.change) }
     steps_seen = view.steps_done
     for event in simulation.events {
       referee.see_event(input, event, view)
       report.add(simulation.now, event, edit printed)
     }
 
+    timekeeper.see(simulation.now, steps, referee.open_reads.size, view)
     if view.is_at_rest { referee.see_rest(view) }
     check_counts(view)
     referee.check_routes(view)
@@ -221,7 +260,9 @@ fn referee_run(input: Scenario, settings: Settings) -> ignorable Size {
 
   expect steps_seen == input.script.size
   referee.see_end(input, view_of(simulation).sites)
-  referee.see_summary(report.summary(simulation.now, simulation.traffic))
+  summary = report.summary(simulation.now, simulation.traffic)
+  referee.see_summary(summary)
+  timekeeper.see_summary(summary)
   referee.shipped_sizes.size
 }
 
@@ -362,13 +403,16 @@ fn herding_of(take lines: List<Text>, settings: Settings) -> List<Text> {
     .sorted()
 }
 
+// A delay that's shortened makes packets queue behind whatever else is on that wire (NOTES.md).
+fn with_fixed_delays(lines: [Text]) -> List<Text> {
+  lines.filter(line => not line.contains("delay") or line.starts_with("at 0 "))
+}
+
 fn check_bystanders(seed: Int) {
   var rng = random.new(seed)
   settings = hasty_settings(edit rng)
 
-  // A delay that's shortened makes packets queue behind whatever else is on that wire (NOTES.md).
-  var lines =
-    random_lines(edit rng).filter(line => not line.contains("delay") or line.starts_with("at 0 "))
+  var lines = with_fixed_delays(random_lines(edit rng))
   own_sites = lines[0].words().map(word => Text(word)).split_off(1)
   for at, one in own_sites {
     for other in own_sites[..at] { lines.insert(1, "delay {one} {other} {rng.below(40)}") }
@@ -392,4 +436,36 @@ test "no loop depends on a link to a site where nothing leads to it" (seed: Int)
 test "nor does one in a fixed set of runs" {
   set_time_limit(120s)
   for seed in 0..1000 { check_bystanders(seed) }
+}
+
+// Returns the time at which each line but the reads is made, by its line number.
+fn change_times(input: Scenario, settings: Settings) -> List<(Size, Time)> {
+  var simulation = Simulation(input, settings), times = List<(Size, Time)>(), steps_seen = 0
+  while simulation.advance() {
+    for step in input.script[steps_seen..view_of(simulation).steps_done] {
+      if step.change is not :read(_, _) { times.push((step.position.line, simulation.now)) }
+      steps_seen += 1
+    }
+  }
+
+  times
+}
+
+// Returns whether any read had to wait.
+fn check_readers(seed: Int) -> ignorable Bool {
+  var rng = random.new(seed)
+  settings = Settings { ..hasty_settings(edit rng), delay: rng.below(60) }
+  input = playable(with_fixed_delays(random_lines(edit rng)), settings)
+
+  var unread = copy input
+  unread.script.retain(step => step.change is not :read(_, _))
+  expect change_times(input, settings) == change_times(unread, settings)
+  printout(input, settings).text.contains("  the read ")
+}
+
+test "a read never makes another line late" (seed: Int) { check_readers(seed) }
+
+test "nor does one in a fixed set of runs, of which many have a read that waits" {
+  set_time_limit(120s)
+  expect List.filled_by(1000, seed => check_readers(seed)).count(has_waited => has_waited) > 50
 }
