@@ -1,7 +1,7 @@
 # Notes
 
 ## Open questions
-- **Should one waiting change hold up the whole script?** It does, so that the lines keep their order. One read from a record on a slow wire can put off an unrelated `unlink`, and so a loop's reported time, by that wire's whole delay. Only `--trace` says so. The other way is to hold back just the lines that depend on the record.
+- **May unrelated traffic hold up a link whose delay has just been shortened?** It does, since a link keeps its order, and rules 3 and 5 rest on that. A packet that was sent while the link was slow keeps back all that follow it. So even a read, or a message about other records, can then put off a loop, or a move that a `link` or an `unlink` is waiting for. That is the one exception to rules 8 and 9, though a link that nothing crosses still changes nothing. Ending it would take links that let packets overtake.
 
 ## Rules that must always hold
 1. No record that a user can reach is ever reclaimed.
@@ -12,13 +12,16 @@
 6. Every dead loop disappears in the end, and is reported once.
 7. Few bytes are shipped: a record that isn't on a loop stays where it is. A link that's been removed may count toward a loop until the archive next comes to rest, with nothing on the wire and no collection to come.
 8. A loop's time depends only on the links among the sites that have held its records, or have held records or users that led to it. Changing the delay of a link that nothing ever crosses changes nothing that herd prints.
+9. A read never makes another line late, and every read is served exactly once.
+10. No line of the script is made late without the summary saying so.
 
 ## Other rules
 - Links between sites lose nothing and keep their order, even when a delay is shortened. Sites don't crash.
 - Sites collect at multiples of the period, before anything else that happens at that time. So a change or a packet at time 100 is first seen by the collection at 110.
 - The script runs in order of time, and lines with the same time run in the order they were read, with no collection between them. So link a new record at the time that it's created, or it's garbage.
 - A `link`, an `unlink` or a `record` takes effect at once and costs no message. Only a `read` crosses the network.
-- If a change needs a record that's on the wire, the script waits for it to arrive. So do the other lines with the same time, and all later ones. A `read` doesn't wait for its target.
+- If a `link` or an `unlink` needs a record that's on the wire, the script waits for it to arrive. So do the other lines with the same time, and all later ones, reads included. That may put off a loop, whatever links the record is crossing.
+- A `read` whose FROM is on the wire waits by itself. It's made as soon as that record arrives, in script order and before any later line, and only then is a missing link a mistake. A `read` doesn't wait for its target.
 - The script may name garbage that hasn't been reclaimed yet, and a link can bring it back to life. Naming a record that's gone, or a link that doesn't exist, ends the run as a mistake.
 - A note is dropped at its site's first collection after the last holder has released it. If that site's own records or users still link to the record, they keep an ordinary reference to it.
 - A link that's made twice has to be removed twice.

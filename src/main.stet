@@ -54,7 +54,7 @@ fn simulate_files(options: Options) {
       lines.clear()
     }
 
-    write(output.summary(run.now, run.traffic))
+    write(output.summary(run.now, run.traffic, run.lateness))
   })
 }
 

@@ -70,6 +70,7 @@ fn Referee.see_event(edit self, input: Scenario, event: Event, view: View) {
       @unreported.remove(@unreported.find(members) else panic("not a loop, or reported twice"))
     }
     :note_dropped(record, site) => expect @notes.swap_remove((record, site)) is some(some(_))
+    :read_waits(from, _) => expect view.census.whereabouts(from) is :moving
     :script_waits(_) => {}
   }
 }
@@ -260,7 +261,7 @@ fn referee_run(input: Scenario, settings: Settings) -> ignorable Size {
 
   expect steps_seen == input.script.size
   referee.see_end(input, view_of(simulation).sites)
-  summary = report.summary(simulation.now, simulation.traffic)
+  summary = report.summary(simulation.now, simulation.traffic, simulation.lateness)
   referee.see_summary(summary)
   timekeeper.see_summary(summary)
   referee.shipped_sizes.size
@@ -368,7 +369,7 @@ fn printout(input: Scenario, settings: Settings) -> Printout {
     }
   }
 
-  result.text.add(report.summary(simulation.now, simulation.traffic))
+  result.text.add(report.summary(simulation.now, simulation.traffic, simulation.lateness))
   result
 }
 
@@ -455,8 +456,21 @@ fn change_times(input: Scenario, settings: Settings) -> List<(Size, Time)> {
 fn check_readers(seed: Int) -> ignorable Bool {
   var rng = random.new(seed)
   settings = Settings { ..hasty_settings(edit rng), delay: rng.below(60) }
-  input = playable(with_fixed_delays(random_lines(edit rng)), settings)
+  var lines = with_fixed_delays(random_lines(edit rng))
 
+  // Someone follows each link of a record soon after it leaves.
+  plain = playable(lines, settings)
+  for (time, event) in timeline(plain, settings) {
+    :shipped(record, _, _) = event else continue
+    for step in plain.script {
+      if step.change is :link(from, to) and from == :record(record) {
+        link = "{plain.record(record).name} {plain.record(to).name}"
+        lines.push("at {time + rng.below(20)} read {link}")
+      }
+    }
+  }
+
+  input = playable(lines, settings)
   var unread = copy input
   unread.script.retain(step => step.change is not :read(_, _))
   expect change_times(input, settings) == change_times(unread, settings)
@@ -467,5 +481,5 @@ test "a read never makes another line late" (seed: Int) { check_readers(seed) }
 
 test "nor does one in a fixed set of runs, of which many have a read that waits" {
   set_time_limit(120s)
-  expect List.filled_by(1000, seed => check_readers(seed)).count(has_waited => has_waited) > 50
+  expect List.filled_by(1000, seed => check_readers(seed)).count(has_waited => has_waited) > 150
 }

@@ -2,7 +2,7 @@
 import ./ids { RecordId, SiteId, Time }
 import ./message { Read }
 import ./scenario { Scenario }
-import ./simulation { Event, Traffic }
+import ./simulation { Event, Lateness, Traffic }
 
 const max_names = 6  // A longer loop is named by its first few records.
 
@@ -35,7 +35,7 @@ pub fn Report.add(edit self, time: Time, event: Event, edit out: Text) {
       @read_count += 1
       if request.crossings > 1 { @forwarded_count += 1 }
     }
-    :note_dropped(_, _) | :script_waits(_) => {}
+    :note_dropped(_, _) | :script_waits(_) | :read_waits(_, _) => {}
   }
 
   if @is_tracing or event is :loop_gone(_, _) {
@@ -52,6 +52,8 @@ fn Report.describe(self, event: Event) -> Text {
       "{@site(site)} serves the read {link}, after {count(crossings, "crossing")}"
     }
     :script_waits(record) => "the script waits for {@name(record)} to arrive"
+    :read_waits(from, to) =>
+      "the read {@name(from)} -> {@name(to)} waits for {@name(from)} to arrive"
     :reclaimed(record, site) => "{@site(site)} reclaims {@name(record)}"
     :loop_gone(members, site) => @describe_loop(members, site)
   }
@@ -78,10 +80,10 @@ fn Report.bytes_shipped(self, record: RecordId) -> i128 {
 fn Report.site(self, site: SiteId) -> Str { @scenario.site_name(site) }
 fn Report.name(self, record: RecordId) -> Str { @scenario.record(record).name }
 
-pub fn Report.summary(self, time: Time, traffic: Traffic) -> Text {
+pub fn Report.summary(self, time: Time, traffic: Traffic, lateness: Lateness) -> Text {
   shipped = @move_counts.keys().sum(record => @bytes_shipped(record))
   left = @scenario.records.size - @reclaimed_count
-  """
+  totals = """
     {time.text().pad_start(7)}  all quiet
 
     loops      {@loop_count.with_commas()}
@@ -92,6 +94,8 @@ pub fn Report.summary(self, time: Time, traffic: Traffic) -> Text {
     live       {count(left, "record")}
 
     """
+  if lateness.lines == 0 { return totals }
+  "{totals}late       {count(lateness.lines, "line")}, by up to {count(lateness.longest, "tick")}\n"
 }
 
 fn bytes(amount: i128) -> Text { count(amount, "byte") }

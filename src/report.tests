@@ -32,7 +32,8 @@ test "totals of the largest sizes are exact" {
   input = archive(Int.max_value())
   var report = Report(input, false)
   for record in 0..2 { _ = printed(edit report, :reclaimed(RecordId(record), 0)) }
-  expect report.summary(0, Traffic {}).contains("18,446,744,073,709,551,614 bytes in 2 records")
+  expect report.summary(0, Traffic {}, Lateness {})
+    .contains("18,446,744,073,709,551,614 bytes in 2 records")
 }
 
 test "a record's bytes count each time that it moves" {
@@ -40,7 +41,7 @@ test "a record's bytes count each time that it moves" {
   var report = Report(input, false)
   for record in [0, 0, 2] { _ = printed(edit report, :shipped(RecordId(record), 0, 1)) }
   expect printed(edit report, :loop_gone([0, 1, 3], 1)).ends_with("shipped 2,000 of 3,000 bytes\n")
-  expect report.summary(0, Traffic {}).contains("shipped    3,000 bytes in 3 moves")
+  expect report.summary(0, Traffic {}, Lateness {}).contains("shipped    3,000 bytes in 3 moves")
 }
 
 test "a read counts as forwarded if it crossed more than once" {
@@ -51,5 +52,17 @@ test "a read counts as forwarded if it crossed more than once" {
   })
 
   expect lines[2] == "    120  high serves the read low -> r1, after 2 crossings\n"
-  expect report.summary(0, Traffic {}).contains("3 served, 1 of them forwarded")
+  expect report.summary(0, Traffic {}, Lateness {}).contains("3 served, 1 of them forwarded")
+}
+
+test "the summary ends with the late lines, if there were any" {
+  input = archive(1)
+  report = Report(input, false)
+  (lines, longest, ending) = each(
+    (0, 0, "\nlive       8 records\n"),
+    (1, 1, " records\nlate       1 line, by up to 1 tick\n"),
+    (1200, 34_000, " records\nlate       1,200 lines, by up to 34,000 ticks\n"),
+  )
+
+  expect report.summary(0, Traffic {}, Lateness { lines, longest }).ends_with(ending)
 }

@@ -21,10 +21,14 @@ pub type Event =
   | note_dropped(RecordId, SiteId)
   | served(Read, SiteId)
   | script_waits(RecordId)
+  | read_waits(RecordId, RecordId)  // A read from the first record, which is on the wire.
   | reclaimed(RecordId, SiteId)
   | loop_gone(List<RecordId>, SiteId)
 
 pub data Traffic { messages: Int = 0, overhead_bytes: Int = 0 }
+
+// The lines of the script that were made after their own time, and the longest that one waited.
+pub data Lateness { lines: Int = 0, longest: Time = 0 }
 
 pub type Simulation {
   scenario: read Scenario,
@@ -33,12 +37,16 @@ pub type Simulation {
   network: Network<List<Message>>,
   census: Census,
   next_step: Size = 0,
-  awaited: RecordId? = none,      // The script is waiting for this record to arrive.
+  awaited: RecordId? = none,  // The script is waiting for this record to arrive.
+  // Reads that the script has passed, by their positions in it. Each waits for its FROM to arrive.
+  waiting_reads: Map<RecordId, List<Size>> = Map(),
+  due_reads: List<Size> = [],     // Those whose FROM has just arrived.
   next_collections: List<Time?>,  // By site. An entry in the agenda that differs is out of date.
   agenda: Heap<(Time, SiteId)> = Heap(),
   pub readonly now: Time = 0,
   pub readonly events: List<Event> = [],  // What happened in the last call of `advance`.
   pub readonly traffic: Traffic = Traffic {},
+  pub readonly lateness: Lateness = Lateness {},
 }
   // The two ends of every reference agree on its count, once what's on the wire is added in.
   claim every reference: Reference { discrepancy(@sites, @network, reference) == 0 }
@@ -94,19 +102,29 @@ pub fn Simulation.new(scenario: Scenario, settings: Settings) -> Simulation {
 }
 
 // Does the next thing, or returns false if there's none. At any one time, sites collect first,
-// then packets arrive, and then the script makes its changes. So nothing that happens now can join
-// a collection that some other change has booked for now.
+// then packets arrive, then the reads that waited for them are made, and then the script makes its
+// changes. So nothing that happens now can join a collection that some other change has booked for
+// now.
 pub fn Simulation.advance(edit self) -> Bool {
   @events.clear()
   arrival = @network.next_arrival()
-  change = @next_change()
+  change = if @due_reads.is_empty() { @next_change() } else { @now }
   collection = @next_collection()
   @now = earlier(arrival, earlier(change, collection)) else {
     if @census.count_garbage() > 0 { panic("all garbage is reclaimed in the end") }
     return false
   }
 
-  if collection == @now { @collect() } else if arrival == @now { @deliver() } else { @run_script() }
+  if collection == @now {
+    @collect()
+  } else if arrival == @now {
+    @deliver()
+  } else if not @due_reads.is_empty() {
+    for at in @due_reads.take().sorted() { @apply(@scenario.script[at]) }
+  } else {
+    @run_script()
+  }
+
   true
 }
 
@@ -126,6 +144,7 @@ fn Simulation.deliver(edit self) {
     if message is :move(record) {
       @census.settle(record, packet.to)
       if @awaited == record { @awaited = none }
+      if @waiting_reads.swap_remove(record) is some(reads) { @due_reads.extend(reads) }
     }
 
     @sites[Int(packet.to)].receive(packet.from, message)
@@ -222,16 +241,24 @@ fn Simulation.run_script(edit self) {
     }
   }
 
-  for step in batch { @apply(step) }
-  @next_step += batch.size
+  for step in batch {
+    if step.change is :read(from, to) and @in_transit(from) is some(record) {
+      @waiting_reads.get_or_insert(record, []).push(@next_step)
+      @events.push(:read_waits(record, to))
+    } else {
+      @apply(step)
+    }
+
+    @next_step += 1
+  }
 }
 
-// Returns a record that the change has to handle, but that's on the wire.
+// Returns a record on the wire that the whole script has to wait for, to keep its changes in order.
 fn Simulation.obstacle(self, change: Change) -> RecordId? {
   match change {
     :link(from, to) => @in_transit(from) else @in_transit(:record(to))
-    :unlink(from, _) | :read(from, _) => @in_transit(from)
-    :create(_) | :delay(_, _, _) => none
+    :unlink(from, _) => @in_transit(from)
+    :read(_, _) | :create(_) | :delay(_, _, _) => none
   }
 }
 
@@ -240,6 +267,11 @@ fn Simulation.in_transit(self, source: Source) -> RecordId? {
 }
 
 fn Simulation.apply(edit self, step: Step) {
+  if @now > step.time {
+    @lateness.lines += 1
+    @lateness.longest = max(@lateness.longest, @now - step.time)
+  }
+
   match step.change {
     :create(record) => {
       home = @scenario.record(record).home

@@ -40,6 +40,7 @@ fn describe(input: Scenario, event: Event) -> Text {
     :served(request, site) =>
       "read {input.record(request.record).name} {input.site_name(site)} {request.crossings}"
     :script_waits(record) => "wait {input.record(record).name}"
+    :read_waits(from, _) => "defer {input.record(from).name}"
     :reclaimed(record, site) => "free {input.record(record).name} {input.site_name(site)}"
     :loop_gone(members, _) => "loop {members.map(each => input.record(each).name).join(" ")}"
   }
@@ -235,6 +236,33 @@ test "a change to a record on the wire waits for it, and so does the rest of the
   lines = history("{live_loop}; at 51 unlink a b; at 52 read mid a", Settings { horizon: 0 })
   expect lines
     == ["50 ship a high", "51 wait a", "65 read a high 2", "70 drop a low", "70 free b high"]
+}
+
+// With a horizon of 0, a leaves low and m leaves mid at time 50, and both reach high at 55.
+const live_loops = "{live_loop}; record m mid 1; record n high 1; link m n; link n m; link low m"
+
+test "waiting reads are made in the script's order, whichever record's packet comes first" {
+  (first, second) = each(("a b", "m n"), ("m n", "a b"))
+  script = "at 51 read {first}; at 52 read {second}; at 53 read {first}; at 55 read n m"
+  lines = history("{live_loops}; {script}", Settings { horizon: 0 })
+  expect lines.filter(line => line.contains("read"))
+    == [first, second, first, "n m"].map(link => "55 read {link[2..]} high 0")
+}
+
+test "a waiting read doesn't hold up a line with the same time" {
+  script = "at 51 read a b; at 51 link high n; at 51 read high n"
+  expect history("{live_loops}; {script}", Settings { horizon: 0 })[2..5]
+    == ["51 defer a", "51 read n high 0", "55 read b high 0"]
+}
+
+test "a waiting read is made on arrival, although the script has since been held up" {
+  script = "at 45 delay mid high 100; at 51 read a b; at 52 unlink m n; at 52 read a b"
+  lines = history("{live_loops}; {script}", Settings { horizon: 0 })
+  expect lines[2..6] == ["51 defer a", "52 wait m", "55 read b high 0", "150 read b high 0"]
+}
+
+test "a waiting read of a link that doesn't exist is still a mistake" {
+  expect complaint("{pair}; at 321 read x x") == "6: x has no link to x"
 }
 
 test "a long chain of loops doesn't cost a quadratic number of messages" {
