@@ -36,6 +36,12 @@ fn Beat.cautious_pace(self, slowest: WireId, first: WireId) -> Time {
 // Finds the slowest wire behind each label that a collection has changed. A slot that was traced
 // but kept its label passes nothing on, since whether it's traced can depend on other records.
 fn News.spread(edit self, site: SiteId, heap: LocalHeap<Place>, traced: [SlotId], beat: Beat) {
+  // Any wire would give the same pace, so the search can be saved.
+  if beat.is_uniform {
+    @arrivals.clear()
+    return
+  }
+
   for id in traced {
     if heap.slot(id).last_trace != :changed { continue }
     @tidings.grow_to(Int(id) + 1, :unchanged)

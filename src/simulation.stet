@@ -35,6 +35,7 @@ pub type Simulation {
   settings: Settings,
   sites: List<Site>,
   network: Network<List<Message>>,
+  is_uniform: Bool,  // The script has no delay lines.
   census: Census,
   next_step: Size = 0,
   awaited: RecordId? = none,  // The script is waiting for this record to arrive.
@@ -96,6 +97,7 @@ pub fn Simulation.new(scenario: Scenario, settings: Settings) -> Simulation {
       Site(SiteId(rank), settings.horizon, if is_highest { 0 } else { settings.patience })
     }),
     network: Network(settings.delay),
+    is_uniform: not scenario.script.any(step => step.change is :delay(_, _, _)),
     census: Census(scenario.records.size),
     next_collections: List.filled(scenario.sites.size, none),
   }
@@ -165,7 +167,7 @@ fn Simulation.collect(edit self) {
   (_, id) = @agenda.pop((a, b) => a < b) else panic("a collection is due")
   @next_collections[Int(id)] = none
 
-  beat = Beat { now: @now, period: @settings.period, network: @network }
+  beat = Beat { now: @now, period: @settings.period, network: @network, is_uniform: @is_uniform }
   Sweep { reclaimed: records, dropped_notes } = @sites[Int(id)].collect(beat)
   for record in dropped_notes { @events.push(:note_dropped(record, id)) }
   if not records.is_empty() {

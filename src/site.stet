@@ -27,7 +27,12 @@ type ExitKind =
 type Place = here | away(Exit)
 
 // The time of a collection, and what sets the pace of news. A site only asks `network` for delays.
-pub data Beat { now: Time, period: Ticks, network: read Network<List<Message>> }
+pub data Beat {
+  now: Time,
+  period: Ticks,
+  network: read Network<List<Message>>,
+  is_uniform: Bool = false,  // Every wire has the same delay, for the whole run.
+}
 
 pub data Sweep { reclaimed: List<RecordId> = [], dropped_notes: List<RecordId> = [] }
 
