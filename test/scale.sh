@@ -51,3 +51,12 @@ awk 'BEGIN {
   }
 }' > scenario
 play 200000
+
+echo "a million reads wait for one record to arrive"
+awk 'BEGIN {
+  print "sites low mid high\nrecord x low 1\nrecord y mid 1\nlink x y\nlink y x"
+  for (i = 0; i < 1000000; i++) print "at 321 read x y"
+}' > scenario
+(ulimit -t 30 && "$PROGRAM" scenario > out)
+grep -qx "reads      1,000,000 served, 0 of them forwarded" out
+tail -n 1 out | grep -qx "late       1,000,000 lines, by up to 4 ticks"
