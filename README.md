@@ -20,6 +20,10 @@ ordinary local collection reclaims them, and reports when each loop disappears a
 `shipped` is the records' own bytes, and `overhead` is all that the sites say to each other. To watch
 a forwarding note at work, run `tmp/herd examples/moving.txt --horizon 0 --trace`.
 
+A line of the script has to wait if it needs a record that's on the wire. A `read` waits by itself,
+but a `link` or an `unlink` holds up the rest, and so may put off a loop. If any line was late, the
+summary ends with a line such as `late       2 lines, by up to 940 ticks`.
+
 ## Input
 The files are read as one scenario, and `-` is standard input. `#` starts a comment. A name has to be
 declared before it's used. FROM is a record, or a site, which stands for that site's users.
@@ -39,23 +43,24 @@ declared before it's used. FROM is a record, or a site, which stands for that si
 | `--delay N` | 5 | The delay of a link that has no `delay` line. |
 | `--horizon N` | 16 | A record is suspect if it's more than N site crossings from every user. With less, dead loops go sooner, and more live ones move. |
 | `--patience N` | 8 | The crossings that a loop waits, in case it's part of a larger one with a higher site. With less, loops go sooner, and more records move twice. |
-| `--trace` | | Prints every move, read, dropped note and reclaimed record too. |
+| `--trace` | | Prints every move, read, wait, dropped note and reclaimed record too. |
 
 It exits with 1 for a mistake in the scenario, which it names by file and line, and with 2 for a bad
 option, a file that it can't read or output that it can't write.
 
 ## How it works
-A site sees only its own heap and its messages.
+A site sees only its own heap, its messages and the links' delays.
 
 1. Each reference between sites is labeled with its distance from the users. Around a dead loop, that
    rises until it passes the horizon (src/label.stet).
 2. Suspect references then carry probes, and only the highest site's probe gets round the loop. That
    site summons the loop's records, and nothing that merely hangs off it (src/herding.stet).
+   Their wait to leave goes by the links that lead to the loop, and no others (src/news.stet).
 3. They go straight there, and leave forwarding notes until every holder has the new address and has
    released the old one (src/migration.stet).
 4. The loop is now inside one heap, and its next collections free it (src/heap.stet).
 
-A million records in small loops on 16 sites take 15 to 20 seconds and 950 MB. Most changes only cost
+A million records in small loops on 16 sites take 15 to 20 seconds and 1 GB. Most changes only cost
 time for the records whose labels they alter, and for those records' links. But some inputs alter
 so many labels that the time grows much faster than their size:
 
@@ -63,6 +68,8 @@ so many labels that the time grows much faster than their size:
 |-|-|-|
 | A live doubly linked list that grows a record at a time | 25 seconds | minutes |
 | A dead chain in which each record also links to a random older one | 2 seconds | 25 seconds |
+
+A scenario with `delay` lines takes up to a quarter longer than these times.
 
 ## What's checked
 The rules are numbered as in NOTES.md. A proof covers every run that doesn't panic.
@@ -89,11 +96,17 @@ The rules are numbered as in NOTES.md. A proof covers every run that doesn't pan
 finds the record or note that it needs, and no garbage is left at the end.
 
 **Only tested**
-- Rules 3, 6 and 7, and the rest of 1, 2 and 5. A referee (src/referee.tests) holds thousands of
-  random runs to all seven, against a plain model, while users change and read links, records move
-  and delays change. After every step it also compares the counts, follows every reference to its
-  record, and sees that each note stays while it's needed, and goes within a period after. The runs
-  have up to 12 sites and 100 records, and some use the default options.
+- Rules 3, 6, 7 and 10, and the rest of 1, 2 and 5. A referee (src/referee.tests) holds thousands of
+  random runs to rules 1 to 7 and 10, against a plain model, while users change and read links,
+  records move and delays change. After every step it also compares the counts, follows every
+  reference to its record, and sees that each note stays while it's needed, and goes within a period
+  after. The runs have up to 12 sites and 100 records, and some use the default options.
+- Rule 8. Random runs print the same when every link that nothing crossed gets another delay. Their
+  loops also keep their times when busy outposts are added, with records that hang off the loops.
+- Rule 9. Random runs make their other lines at the same times with their reads and without. The
+  referee sees that each read is made as soon as its record is there, and is served once. The tests
+  of outposts and of runs without reads don't change a delay that counts, since shortening one is
+  the exception in NOTES.md.
 - A collection against a full trace, and that everyday changes to a large heap trace only a few
   records. Scripts of over a million such changes run in seconds (test/scale.sh).
 - Unlinked records make no difference to when anything happens to the others, and nor does a `delay`
