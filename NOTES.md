@@ -1,7 +1,7 @@
 # Notes
 
 ## Open questions
-- **May unrelated traffic hold up a link whose delay has just been shortened?** It does, since a link keeps its order, and rules 3 and 5 rest on that. A packet that was sent while the link was slow keeps back all that follow it. So even a read, or a message about other records, can then put off a loop, or a move that a `link` or an `unlink` is waiting for. That is the one exception to rules 8 and 9, though a link that nothing crosses still changes nothing. Ending it would take links that let packets overtake.
+- **May unrelated traffic hold up a link whose delay has just been shortened?** It does, since a link keeps its order, and rules 3 and 5 rest on that. A packet that was sent while the link was slow keeps back all that follow it. So even a read, or a message about other records, can then put off a loop, or a move that a `link` or an `unlink` is waiting for. That is an exception to rules 8 and 9, though a link that nothing crosses still changes nothing. Ending it would take links that let packets overtake.
 
 ## Rules that must always hold
 1. No record that a user can reach is ever reclaimed.
@@ -11,7 +11,7 @@
 5. A forwarding note stays until nothing in flight can need it, and then it goes.
 6. Every dead loop disappears in the end, and is reported once.
 7. Few bytes are shipped: a record that isn't on a loop stays where it is. A link that's been removed may count toward a loop until the archive next comes to rest, with nothing on the wire and no collection to come.
-8. A loop's time depends only on the links among the sites that have held its records, or have held records or users that led to it. Changing the delay of a link that nothing ever crosses changes nothing that herd prints.
+8. A loop's time depends only on the links among the sites that have held its records, or have held records or users that led to it, unless a `link` or an `unlink` holds up the script. Changing the delay of a link that nothing ever crosses changes nothing that herd prints.
 9. A read never makes another line late, and every read is served exactly once.
 10. No line of the script is made late without the summary saying so.
 
