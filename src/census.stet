@@ -7,6 +7,7 @@ pub type Whereabouts = unborn | resting(SiteId) | moving | reclaimed
 
 type Entry {
   whereabouts: Whereabouts = :unborn,
+  contents: Whereabouts = :unborn,
   links: Map<RecordId, Int> = Map(),  // How many times it links to each target.
   referrer_count: Int = 0,  // The links to it from users, and from records that still exist.
   node: Size = 0,  // Its position among the records that were reclaimed with it.
@@ -28,6 +29,20 @@ pub fn Census.settle(edit self, record: RecordId, site: SiteId) {
 pub fn Census.depart(edit self, record: RecordId, from: SiteId) {
   if replace(edit @entry(record).whereabouts, :moving) != :resting(from) {
     panic("a site only ships its own records")
+  }
+}
+
+pub fn Census.contents(self, record: RecordId) -> Whereabouts { @entry(record).contents }
+
+pub fn Census.settle_contents(edit self, record: RecordId, site: SiteId) {
+  if replace(edit @entry(record).contents, :resting(site)) is not :unborn | :moving {
+    panic("contents are in one place")
+  }
+}
+
+pub fn Census.ship_contents(edit self, record: RecordId, from: SiteId) {
+  if replace(edit @entry(record).contents, :moving) != :resting(from) {
+    panic("a site only ships contents that it has")
   }
 }
 

@@ -5,6 +5,9 @@ import ./label { Label, Probe }
 // A user's request to follow a link. `crossings` counts the wires that it has been down.
 pub data Read { from: Source, record: RecordId, crossings: u32 = 0 }
 
+// Whether a record moves with its contents, or leaves them behind.
+pub type Load = whole | bare
+
 // A number of references.
 pub type Count = Int where it >= 1
 
@@ -12,12 +15,16 @@ pub type Message =
   | read(Read)
   // My reference to your record now has this label, and this is the slowest wire behind that news.
   | label(RecordId, Label, WireId)
-  | release(RecordId, Count)  // I give up this many references to your record.
+  | release(RecordId, Count)        // I give up this many references to your record.
   | summons(RecordId, Probe, Time)  // Your reference is on this probe's loop, which leaves then.
-  | move(RecordId)  // This record is now yours, and I hold one reference to it.
+  // This record is now yours, and I hold one reference to it. If it comes without its contents,
+  // that site is their keeper.
+  | move(RecordId, SiteId?)
   | link(RecordId, RecordId, Target)  // A link of a record that moves in this same packet.
   | refer(RecordId, SiteId)  // Pass this on to the record's home: that site needs its address.
   | grant(RecordId)  // The record is here, and you hold one more reference to it.
+  | request(RecordId)  // Ship me this record's contents, once you have them.
+  | contents(RecordId)  // Here are the contents that you requested.
 
 // How the receiver of a moved link finds its target.
 pub type Target =
@@ -25,16 +32,16 @@ pub type Target =
   | lent   // You hold one more reference to my slot, which leads to it.
 
 // The bytes that a message would take on the wire, with a byte for each tag, eight for a time and
-// four for any other number. A moved record's own bytes are counted apart. A label's wire only sets
+// four for any other number. A record's own bytes are counted apart. A label's wire only sets
 // the simulated timers, and isn't counted.
 pub fn Message.overhead(self) -> Int {
   match self {
     :read(_) => 13
     :label(_, :near(_), _) => 10
     :label(_, _, _) => 22
-    :release(_, _) | :link(_, _, _) | :refer(_, _) => 9
+    :release(_, _) | :link(_, _, _) | :refer(_, _) | :move(_, some(_)) => 9
     :summons(_, _, _) => 25
-    :move(_) | :grant(_) => 5
+    :move(_, none) | :grant(_) | :request(_) | :contents(_) => 5
   }
 }
 
@@ -51,9 +58,13 @@ pub spec fn Message.gives(self, record: RecordId) -> Int {
 pub spec fn Message.releases(self, record: RecordId) -> Int {
   match self {
     :release(about, count) if about == record => count
-    :move(about) if about == record => -1
+    :move(about, _) if about == record => -1
     else => 0
   }
+}
+
+pub spec fn has_move(messages: [Message], record: RecordId) -> Bool {
+  any message in messages { message is :move(about, _) and about == record }
 }
 
 pub spec fn given_by(messages: [Message], record: RecordId) -> Int {
@@ -63,7 +74,7 @@ pub spec fn given_by(messages: [Message], record: RecordId) -> Int {
 }
 
 pub spec fn released_by(messages: [Message], record: RecordId) -> Int {
-  claim result >= 0 or messages.has(:move(record))
+  claim result >= 0 or has_move(messages, record)
 
   messages.sum(message => message.releases(record))
 }

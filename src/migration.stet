@@ -17,7 +17,8 @@ fn Site.depart(edit self, id: SlotId, to: SiteId) {
   record = @heap.slot(id).record
   @heap.set_place(id, :away(Exit { site: to, kind: :note }))
   proof marks_are_complete(@heap, id)
-  @send(to, :move(record))
+  keeper = @depot.depart(record, @id)
+  @send(to, :move(record, keeper))
   for holder in copy @heap.slot(id).holders {
     if holder.site != to { @send(to, :refer(record, holder.site)) }
   }
@@ -57,9 +58,10 @@ fn Site.retire_note(edit self, id: SlotId) -> Bool {
   true
 }
 
-fn Site.admit(edit self, record: RecordId, from: SiteId) {
-  claim @has_booked(old self, from, :move(record))
+fn Site.admit(edit self, record: RecordId, keeper: SiteId?, from: SiteId) {
+  claim @has_booked(old self, from, :move(record, keeper))
 
+  if keeper is some(site) { @depot.admit(record, site) }
   id = @heap.find(record) else @heap.add(record, :here)
   if @heap.slot(id).place is :away(exit) { @send(exit.site, :release(record, exit.count)) }
   @heap.set_place(id, :here)

@@ -34,7 +34,7 @@ fn Referee.see_change(edit self, input: Scenario, change: Change) {
 
 fn Referee.see_event(edit self, input: Scenario, event: Event, view: View) {
   match event {
-    :shipped(record, from, to) => {
+    :shipped(record, from, to, _) => {
       expect @sites[record] == from and to > from
 
       // A record that's still on its way to the site isn't a path inside it.
@@ -71,7 +71,7 @@ fn Referee.see_event(edit self, input: Scenario, event: Event, view: View) {
     }
     :note_dropped(record, site) => expect @notes.swap_remove((record, site)) is some(some(_))
     :read_waits(from, _) => expect view.census.whereabouts(from) is :moving
-    :script_waits(_) => {}
+    :script_waits(_) | :contents_shipped(_, _, _) | :contents_awaited(_, _) => {}
   }
 }
 
@@ -104,8 +104,9 @@ fn check_counts(view: View) {
         :grant(record) | :link(_, record, :lent) =>
           unexplained.get_or_insert((record, to, from), 0) -= 1
         :release(record, count) => unexplained.get_or_insert((record, from, to), 0) -= count
-        :move(record) => unexplained.get_or_insert((record, from, to), 0) += 1
+        :move(record, _) => unexplained.get_or_insert((record, from, to), 0) += 1
         :link(_, _, :known) | :read(_) | :label(_, _, _) | :summons(_, _, _) | :refer(_, _) => {}
+        :request(_) | :contents(_) => {}
       }
     }
   }
@@ -152,7 +153,7 @@ fn is_needed(record: RecordId, host: SiteId, view: View) -> Bool {
       packet.to == host and about == record
     :grant(about) | :link(_, about, :lent) => packet.from == host and about == record
     :link(_, about, :known) => packet.to == host and about == record
-    :summons(_, _, _) | :move(_) => false
+    :summons(_, _, _) | :move(_, _) | :request(_) | :contents(_) => false
   }))
 }
 
@@ -461,7 +462,7 @@ fn check_readers(seed: Int) -> ignorable Bool {
   // Someone follows each link of a record soon after it leaves.
   plain = playable(lines, settings)
   for (time, event) in timeline(plain, settings) {
-    :shipped(record, _, _) = event else continue
+    :shipped(record, _, _, _) = event else continue
     for step in plain.script {
       if step.change is :link(from, to) and from == :record(record) {
         link = "{plain.record(record).name} {plain.record(to).name}"

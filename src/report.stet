@@ -30,12 +30,13 @@ pub fn Report.add(edit self, time: Time, event: Event, edit out: Text) {
       @reclaimed_bytes += @scenario.record(record).size
     }
     :loop_gone(_, _) => @loop_count += 1
-    :shipped(record, _, _) => @move_counts.increment(record)
+    :shipped(record, _, _, _) => @move_counts.increment(record)
     :served(request, _) => {
       @read_count += 1
       if request.crossings > 1 { @forwarded_count += 1 }
     }
     :note_dropped(_, _) | :script_waits(_) | :read_waits(_, _) => {}
+    :contents_shipped(_, _, _) | :contents_awaited(_, _) => {}
   }
 
   if @is_tracing or event is :loop_gone(_, _) {
@@ -45,12 +46,18 @@ pub fn Report.add(edit self, time: Time, event: Event, edit out: Text) {
 
 fn Report.describe(self, event: Event) -> Text {
   match event {
-    :shipped(record, from, to) => "{@site(from)} ships {@name(record)} to {@site(to)}"
+    :shipped(record, from, to, :whole) => "{@site(from)} ships {@name(record)} to {@site(to)}"
+    :shipped(record, from, to, :bare) =>
+      "{@site(from)} ships {@name(record)} to {@site(to)}, without its contents"
+    :contents_shipped(record, from, to) =>
+      "{@site(from)} ships the contents of {@name(record)} to {@site(to)}"
     :note_dropped(record, site) => "{@site(site)} drops its forwarding note for {@name(record)}"
-    :served(Read { from, record, crossings }, site) => {
-      link = "{@scenario.source_name(from)} -> {@name(record)}"
-      "{@site(site)} serves the read {link}, after {count(crossings, "crossing")}"
+    :served(request, site) => {
+      crossings = count(request.crossings, "crossing")
+      "{@site(site)} serves the read {@link(request)}, after {crossings}"
     }
+    :contents_awaited(request, site) =>
+      "the read {@link(request)} waits at {@site(site)} for the contents"
     :script_waits(record) => "the script waits for {@name(record)} to arrive"
     :read_waits(from, to) =>
       "the read {@name(from)} -> {@name(to)} waits for {@name(from)} to arrive"
@@ -79,6 +86,10 @@ fn Report.bytes_shipped(self, record: RecordId) -> i128 {
 
 fn Report.site(self, site: SiteId) -> Str { @scenario.site_name(site) }
 fn Report.name(self, record: RecordId) -> Str { @scenario.record(record).name }
+
+fn Report.link(self, request: Read) -> Text {
+  "{@scenario.source_name(request.from)} -> {@name(request.record)}"
+}
 
 pub fn Report.summary(self, time: Time, traffic: Traffic, lateness: Lateness) -> Text {
   shipped = @move_counts.keys().sum(record => @bytes_shipped(record))

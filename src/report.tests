@@ -39,7 +39,10 @@ test "totals of the largest sizes are exact" {
 test "a record's bytes count each time that it moves" {
   input = archive(1000)
   var report = Report(input, false)
-  for record in [0, 0, 2] { _ = printed(edit report, :shipped(RecordId(record), 0, 1)) }
+  for record in [0, 0, 2] {
+    _ = printed(edit report, :shipped(RecordId(record), 0, 1, :whole))
+  }
+
   expect printed(edit report, :loop_gone([0, 1, 3], 1)).ends_with("shipped 2,000 of 3,000 bytes\n")
   expect report.summary(0, Traffic {}, Lateness {}).contains("shipped    3,000 bytes in 3 moves")
 }

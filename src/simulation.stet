@@ -2,26 +2,33 @@
 import ./census { Census }
 import ./ids { RecordId, SiteId, Source, Ticks, Time, earlier }
 import ./label { Hops }
-import ./message { Message, Read, given_by, released_by }
+import ./message { Load, Message, Read, given_by, has_move, released_by }
 import ./network { Network }
-import ./scenario { Change, Mistake, Scenario, Step }
+import ./scenario { Bytes, Change, Mistake, Scenario, Step }
 import ./site { Beat, Site, Sweep }
 
 pub type Period = Int where it >= 1
 
 pub data Settings {
-  period: Period = 10,  // Sites collect at multiples of this time, if anything has changed.
-  delay: Ticks = 5,     // The delay of a link that the scenario doesn't mention.
-  horizon: Hops = 16,   // A record is suspect if it's more crossings than this from every user.
-  patience: Hops = 8,   // The crossings that a loop waits, in case a higher site is on it too.
+  period: Period = 10,   // Sites collect at multiples of this time, if anything has changed.
+  delay: Ticks = 5,      // The delay of a link that the scenario doesn't mention.
+  horizon: Hops = 16,    // A record is suspect if it's more crossings than this from every user.
+  patience: Hops = 8,    // The crossings that a loop waits, in case a higher site is on it too.
+  carry: Bytes? = none,  // A record that's larger than this moves without its contents.
+}
+
+fn Settings.load_for(self, size: Bytes) -> Load {
+  if @carry is some(limit) and size > limit { :bare } else { :whole }
 }
 
 pub type Event =
-  | shipped(RecordId, SiteId, SiteId)
+  | shipped(RecordId, SiteId, SiteId, Load)
+  | contents_shipped(RecordId, SiteId, SiteId)
   | note_dropped(RecordId, SiteId)
   | served(Read, SiteId)
   | script_waits(RecordId)
   | read_waits(RecordId, RecordId)  // A read from the first record, which is on the wire.
+  | contents_awaited(Read, SiteId)
   | reclaimed(RecordId, SiteId)
   | loop_gone(List<RecordId>, SiteId)
 
@@ -80,9 +87,9 @@ pub proof fn no_reference_dangles(run: Simulation, record: RecordId, holder: Sit
   require run.sites[Int(holder)].refers_to(record, host)
 
   claim run.sites[Int(host)].knows(record)
-    or run.sites[Int(holder)].mail_to(host).has(:move(record))
+    or has_move(run.sites[Int(holder)].mail_to(host), record)
     or any packet in run.network.in_flight() {
-      packet.from == holder and packet.to == host and packet.contents.has(:move(record))
+      packet.from == holder and packet.to == host and has_move(packet.contents, record)
     }
 
   prove discrepancy(run.sites, run.network, Reference { record, holder, host }) == 0
@@ -143,7 +150,11 @@ fn Simulation.deliver(edit self) {
       }
     }
 
-    if message is :move(record) {
+    if message is :move(record, none) | :contents(record) {
+      @census.settle_contents(record, packet.to)
+    }
+
+    if message is :move(record, _) {
       @census.settle(record, packet.to)
       if @awaited == record { @awaited = none }
       if @waiting_reads.swap_remove(record) is some(reads) { @due_reads.extend(reads) }
@@ -180,9 +191,14 @@ fn Simulation.collect(edit self) {
 
 // Sends what the site has to say, and schedules its next collection if it needs one.
 fn Simulation.follow_up(edit self, id: SiteId) {
-  for request in @site(id).take_served() {
-    if @census.whereabouts(request.record) != :resting(id) { panic("a read finds its record") }
-    @events.push(:served(request, id))
+  for notice in @site(id).take_notices() {
+    match notice {
+      :served(request) => {
+        if @census.contents(request.record) != :resting(id) { panic("a read finds its contents") }
+        @events.push(:served(request, id))
+      }
+      :read_waits(request) => @events.push(:contents_awaited(request, id))
+    }
   }
 
   spec sender = @sites[Int(id)]
@@ -205,9 +221,11 @@ fn Simulation.follow_up(edit self, id: SiteId) {
     @traffic.messages += messages.size
     for message in messages {
       @traffic.overhead_bytes += message.overhead()
-      if message is :move(record) {
+      if message is :move(record, none) | :contents(record) { @census.ship_contents(record, id) }
+      if message is :contents(record) { @events.push(:contents_shipped(record, id, to)) }
+      if message is :move(record, keeper) {
         @census.depart(record, id)
-        @events.push(:shipped(record, id, to))
+        @events.push(:shipped(record, id, to, if keeper is none { :whole } else { :bare }))
       }
     }
 
@@ -276,9 +294,10 @@ fn Simulation.apply(edit self, step: Step) {
 
   match step.change {
     :create(record) => {
-      home = @scenario.record(record).home
-      @site(home).create(record)
+      (home, size) = (@scenario.record(record).home, @scenario.record(record).size)
+      @site(home).create(record, @settings.load_for(size))
       @census.settle(record, home)
+      @census.settle_contents(record, home)
       @follow_up(home)
     }
     :link(from, to) => {

@@ -35,7 +35,11 @@ fn history(text: Str, settings: Settings = Settings {}) -> List<Text> {
 
 fn describe(input: Scenario, event: Event) -> Text {
   match event {
-    :shipped(record, _, to) => "ship {input.record(record).name} {input.site_name(to)}"
+    :shipped(record, _, to, :whole) => "ship {input.record(record).name} {input.site_name(to)}"
+    :shipped(record, _, to, :bare) => "bare {input.record(record).name} {input.site_name(to)}"
+    :contents_shipped(record, _, to) => "fetch {input.record(record).name} {input.site_name(to)}"
+    :contents_awaited(request, site) =>
+      "await {input.record(request.record).name} {input.site_name(site)}"
     :note_dropped(record, site) => "drop {input.record(record).name} {input.site_name(site)}"
     :served(request, site) =>
       "read {input.record(request.record).name} {input.site_name(site)} {request.crossings}"
@@ -329,7 +333,7 @@ fn cost_of(shape: Shape, size: Int, site_count: Int, edit rng: random.Rng) -> Co
   var simulation = Simulation(input, Settings {}), moves = Map<RecordId, Int>()
   while simulation.advance() {
     for event in simulation.events {
-      if event is :shipped(record, _, _) { moves.increment(record) }
+      if event is :shipped(record, _, _, _) { moves.increment(record) }
     }
   }
 
@@ -390,4 +394,56 @@ test "a live loop stays put if any of it is within the horizon" {
   expect history(live, Settings { horizon: 2 }).is_empty()
   expect only(["ship", "free"], history(live, Settings { horizon: 1 }))
     == ["ship a high", "ship b high"]
+}
+
+const bare = Settings { horizon: 0, carry: 0 }
+
+test "only a record that's larger than the limit moves without its contents" {
+  (limit, move) = each((999, "bare x mid"), (1000, "ship x mid"))
+  expect only(["ship", "bare"], history(pair, Settings { carry: limit })) == [move]
+}
+
+test "a read is served where the contents were left, as long as its way leads there" {
+  script = "at 47 read mid a; at 500 link low a; at 600 read low a"
+  expect history("{live_loop}; {script}", bare)
+    == ["50 bare a high", "52 read a low 1", "70 drop a low", "600 read a low 0"]
+}
+
+test "reads that reach the record wait for one shipment, and are served in the order they came" {
+  script = "at 100 read mid a; at 101 read b a; at 107 read b a; at 112 read b a"
+  expect history("{live_loop}; {script}", bare)[2..] == [
+    "101 await a high", "105 await a high", "106 fetch a high", "107 await a high",
+    "111 read a high 0", "111 read a high 1", "111 read a high 0", "112 read a high 0",
+  ]
+}
+
+test "a site that has shipped the contents sends its own reads after them" {
+  script = "at 100 link low a; at 100 read b a; at 106 read low a"
+  expect history("{live_loop}; {script}", bare)[2..]
+    == ["100 await a high", "105 fetch a high", "110 read a high 0", "111 read a high 1"]
+}
+
+// x soon leaves mid for high. At time 1000 it joins a loop with z, and so goes on to top.
+const two_moves = """
+  sites top; record x mid 1; record y high 0; link x y; link y x; link low y
+  at 1000 record z top 0; at 1000 link x z; at 1000 link z x
+  """
+
+test "contents that were fetched stay behind when the record moves again" {
+  lines = history("{two_moves}; at 500 read y x; at 2000 read y x", bare)
+  expect only(["bare", "fetch"], lines)
+    == ["bare x high", "fetch x high", "bare x top", "fetch x top"]
+}
+
+test "contents that nobody read on the way go straight to the record's last site" {
+  lines = history("{two_moves}; at 2000 read y x", bare)
+  expect only(["bare", "fetch"], lines) == ["bare x high", "bare x top", "fetch x top"]
+}
+
+test "a request that comes before the contents waits for them, and for the reads there" {
+  script = "at 900 delay mid high 500; at 900 read y x; at 1500 read y x"
+  expect history("{two_moves}; {script}", bare).last_items(5) == [
+    "1400 fetch x high", "1500 await x top", "1900 read x high 0", "1900 fetch x top",
+    "1905 read x top 0",
+  ]
 }

@@ -3,12 +3,13 @@
 // A reference to another site is counted at both ends. The holder releases its count once a
 // collection finds that nothing here needs the reference, and the slot at the other end stays
 // until every count is released.
-part accounts, herding, migration, news, pacing
+part accounts, fetching, herding, migration, news, pacing
 
+import ./depot { Depot, Order }
 import ./heap { LocalHeap, Slot, SlotId, marks_are_complete }
 import ./ids { RecordId, SiteId, Source, Ticks, Time, WireId, earlier }
 import ./label { Crossing, Hops, Label, Probe, local }
-import ./message { Count, Message, Read, Target, given_by, released_by }
+import ./message { Count, Load, Message, Read, Target, given_by, released_by }
 import ./network { Network }
 
 // Where a record that isn't here can be found.
@@ -36,6 +37,9 @@ pub data Beat {
 
 pub data Sweep { reclaimed: List<RecordId> = [], dropped_notes: List<RecordId> = [] }
 
+// What a site has done with a read.
+pub type Notice = served(Read) | read_waits(Read)
+
 pub type Site {
   id: SiteId,
   horizon: Hops,
@@ -44,7 +48,8 @@ pub type Site {
   herd: Herd = Herd {},
   news: News = News {},
   pacing: Pacing = Pacing {},
-  served: List<Read> = [],
+  depot: Depot = Depot(),
+  notices: List<Notice> = [],
   outbox: Map<SiteId, List<Message>> = Map(),
 }
   // Whatever a site does by itself, it sends word of each reference that it gives or gives up.
@@ -85,15 +90,17 @@ pub fn Site.take_outbox(edit self) -> Map<SiteId, List<Message>> {
   replace(edit @outbox, Map())
 }
 
-// Returns the reads that have found their record here.
-pub fn Site.take_served(edit self) -> List<Read> { @served.take() }
+pub fn Site.take_notices(edit self) -> List<Notice> { @notices.take() }
 
-pub fn Site.create(edit self, record: RecordId) { _ = @heap.add(record, :here) }
+pub fn Site.create(edit self, record: RecordId, load: Load = :whole) {
+  _ = @heap.add(record, :here)
+  if load is :bare { @depot.store(record) }
+}
 
 // With `import_record` at the holder, this sets up a reference for a link in the script. A user has
 // just handled the record, so it starts out as near.
 pub fn Site.export_record(edit self, record: RecordId, holder: SiteId) {
-  claim @has_booked(old self, holder, :move(record))  // The holder has one more, as after a move.
+  claim @has_booked(old self, holder, :move(record, none))  // It has one more, as after a move.
 
   @heap.hold(@slot_id(record), holder, :near(1))
 }
@@ -128,14 +135,6 @@ pub fn Site.unlink(edit self, from: Source, to: RecordId) {
   }
 }
 
-// Serves the read, or sends it on along our reference or forwarding note.
-pub fn Site.read(edit self, request: Read) {
-  match @heap.slot(@slot_id(request.record)).place {
-    :here => @served.push(request)
-    :away(exit) => @send(exit.site, :read(Read { ..request, crossings: request.crossings + 1 }))
-  }
-}
-
 pub fn Site.receive(edit self, from: SiteId, message: Message) {
   claim @has_booked(old self, from, message)
 
@@ -152,10 +151,12 @@ pub fn Site.receive(edit self, from: SiteId, message: Message) {
       @review_note(id)
     }
     :summons(record, probe, departure) => @herd.summonses.push((record, Call { probe, departure }))
-    :move(record) => @admit(record, from)
+    :move(record, keeper) => @admit(record, keeper, from)
     :link(record, to, target) => @admit_link(record, to, target, from)
     :refer(record, holder) => @refer(record, holder)
     :grant(record) => @accept_grant(record, from)
+    :request(record) => @obey(record, :ship(from))
+    :contents(record) => @accept_contents(record)
   }
 }
 
@@ -215,7 +216,7 @@ fn Site.update_label(edit self, id: SlotId, beat: Beat) {
 
 fn Site.send(edit self, to: SiteId, take message: Message) {
   // A record only goes upward, and never while links inside this site lead to it from its users.
-  proved require if message is :move(record) {
+  proved require if message is :move(record, _) {
     to > @id and @heap.find(record) is some(id) and not @heap.users_reach(id)
   }
 

@@ -96,7 +96,7 @@ fn site_with_note() -> Site {
 test "a record leaves with its links, and its new home is asked to update the holders" {
   var site = site_with_note()
   expect site.mail() == [
-    (high, :move(1)),
+    (high, :move(1, none)),
     (high, :refer(1, mid)),
     (high, :label(1, :near(2), wire(low, high))),
     (high, :link(1, 2, :known)),
@@ -134,7 +134,7 @@ test "a note that no other site ever held goes at once, and leaves a reference f
 test "the new home grants its address, and trades a lent reference for a direct one" {
   var site = Site(high, 4, 0)
   site.import_record(1, low)
-  arrivals: List<Message> = [:move(1), :refer(1, mid), :link(1, 3, :lent)]
+  arrivals: List<Message> = [:move(1, none), :refer(1, mid), :link(1, 3, :lent)]
   for message in arrivals { site.receive(low, message) }
   expect site.mail() == [(low, :release(1, 1)), (low, :refer(3, high)), (mid, :grant(1))]
 
@@ -182,7 +182,7 @@ test "a summoned record leaves on time, unless a user or a higher site has claim
   }
 
   _ = site.collect_at(140)
-  expect site.mail().has((mid, :move(1))) == (rival == "nobody")
+  expect site.mail().has((mid, :move(1, none))) == (rival == "nobody")
 }
 
 // The low site, whose reference to record 2 has been called for this probe.
@@ -212,7 +212,7 @@ test "a suspect that's linked into a called loop joins it" {
   _ = site.collect_at(110)
   site.link(:record(3), 2)
   _ = site.collect_at(140)
-  expect site.mail().has((high, :move(3)))
+  expect site.mail().has((high, :move(3, none)))
 }
 
 test "a suspect that links into two called loops joins the one whose probe it carries" {
@@ -231,7 +231,7 @@ test "a suspect that links into two called loops joins the one whose probe it ca
   site.link(:record(5), 2)
   site.link(:record(5), 4)
   _ = site.collect_at(130)
-  expect site.mail().has((mid, :move(5)))
+  expect site.mail().has((mid, :move(5, none)))
 }
 
 test "a record that arrives where its reference was called goes on with the loop" {
@@ -244,10 +244,10 @@ test "a record that arrives where its reference was called goes on with the loop
   site.receive(low, :summons(2, high_probe, 140))
   _ = site.collect_at(100)
 
-  arrivals: List<Message> = [:move(2), :link(2, 1, :known)]
+  arrivals: List<Message> = [:move(2, none), :link(2, 1, :known)]
   for message in arrivals { site.receive(low, message) }
   _ = site.collect_at(140)
-  expect site.mail().has((high, :move(2)))
+  expect site.mail().has((high, :move(2, none)))
 }
 
 test "after a well-traveled probe, the next one waits, and only the latest is sent" {
