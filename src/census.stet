@@ -46,6 +46,15 @@ pub fn Census.ship_contents(edit self, record: RecordId, from: SiteId) {
   }
 }
 
+pub fn Census.drop_contents(edit self, record: RecordId, site: SiteId) {
+  edit entry = @entry(record)
+  if entry.whereabouts != :reclaimed or entry.contents != :resting(site) {
+    panic("a site only drops contents that it has, and whose record is gone")
+  }
+
+  entry.contents = :reclaimed
+}
+
 pub fn Census.has_link(self, from: Source, to: RecordId) -> Bool {
   match from {
     :users(site) => @user_links.has((site, to))
@@ -84,6 +93,7 @@ pub fn Census.reclaim(edit self, site: SiteId, records: [RecordId]) -> List<List
     edit entry = @entry(record)
     if entry.whereabouts != :resting(site) { panic("a site only reclaims its own records") }
     entry.whereabouts = :reclaimed
+    if entry.contents == :resting(site) { entry.contents = :reclaimed }
     entry.node = node
   }
 
@@ -121,4 +131,9 @@ pub fn Census.count_garbage(self) -> Int {
   // allow(slow-guard): this runs once, and the search is longer than the guard.
   live = links.reachable(@user_links.map(((_, record), _) => Int(record)))
   @entries.count(entry => entry.whereabouts is not :unborn | :reclaimed) - live.size
+}
+
+// Returns whether any contents have outlasted their record.
+pub fn Census.has_stray_contents(self) -> Bool {
+  @entries.any(entry => entry.whereabouts is :reclaimed and entry.contents is not :reclaimed)
 }

@@ -42,3 +42,15 @@ test "a collector that leaves a link dangling is caught" {
   expect is_refused(census, 0, [1]) and is_refused(census, 0, [2]) and is_refused(census, 1, [0])
   expect not is_refused(census, 0, [0, 1])
 }
+
+test "contents go with their record, or else are stray until their own site drops them" {
+  var census = census_of([])
+  census.settle_contents(0, 0)
+  census.settle_contents(1, 1)
+  _ = census.reclaim(0, [0])
+  expect census.contents(0) == :reclaimed and not census.has_stray_contents()
+  _ = census.reclaim(0, [1])
+  expect census.contents(1) == :resting(1) and census.has_stray_contents()
+  census.drop_contents(1, 1)
+  expect not census.has_stray_contents()
+}

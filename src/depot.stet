@@ -1,14 +1,14 @@
 // What one site knows of the contents of large records, which move without them.
 //
 // Such a record carries the name of its keeper: the last site to have requested the contents, or
-// else the one where it was created. So each keeper gets just one order, from the record's next
-// reader, and nothing has to be forwarded. None of this touches a heap, so it keeps no record or
-// note, and calls for no collection.
+// else the one where it was created. So each keeper gets just one order, from the next site to
+// read the record or the one that reclaims it, and no order has to be forwarded. None of this
+// touches a heap, so it keeps no record or note, and calls for no collection.
 import ./ids { RecordId, SiteId }
 import ./message { Read }
 
 // What a keeper is to do with the contents.
-pub type Order = ship(SiteId)
+pub type Order = ship(SiteId) | drop
 
 // The reads that wait for contents, in the order they came, and an order that came before those.
 pub data Fetch { reads: List<Read>, order: Order? = none }
@@ -44,6 +44,14 @@ pub fn Depot.depart(edit self, record: RecordId, here: SiteId) -> SiteId? {
   :elsewhere(keeper) = try @custody.get(record) else return here
   @custody.swap_remove(record)
   keeper
+}
+
+// A record has been reclaimed at this site, `here`. Contents that are with it go too. Otherwise
+// this returns the keeper, who has to be told.
+pub fn Depot.reclaim(edit self, record: RecordId, here: SiteId) -> SiteId? {
+  if not @holds(record) { return @depart(record, here) }
+  @custody.swap_remove(record)
+  none
 }
 
 // Keeps a read until the contents come. Returns the site to ask for them, unless it's been asked.

@@ -1,4 +1,4 @@
-// How a site serves reads, and fetches the contents that a record has left behind.
+// How a site serves reads, and fetches or drops the contents that a record has left behind.
 part of site
 
 // Serves the read, keeps it until the contents come, or sends it on along our reference or note.
@@ -25,5 +25,11 @@ fn Site.obey(edit self, record: RecordId, order: Order) {
   if not @depot.give_up(record, order) { return }
   match order {
     :ship(to) => @send(to, :contents(record))
+    :drop => @notices.push(:dropped(record))
   }
+}
+
+fn Site.reclaim_contents(edit self, record: RecordId) {
+  keeper = @depot.reclaim(record, @id) else return
+  if keeper == @id { @obey(record, :drop) } else { @send(keeper, :drop(record)) }
 }

@@ -25,6 +25,7 @@ pub type Message =
   | grant(RecordId)  // The record is here, and you hold one more reference to it.
   | request(RecordId)  // Ship me this record's contents, once you have them.
   | contents(RecordId)  // Here are the contents that you requested.
+  | drop(RecordId)  // This record is gone, so drop its contents, once you have them.
 
 // How the receiver of a moved link finds its target.
 pub type Target =
@@ -41,7 +42,7 @@ pub fn Message.overhead(self) -> Int {
     :label(_, _, _) => 22
     :release(_, _) | :link(_, _, _) | :refer(_, _) | :move(_, some(_)) => 9
     :summons(_, _, _) => 25
-    :move(_, none) | :grant(_) | :request(_) | :contents(_) => 5
+    :move(_, none) | :grant(_) | :request(_) | :contents(_) | :drop(_) => 5
   }
 }
 

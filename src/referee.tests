@@ -72,6 +72,7 @@ fn Referee.see_event(edit self, input: Scenario, event: Event, view: View) {
     :note_dropped(record, site) => expect @notes.swap_remove((record, site)) is some(some(_))
     :read_waits(from, _) => expect view.census.whereabouts(from) is :moving
     :script_waits(_) | :contents_shipped(_, _, _) | :contents_awaited(_, _) => {}
+    :contents_dropped(_, _) => {}
   }
 }
 
@@ -106,7 +107,7 @@ fn check_counts(view: View) {
         :release(record, count) => unexplained.get_or_insert((record, from, to), 0) -= count
         :move(record, _) => unexplained.get_or_insert((record, from, to), 0) += 1
         :link(_, _, :known) | :read(_) | :label(_, _, _) | :summons(_, _, _) | :refer(_, _) => {}
-        :request(_) | :contents(_) => {}
+        :request(_) | :contents(_) | :drop(_) => {}
       }
     }
   }
@@ -153,7 +154,7 @@ fn is_needed(record: RecordId, host: SiteId, view: View) -> Bool {
       packet.to == host and about == record
     :grant(about) | :link(_, about, :lent) => packet.from == host and about == record
     :link(_, about, :known) => packet.to == host and about == record
-    :summons(_, _, _) | :move(_, _) | :request(_) | :contents(_) => false
+    :summons(_, _, _) | :move(_, _) | :request(_) | :contents(_) | :drop(_) => false
   }))
 }
 

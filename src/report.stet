@@ -36,7 +36,7 @@ pub fn Report.add(edit self, time: Time, event: Event, edit out: Text) {
       if request.crossings > 1 { @forwarded_count += 1 }
     }
     :note_dropped(_, _) | :script_waits(_) | :read_waits(_, _) => {}
-    :contents_shipped(_, _, _) | :contents_awaited(_, _) => {}
+    :contents_shipped(_, _, _) | :contents_awaited(_, _) | :contents_dropped(_, _) => {}
   }
 
   if @is_tracing or event is :loop_gone(_, _) {
@@ -51,6 +51,7 @@ fn Report.describe(self, event: Event) -> Text {
       "{@site(from)} ships {@name(record)} to {@site(to)}, without its contents"
     :contents_shipped(record, from, to) =>
       "{@site(from)} ships the contents of {@name(record)} to {@site(to)}"
+    :contents_dropped(record, site) => "{@site(site)} drops the contents of {@name(record)}"
     :note_dropped(record, site) => "{@site(site)} drops its forwarding note for {@name(record)}"
     :served(request, site) => {
       crossings = count(request.crossings, "crossing")

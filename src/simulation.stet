@@ -29,6 +29,7 @@ pub type Event =
   | script_waits(RecordId)
   | read_waits(RecordId, RecordId)  // A read from the first record, which is on the wire.
   | contents_awaited(Read, SiteId)
+  | contents_dropped(RecordId, SiteId)  // These didn't go with their record.
   | reclaimed(RecordId, SiteId)
   | loop_gone(List<RecordId>, SiteId)
 
@@ -121,6 +122,7 @@ pub fn Simulation.advance(edit self) -> Bool {
   collection = @next_collection()
   @now = earlier(arrival, earlier(change, collection)) else {
     if @census.count_garbage() > 0 { panic("all garbage is reclaimed in the end") }
+    if @census.has_stray_contents() { panic("a reclaimed record's contents go in the end") }
     return false
   }
 
@@ -198,6 +200,10 @@ fn Simulation.follow_up(edit self, id: SiteId) {
         @events.push(:served(request, id))
       }
       :read_waits(request) => @events.push(:contents_awaited(request, id))
+      :dropped(record) => {
+        @census.drop_contents(record, id)
+        @events.push(:contents_dropped(record, id))
+      }
     }
   }
 

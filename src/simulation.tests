@@ -40,6 +40,7 @@ fn describe(input: Scenario, event: Event) -> Text {
     :contents_shipped(record, _, to) => "fetch {input.record(record).name} {input.site_name(to)}"
     :contents_awaited(request, site) =>
       "await {input.record(request.record).name} {input.site_name(site)}"
+    :contents_dropped(record, site) => "discard {input.record(record).name} {input.site_name(site)}"
     :note_dropped(record, site) => "drop {input.record(record).name} {input.site_name(site)}"
     :served(request, site) =>
       "read {input.record(request.record).name} {input.site_name(site)} {request.crossings}"
@@ -446,4 +447,27 @@ test "a request that comes before the contents waits for them, and for the reads
     "1400 fetch x high", "1500 await x top", "1900 read x high 0", "1900 fetch x top",
     "1905 read x top 0",
   ]
+}
+
+test "contents that were left behind are dropped when their site hears that the record is gone" {
+  expect history(pair, Settings { carry: 0 }).last_items(2) == ["350 loop x y", "355 discard x low"]
+}
+
+test "contents that were fetched go with their record" {
+  lines = history("{live_loop}; at 100 read b a; at 200 unlink mid a", bare)
+  expect only(["fetch", "loop", "discard"], lines) == ["fetch a high", "loop a b"]
+}
+
+test "a site that reclaims a record serves the reads that wait there before it drops the contents" {
+  script = "at 100 delay low high 100; at 100 read b a; at 101 unlink mid a"
+  expect history("{live_loop}; {script}", bare).last_items(4)
+    == ["120 loop a b", "200 fetch a high", "300 read a high 0", "300 discard a high"]
+}
+
+test "a word to drop contents goes to the last site that requested them, and waits for them" {
+  script = "at 900 delay mid high 500; at 900 read y x; at 1200 unlink low y"
+  lines = history("{two_moves}; {script}", bare)
+  expect only(["loop", "fetch", "read", "discard"], lines)
+    == ["loop x y z", "fetch x high", "read x high 0", "discard x high"]
+  expect lines.last() == "1900 discard x high"
 }

@@ -37,8 +37,8 @@ pub data Beat {
 
 pub data Sweep { reclaimed: List<RecordId> = [], dropped_notes: List<RecordId> = [] }
 
-// What a site has done with a read.
-pub type Notice = served(Read) | read_waits(Read)
+// What a site has done with a read, or with contents that outlasted their record.
+pub type Notice = served(Read) | read_waits(Read) | dropped(RecordId)
 
 pub type Site {
   id: SiteId,
@@ -157,6 +157,7 @@ pub fn Site.receive(edit self, from: SiteId, message: Message) {
     :grant(record) => @accept_grant(record, from)
     :request(record) => @obey(record, :ship(from))
     :contents(record) => @accept_contents(record)
+    :drop(record) => @obey(record, :drop)
   }
 }
 
@@ -200,6 +201,9 @@ pub fn Site.collect(edit self, beat: Beat) -> Sweep {
   @update_calls(collection.traced, beat)
   @ship_due(beat)
   @news.forget(collection.traced)
+
+  // This comes last, so that the other packets leave in the same order as they would without it.
+  for record in sweep.reclaimed { @reclaim_contents(record) }
   sweep
 }
 
