@@ -137,3 +137,15 @@ pub fn Census.count_garbage(self) -> Int {
 pub fn Census.has_stray_contents(self) -> Bool {
   @entries.any(entry => entry.whereabouts is :reclaimed and entry.contents is not :reclaimed)
 }
+
+// Returns the records that rest at a site, and whose contents aren't there.
+pub fn Census.records_apart(self) -> List<RecordId> {
+  var apart = List<RecordId>()
+  for index, entry in @entries {
+    if entry.whereabouts is :resting(_) and entry.contents != entry.whereabouts {
+      apart.push(RecordId(index))
+    }
+  }
+
+  apart
+}

@@ -5,7 +5,7 @@ import system
 import ./ids { Ticks }
 import ./label { Hops }
 import ./report { Report }
-import ./scenario { Mistake, Parser, Position, Scenario }
+import ./scenario { Bytes, Mistake, Parser, Position, Scenario }
 import ./simulation { Period, Settings, Simulation }
 
 const defaults = Settings {}
@@ -17,12 +17,13 @@ data Options {
   delay: Ticks = defaults.delay,  // ticks that a message takes, on a link with no delay line
   horizon: Hops = defaults.horizon,  // suspect a record that's more than N crossings from any user
   patience: Hops = defaults.patience,  // crossings that a loop waits for a higher site to claim it
+  carry: Bytes?,  // move a record of more than BYTES bytes without its contents
   trace: Bool,  // print every event, and not only the loops
 }
 
 type Files = List<cli.FileOrDash> where it.size > 0
 
-Options is cli.Cli { files as "FILE" }
+Options is cli.Cli { files as "FILE", carry as "--carry BYTES" }
 
 fn read_scenario(files: [cli.FileOrDash]) -> Scenario {
   var parser = Parser()
@@ -44,6 +45,7 @@ fn simulate_files(options: Options) {
     delay: options.delay,
     horizon: options.horizon,
     patience: options.patience,
+    carry: options.carry,
   }
 
   io.with_stdout(write => {
@@ -54,7 +56,7 @@ fn simulate_files(options: Options) {
       lines.clear()
     }
 
-    write(output.summary(run.now, run.traffic, run.lateness))
+    write(output.summary(run.now, run.traffic, run.lateness, run.records_apart()))
   })
 }
 

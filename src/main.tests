@@ -217,3 +217,258 @@ test "a waiting read is made before a later change to its link" with scenarios {
       """,
   )
 }
+
+test "--carry takes any size that a record can have, and nothing else" with scenarios {
+  with_tool(() => {
+    top = Int.max_value()
+    expect run_command("archive --carry {each(0, top)}").stdout.contains("\nsaved      0 bytes\n")
+    bad = run_command("archive --carry {each("", "-1", "{i128(top) + 1}", "1.5", "1k", "all")}")
+    expect bad.exit_code == 2 and bad.stdout == ""
+  })
+}
+
+test "a dead loop's contents are never shipped, and are dropped where they are" with scenarios {
+  expect_printed(
+    "--carry 0 --trace",
+    "sites a b; record x a 1000; record y b 1; link x y; link y x",
+    """
+          200  a ships x to b, without its contents
+          220  a drops its forwarding note for x
+          230  b reclaims x
+          230  b reclaims y
+          230  loop [x y] from 2 sites disappears at b: shipped 0 of 1,001 bytes
+          235  a drops the contents of x
+          235  all quiet
+
+      loops      1
+      reclaimed  1,001 bytes in 2 records
+      shipped    0 bytes in 1 move
+      saved      1,000 bytes
+      fetched    0 bytes for 0 reads, after up to 0 ticks
+      apart      0 bytes in 0 records
+      overhead   513 bytes in 43 messages
+      reads      0 served, 0 of them forwarded
+      live       0 records
+
+      """,
+  )
+}
+
+test "a record that's no larger than --carry moves whole" with scenarios {
+  expect_printed(
+    "--carry 100",
+    """
+      sites a b c; record x a 1000; record w a 100; record v b 101; record y c 5000; link x w
+      link w v; link v y; link y x
+      """,
+    """
+          250  loop [x w v y] from 3 sites disappears at c: shipped 100 of 6,201 bytes
+          255  all quiet
+
+      loops      1
+      reclaimed  6,201 bytes in 4 records
+      shipped    100 bytes in 3 moves
+      saved      1,101 bytes
+      fetched    0 bytes for 0 reads, after up to 0 ticks
+      apart      0 bytes in 0 records
+      overhead   996 bytes in 82 messages
+      reads      0 served, 0 of them forwarded
+      live       0 records
+
+      """,
+  )
+}
+
+test "reads that wait for contents share one request, and aren't late" with scenarios {
+  expect_printed(
+    "--carry 0 --horizon 0 --trace",
+    """
+      sites a b c; record x a 1000; record y c 1; link x y; link y x; link b y
+      at 500 read y x; at 504 read y x; at 600 read y x
+      """,
+    """
+           50  a ships x to c, without its contents
+           70  a drops its forwarding note for x
+          500  the read y -> x waits at c for the contents
+          504  the read y -> x waits at c for the contents
+          505  a ships the contents of x to c
+          510  c serves the read y -> x, after 0 crossings
+          510  c serves the read y -> x, after 0 crossings
+          600  c serves the read y -> x, after 0 crossings
+          600  all quiet
+
+      loops      0
+      reclaimed  0 bytes in 0 records
+      shipped    1,000 bytes in 1 move
+      saved      0 bytes
+      fetched    1,000 bytes for 2 reads, after up to 10 ticks
+      apart      0 bytes in 0 records
+      overhead   240 bytes in 15 messages
+      reads      3 served, 0 of them forwarded
+      live       2 records
+
+      """,
+  )
+}
+
+test "a read is served where it starts, if the contents are there" with scenarios {
+  expect_printed(
+    "--carry 0 --horizon 0 --trace",
+    """
+      sites a b c; record x a 1000; record y c 1; link x y; link y x; link b y
+      at 500 link a x; at 600 read a x
+      """,
+    """
+           50  a ships x to c, without its contents
+           70  a drops its forwarding note for x
+          600  a serves the read a -> x, after 0 crossings
+          600  all quiet
+
+      loops      0
+      reclaimed  0 bytes in 0 records
+      shipped    0 bytes in 1 move
+      saved      1,000 bytes
+      fetched    0 bytes for 0 reads, after up to 0 ticks
+      apart      1,000 bytes in 1 record
+      overhead   252 bytes in 14 messages
+      reads      1 served, 0 of them forwarded
+      live       2 records
+
+      """,
+  )
+}
+
+test "a read is served at a forwarding note, if the contents are there" with scenarios {
+  expect_printed(
+    "--carry 0 --horizon 0 --trace",
+    """
+      sites tromso bergen oslo; record photo tromso 5000; record album oslo 200; link photo album
+      link album photo; link bergen photo
+      at 40 read bergen photo; at 47 read bergen photo; at 80 read bergen photo
+      """,
+    """
+           45  tromso serves the read bergen -> photo, after 1 crossing
+           50  tromso ships photo to oslo, without its contents
+           52  tromso serves the read bergen -> photo, after 1 crossing
+           70  tromso drops its forwarding note for photo
+           85  the read bergen -> photo waits at oslo for the contents
+           90  tromso ships the contents of photo to oslo
+           95  oslo serves the read bergen -> photo, after 1 crossing
+           95  all quiet
+
+      loops      0
+      reclaimed  0 bytes in 0 records
+      shipped    5,000 bytes in 1 move
+      saved      0 bytes
+      fetched    5,000 bytes for 1 read, after up to 10 ticks
+      apart      0 bytes in 0 records
+      overhead   324 bytes in 22 messages
+      reads      3 served, 0 of them forwarded
+      live       2 records
+
+      """,
+  )
+}
+
+test "a read that waits for contents is served after its record is reclaimed" with scenarios {
+  expect_printed(
+    "--carry 0 --horizon 0 --trace",
+    """
+      sites a b c; record x a 1000; record y c 1; link x y; link y x; link b y; delay a c 100
+      at 2000 read y x; at 2001 unlink b y
+      """,
+    """
+          340  a ships x to c, without its contents
+          550  a drops its forwarding note for x
+         2000  the read y -> x waits at c for the contents
+         2020  c reclaims y
+         2020  c reclaims x
+         2020  loop [x y] from 2 sites disappears at c: shipped 0 of 1,001 bytes
+         2100  a ships the contents of x to c
+         2200  c serves the read y -> x, after 0 crossings
+         2200  c drops the contents of x
+         2200  all quiet
+
+      loops      1
+      reclaimed  1,001 bytes in 2 records
+      shipped    1,000 bytes in 1 move
+      saved      0 bytes
+      fetched    1,000 bytes for 1 read, after up to 200 ticks
+      apart      0 bytes in 0 records
+      overhead   249 bytes in 16 messages
+      reads      1 served, 0 of them forwarded
+      live       0 records
+
+      """,
+  )
+}
+
+test "a request goes to the last site that made one, and waits for its reads" with scenarios {
+  expect_printed(
+    "--carry 1 --horizon 0 --trace",
+    """
+      sites u a b c; record x a 1000; record y b 1; link x y; link y x; link u y; delay a b 100
+      at 2000 read y x; at 2000 record z c 1; at 2000 link x z; at 2000 link z x; at 2150 read z x
+      """,
+    """
+         1220  a ships x to b, without its contents
+         1430  a drops its forwarding note for x
+         2000  the read y -> x waits at b for the contents
+         2050  b ships x to c, without its contents
+         2050  b ships y to c
+         2070  b drops its forwarding note for x
+         2070  b drops its forwarding note for y
+         2100  a ships the contents of x to b
+         2150  the read z -> x waits at c for the contents
+         2200  b serves the read y -> x, after 0 crossings
+         2200  b ships the contents of x to c
+         2205  c serves the read z -> x, after 0 crossings
+         2205  all quiet
+
+      loops      0
+      reclaimed  0 bytes in 0 records
+      shipped    2,001 bytes in 3 moves
+      saved      0 bytes
+      fetched    2,000 bytes for 2 reads, after up to 200 ticks
+      apart      0 bytes in 0 records
+      overhead   604 bytes in 40 messages
+      reads      2 served, 0 of them forwarded
+      live       3 records
+
+      """,
+  )
+}
+
+test "contents go straight to the site that requests them" with scenarios {
+  expect_printed(
+    "--carry 1 --horizon 0 --trace",
+    """
+      sites u a b c; record x a 1000; record y b 1; link x y; link y x; link u y; delay a b 100
+      delay a c 40
+      at 2000 record z c 1; at 2000 link x z; at 2000 link z x; at 2150 read z x
+      """,
+    """
+         1220  a ships x to b, without its contents
+         1430  a drops its forwarding note for x
+         2050  b ships x to c, without its contents
+         2050  b ships y to c
+         2070  b drops its forwarding note for x
+         2070  b drops its forwarding note for y
+         2150  the read z -> x waits at c for the contents
+         2190  a ships the contents of x to c
+         2230  c serves the read z -> x, after 0 crossings
+         2230  all quiet
+
+      loops      0
+      reclaimed  0 bytes in 0 records
+      shipped    1,001 bytes in 3 moves
+      saved      1,000 bytes
+      fetched    1,000 bytes for 1 read, after up to 80 ticks
+      apart      0 bytes in 0 records
+      overhead   594 bytes in 38 messages
+      reads      1 served, 0 of them forwarded
+      live       3 records
+
+      """,
+  )
+}

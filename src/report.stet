@@ -15,7 +15,13 @@ pub type Report {
   forwarded_count: Int = 0,
   reclaimed_count: Int = 0,
   reclaimed_bytes: i128 = 0,
-  move_counts: Map<RecordId, Int> = Map(),
+  move_count: Int = 0,
+  moved_bytes: i128 = 0,  // What the moves would have shipped, had they all been whole.
+  shipments: Map<RecordId, Int> = Map(),  // How many times each record's contents have set out.
+  fetched_bytes: i128 = 0,
+  waiter_count: Int = 0,  // The reads that waited for contents.
+  longest_wait: Time = 0,
+  waiting_since: Map<(RecordId, SiteId), Time> = Map(),  // Of the first read that waits there.
 }
 
 pub fn Report.new(scenario: Scenario, is_tracing: Bool) -> Report {
@@ -30,13 +36,27 @@ pub fn Report.add(edit self, time: Time, event: Event, edit out: Text) {
       @reclaimed_bytes += @scenario.record(record).size
     }
     :loop_gone(_, _) => @loop_count += 1
-    :shipped(record, _, _, _) => @move_counts.increment(record)
-    :served(request, _) => {
+    :shipped(record, _, _, load) => {
+      @move_count += 1
+      @moved_bytes += @scenario.record(record).size
+      if load is :whole { @shipments.increment(record) }
+    }
+    :contents_shipped(record, _, _) => {
+      @shipments.increment(record)
+      @fetched_bytes += @scenario.record(record).size
+    }
+    :contents_awaited(request, site) => {
+      @waiter_count += 1
+      _ = @waiting_since.get_or_insert((request.record, site), time)
+    }
+    :served(request, site) => {
       @read_count += 1
       if request.crossings > 1 { @forwarded_count += 1 }
+      if @waiting_since.swap_remove((request.record, site)) is some(since) {
+        @longest_wait = max(@longest_wait, time - since)
+      }
     }
-    :note_dropped(_, _) | :script_waits(_) | :read_waits(_, _) => {}
-    :contents_shipped(_, _, _) | :contents_awaited(_, _) | :contents_dropped(_, _) => {}
+    :note_dropped(_, _) | :script_waits(_) | :read_waits(_, _) | :contents_dropped(_, _) => {}
   }
 
   if @is_tracing or event is :loop_gone(_, _) {
@@ -82,7 +102,7 @@ fn Report.describe_loop(self, members: [RecordId], site: SiteId) -> Text {
 }
 
 fn Report.bytes_shipped(self, record: RecordId) -> i128 {
-  i128(@scenario.record(record).size) * (@move_counts.get(record) else 0)
+  i128(@scenario.record(record).size) * (@shipments.get(record) else 0)
 }
 
 fn Report.site(self, site: SiteId) -> Str { @scenario.site_name(site) }
@@ -92,15 +112,26 @@ fn Report.link(self, request: Read) -> Text {
   "{@scenario.source_name(request.from)} -> {@name(request.record)}"
 }
 
-pub fn Report.summary(self, time: Time, traffic: Traffic, lateness: Lateness) -> Text {
-  shipped = @move_counts.keys().sum(record => @bytes_shipped(record))
+// `apart` is the live records that ended away from their contents, or none without --carry.
+pub fn Report.summary(
+  self,
+  time: Time,
+  traffic: Traffic,
+  lateness: Lateness,
+  apart: [RecordId]? = none,
+) -> Text {
+  shipped = @shipments.keys().sum(record => @bytes_shipped(record))
   left = @scenario.records.size - @reclaimed_count
-  totals = """
+  var totals = """
     {time.text().pad_start(7)}  all quiet
 
     loops      {@loop_count.with_commas()}
     reclaimed  {bytes(@reclaimed_bytes)} in {count(@reclaimed_count, "record")}
-    shipped    {bytes(shipped)} in {count(@move_counts.values().sum(), "move")}
+    shipped    {bytes(shipped)} in {count(@move_count, "move")}
+
+    """
+  if apart is some(records) { totals.add(@carry_totals(shipped, records)) }
+  totals += """
     overhead   {bytes(traffic.overhead_bytes)} in {count(traffic.messages, "message")}
     reads      {@read_count.with_commas()} served, {@forwarded_count.with_commas()} of them forwarded
     live       {count(left, "record")}
@@ -108,6 +139,17 @@ pub fn Report.summary(self, time: Time, traffic: Traffic, lateness: Lateness) ->
     """
   if lateness.lines == 0 { return totals }
   "{totals}late       {count(lateness.lines, "line")}, by up to {count(lateness.longest, "tick")}\n"
+}
+
+fn Report.carry_totals(self, shipped: i128, apart: [RecordId]) -> Text {
+  waits = "{count(@waiter_count, "read")}, after up to {count(@longest_wait, "tick")}"
+  apart_bytes = apart.sum(record => i128(@scenario.record(record).size))
+  """
+    saved      {bytes(@moved_bytes - shipped)}
+    fetched    {bytes(@fetched_bytes)} for {waits}
+    apart      {bytes(apart_bytes)} in {count(apart.size, "record")}
+
+    """
 }
 
 fn bytes(amount: i128) -> Text { count(amount, "byte") }

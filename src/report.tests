@@ -69,3 +69,41 @@ test "the summary ends with the late lines, if there were any" {
 
   expect report.summary(0, Traffic {}, Lateness { lines, longest }).ends_with(ending)
 }
+
+test "a move without contents ships nothing until they set out" {
+  input = archive(1000)
+  var report = Report(input, false)
+  for record in [0, 0, 2] {
+    _ = printed(edit report, :shipped(RecordId(record), 0, 1, :bare))
+  }
+
+  expect printed(edit report, :loop_gone([0, 1], 1)).ends_with("shipped 0 of 2,000 bytes\n")
+  _ = printed(edit report, :contents_shipped(0, 0, 1))
+  expect printed(edit report, :loop_gone([0, 1], 1)).ends_with("shipped 1,000 of 2,000 bytes\n")
+  expect report.summary(0, Traffic {}, Lateness {}, [2, 4]).contains("""
+    shipped    1,000 bytes in 3 moves
+    saved      2,000 bytes
+    fetched    1,000 bytes for 0 reads, after up to 0 ticks
+    apart      2,000 bytes in 2 records
+    overhead
+    """)
+}
+
+test "the longest wait for contents is timed at each site apart" {
+  input = archive(1)
+  var report = Report(input, false), out = ""
+  request = Read { from: :users(0), record: 1 }
+  events: List<(Time, Event)> = [
+    (0, :contents_awaited(request, 0)),
+    (5, :contents_awaited(request, 1)),
+    (8, :contents_awaited(request, 1)),
+    (10, :served(request, 0)),
+    (1205, :served(request, 1)),
+    (1205, :served(request, 1)),
+    (9000, :served(request, 1)),
+  ]
+
+  for (time, event) in events { report.add(time, event, edit out) }
+  expect report.summary(0, Traffic {}, Lateness {}, [])
+    .contains(" for 3 reads, after up to 1,200 ticks\n")
+}

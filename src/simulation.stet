@@ -139,6 +139,11 @@ pub fn Simulation.advance(edit self) -> Bool {
   true
 }
 
+// Returns the records that are away from their contents, or none if all records move whole.
+pub fn Simulation.records_apart(self) -> List<RecordId>? {
+  if @settings.carry is none { none } else { @census.records_apart() }
+}
+
 fn Simulation.site(self, id: SiteId) -> edit Site { @sites[Int(id)] }
 
 fn Simulation.deliver(edit self) {
