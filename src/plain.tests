@@ -222,3 +222,28 @@ pub fn wide_lines(edit rng: random.Rng) -> List<Text> {
 
   author.lines
 }
+
+// Returns the lines of a scenario in which a live loop takes in a record at a higher site, again
+// and again, and is then let go. So with a horizon of 0, its first records move many times. Its
+// links are fast or very slow, so that what's sent for one home can still be on its way at the
+// next.
+pub fn climbing_lines(edit rng: random.Rng) -> List<Text> {
+  site_count = rng.between(4, 7)
+  var lines: List<Text> = ["sites {List.filled_by(site_count, i => "s{i}").join(" ")}"], time = 0
+  for one in 1..site_count {
+    for other in 1..one {
+      lines.push("at 0 delay s{one} s{other} {rng.below(if rng.chance(0.4) { 600 } else { 10 })}")
+    }
+  }
+
+  lines.extend(["record r1 s1 {rng.below(3)}", "link s0 r1"])
+  for i in 2..site_count {
+    older = "r{rng.between(1, i - 1)}"
+    lines.push("at {time} record r{i} s{i} {rng.below(3)}")
+    lines.extend(["at {time} link r{i} {older}", "at {time} link {older} r{i}"])
+    time += rng.below(6000)
+  }
+
+  lines.push("at {time} unlink s0 r1")
+  lines
+}

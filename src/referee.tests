@@ -1,7 +1,8 @@
 // Holds whole runs, most of them random, to the rules in NOTES.md.
 import random
 import ./ids { RecordId, SiteId, Source, Time }
-import ./plain { Archive, bystander_lines, random_lines, wide_lines }
+import ./plain { Archive, bystander_lines, climbing_lines, random_lines, wide_lines }
+import ./plain_contents { Contents }
 import ./report { Report }
 import ./scenario { Change, Mistake, Record, Scenario, Step, parse }
 import ./simulation { Event, Period, Settings, Simulation, View, view_of }
@@ -15,18 +16,20 @@ type Referee {
   last_sites: Map<RecordId, SiteId> = Map(),  // The same, and it keeps those that are reclaimed.
   open_reads: List<(Source, RecordId)> = [],
   unreported: List<List<RecordId>> = [],  // Loops that have lost a record.
-  shipped_sizes: List<Int> = [],
+  shipped_sizes: List<Int> = [],  // Of each move, which is 0 if it leaves the contents behind.
+  contents: Contents = Contents {},
   reclaimed_sizes: List<Int> = [],
   // The forwarding notes that stand, and since when nothing has needed each.
   notes: Map<(RecordId, SiteId), Time?> = Map(),
 }
 
-fn Referee.see_change(edit self, input: Scenario, change: Change) {
+fn Referee.see_change(edit self, input: Scenario, settings: Settings, change: Change) {
   @archive.apply(change)
   if change is :link(_, _) { @recent.apply(change) }
   if change is :create(record) {
     @sites[record] = input.record(record).home
     @last_sites[record] = input.record(record).home
+    @contents.see_creation(input, record, settings.carry)
   }
 
   if change is :read(from, to) { @open_reads.push((from, to)) }
@@ -34,7 +37,7 @@ fn Referee.see_change(edit self, input: Scenario, change: Change) {
 
 fn Referee.see_event(edit self, input: Scenario, event: Event, view: View) {
   match event {
-    :shipped(record, from, to, _) => {
+    :shipped(record, from, to, load) => {
       expect @sites[record] == from and to > from
 
       // A record that's still on its way to the site isn't a path inside it.
@@ -51,11 +54,15 @@ fn Referee.see_event(edit self, input: Scenario, event: Event, view: View) {
       expect @recent.loop_of(record).any(member => @last_sites[member] >= to)
       @last_sites[record] = to
       @sites[record] = to
-      @shipped_sizes.push(input.record(record).size)
+      @shipped_sizes.push(if load is :whole { input.record(record).size } else { 0 })
       @notes[(record, from)] = none
     }
     :served(request, site) => {
-      expect @sites[request.record] == site
+      // The model of contents says where the others may be served.
+      if not @contents.large.has(request.record) {
+        expect @sites[request.record] == site and view.census.whereabouts(request.record) != :moving
+      }
+
       @open_reads.remove(@open_reads.find((request.from, request.record)) else panic("not asked"))
     }
     :reclaimed(record, site) => {
@@ -181,8 +188,11 @@ fn Referee.see_end(self, input: Scenario, sites: [Site]) {
 
 // The report's totals count each record's own size, each time that it's shipped or reclaimed.
 fn Referee.see_summary(self, summary: Str) {
-  for (title, sizes) in [("shipped  ", @shipped_sizes), ("reclaimed", @reclaimed_sizes)] {
-    total = sizes.sum().with_noun("byte", "bytes")
+  for (title, sizes, fetched) in [
+    ("shipped  ", @shipped_sizes, @contents.fetched_bytes),
+    ("reclaimed", @reclaimed_sizes, 0),
+  ] {
+    total = (sizes.sum() + fetched).with_noun("byte", "bytes")
     expect summary.contains("{title}  {total} in {sizes.size.with_commas()} ")
   }
 }
@@ -195,7 +205,8 @@ type Timekeeper {
   waits: List<Time> = [],    // How late each line was.
 }
 
-// `steps` are the lines that the script has just got past, and `open_reads` haven't been served.
+// `steps` are the lines that the script has just got past, and `open_reads` haven't been served,
+// and aren't waiting for contents.
 fn Timekeeper.see(edit self, now: Time, steps: [Step], open_reads: Size, view: View) {
   // A read is made as soon as its record arrives, and before any later line.
   if @owes_reads { expect now == @now and steps.is_empty() }
@@ -240,21 +251,24 @@ fn first_mistake(input: Scenario, settings: Settings) -> Mistake? {
   none
 }
 
-// Returns the number of moves.
-fn referee_run(input: Scenario, settings: Settings) -> ignorable Size {
+fn referee_run(input: Scenario, settings: Settings) -> ignorable Referee {
   var simulation = Simulation(input, settings), referee = Referee {}, steps_seen = 0
   var report = Report(input, false), printed = "", timekeeper = Timekeeper {}
   while simulation.advance() {
     view = view_of(simulation)
     steps = input.script[steps_seen..view.steps_done]
-    for step in steps { referee.see_change(input, step.change) }
+    for step in steps { referee.see_change(input, settings, step.change) }
     steps_seen = view.steps_done
+    referee.contents.see_arrivals(view)
     for event in simulation.events {
       referee.see_event(input, event, view)
+      referee.contents.see_event(simulation.now, event, view)
       report.add(simulation.now, event, edit printed)
     }
 
-    timekeeper.see(simulation.now, steps, referee.open_reads.size, view)
+    open_reads = referee.open_reads.size - referee.contents.waiter_count()
+    timekeeper.see(simulation.now, steps, open_reads, view)
+    referee.contents.check(view)
     if view.is_at_rest { referee.see_rest(view) }
     check_counts(view)
     referee.check_routes(view)
@@ -263,10 +277,12 @@ fn referee_run(input: Scenario, settings: Settings) -> ignorable Size {
 
   expect steps_seen == input.script.size
   referee.see_end(input, view_of(simulation).sites)
-  summary = report.summary(simulation.now, simulation.traffic, simulation.lateness)
+  apart = simulation.records_apart()
+  summary = report.summary(simulation.now, simulation.traffic, simulation.lateness, apart)
   referee.see_summary(summary)
   timekeeper.see_summary(summary)
-  referee.shipped_sizes.size
+  if settings.carry is not none { referee.contents.see_end(summary) }
+  referee
 }
 
 fn hasty_settings(edit rng: random.Rng) -> Settings {
@@ -289,7 +305,7 @@ fn referee_wide_run(seed: Int) -> ignorable Size {
   var rng = random.new(seed)
   lines = wide_lines(edit rng)
   settings = if rng.chance(0.6) { Settings {} } else { hasty_settings(edit rng) }
-  referee_run(playable(lines, settings), settings)
+  referee_run(playable(lines, settings), settings).shipped_sizes.size
 }
 
 test "every rule holds while users and all the sites act at once" (seed: Int) {
@@ -484,4 +500,57 @@ test "a read never makes another line late" (seed: Int) { check_readers(seed) }
 test "nor does one in a fixed set of runs, of which many have a read that waits" {
   set_time_limit(120s)
   expect List.filled_by(1000, seed => check_readers(seed)).count(has_waited => has_waited) > 150
+}
+
+// Returns a random scenario in which records are often read as they move, and just before they go.
+fn well_read(take lines: List<Text>, settings: Settings, edit rng: random.Rng) -> Scenario {
+  plain = playable(lines, settings)
+  for (time, event) in timeline(plain, settings) {
+    (record, start) = match event {
+      :shipped(record, _, _, _) => (record, time - 10)
+      :reclaimed(record, _) => (record, time - 60)
+      else => continue
+    }
+
+    for step in plain.script {
+      if step.change is :link(from, to) and to == record and rng.chance(0.4) {
+        link = "{plain.source_name(from)} {plain.record(to).name}"
+        lines.push("at {max(start + rng.below(60), step.time)} read {link}")
+      }
+    }
+  }
+
+  playable(lines, settings)
+}
+
+// Returns a scenario's lines, and settings by which some or all of its records move without
+// contents.
+fn carry_scene(edit rng: random.Rng) -> (List<Text>, Settings) {
+  hasty = hasty_settings(edit rng)
+  match rng.below(10) {
+    0..=4 => (random_lines(edit rng), Settings { ..hasty, carry: 0 })
+    5..=8 => (climbing_lines(edit rng), Settings { ..hasty, horizon: 0, carry: rng.below(2) })
+    else => {
+      settings = if rng.chance(0.3) { Settings {} } else { hasty }
+      (wide_lines(edit rng), Settings { ..settings, carry: rng.below(Int(10).pow(rng.below(8))) })
+    }
+  }
+}
+
+fn referee_carry_run(seed: Int) -> ignorable Contents {
+  var rng = random.new(seed)
+  (lines, settings) = carry_scene(edit rng)
+  referee_run(well_read(lines, settings, edit rng), settings).contents
+}
+
+test "every rule holds when records leave their contents behind" (seed: Int) {
+  referee_carry_run(seed)
+}
+
+test "so it does in a fixed set of runs, in some of which an order comes before the contents" {
+  set_time_limit(120s)
+  runs = List.filled_by(1000, seed => referee_carry_run(seed))
+  expect runs.count(run => not run.waits.is_empty()) > 400
+  expect runs.count(run => run.early_requests > 0) > 15
+  expect runs.count(run => run.early_drops > 0) > 150
 }

@@ -30,6 +30,7 @@ pub fn next_hop(site: Site, record: RecordId) -> SiteId? {
   if site.heap.slot(site.slot_id(record)).place is :away(exit) { exit.site } else { none }
 }
 
+pub fn holds_contents(site: Site, record: RecordId) -> Bool { site.depot.holds(record) }
 pub fn has_calls(site: Site) -> Bool { not site.herd.calls.is_empty() }
 
 // Returns what the site has sent since the last call.
