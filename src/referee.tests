@@ -5,7 +5,7 @@ import ./plain { Archive, bystander_lines, climbing_lines, random_lines, wide_li
 import ./plain_contents { Contents }
 import ./report { Report }
 import ./scenario { Change, Mistake, Record, Scenario, Step, parse }
-import ./simulation { Event, Period, Settings, Simulation, View, view_of }
+import ./simulation { Event, Lateness, Period, Settings, Simulation, Traffic, View, view_of }
 import ./site { Site, has_calls, next_hop, references_given, references_held }
 
 // Follows a run in the plain model, and checks the rules in NOTES.md at each event.
@@ -553,4 +553,90 @@ test "so it does in a fixed set of runs, in some of which an order comes before 
   expect runs.count(run => not run.waits.is_empty()) > 400
   expect runs.count(run => run.early_requests > 0) > 15
   expect runs.count(run => run.early_drops > 0) > 150
+}
+
+// What --carry must leave alone, and the totals that it may change.
+data Outcome {
+  events: List<(Time, Event)> = [],
+  line_times: List<(Size, Time)> = [],
+  lateness: Lateness = Lateness {},
+  other_traffic: Traffic = Traffic {},  // All but reads, and what's charged for contents.
+}
+
+// Also returns the bytes shipped.
+fn outcome(input: Scenario, settings: Settings) -> (Outcome, Int) {
+  var simulation = Simulation(input, settings), result = Outcome {}, shipped = 0
+  var crossings = 0, bare_moves = 0, errands = 0, reclaimed_at = Map<RecordId, SiteId>()
+  while simulation.advance() {
+    for event in simulation.events {
+      match event {
+        :shipped(record, from, to, load) => {
+          result.events.push((simulation.now, :shipped(record, from, to, :whole)))
+          if load is :bare { bare_moves += 1 } else { shipped += input.record(record).size }
+        }
+        :contents_shipped(record, _, _) => {
+          shipped += input.record(record).size
+          errands += 2  // The request and the shipment.
+        }
+        :contents_dropped(record, site) => if reclaimed_at[record] != site { errands += 1 }
+        :served(request, _) => crossings += request.crossings
+        :contents_awaited(_, _) => {}
+        else => result.events.push((simulation.now, event))
+      }
+
+      if event is :reclaimed(record, site) { reclaimed_at[record] = site }
+    }
+  }
+
+  Traffic { messages, overhead_bytes } = simulation.traffic
+  result.other_traffic = Traffic {
+    messages: messages - crossings - errands,
+    overhead_bytes: overhead_bytes - 13 * crossings - 4 * bare_moves - 5 * errands,
+  }
+
+  result.line_times = change_times(input, settings)
+  result.lateness = simulation.lateness
+  (result, shipped)
+}
+
+// Returns whether --carry saved anything.
+fn check_carry(seed: Int) -> ignorable Bool {
+  var rng = random.new(seed)
+  (lines, settings) = carry_scene(edit rng)
+  whole = Settings { ..settings, carry: none }
+  input = well_read(with_growing_delays(lines, settings.delay), whole, edit rng)
+  (expected, most_bytes) = outcome(input, whole)
+  (actual, bytes) = outcome(input, settings)
+  expect actual == expected and bytes <= most_bytes
+  bytes < most_bytes
+}
+
+// Leaves out the lines that would shorten a delay after time 0 (rule 13).
+fn with_growing_delays(lines: [Text], default_delay: Int) -> List<Text> {
+  var delays = Map<(SiteId, SiteId), Int>(), shortening = Set<Size>()
+  for step in parse(lines.join("\n")).script {
+    :delay(one, other, ticks) = step.change else continue
+    edit delay = delays.get_or_insert((min(one, other), max(one, other)), default_delay)
+    if step.time > 0 and ticks < delay {
+      shortening.add(step.position.line - 1)
+    } else {
+      delay = ticks
+    }
+  }
+
+  var kept = List<Text>()
+  for at, line in lines {
+    if not shortening.has(at) { kept.push(line) }
+  }
+
+  kept
+}
+
+test "--carry changes the time of nothing but reads, and ships no more" (seed: Int) {
+  check_carry(seed)
+}
+
+test "the same holds in a fixed set of runs, in many of which it ships less" {
+  set_time_limit(120s)
+  expect List.filled_by(1000, seed => check_carry(seed)).count(has_saved => has_saved) > 400
 }

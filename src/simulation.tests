@@ -471,3 +471,12 @@ test "a word to drop contents goes to the last site that requested them, and wai
     == ["loop x y z", "fetch x high", "read x high 0", "discard x high"]
   expect lines.last() == "1900 discard x high"
 }
+
+test "contents keep their link's order, so they can put off a loop after a delay is shortened" {
+  script = """
+    at 100 read b a; at 101 delay low high 1000; at 106 delay low high 5
+    at 200 record p low 0; at 200 record q high 0; at 200 link p q; at 200 link q p
+    """
+  (carry, last) = each((1, "280 loop p q"), (0, "1160 loop p q"))
+  expect history("{live_loop}; {script}", Settings { horizon: 0, carry }).last() == last
+}
