@@ -60,3 +60,12 @@ awk 'BEGIN {
 (ulimit -t 30 && "$PROGRAM" scenario > out)
 grep -qx "reads      1,000,000 served, 0 of them forwarded" out
 tail -n 1 out | grep -qx "late       1,000,000 lines, by up to 4 ticks"
+
+echo "a million reads wait for one record's contents"
+awk 'BEGIN {
+  print "sites low mid high\nrecord x low 1\nrecord y high 1\nlink x y\nlink y x\nlink mid y"
+  print "at 100 delay low high 500000"
+  for (i = 0; i < 1000000; i++) print "at", 100 + i, "read y x"
+}' > scenario
+play 2 --horizon 0 --carry 0
+grep -qx "fetched    1 byte for 1,000,000 reads, after up to 1,000,000 ticks" out
