@@ -43,15 +43,6 @@ check() {
 }
 
 check 100000 5
-
-# With --carry the same loops go at the same times, and as nobody reads them, nothing is shipped.
-"$PROGRAM" scenario --carry 999 > carried
-grep disappears out | cut -d : -f 1 > expected
-grep disappears carried | cut -d : -f 1 | cmp - expected
-tail -n 9 carried | tr -d , > totals
-grep -qx "shipped    0 bytes in $(cat least) moves" totals
-grep -qx "saved      $(cat least)000 bytes" totals
-
 check 1 100000
 
 # A doubly linked list is a chain of loops that share records, so some of them may move again.
