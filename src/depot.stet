@@ -10,7 +10,7 @@ import ./message { Read }
 // What a keeper is to do with the contents.
 pub type Order = ship(SiteId) | drop
 
-// The reads that wait for contents, in the order they came, and an order that came before those.
+// What waits for the contents to arrive: reads, oldest first, and then perhaps an order.
 pub data Fetch { reads: List<Read>, order: Order? = none }
 
 type Custody =
@@ -20,6 +20,31 @@ type Custody =
 
 // A record that moves whole has no entry.
 pub type Depot { custody: Map<RecordId, Custody> = Map() }
+  claim every record: RecordId {
+    every request in @waiting(record) { request.record == record }
+  }
+  // No read that waits is lost, repeated or put out of order.
+  claim every method except [wait, accept] {
+    every record: RecordId { @waiting(record) == (old self).waiting(record) }
+  }
+  // Contents don't appear or vanish. These say for themselves which ones they add or remove.
+  claim every method except [store, reclaim, accept, give_up] {
+    every record: RecordId { @holds(record) == (old self).holds(record) }
+  }
+
+pub spec fn Depot.waiting(self, record: RecordId) -> [Read] {
+  if @custody.get(record) is some(:requested(fetch)) { fetch.reads } else { [] }
+}
+
+spec fn Depot.order(self, record: RecordId) -> Order? {
+  if @custody.get(record) is some(:requested(fetch)) { fetch.order } else { none }
+}
+
+spec fn Depot.only_differs_in(self, before: Depot, record: RecordId) -> Bool {
+  every other: RecordId {
+    other == record or @custody.get(other) == before.custody.get(other)
+  }
+}
 
 pub fn Depot.new() -> Depot { Depot {} }
 pub fn Depot.holds(self, record: RecordId) -> Bool { @custody.get(record) is some(:held) }
@@ -30,13 +55,18 @@ pub fn Depot.lacks(self, record: RecordId) -> Bool {
 }
 
 // A large record has been created here.
-pub fn Depot.store(edit self, record: RecordId) { @add(record, :held) }
+pub fn Depot.store(edit self, record: RecordId) {
+  require not @custody.has(record)
+  claim @holds(record) and @only_differs_in(old self, record)
+
+  @custody[record] = :held
+}
 
 // A record has arrived without its contents.
-pub fn Depot.admit(edit self, record: RecordId, keeper: SiteId) { @add(record, :elsewhere(keeper)) }
+pub fn Depot.admit(edit self, record: RecordId, keeper: SiteId) {
+  require not @custody.has(record)  // A record never comes back to a site.
 
-fn Depot.add(edit self, record: RecordId, take custody: Custody) {
-  if @custody.put(record, custody) is not none { panic("a record never comes back to a site") }
+  @custody[record] = :elsewhere(keeper)
 }
 
 // A record is leaving this site, `here`. Returns its keeper, or none if it moves whole.
@@ -49,6 +79,8 @@ pub fn Depot.depart(edit self, record: RecordId, here: SiteId) -> SiteId? {
 // A record has been reclaimed at this site, `here`. Contents that are with it go too. Otherwise
 // this returns the keeper, who has to be told.
 pub fn Depot.reclaim(edit self, record: RecordId, here: SiteId) -> SiteId? {
+  claim not @holds(record) and @only_differs_in(old self, record)
+
   if not @holds(record) { return @depart(record, here) }
   @custody.swap_remove(record)
   none
@@ -56,6 +88,13 @@ pub fn Depot.reclaim(edit self, record: RecordId, here: SiteId) -> SiteId? {
 
 // Keeps a read until the contents come. Returns the site to ask for them, unless it's been asked.
 pub fn Depot.wait(edit self, request: Read) -> SiteId? {
+  claim @waiting(request.record) == (old self).waiting(request.record) + [request]
+  claim @only_differs_in(old self, request.record)
+
+  // It asks once, however many reads wait.
+  claim (result is none) == ((old @custody).get(request.record) is some(:requested(_)))
+  claim @custody.get(request.record) is some(:requested(_))
+
   edit custody = @custody[request.record]
   if edit custody is :requested(fetch) {
     fetch.reads.push(request)
@@ -69,6 +108,9 @@ pub fn Depot.wait(edit self, request: Read) -> SiteId? {
 
 // Takes in contents that have arrived, and returns what was waiting for them.
 pub fn Depot.accept(edit self, record: RecordId) -> Fetch {
+  claim result.reads == (old self).waiting(record) and result.order == (old self).order(record)
+  claim @holds(record) and not (old self).holds(record) and @only_differs_in(old self, record)
+
   match replace(edit @custody[record], :held) {
     :requested(fetch) => fetch
     :held | :elsewhere(_) => panic("contents only come on request")
@@ -77,6 +119,9 @@ pub fn Depot.accept(edit self, record: RecordId) -> Fetch {
 
 // Gives up the contents and returns true, or keeps the order if they haven't arrived yet.
 pub fn Depot.give_up(edit self, record: RecordId, order: Order) -> Bool {
+  claim result == (old self).holds(record) and (result or @order(record) == order)
+  claim not @holds(record) and @only_differs_in(old self, record)
+
   if edit @custody[record] is :requested(fetch) {
     if replace(edit fetch.order, order) is not none { panic("a keeper gets one order") }
     return false

@@ -10,18 +10,40 @@ pub fn Site.read(edit self, request: Read) {
     @notices.push(:read_waits(request))
     if @depot.wait(request) is some(keeper) { @send(keeper, :request(request.record)) }
   } else {
-    @notices.push(:served(request))
+    @serve(request)
   }
 }
 
+fn Site.serve(edit self, request: Read) {
+  // The contents are here, by themselves or as part of a record that moves whole.
+  proved require @depot.holds(request.record)
+    or (@heap.place_of(request.record) is some(:here) and not @depot.lacks(request.record))
+
+  @notices.push(:served(request))
+}
+
 fn Site.accept_contents(edit self, record: RecordId) {
+  // The reads that waited are served once each, in order, before anything else is done.
+  spec served = (old @depot).waiting(record).map(request => Notice.served(request))
+  claim @notices == old @notices + served or @notices == old @notices + served + [:dropped(record)]
+
   fetch = @depot.accept(record)
-  for request in fetch.reads { @notices.push(:served(request)) }
+  for request in fetch.reads { @serve(request) }
   if fetch.order is some(order) { @obey(record, order) }
 }
 
 // Carries out the order now, or else once the contents have arrived.
 fn Site.obey(edit self, record: RecordId, order: Order) {
+  // A site only ships or drops contents that it has, and then has them no longer.
+  claim not @depot.holds(record)
+  spec had = (old @depot).holds(record)
+  claim @notices == old @notices + (if had and order is :drop { [:dropped(record)] } else { [] })
+  claim every site: SiteId {
+    @mail_to(site)
+      == (old self).mail_to(site)
+        + (if had and order == :ship(site) { [:contents(record)] } else { [] })
+  }
+
   if not @depot.give_up(record, order) { return }
   match order {
     :ship(to) => @send(to, :contents(record))
