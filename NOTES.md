@@ -1,7 +1,7 @@
 # Notes
 
 ## Open questions
-None.
+- **Does the exception for a shortened delay (rule 13) cover bytes as well as times?** It does today. What's put off may be the news that a loop is broken, and then a record moves that would have stayed. So just after a delay is shortened, a run with `--carry` can make other moves than one without, and ship more. `saved` compares the same moves, so it's never negative. Ending this would take links that let packets overtake.
 
 ## Rules that must always hold
 1. No record that a user can reach is ever reclaimed.

@@ -480,3 +480,13 @@ test "contents keep their link's order, so they can put off a loop after a delay
   (carry, last) = each((1, "280 loop p q"), (0, "1160 loop p q"))
   expect history("{live_loop}; {script}", Settings { horizon: 0, carry }).last() == last
 }
+
+test "a request can then hold back the news that would have called off a move" {
+  script = """
+    at 1000 record p low 1; at 1000 record q high 0; at 1000 link p q; at 1000 link q p
+    at 1031 delay low high 5000; at 1031 read b a; at 1032 delay low high 5; at 1032 unlink q p
+    """
+  carry = each(1, 0)
+  moves = only(["ship", "bare"], history("{live_loop}; {script}", Settings { horizon: 0, carry }))
+  expect moves == if carry == 1 { ["ship a high"] } else { ["bare a high", "bare p high"] }
+}
