@@ -24,6 +24,23 @@ A line of the script has to wait if it needs a record that's on the wire. A `rea
 but a `link` or an `unlink` holds up the rest, and so may put off a loop. If any line was late, the
 summary ends with a line such as `late       2 lines, by up to 940 ticks`.
 
+## Leaving contents behind
+A collection only needs a record's links. With `--carry BYTES`, a larger record moves without its
+contents, which are only shipped if a read reaches the record without meeting them. The summary then
+has three more lines:
+
+    $ tmp/herd examples/archive.txt examples/script.txt --carry 1000
+    ...
+    shipped    1,500 bytes in 3 moves
+    saved      4,000 bytes
+    fetched    0 bytes for 0 reads, after up to 0 ticks
+    apart      0 bytes in 0 records
+
+`saved` is what the same moves would have shipped whole, less `shipped`. `fetched` gives the bytes
+shipped on request, the reads that waited for them and the longest wait. `apart` totals the live
+records that don't end at the same site as their contents. To watch a read wait, run
+`tmp/herd examples/moving.txt --horizon 0 --carry 0 --trace`.
+
 ## Input
 The files are read as one scenario, and `-` is standard input. `#` starts a comment. A name has to be
 declared before it's used. FROM is a record, or a site, which stands for that site's users.
@@ -43,7 +60,8 @@ declared before it's used. FROM is a record, or a site, which stands for that si
 | `--delay N` | 5 | The delay of a link that has no `delay` line. |
 | `--horizon N` | 16 | A record is suspect if it's more than N site crossings from every user. With less, dead loops go sooner, and more live ones move. |
 | `--patience N` | 8 | The crossings that a loop waits, in case it's part of a larger one with a higher site. With less, loops go sooner, and more records move twice. |
-| `--trace` | | Prints every move, read, wait, dropped note and reclaimed record too. |
+| `--carry BYTES` | | A record of more than BYTES bytes moves without its contents. By default, all move whole. |
+| `--trace` | | Prints every move, read, wait, dropped note and reclaimed record too, and all contents that are shipped or dropped by themselves. |
 
 It exits with 1 for a mistake in the scenario, which it names by file and line, and with 2 for a bad
 option, a file that it can't read or output that it can't write.
@@ -59,6 +77,8 @@ A site sees only its own heap, its messages and the links' delays.
 3. They go straight there, and leave forwarding notes until every holder has the new address and has
    released the old one (src/migration.stet).
 4. The loop is now inside one heap, and its next collections free it (src/heap.stet).
+5. A record that moves without its contents names the site to ask for them, or to tell when it's
+   reclaimed (src/depot.stet and src/fetching.stet).
 
 A million records in small loops on 16 sites take 15 to 20 seconds and 1 GB. Most changes only cost
 time for the records whose labels they alter, and for those records' links. But some inputs alter
@@ -69,7 +89,8 @@ so many labels that the time grows much faster than their size:
 | A live doubly linked list that grows a record at a time | 25 seconds | minutes |
 | A dead chain in which each record also links to a random older one | 2 seconds | 25 seconds |
 
-A scenario with `delay` lines takes up to a quarter longer than these times.
+A scenario with `delay` lines takes up to a quarter longer than these times. `--carry` adds up to
+about a tenth to a run's time and memory.
 
 ## What's checked
 The rules are numbered as in NOTES.md. A proof covers every run that doesn't panic.
@@ -91,9 +112,15 @@ The rules are numbered as in NOTES.md. A proof covers every run that doesn't pan
   that's later. Keeping the clock by those times is only tested.
 - The rule for a record's new address refuses it if a higher, and so newer, home is known. That a
   site follows this rule is only tested.
+- A read that waits for contents keeps its place in line, whatever becomes of the record. When they
+  arrive, the site serves each such read once, in order (rule 9). That they do arrive is only tested.
+- A site only acts on a request or a word to drop if it has the contents, and then it has them no
+  longer (rule 11). That they're in just one place in the whole archive isn't proved, but is checked.
 
 **Checked on every run,** which panics otherwise: nothing links to a reclaimed record, every message
-finds the record or note that it needs, and no garbage is left at the end.
+finds the record or note that it needs, and no garbage is left at the end. Contents are only shipped,
+read or dropped at the one site that has them, are only dropped once their record is reclaimed, and
+don't outlast it at the end.
 
 **Only tested**
 - Rules 3, 6, 7 and 10, and the rest of 1, 2 and 5. A referee (src/referee.tests) holds thousands of
@@ -106,7 +133,11 @@ finds the record or note that it needs, and no garbage is left at the end.
 - Rule 9. Random runs make their other lines at the same times with their reads and without. The
   referee sees that each read is made as soon as its record is there, and is served once. The tests
   of outposts and of runs without reads don't change a delay that counts, since shortening one is
-  the exception in NOTES.md.
+  the exception in rule 13.
+- The rest of rule 11, and rule 12. In a thousand more runs with `--carry`, the referee also follows
+  each read, request and word to drop in a plain model of the contents (src/plain_contents.tests),
+  and compares the three totals. As many runs, in which no delay is shortened, have the same moves,
+  notes, loops and script times with the option as without, and ship no more.
 - A collection against a full trace, and that everyday changes to a large heap trace only a few
   records. Scripts of over a million such changes run in seconds (test/scale.sh).
 - Unlinked records make no difference to when anything happens to the others, and nor does a `delay`
