@@ -1,7 +1,7 @@
 # Notes
 
 ## Open questions
-- **Does the exception for a shortened delay (rule 13) cover bytes as well as times?** It does today. What's put off may be the news that a loop is broken, and then a record moves that would have stayed. So just after a delay is shortened, a run with `--carry` can make other moves than one without, and ship more. `saved` compares the same moves, so it's never negative. Ending this would take links that let packets overtake.
+None.
 
 ## Rules that must always hold
 1. No record that a user can reach is ever reclaimed.
@@ -16,7 +16,7 @@
 10. No line of the script is made late without the summary saying so. A read that waits for contents has been made, so that wait doesn't make it late.
 11. A record's contents are in exactly one place, a site or a wire, until the record is reclaimed and no read needs them. Then they go.
 12. Records move, notes go, loops disappear and the script's lines are made at the same times with `--carry` as without, and no more bytes are shipped.
-13. Links keep their order. So just after a delay is shortened, unrelated traffic may put things off: a packet that was sent while the link was slow keeps back all that follow it. That is an exception to rules 8, 9 and 12, though a link that nothing crosses still changes nothing.
+13. Links keep their order. So just after a delay is shortened, unrelated traffic may put things off: a packet that was sent while the link was slow keeps back all that follow it. That may be the news that a loop is broken, and then a record moves that would have stayed. This is an exception to rules 8, 9 and 12, for moves and bytes as well as times, though a link that nothing crosses still changes nothing.
 
 ## Other rules
 - Links between sites lose nothing. Contents, requests for them and words to drop them use the same links as all else. Sites don't crash.
