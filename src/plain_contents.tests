@@ -85,6 +85,7 @@ pub fn Contents.see_event(edit self, now: Time, event: Event, view: View) {
       large.location = :gone
     }
     :note_dropped(_, _) | :script_waits(_) | :read_waits(_, _) | :loop_gone(_, _) => {}
+    :rewritten(_, _, _) => {}
   }
 }
 

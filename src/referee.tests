@@ -79,7 +79,7 @@ fn Referee.see_event(edit self, input: Scenario, event: Event, view: View) {
     :note_dropped(record, site) => expect @notes.swap_remove((record, site)) is some(some(_))
     :read_waits(from, _) => expect view.census.whereabouts(from) is :moving
     :script_waits(_) | :contents_shipped(_, _, _) | :contents_awaited(_, _) => {}
-    :contents_dropped(_, _) => {}
+    :contents_dropped(_, _) | :rewritten(_, _, _) => {}
   }
 }
 

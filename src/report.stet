@@ -1,10 +1,12 @@
 // Turns a simulation's events into the text that the command prints.
 import ./ids { RecordId, SiteId, Time }
 import ./message { Read }
-import ./scenario { Scenario }
+import ./scenario { Bytes, Scenario }
 import ./simulation { Event, Lateness, Traffic }
 
 const max_names = 6  // A longer loop is named by its first few records.
+
+data Rewrite { site: SiteId, size: Bytes }
 
 pub type Report {
   scenario: read Scenario,
@@ -17,11 +19,12 @@ pub type Report {
   reclaimed_bytes: i128 = 0,
   move_count: Int = 0,
   moved_bytes: i128 = 0,  // What the moves would have shipped, had they all been whole.
-  shipments: Map<RecordId, Int> = Map(),  // How many times each record's contents have set out.
+  shipped_bytes: Map<RecordId, i128> = Map(),  // Of each record's contents, as they set out.
   fetched_bytes: i128 = 0,
   waiter_count: Int = 0,  // The reads that waited for contents.
   longest_wait: Time = 0,
   waiting_since: Map<(RecordId, SiteId), Time> = Map(),  // Of the first read that waits there.
+  rewrites: Map<RecordId, List<Rewrite>> = Map(),        // Oldest first, and so in order of rank.
 }
 
 pub fn Report.new(scenario: Scenario, is_tracing: Bool) -> Report {
@@ -33,17 +36,21 @@ pub fn Report.add(edit self, time: Time, event: Event, edit out: Text) {
   match event {
     :reclaimed(record, _) => {
       @reclaimed_count += 1
-      @reclaimed_bytes += @scenario.record(record).size
+      @reclaimed_bytes += @last_size(record)
     }
     :loop_gone(_, _) => @loop_count += 1
+    :rewritten(record, site, size) =>
+      @rewrites.get_or_insert(record, []).push(Rewrite { site, size })
     :shipped(record, _, _, load) => {
+      size = @last_size(record)
       @move_count += 1
-      @moved_bytes += @scenario.record(record).size
-      if load is :whole { @shipments.increment(record) }
+      @moved_bytes += size
+      if load is :whole { @shipped_bytes.get_or_insert(record, 0) += size }
     }
-    :contents_shipped(record, _, _) => {
-      @shipments.increment(record)
-      @fetched_bytes += @scenario.record(record).size
+    :contents_shipped(record, from, _) => {
+      size = @size_left_at(record, from)
+      @shipped_bytes.get_or_insert(record, 0) += size
+      @fetched_bytes += size
     }
     :contents_awaited(request, site) => {
       @waiter_count += 1
@@ -64,6 +71,21 @@ pub fn Report.add(edit self, time: Time, event: Event, edit out: Text) {
   }
 }
 
+fn Report.last_size(self, record: RecordId) -> Bytes {
+  @rewrites.get(record)?.last()?.size else @scenario.record(record).size
+}
+
+// A site ships the contents that the record had when it left, even if it's been rewritten since.
+// Records only move upward, so those later rewrites are the ones at higher sites.
+fn Report.size_left_at(self, record: RecordId, site: SiteId) -> Bytes {
+  if @rewrites.get(record) is some(rewrites) {
+    made = rewrites.partition_point(rewrite => rewrite.site <= site)
+    if made > 0 { return rewrites[made - 1].size }
+  }
+
+  @scenario.record(record).size
+}
+
 fn Report.describe(self, event: Event) -> Text {
   match event {
     :shipped(record, from, to, :whole) => "{@site(from)} ships {@name(record)} to {@site(to)}"
@@ -82,6 +104,7 @@ fn Report.describe(self, event: Event) -> Text {
     :script_waits(record) => "the script waits for {@name(record)} to arrive"
     :read_waits(from, to) =>
       "the read {@name(from)} -> {@name(to)} waits for {@name(from)} to arrive"
+    :rewritten(record, site, size) => "{@site(site)} rewrites {@name(record)} as {bytes(size)}"
     :reclaimed(record, site) => "{@site(site)} reclaims {@name(record)}"
     :loop_gone(members, site) => @describe_loop(members, site)
   }
@@ -96,13 +119,9 @@ fn Report.describe_loop(self, members: [RecordId], site: SiteId) -> Text {
   var homes = members.map(record => @scenario.record(record).home).sorted()
   homes.dedup()
   sites = homes.size.with_noun("site", "sites")
-  size = members.sum(record => i128(@scenario.record(record).size))
-  shipped = members.sum(record => @bytes_shipped(record)).text().with_commas()
+  size = members.sum(record => i128(@last_size(record)))
+  shipped = members.sum(record => @shipped_bytes.get(record) else 0).text().with_commas()
   "loop [{names}] from {sites} disappears at {@site(site)}: shipped {shipped} of {bytes(size)}"
-}
-
-fn Report.bytes_shipped(self, record: RecordId) -> i128 {
-  i128(@scenario.record(record).size) * (@shipments.get(record) else 0)
 }
 
 fn Report.site(self, site: SiteId) -> Str { @scenario.site_name(site) }
@@ -120,7 +139,7 @@ pub fn Report.summary(
   lateness: Lateness,
   apart: [RecordId]? = none,
 ) -> Text {
-  shipped = @shipments.keys().sum(record => @bytes_shipped(record))
+  shipped = @shipped_bytes.values().sum()
   left = @scenario.records.size - @reclaimed_count
   var totals = """
     {time.text().pad_start(7)}  all quiet
@@ -143,7 +162,7 @@ pub fn Report.summary(
 
 fn Report.carry_totals(self, shipped: i128, apart: [RecordId]) -> Text {
   waits = "{count(@waiter_count, "read")}, after up to {count(@longest_wait, "tick")}"
-  apart_bytes = apart.sum(record => i128(@scenario.record(record).size))
+  apart_bytes = apart.sum(record => i128(@last_size(record)))
   """
     saved      {bytes(@moved_bytes - shipped)}
     fetched    {bytes(@fetched_bytes)} for {waits}

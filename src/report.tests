@@ -107,3 +107,53 @@ test "the longest wait for contents is timed at each site apart" {
   expect report.summary(0, Traffic {}, Lateness {}, [])
     .contains(" for 3 reads, after up to 1,200 ticks\n")
 }
+
+test "a rewrite has a line in a trace" {
+  input = archive(10)
+  var quiet = Report(input, false), tracing = Report(input, true)
+  (size, amount) = each((0, "0 bytes"), (1, "1 byte"), (5000, "5,000 bytes"))
+  expect printed(edit quiet, :rewritten(2, 1, size)) == ""
+  expect printed(edit tracing, :rewritten(2, 1, size)) == "    120  high rewrites r2 as {amount}\n"
+}
+
+test "a move counts at the size that the record had then, and the rest at its last size" {
+  input = archive(1000)
+  var report = Report(input, false)
+  events: List<Event> = [
+    :shipped(0, 0, 1, :whole),
+    :rewritten(0, 1, 9),
+    :rewritten(0, 1, 40),
+    :shipped(0, 1, 2, :whole),
+    :rewritten(0, 2, 7),
+    :reclaimed(0, 2),
+    :rewritten(2, 0, 500),
+    :shipped(2, 0, 1, :bare),
+  ]
+
+  for event in events { _ = printed(edit report, event) }
+  expect printed(edit report, :loop_gone([0, 1], 1)).ends_with("shipped 1,040 of 1,007 bytes\n")
+  expect report.summary(0, Traffic {}, Lateness {}, [2]).contains("""
+    reclaimed  7 bytes in 1 record
+    shipped    1,040 bytes in 3 moves
+    saved      500 bytes
+    fetched    0 bytes for 0 reads, after up to 0 ticks
+    apart      500 bytes in 1 record
+    """)
+}
+
+test "contents that set out after a rewrite count at their own size" {
+  input = archive(1000)
+  var report = Report(input, false)
+  events: List<Event> = [
+    :shipped(0, 0, 1, :bare),
+    :rewritten(0, 1, 9),
+    :rewritten(0, 1, 40),
+    :shipped(0, 1, 2, :bare),
+    :rewritten(0, 2, 7),
+  ]
+
+  for event in events { _ = printed(edit report, event) }
+  (from, size) = each((0, "1,000"), (1, "40"))
+  _ = printed(edit report, :contents_shipped(0, SiteId(from), SiteId(from + 1)))
+  expect report.summary(0, Traffic {}, Lateness {}, []).contains("fetched    {size} bytes")
+}

@@ -30,6 +30,7 @@ pub type Event =
   | read_waits(RecordId, RecordId)  // A read from the first record, which is on the wire.
   | contents_awaited(Read, SiteId)
   | contents_dropped(RecordId, SiteId)  // These didn't go with their record.
+  | rewritten(RecordId, SiteId, Bytes)
   | reclaimed(RecordId, SiteId)
   | loop_gone(List<RecordId>, SiteId)
 

@@ -46,6 +46,7 @@ fn describe(input: Scenario, event: Event) -> Text {
       "read {input.record(request.record).name} {input.site_name(site)} {request.crossings}"
     :script_waits(record) => "wait {input.record(record).name}"
     :read_waits(from, _) => "defer {input.record(from).name}"
+    :rewritten(record, site, _) => "write {input.record(record).name} {input.site_name(site)}"
     :reclaimed(record, site) => "free {input.record(record).name} {input.site_name(site)}"
     :loop_gone(members, _) => "loop {members.map(each => input.record(each).name).join(" ")}"
   }
