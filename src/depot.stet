@@ -4,14 +4,20 @@
 // else the one where it was created. So each keeper gets just one order, from the next site to
 // read the record or the one that reclaims it, and no order has to be forwarded. None of this
 // touches a heap, so it keeps no record or note, and calls for no collection.
+//
+// A rewrite makes the record's own site the keeper of new contents. The old ones still go to each
+// site that has requested them, for the reads that wait there, and the last of those drops them.
 import ./ids { RecordId, SiteId }
-import ./message { Read }
+import ./message { Load, Read }
 
 // What a keeper is to do with the contents.
 pub type Order = ship(SiteId) | drop
 
-// What waits for the contents to arrive: reads, oldest first, and then perhaps an order.
-pub data Fetch { reads: List<Read>, order: Order? = none }
+// What waits for the contents to come from `source`: reads, oldest first, and perhaps an order.
+pub data Fetch { source: SiteId, reads: List<Read>, order: Order? = none }
+
+// The old contents of a record that was rewritten while it was away from them.
+pub type Remains = left_at(SiteId) | requested(Fetch)
 
 type Custody =
   | held               // The contents are here, whether or not the record is.
@@ -19,16 +25,20 @@ type Custody =
   | elsewhere(SiteId)  // The record is here, and that site is the keeper.
 
 // A record that moves whole has no entry.
-pub type Depot { custody: Map<RecordId, Custody> = Map() }
+pub type Depot {
+  custody: Map<RecordId, Custody> = Map(),
+  outdated: Set<RecordId> = Set(),  // The custody is of old contents, and the record has left.
+  unwanted: Set<RecordId> = Set(),  // Old contents will come, but the custody isn't of those.
+}
   claim every record: RecordId {
     every request in @waiting(record) { request.record == record }
   }
   // No read that waits is lost, repeated or put out of order.
-  claim every method except [wait, accept] {
+  claim every method except [wait, accept, rewrite] {
     every record: RecordId { @waiting(record) == (old self).waiting(record) }
   }
   // Contents don't appear or vanish. These say for themselves which ones they add or remove.
-  claim every method except [store, reclaim, accept, give_up] {
+  claim every method except [store, reclaim, accept, give_up, rewrite] {
     every record: RecordId { @holds(record) == (old self).holds(record) }
   }
 
@@ -48,6 +58,7 @@ spec fn Depot.only_differs_in(self, before: Depot, record: RecordId) -> Bool {
 
 pub fn Depot.new() -> Depot { Depot {} }
 pub fn Depot.holds(self, record: RecordId) -> Bool { @custody.get(record) is some(:held) }
+pub fn Depot.is_outdated(self, record: RecordId) -> Bool { @outdated.has(record) }
 
 // Returns whether a read that has reached the record here would have to wait.
 pub fn Depot.lacks(self, record: RecordId) -> Bool {
@@ -102,7 +113,7 @@ pub fn Depot.wait(edit self, request: Read) -> SiteId? {
   }
 
   :elsewhere(keeper) = custody else panic("a read only waits for contents that aren't here")
-  custody = :requested(Fetch { reads: [request] })
+  custody = :requested(Fetch { source: keeper, reads: [request] })
   keeper
 }
 
@@ -128,5 +139,37 @@ pub fn Depot.give_up(edit self, record: RecordId, order: Order) -> Bool {
   }
 
   if @custody.swap_remove(record) is not some(:held) { panic("an order goes to the keeper") }
+  @outdated.swap_remove(record)
   true
 }
+
+// The record is here, and has new contents. Returns the old ones, unless they were here too.
+pub fn Depot.rewrite(edit self, record: RecordId, load: Load) -> Remains? {
+  claim @holds(record) == (load is :bare) and not @lacks(record)
+  claim @only_differs_in(old self, record)
+  claim (result is not none) == (old self).lacks(record)
+  claim (old self).waiting(record)
+    == if result is some(:requested(fetch)) { fetch.reads } else { [] }
+
+  before = @custody.swap_remove(record)
+  if load is :bare { @custody[record] = :held }
+  match take try before {
+    :held => none
+    :elsewhere(keeper) => :left_at(keeper)
+    :requested(fetch) => {
+      @unwanted.add(record)
+      :requested(fetch)
+    }
+  }
+}
+
+// The record has been rewritten since it left. If its old contents have yet to come here, this
+// returns the site that they'll come from, which has to be told too.
+pub fn Depot.outdate(edit self, record: RecordId) -> SiteId? {
+  if not @custody.has(record) { return none }  // They've been shipped on.
+  @outdated.add(record)
+  if @custody[record] is :requested(fetch) { fetch.source } else { none }
+}
+
+// Contents have arrived. Returns whether they're old ones that nothing waits for any more.
+pub fn Depot.refuse(edit self, record: RecordId) -> Bool { @unwanted.swap_remove(record) }

@@ -1,10 +1,11 @@
-// How a site serves reads, and fetches or drops the contents that a record has left behind.
+// How a site serves reads and rewrites, and fetches or drops the contents that were left behind.
 part of site
 
 // Serves the read, keeps it until the contents come, or sends it on along our reference or note.
 pub fn Site.read(edit self, request: Read) {
   place = @heap.slot(@slot_id(request.record)).place
-  if place is :away(exit) and not @depot.holds(request.record) {
+  is_current = @depot.holds(request.record) and not @depot.is_outdated(request.record)
+  if place is :away(exit) and not is_current {
     @send(exit.site, :read(Read { ..request, crossings: request.crossings + 1 }))
   } else if @depot.lacks(request.record) {
     @notices.push(:read_waits(request))
@@ -55,3 +56,25 @@ fn Site.reclaim_contents(edit self, record: RecordId) {
   keeper = @depot.reclaim(record, @id) else return
   if keeper == @id { @obey(record, :drop) } else { @send(keeper, :drop(record)) }
 }
+
+// Gives a record that's here new contents, and serves the reads that were waiting for the old ones.
+// Returns those, if they're somewhere else. A rewrite sends nothing, so the caller tells their
+// site.
+pub fn Site.rewrite(edit self, record: RecordId, load: Load) -> Remains? {
+  if @heap.slot(@slot_id(record)).place is not :here {
+    panic("a site only rewrites its own records")
+  }
+
+  remains = @depot.rewrite(record, load)
+  if remains is some(:requested(fetch)) {
+    for request in fetch.reads { @serve(request) }
+  }
+
+  remains
+}
+
+// Keeps new reads from the old contents that are here, or will be. Returns the next site to tell.
+pub fn Site.outdate(edit self, record: RecordId) -> SiteId? { @depot.outdate(record) }
+
+// Drops old contents that no other site has requested from us, now or once they've arrived.
+pub fn Site.discard(edit self, record: RecordId) { @obey(record, :drop) }

@@ -5,7 +5,7 @@
 // until every count is released.
 part accounts, fetching, herding, migration, news, pacing
 
-import ./depot { Depot, Order }
+import ./depot { Depot, Order, Remains }
 import ./heap { LocalHeap, Slot, SlotId, marks_are_complete }
 import ./ids { RecordId, SiteId, Source, Ticks, Time, WireId, earlier }
 import ./label { Crossing, Hops, Label, Probe, local }
@@ -37,7 +37,7 @@ pub data Beat {
 
 pub data Sweep { reclaimed: List<RecordId> = [], dropped_notes: List<RecordId> = [] }
 
-// What a site has done with a read, or with contents that outlasted their record.
+// What a site has done with a read, or with contents that are no longer needed.
 pub type Notice = served(Read) | read_waits(Read) | dropped(RecordId)
 
 pub type Site {
@@ -156,7 +156,11 @@ pub fn Site.receive(edit self, from: SiteId, message: Message) {
     :refer(record, holder) => @refer(record, holder)
     :grant(record) => @accept_grant(record, from)
     :request(record) => @obey(record, :ship(from))
-    :contents(record) => @accept_contents(record)
+    :contents(record) => if @depot.refuse(record) {
+      @notices.push(:dropped(record))
+    } else {
+      @accept_contents(record)
+    }
     :drop(record) => @obey(record, :drop)
   }
 }

@@ -1,3 +1,5 @@
+import ./depot { Fetch }
+
 const low: SiteId = 0
 const mid: SiteId = 1
 const high: SiteId = 2
@@ -307,4 +309,62 @@ test "a label that calls for no collection isn't kept for a later one" {
   site.unlink(:users(low), 1)
   _ = site.collect_at(500, slow_outpost())
   expect site.mail() == [(high, :label(2, :near(3), wire(mid, low)))]
+}
+
+const reading = Read { from: :users(low), record: 1 }
+
+// Sends record 1 to the high site, and returns its keeper, or none if it went whole.
+fn Site.see_off(edit self) -> SiteId? {
+  _ = @collect_at(0)
+  _ = @mail()
+  @depart(@slot_id(1), high)
+  [(_, :move(_, keeper)), ..] = @mail() else panic("the record leaves")
+  keeper
+}
+
+// The middle site, with record 1, which has left its contents at the low site.
+fn site_apart() -> Site {
+  var site = Site(mid, 4, 0)
+  site.receive(low, :move(1, low))
+  site
+}
+
+test "a rewrite decides whether the record's next move is whole" {
+  var site = Site(low, 4, 0)
+  site.create(1, each(Load.all))
+  site.export_record(1, high)
+  load = each(Load.all)
+  expect site.rewrite(1, load) is none and site.mail().is_empty()
+  expect site.see_off() == if load is :bare { low } else { none }
+}
+
+test "a record that's rewritten away from its contents needs them no longer" {
+  var site = site_apart()
+  expect site.rewrite(1, each(Load.all)) == :left_at(low)
+  site.read(reading)
+  expect site.take_notices() == [:served(reading)] and site.mail().is_empty()
+}
+
+test "a rewrite serves the reads that wait for it, and the old contents are dropped on arrival" {
+  var site = site_apart()
+  reads: List<Read> = [reading, Read { ..reading, crossings: 1 }]
+  for request in reads { site.read(request) }
+  _ = site.take_notices()
+  load = each(Load.all)
+  expect site.rewrite(1, load) == :requested(Fetch { source: low, reads })
+  expect site.take_notices() == reads.map(request => Notice.served(request))
+  site.receive(low, :contents(1))
+  expect site.take_notices() == [:dropped(1)] and holds_contents(site, 1) == (load is :bare)
+}
+
+test "old contents serve the reads that waited for them and meet a request, but serve no new read" {
+  var site = site_apart()
+  site.read(reading)
+  expect site.see_off() == mid and site.outdate(1) == low
+  site.receive(low, :contents(1))
+  site.read(reading)
+  site.receive(high, :request(1))
+  expect site.take_notices() == [:read_waits(reading), :served(reading)]
+  expect site.mail() == [(high, :read(Read { ..reading, crossings: 1 })), (high, :contents(1))]
+  expect site.outdate(1) is none and not site.depot.is_outdated(1)
 }
