@@ -13,7 +13,14 @@ type Entry {
   node: Size = 0,  // Its position among the records that were reclaimed with it.
 }
 
-pub type Census { entries: List<Entry>, user_links: Map<(SiteId, RecordId), Int> = Map() }
+// Contents that were away from their record when it was rewritten, and haven't been dropped yet.
+data OldContents { rewritten_at: SiteId, whereabouts: Whereabouts }
+
+pub type Census {
+  entries: List<Entry>,
+  user_links: Map<(SiteId, RecordId), Int> = Map(),
+  old_contents: Map<RecordId, List<OldContents>> = Map(),  // Oldest first.
+}
 
 pub fn Census.new(record_count: Size) -> Census {
   Census { entries: List.filled(record_count, Entry {}) }
@@ -34,22 +41,49 @@ pub fn Census.depart(edit self, record: RecordId, from: SiteId) {
 
 pub fn Census.contents(self, record: RecordId) -> Whereabouts { @entry(record).contents }
 
+// Returns whether the site has the record's contents, or old ones.
+pub fn Census.has_contents(self, record: RecordId, site: SiteId) -> Bool {
+  @contents(record) == :resting(site) or @cargo(record, site) == :resting(site)
+}
+
+// Returns which contents a shipment to this site carries. Records only move upward, so it's old
+// ones if the record was rewritten there or higher.
+fn Census.cargo(self, record: RecordId, to: SiteId) -> edit Whereabouts {
+  if @old_contents.get(record)?.find_where(each => each.rewritten_at >= to) is some(at) {
+    @old_contents[record][at].whereabouts
+  } else {
+    @entry(record).contents
+  }
+}
+
+pub fn Census.rewrite(edit self, record: RecordId, site: SiteId) {
+  whereabouts = replace(edit @entry(record).contents, :resting(site))
+  if whereabouts == :resting(site) { return }
+  @old_contents.get_or_insert(record, []).push(OldContents { rewritten_at: site, whereabouts })
+}
+
 pub fn Census.settle_contents(edit self, record: RecordId, site: SiteId) {
-  if replace(edit @entry(record).contents, :resting(site)) is not :unborn | :moving {
+  if replace(edit @cargo(record, site), :resting(site)) is not :unborn | :moving {
     panic("contents are in one place")
   }
 }
 
-pub fn Census.ship_contents(edit self, record: RecordId, from: SiteId) {
-  if replace(edit @entry(record).contents, :moving) != :resting(from) {
+pub fn Census.ship_contents(edit self, record: RecordId, from: SiteId, to: SiteId) {
+  if replace(edit @cargo(record, to), :moving) != :resting(from) {
     panic("a site only ships contents that it has")
   }
 }
 
 pub fn Census.drop_contents(edit self, record: RecordId, site: SiteId) {
+  if @old_contents.get(record)?.find_where(each => each.whereabouts == :resting(site)) is some(at) {
+    _ = @old_contents[record].remove(at)
+    if @old_contents[record].is_empty() { @old_contents.swap_remove(record) }
+    return
+  }
+
   edit entry = @entry(record)
   if entry.whereabouts != :reclaimed or entry.contents != :resting(site) {
-    panic("a site only drops contents that it has, and whose record is gone")
+    panic("a site only drops contents that it has, and that are old or whose record is gone")
   }
 
   entry.contents = :reclaimed
@@ -133,9 +167,10 @@ pub fn Census.count_garbage(self) -> Int {
   @entries.count(entry => entry.whereabouts is not :unborn | :reclaimed) - live.size
 }
 
-// Returns whether any contents have outlasted their record.
+// Returns whether any contents have outlasted their record, or a rewrite of it.
 pub fn Census.has_stray_contents(self) -> Bool {
-  @entries.any(entry => entry.whereabouts is :reclaimed and entry.contents is not :reclaimed)
+  not @old_contents.is_empty()
+    or @entries.any(entry => entry.whereabouts is :reclaimed and entry.contents is not :reclaimed)
 }
 
 // Returns the records that rest at a site, and whose contents aren't there.

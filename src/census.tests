@@ -54,3 +54,24 @@ test "contents go with their record, or else are stray until their own site drop
   census.drop_contents(1, 1)
   expect not census.has_stray_contents()
 }
+
+test "each set of old contents is followed by itself, and is stray until it's dropped" {
+  var census = census_of([])
+  census.settle_contents(0, 0)
+  census.rewrite(0, 0)
+  expect not census.has_stray_contents()
+
+  // The first contents are still on their way to site 1 when the second leave it.
+  census.ship_contents(0, 0, 1)
+  for site in [1, 2] { census.rewrite(0, SiteId(site)) }
+  census.ship_contents(0, 1, 2)
+  expect not census.has_contents(0, 1)
+  for site in each([1, 2], [2, 1]) {
+    expect census.has_stray_contents()
+    census.settle_contents(0, SiteId(site))
+    expect census.has_contents(0, SiteId(site))
+    census.drop_contents(0, SiteId(site))
+  }
+
+  expect census.contents(0) == :resting(2) and not census.has_stray_contents()
+}

@@ -123,7 +123,7 @@ pub fn Simulation.advance(edit self) -> Bool {
   collection = @next_collection()
   @now = earlier(arrival, earlier(change, collection)) else {
     if @census.count_garbage() > 0 { panic("all garbage is reclaimed in the end") }
-    if @census.has_stray_contents() { panic("a reclaimed record's contents go in the end") }
+    if @census.has_stray_contents() { panic("contents that aren't needed go in the end") }
     return false
   }
 
@@ -202,7 +202,7 @@ fn Simulation.follow_up(edit self, id: SiteId) {
   for notice in @site(id).take_notices() {
     match notice {
       :served(request) => {
-        if @census.contents(request.record) != :resting(id) { panic("a read finds its contents") }
+        if not @census.has_contents(request.record, id) { panic("a read finds its contents") }
         @events.push(:served(request, id))
       }
       :read_waits(request) => @events.push(:contents_awaited(request, id))
@@ -233,7 +233,10 @@ fn Simulation.follow_up(edit self, id: SiteId) {
     @traffic.messages += messages.size
     for message in messages {
       @traffic.overhead_bytes += message.overhead()
-      if message is :move(record, none) | :contents(record) { @census.ship_contents(record, id) }
+      if message is :move(record, none) | :contents(record) {
+        @census.ship_contents(record, id, to)
+      }
+
       if message is :contents(record) { @events.push(:contents_shipped(record, id, to)) }
       if message is :move(record, keeper) {
         @census.depart(record, id)
