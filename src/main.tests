@@ -472,3 +472,192 @@ test "contents go straight to the site that requests them" with scenarios {
       """,
   )
 }
+
+const two_sites = "sites a b; record x a 1000; record y b 1; link x y; link y x"
+
+test "a record that's rewritten before it moves is shipped at its new size" with scenarios {
+  expect_printed(
+    "--trace",
+    "{two_sites}; at 100 rewrite x 300",
+    """
+          100  a rewrites x as 300 bytes
+          200  a ships x to b
+          220  a drops its forwarding note for x
+          230  b reclaims x
+          230  b reclaims y
+          230  loop [x y] from 2 sites disappears at b: shipped 300 of 301 bytes
+          230  all quiet
+
+      loops      1
+      reclaimed  301 bytes in 2 records
+      shipped    300 bytes in 1 move
+      overhead   504 bytes in 42 messages
+      reads      0 served, 0 of them forwarded
+      live       0 records
+
+      """,
+  )
+}
+
+test "a rewrite doesn't alter the bytes that were shipped before it" with scenarios {
+  expect_printed(
+    "--trace",
+    "{two_sites}; at 210 rewrite x 5000; at 210 rewrite y 0",
+    """
+          200  a ships x to b
+          210  b rewrites x as 5,000 bytes
+          210  b rewrites y as 0 bytes
+          220  a drops its forwarding note for x
+          230  b reclaims x
+          230  b reclaims y
+          230  loop [x y] from 2 sites disappears at b: shipped 1,000 of 5,000 bytes
+          230  all quiet
+
+      loops      1
+      reclaimed  5,000 bytes in 2 records
+      shipped    1,000 bytes in 1 move
+      overhead   504 bytes in 42 messages
+      reads      0 served, 0 of them forwarded
+      live       0 records
+
+      """,
+  )
+}
+
+test "a rewrite waits for a record that's on the wire" with scenarios {
+  expect_printed(
+    "--trace",
+    "{two_sites}; at 202 rewrite x 1",
+    """
+          200  a ships x to b
+          202  the script waits for x to arrive
+          205  b rewrites x as 1 byte
+          220  a drops its forwarding note for x
+          230  b reclaims x
+          230  b reclaims y
+          230  loop [x y] from 2 sites disappears at b: shipped 1,000 of 2 bytes
+          230  all quiet
+
+      loops      1
+      reclaimed  2 bytes in 2 records
+      shipped    1,000 bytes in 1 move
+      overhead   504 bytes in 42 messages
+      reads      0 served, 0 of them forwarded
+      live       0 records
+      late       1 line, by up to 3 ticks
+
+      """,
+  )
+}
+
+test "each move counts at the size that the record has then" with scenarios {
+  expect_printed(
+    "--horizon 0",
+    """
+      sites u a b c; record x a 1000; record y b 1; link x y; link y x; link u y; delay a b 100
+      at 2000 record z c 1; at 2000 link x z; at 2000 link z x; at 3000 unlink u y
+      at 1500 rewrite x 40; at 2500 rewrite x 7
+      """,
+    """
+         3020  loop [x y z] from 3 sites disappears at c: shipped 1,041 of 9 bytes
+         3020  all quiet
+
+      loops      1
+      reclaimed  9 bytes in 3 records
+      shipped    1,041 bytes in 3 moves
+      overhead   585 bytes in 37 messages
+      reads      0 served, 0 of them forwarded
+      live       0 records
+
+      """,
+  )
+}
+
+test "--carry goes by the size that a record has when it moves" with scenarios {
+  expect_printed(
+    "--carry 100 --trace",
+    """
+      sites a b c; record x a 50; record w a 9000; record v b 101; record y c 5000; link x w
+      link w v; link v y; link y x; rewrite x 1000; at 30 rewrite w 100
+      """,
+    """
+            0  a rewrites x as 1,000 bytes
+           30  a rewrites w as 100 bytes
+          220  a ships x to c, without its contents
+          220  a ships w to c
+          220  b ships v to c, without its contents
+          230  a drops its forwarding note for w
+          240  a drops its forwarding note for x
+          240  b drops its forwarding note for v
+          250  c reclaims x
+          250  c reclaims w
+          250  c reclaims v
+          250  c reclaims y
+          250  loop [x w v y] from 3 sites disappears at c: shipped 100 of 6,201 bytes
+          255  a drops the contents of x
+          255  b drops the contents of v
+          255  all quiet
+
+      loops      1
+      reclaimed  6,201 bytes in 4 records
+      shipped    100 bytes in 3 moves
+      saved      1,101 bytes
+      fetched    0 bytes for 0 reads, after up to 0 ticks
+      apart      0 bytes in 0 records
+      overhead   996 bytes in 82 messages
+      reads      0 served, 0 of them forwarded
+      live       0 records
+
+      """,
+  )
+}
+
+test "a rewrite replaces contents that were fetched" with scenarios {
+  expect_printed(
+    "--carry 0 --horizon 0 --trace",
+    """
+      sites a b c; record x a 1000; record y c 1; link x y; link y x; link b y
+      at 500 read y x; at 600 read y x; at 700 unlink b y; at 550 rewrite x 4000
+      """,
+    """
+           50  a ships x to c, without its contents
+           70  a drops its forwarding note for x
+          500  the read y -> x waits at c for the contents
+          505  a ships the contents of x to c
+          510  c serves the read y -> x, after 0 crossings
+          550  c rewrites x as 4,000 bytes
+          600  c serves the read y -> x, after 0 crossings
+          720  c reclaims y
+          720  c reclaims x
+          720  loop [x y] from 2 sites disappears at c: shipped 1,000 of 4,001 bytes
+          720  all quiet
+
+      loops      1
+      reclaimed  4,001 bytes in 2 records
+      shipped    1,000 bytes in 1 move
+      saved      0 bytes
+      fetched    1,000 bytes for 1 read, after up to 10 ticks
+      apart      0 bytes in 0 records
+      overhead   249 bytes in 16 messages
+      reads      2 served, 0 of them forwarded
+      live       0 records
+
+      """,
+  )
+}
+
+test "rewriting a record that's gone, or a site, is a mistake" with scenarios {
+  (line, stdout, message) = each(
+    (
+      "at 300 rewrite x 5",
+      "    230  loop [x y] from 2 sites disappears at b: shipped 1,000 of 1,001 bytes\n",
+      "x was garbage, and is gone by time 300",
+    ),
+    ("rewrite a 5", "", "a is a site, and not a record"),
+  )
+
+  with_tool(() => {
+    expect run_command("-", input: "{two_sites}; {line}".replace("; ", "\n"))
+      == CommandResult { exit_code: 1, stdout, stderr: "herd: -:6: {message}\n" }
+  })
+}

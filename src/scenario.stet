@@ -2,13 +2,14 @@
 import ./ids { RecordId, SiteId, Source, Ticks }
 
 pub type Bytes = Int where it >= 0
-pub data Record { name: Text, home: SiteId, size: Bytes }
+pub data Record { name: Text, home: SiteId, size: Bytes }  // It has that size at first.
 
 pub type Change =
   | create(RecordId)
   | link(Source, RecordId)
   | unlink(Source, RecordId)
   | read(Source, RecordId)
+  | rewrite(RecordId, Bytes)
   | delay(SiteId, SiteId, Ticks)
 
 // A line of the input. `file` counts the input files from 0.
@@ -76,6 +77,7 @@ fn Parser.add_change(edit self, time: Ticks, words: [Str]) {
     ["link", from, to] => :link(@source(from), @record(to))
     ["unlink", from, to] => :unlink(@source(from), @record(to))
     ["read", from, to] => :read(@source(from), @record(to))
+    ["rewrite", name, size] => :rewrite(@record(name), @number(size))
     ["delay", one, other, ticks] => {
       if one == other { fail @mistake("a delay is between two different sites") }
       :delay(@site(one), @site(other), @number(ticks))
@@ -87,14 +89,15 @@ fn Parser.add_change(edit self, time: Ticks, words: [Str]) {
 }
 
 table usage(keyword: Str) -> Str {
-  "sites"  => "sites NAME..., with no time before it"
-  "record" => "record NAME SITE BYTES"
-  "link"   => "link FROM RECORD"
-  "unlink" => "unlink FROM RECORD"
-  "read"   => "read FROM RECORD"
-  "delay"  => "delay SITE SITE TICKS"
-  "at"     => "at TIME CHANGE"
-  else     => "sites, record, link, unlink, read, delay or at"
+  "sites"   => "sites NAME..., with no time before it"
+  "record"  => "record NAME SITE BYTES"
+  "link"    => "link FROM RECORD"
+  "unlink"  => "unlink FROM RECORD"
+  "read"    => "read FROM RECORD"
+  "rewrite" => "rewrite RECORD BYTES"
+  "delay"   => "delay SITE SITE TICKS"
+  "at"      => "at TIME CHANGE"
+  else      => "sites, record, link, unlink, read, rewrite, delay or at"
 }
 
 fn Parser.add_record(edit self, name: Str, home: SiteId, size: Bytes) -> RecordId {

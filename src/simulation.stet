@@ -293,6 +293,7 @@ fn Simulation.obstacle(self, change: Change) -> RecordId? {
   match change {
     :link(from, to) => @in_transit(from) else @in_transit(:record(to))
     :unlink(from, _) => @in_transit(from)
+    :rewrite(record, _) => @in_transit(:record(record))
     :read(_, _) | :create(_) | :delay(_, _, _) => none
   }
 }
@@ -340,8 +341,32 @@ fn Simulation.apply(edit self, step: Step) {
       @site(holder).read(Read { from, record: to })
       @follow_up(holder)
     }
+    :rewrite(record, size) => @rewrite(record, @locate(:record(record), step), size)
     :delay(one, other, delay) => @network.set_delay(one, other, delay)
   }
+}
+
+// Like a link, a rewrite takes effect at once at every site that it concerns, and costs no message.
+fn Simulation.rewrite(edit self, record: RecordId, home: SiteId, size: Bytes) {
+  @events.push(:rewritten(record, home, size))
+  @census.rewrite(record, home)
+  remains = @site(home).rewrite(record, @settings.load_for(size))
+  @follow_up(home)
+  match remains {
+    none => {}
+    some(:requested(fetch)) => @outdate(record, fetch.source)
+    some(:left_at(keeper)) => {
+      @outdate(record, keeper)
+      @site(keeper).discard(record)
+      @follow_up(keeper)
+    }
+  }
+}
+
+// Tells this site that the record's contents are old, and each site that they'll reach it from.
+fn Simulation.outdate(edit self, record: RecordId, last: SiteId) {
+  var site = last
+  while @site(site).outdate(record) is some(source) { site = source }
 }
 
 // Returns the site that the source is at, or fails if it's a record that doesn't exist now.

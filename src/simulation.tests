@@ -86,6 +86,7 @@ test "a reference that's made again while its release is on the wire keeps the r
 test "the script can only change what exists" {
   expect complaint("record a low 1; at 50 link low a") == "3: a was garbage, and is gone by time 50"
   expect complaint("at 9 record a low 1; at 5 link low a") == "3: a doesn't exist yet at time 5"
+  expect complaint("at 9 record a low 1; at 5 rewrite a 2") == "3: a doesn't exist yet at time 5"
   expect complaint("record a low 1; link low a; unlink mid a") == "4: mid has no link to a"
   expect complaint("record a low 1; read a a") == "3: a has no link to a"
 }
