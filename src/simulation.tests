@@ -492,3 +492,63 @@ test "a request can then hold back the news that would have called off a move" {
   moves = only(["ship", "bare"], history("{live_loop}; {script}", Settings { horizon: 0, carry }))
   expect moves == if carry == 1 { ["ship a high"] } else { ["bare a high", "bare p high"] }
 }
+
+test "a rewrite doesn't make garbage live" {
+  expect history("record a low 1; at 5 rewrite a 2") == ["5 write a low", "10 free a low"]
+}
+
+test "a rewrite that waits for its record holds up the rest of the script" {
+  lines = history("{live_loop}; at 51 rewrite a 2; at 52 read b a", Settings { horizon: 0 })
+  expect lines[..4] == ["50 ship a high", "51 wait a", "55 write a high", "55 read a high 0"]
+}
+
+test "contents that were left behind go as soon as their record is rewritten" {
+  script = "at 100 rewrite a {each(0, 5)}; at 100 link low a; at 100 read low a; at 100 read b a"
+  expect history("{live_loop}; {script}", bare)[2..]
+    == ["100 write a high", "100 discard a low", "100 read a high 0", "105 read a high 1"]
+}
+
+test "a read that was on its way to the old contents goes on to the new" {
+  script = "at 45 delay low mid 100; at 45 read mid a; at 60 rewrite a 5"
+  expect only(["read"], history("{live_loop}; {script}", bare)) == ["read a high 2"]
+}
+
+test "a rewrite serves the reads that wait at its site, and doesn't call back their request" {
+  script = "at 100 read b a; at 102 rewrite a {each(0, 5)}; at 103 link low a; at 103 read low a"
+  expect history("{live_loop}; {script}", bare)[2..] == [
+    "100 await a high", "102 write a high", "102 read a high 0", "105 fetch a high",
+    "108 read a high 1", "110 discard a high",
+  ]
+}
+
+test "a read that waits at a site that its record has left gets the old contents, which then go" {
+  script = "at 900 delay mid high 500; at 900 read y x; at 1200 rewrite x 5"
+  expect history("{two_moves}; {script}", bare).last_items(4)
+    == ["1200 write x top", "1400 fetch x high", "1900 read x high 0", "1900 discard x high"]
+}
+
+test "new contents can be left behind and fetched while the old ones are still on their way" {
+  script = "at 900 delay mid high 500; at 900 read y x; at 901 rewrite x 5; at 1500 read y x"
+  expect history("{two_moves}; {script}", bare).last_items(5) == [
+    "1400 fetch x high",
+    "1500 await x top",
+    "1505 fetch x top",
+    "1510 read x top 0",
+    "1900 discard x high",
+  ]
+}
+
+test "a record that's rewritten small moves whole again" {
+  lines = history("{two_moves}; at 500 rewrite x 0; at 2000 read y x", bare)
+  expect only(["ship", "bare", "fetch", "discard"], lines).filter(line => line.contains(" x "))
+    == ["bare x high", "discard x mid", "ship x top"]
+}
+
+test "after a delay is shortened, a rewrite that spares a request can bring a loop forward" {
+  script = """
+    at 100 delay low high 1000; at 100 read b a; at 101 delay low high 5
+    at 200 record p low 0; at 200 record q high 0; at 200 link p q; at 200 link q p
+    """
+  (line, loop_line) = each(("", "1170 loop p q"), ("at 90 rewrite a 5", "280 loop p q"))
+  expect history("{live_loop}; {line}; {script}", bare).last() == loop_line
+}
