@@ -247,3 +247,33 @@ pub fn climbing_lines(edit rng: random.Rng) -> List<Text> {
   lines.push("at {time} unlink s0 r1")
   lines
 }
+
+// Returns the lines of a scenario in which, with a horizon of 0, r1 climbs a site at a time, and is
+// read and rewritten on the way. Each link may turn slow once it has crossed, so that its contents
+// trail several sites behind. The users of the sites that it has left read it too.
+pub fn trailing_lines(edit rng: random.Rng) -> List<Text> {
+  site_count = rng.between(4, 7)
+  var lines: List<Text> = ["sites {List.filled_by(site_count, i => "s{i}").join(" ")}"]
+  lines.extend(["record r1 s1 {rng.below(9)}", "link s0 r1"])
+  for i in 2..site_count {
+    (start, settled) = (600 * (i - 2), 600 * (i - 2) + 400)
+    lines.extend(["at {start} record r{i} s{i} 0", "at {start} link r{i} r1"])
+    lines.push("at {start} link r1 r{i}")
+    if rng.chance(0.7) {
+      lines.push("at {settled} delay s{i - 1} s{i} {rng.below(1500)}")
+    }
+
+    if rng.chance(0.8) { lines.push("at {settled + rng.below(200)} read r{i} r1") }
+    if rng.chance(0.3) {
+      lines.push("at {settled + rng.below(200)} rewrite r1 {rng.below(9)}")
+    }
+  }
+
+  end = 600 * (site_count - 2)
+  for i in 1..site_count - 1 {
+    lines.push("at {end} link s{i} r1")
+    for _ in 0..3 { lines.push("at {end + rng.below(3000)} read s{i} r1") }
+  }
+
+  lines
+}

@@ -1,7 +1,9 @@
 // Holds whole runs, most of them random, to the rules in NOTES.md.
 import random
 import ./ids { RecordId, SiteId, Source, Time }
-import ./plain { Archive, bystander_lines, climbing_lines, random_lines, wide_lines }
+import ./plain {
+  Archive, bystander_lines, climbing_lines, random_lines, trailing_lines, wide_lines,
+}
 import ./plain_contents { Contents }
 import ./report { Report }
 import ./scenario { Change, Mistake, Record, Scenario, Step, parse }
@@ -14,7 +16,9 @@ type Referee {
   recent: Archive = Archive {},  // This also has the links removed since the last rest.
   sites: Map<RecordId, SiteId> = Map(),  // Where each record is, or is going.
   last_sites: Map<RecordId, SiteId> = Map(),  // The same, and it keeps those that are reclaimed.
+  sizes: Map<RecordId, Int> = Map(),
   open_reads: List<(Source, RecordId)> = [],
+  open_rewrites: List<(RecordId, Int)> = [],  // The script has made these in this step.
   unreported: List<List<RecordId>> = [],  // Loops that have lost a record.
   shipped_sizes: List<Int> = [],  // Of each move, which is 0 if it leaves the contents behind.
   contents: Contents = Contents {},
@@ -23,19 +27,22 @@ type Referee {
   notes: Map<(RecordId, SiteId), Time?> = Map(),
 }
 
-fn Referee.see_change(edit self, input: Scenario, settings: Settings, change: Change) {
+fn Referee.see_change(edit self, input: Scenario, settings: Settings, change: Change, view: View) {
   @archive.apply(change)
   if change is :link(_, _) { @recent.apply(change) }
   if change is :create(record) {
-    @sites[record] = input.record(record).home
-    @last_sites[record] = input.record(record).home
-    @contents.see_creation(input, record, settings.carry)
+    Record { home, size, .. } = input.record(record)
+    @sites[record] = home
+    @last_sites[record] = home
+    @sizes[record] = size
+    @contents.see_write(record, home, size, settings.carry, view)
   }
 
   if change is :read(from, to) { @open_reads.push((from, to)) }
+  if change is :rewrite(record, size) { @open_rewrites.push((record, size)) }
 }
 
-fn Referee.see_event(edit self, input: Scenario, event: Event, view: View) {
+fn Referee.see_event(edit self, settings: Settings, event: Event, view: View) {
   match event {
     :shipped(record, from, to, load) => {
       expect @sites[record] == from and to > from
@@ -54,21 +61,28 @@ fn Referee.see_event(edit self, input: Scenario, event: Event, view: View) {
       expect @recent.loop_of(record).any(member => @last_sites[member] >= to)
       @last_sites[record] = to
       @sites[record] = to
-      @shipped_sizes.push(if load is :whole { input.record(record).size } else { 0 })
+      @shipped_sizes.push(if load is :whole { @sizes[record] } else { 0 })
       @notes[(record, from)] = none
     }
     :served(request, site) => {
       // The model of contents says where the others may be served.
-      if not @contents.large.has(request.record) {
+      is_old = @contents.find_old(request.record, site) is not none
+      if not is_old and not @contents.large.has(request.record) {
         expect @sites[request.record] == site and view.census.whereabouts(request.record) != :moving
       }
 
       @open_reads.remove(@open_reads.find((request.from, request.record)) else panic("not asked"))
     }
+    :rewritten(record, site, size) => {
+      expect @open_rewrites.remove(0) == (record, size)
+      expect @sites[record] == site and view.census.whereabouts(record) != :moving
+      @sizes[record] = size
+      @contents.see_write(record, site, size, settings.carry, view)
+    }
     :reclaimed(record, site) => {
       expect @sites.swap_remove(record) == site
       expect not @archive.live().has(record)
-      @reclaimed_sizes.push(input.record(record).size)
+      @reclaimed_sizes.push(@sizes[record])
       members = @archive.loop_of(record)
       if not members.is_empty() { @unreported.push_unique(members) }
     }
@@ -79,7 +93,7 @@ fn Referee.see_event(edit self, input: Scenario, event: Event, view: View) {
     :note_dropped(record, site) => expect @notes.swap_remove((record, site)) is some(some(_))
     :read_waits(from, _) => expect view.census.whereabouts(from) is :moving
     :script_waits(_) | :contents_shipped(_, _, _) | :contents_awaited(_, _) => {}
-    :contents_dropped(_, _) | :rewritten(_, _, _) => {}
+    :contents_dropped(_, _) => {}
   }
 }
 
@@ -186,7 +200,7 @@ fn Referee.see_end(self, input: Scenario, sites: [Site]) {
   }
 }
 
-// The report's totals count each record's own size, each time that it's shipped or reclaimed.
+// The report's totals count the size that a record has, each time that it's shipped or reclaimed.
 fn Referee.see_summary(self, summary: Str) {
   for (title, sizes, fetched) in [
     ("shipped  ", @shipped_sizes, @contents.fetched_bytes),
@@ -257,15 +271,16 @@ fn referee_run(input: Scenario, settings: Settings) -> ignorable Referee {
   while simulation.advance() {
     view = view_of(simulation)
     steps = input.script[steps_seen..view.steps_done]
-    for step in steps { referee.see_change(input, settings, step.change) }
+    for step in steps { referee.see_change(input, settings, step.change, view) }
     steps_seen = view.steps_done
     referee.contents.see_arrivals(view)
     for event in simulation.events {
-      referee.see_event(input, event, view)
+      referee.see_event(settings, event, view)
       referee.contents.see_event(simulation.now, event, view)
       report.add(simulation.now, event, edit printed)
     }
 
+    expect referee.open_rewrites.is_empty()
     open_reads = referee.open_reads.size - referee.contents.waiter_count()
     timekeeper.see(simulation.now, steps, open_reads, view)
     referee.contents.check(view)
@@ -639,4 +654,59 @@ test "--carry changes the time of nothing but reads, and ships no more" (seed: I
 test "the same holds in a fixed set of runs, in many of which it ships less" {
   set_time_limit(120s)
   expect List.filled_by(1000, seed => check_carry(seed)).count(has_saved => has_saved) > 400
+}
+
+// Returns a random scenario in which records are rewritten at any time, but most often around their
+// moves and while reads wait for their contents. The new sizes are on both sides of --carry.
+fn well_rewritten(take lines: List<Text>, settings: Settings, edit rng: random.Rng) -> Scenario {
+  var input = well_read(lines, settings, edit rng), rewrites = List<Step>()
+  for (time, event) in timeline(input, settings) {
+    record = match event {
+      :shipped(record, _, _, _) | :reclaimed(record, _) if rng.chance(0.3) => record
+      :contents_awaited(request, _) if rng.chance(0.5) => request.record
+      else => continue
+    }
+
+    birth = input.script.first_where(step => step.change == :create(record)) else panic("it exists")
+    when = max(Int(time) - 10 + rng.below(if rng.chance(0.5) { 30 } else { 1000 }), birth.time)
+    size = (settings.carry else 0) + if rng.chance(0.3) { 0 } else { rng.below(1000) }
+    rewrites.push(Step { ..birth, time: when, change: :rewrite(record, size) })
+  }
+
+  input.script.append(rewrites)
+  for at, edit step in input.script { step.position.line = at + 1 }
+  input.script.sort_by_int(step => step.time)
+  while first_mistake(input, settings) is some(mistake) {
+    expect mistake.message.contains("is gone") or mistake.message.contains("has no link")
+    input.script.retain(step => step.position != mistake.position)
+  }
+
+  input
+}
+
+// Most of these scenes have --carry.
+fn rewrite_scene(edit rng: random.Rng) -> (List<Text>, Settings) {
+  (lines, settings) = if rng.chance(0.6) {
+    carry_scene(edit rng)
+  } else {
+    (trailing_lines(edit rng), Settings { ..hasty_settings(edit rng), horizon: 0, carry: 1 })
+  }
+
+  (lines, if rng.chance(0.2) { Settings { ..settings, carry: none } } else { settings })
+}
+
+fn referee_rewrite_run(seed: Int) -> ignorable Contents {
+  var rng = random.new(seed)
+  (lines, settings) = rewrite_scene(edit rng)
+  referee_run(well_rewritten(lines, settings, edit rng), settings).contents
+}
+
+test "every rule holds when records are rewritten" (seed: Int) { referee_rewrite_run(seed) }
+
+test "so it does in a fixed set of runs, in some of which a rewrite finds a fetch under way" {
+  set_time_limit(120s)
+  runs = List.filled_by(1000, seed => referee_rewrite_run(seed))
+  expect runs.count(run => run.released_reads > 0) > 150
+  expect runs.count(run => run.old_shipments > 0) > 150
+  expect runs.count(run => run.old_reads > 0) > 40
 }
