@@ -581,25 +581,38 @@ data Outcome {
 // Also returns the bytes shipped.
 fn outcome(input: Scenario, settings: Settings) -> (Outcome, Int) {
   var simulation = Simulation(input, settings), result = Outcome {}, shipped = 0
-  var crossings = 0, bare_moves = 0, errands = 0, reclaimed_at = Map<RecordId, SiteId>()
+  var crossings = 0, bare_moves = 0, errands = 0, keepers = Map<RecordId, SiteId>()
+  var sizes = input.records.map(record => record.size), left_sizes = Map<(RecordId, SiteId), Int>()
   while simulation.advance() {
     for event in simulation.events {
       match event {
         :shipped(record, from, to, load) => {
           result.events.push((simulation.now, :shipped(record, from, to, :whole)))
-          if load is :bare { bare_moves += 1 } else { shipped += input.record(record).size }
+          if load is :whole {
+            shipped += sizes[Int(record)]
+          } else {
+            bare_moves += 1
+            left_sizes[(record, from)] = sizes[Int(record)]
+            _ = keepers.get_or_insert(record, from)
+          }
         }
-        :contents_shipped(record, _, _) => {
-          shipped += input.record(record).size
+        :contents_shipped(record, from, _) => {
+          shipped += left_sizes[(record, from)]
           errands += 2  // The request and the shipment.
         }
-        :contents_dropped(record, site) => if reclaimed_at[record] != site { errands += 1 }
+        :rewritten(record, _, size) => {
+          sizes[Int(record)] = size
+          keepers.swap_remove(record)
+        }
+        :contents_dropped(_, _) => {}
         :served(request, _) => crossings += request.crossings
-        :contents_awaited(_, _) => {}
+        :contents_awaited(request, site) => keepers[request.record] = site
         else => result.events.push((simulation.now, event))
       }
 
-      if event is :reclaimed(record, site) { reclaimed_at[record] = site }
+      if event is :reclaimed(record, site) and (keepers.get(record) else site) != site {
+        errands += 1  // The word to drop the contents.
+      }
     }
   }
 
@@ -619,8 +632,11 @@ fn check_carry(seed: Int) -> ignorable Bool {
   var rng = random.new(seed)
   (lines, settings) = carry_scene(edit rng)
   whole = Settings { ..settings, carry: none }
-  input = well_read(with_growing_delays(lines, settings.delay), whole, edit rng)
-  (expected, most_bytes) = outcome(input, whole)
+  compare_carry(well_read(with_growing_delays(lines, settings.delay), whole, edit rng), settings)
+}
+
+fn compare_carry(input: Scenario, settings: Settings) -> ignorable Bool {
+  (expected, most_bytes) = outcome(input, Settings { ..settings, carry: none })
   (actual, bytes) = outcome(input, settings)
   expect actual == expected and bytes <= most_bytes
   bytes < most_bytes
@@ -676,12 +692,15 @@ fn well_rewritten(take lines: List<Text>, settings: Settings, edit rng: random.R
   input.script.append(rewrites)
   for at, edit step in input.script { step.position.line = at + 1 }
   input.script.sort_by_int(step => step.time)
+  drop_mistakes(edit input, settings)
+  input
+}
+
+fn drop_mistakes(edit input: Scenario, settings: Settings) {
   while first_mistake(input, settings) is some(mistake) {
     expect mistake.message.contains("is gone") or mistake.message.contains("has no link")
     input.script.retain(step => step.position != mistake.position)
   }
-
-  input
 }
 
 // Most of these scenes have --carry.
@@ -709,4 +728,51 @@ test "so it does in a fixed set of runs, in some of which a rewrite finds a fetc
   expect runs.count(run => run.released_reads > 0) > 150
   expect runs.count(run => run.old_shipments > 0) > 150
   expect runs.count(run => run.old_reads > 0) > 40
+}
+
+// Returns the first rewrite that the script waits for, by its position in the script.
+fn first_holdup(input: Scenario, settings: Settings) -> Size? {
+  var simulation = Simulation(input, settings)
+  while simulation.advance() {
+    [:script_waits(record)] = simulation.events else continue
+    first = view_of(simulation).steps_done
+    for at in first..input.script.size {
+      if input.script[at].time != input.script[first].time { break }
+      if input.script[at].change is :rewrite(each, _) and each == record { return at }
+    }
+  }
+
+  none
+}
+
+// Returns how many rewrites were made without holding up the script.
+fn check_rewrites(seed: Int) -> ignorable Size {
+  var rng = random.new(seed)
+  (scene, settings) = rewrite_scene(edit rng)
+  lines = if settings.carry is none { scene } else { with_growing_delays(scene, settings.delay) }
+  var input = well_rewritten(lines, settings, edit rng)
+  compare_carry(input, settings)  // Rule 12 holds with rewrites too.
+
+  // Taking a line out changes the times of those that it held up, which may make them mistakes.
+  while first_holdup(input, settings) is some(at) {
+    _ = input.script.remove(at)
+    drop_mistakes(edit input, settings)
+  }
+
+  var unwritten = copy input
+  unwritten.script.retain(step => step.change is not :rewrite(_, _))
+  ((actual, _), (expected, _)) = (outcome(input, settings), outcome(unwritten, settings))
+  expect actual.events == expected.events and actual.other_traffic == expected.other_traffic
+  input.script.size - unwritten.script.size
+}
+
+test "a rewrite sends nothing, and moves no time unless it waits, with or without --carry" (
+  seed: Int,
+) {
+  check_rewrites(seed)
+}
+
+test "nor does one in a fixed set of runs, most of which have some" {
+  set_time_limit(120s)
+  expect List.filled_by(1000, seed => check_rewrites(seed)).count(count => count > 0) > 500
 }
