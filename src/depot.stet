@@ -41,6 +41,10 @@ pub type Depot {
   claim every method except [store, reclaim, accept, give_up, rewrite] {
     every record: RecordId { @holds(record) == (old self).holds(record) }
   }
+  // Old contents never pass for new ones again.
+  claim every method {
+    every record in old @outdated { @is_outdated(record) or not @custody.has(record) }
+  }
 
 pub spec fn Depot.waiting(self, record: RecordId) -> [Read] {
   if @custody.get(record) is some(:requested(fetch)) { fetch.reads } else { [] }
@@ -166,6 +170,8 @@ pub fn Depot.rewrite(edit self, record: RecordId, load: Load) -> Remains? {
 // The record has been rewritten since it left. If its old contents have yet to come here, this
 // returns the site that they'll come from, which has to be told too.
 pub fn Depot.outdate(edit self, record: RecordId) -> SiteId? {
+  claim @is_outdated(record) or not @custody.has(record)
+
   if not @custody.has(record) { return none }  // They've been shipped on.
   @outdated.add(record)
   if @custody[record] is :requested(fetch) { fetch.source } else { none }

@@ -3,6 +3,12 @@ part of site
 
 // Serves the read, keeps it until the contents come, or sends it on along our reference or note.
 pub fn Site.read(edit self, request: Read) {
+  // Where a record has left old contents, a read is neither served nor kept.
+  claim if (old @depot).is_outdated(request.record)
+      and (old @heap).place_of(request.record) is some(:away(_)) {
+    @notices == old @notices
+  }
+
   place = @heap.slot(@slot_id(request.record)).place
   is_current = @depot.holds(request.record) and not @depot.is_outdated(request.record)
   if place is :away(exit) and not is_current {
@@ -61,6 +67,11 @@ fn Site.reclaim_contents(edit self, record: RecordId) {
 // Returns those, if they're somewhere else. A rewrite sends nothing, so the caller tells their
 // site.
 pub fn Site.rewrite(edit self, record: RecordId, load: Load) -> Remains? {
+  // It sends nothing and leaves the heap alone, and serves each waiting read once, in order.
+  claim identical(self, Site { ..old self, depot: @depot, notices: @notices })
+  claim @notices
+    == old @notices + (old @depot).waiting(record).map(request => Notice.served(request))
+
   if @heap.slot(@slot_id(record)).place is not :here {
     panic("a site only rewrites its own records")
   }

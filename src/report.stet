@@ -33,6 +33,10 @@ pub fn Report.new(scenario: Scenario, is_tracing: Bool) -> Report {
 
 // Counts the event, and adds its line to `out` if it has one.
 pub fn Report.add(edit self, time: Time, event: Event, edit out: Text) {
+  // Only a shipment alters the counts of bytes shipped, so a rewrite never does.
+  claim event is :shipped(_, _, _, _) | :contents_shipped(_, _, _)
+    or (identical(@shipped_bytes, old @shipped_bytes) and @fetched_bytes == old @fetched_bytes)
+
   match event {
     :reclaimed(record, _) => {
       @reclaimed_count += 1
