@@ -21,8 +21,8 @@ ordinary local collection reclaims them, and reports when each loop disappears a
 a forwarding note at work, run `tmp/herd examples/moving.txt --horizon 0 --trace`.
 
 A line of the script has to wait if it needs a record that's on the wire. A `read` waits by itself,
-but a `link` or an `unlink` holds up the rest, and so may put off a loop. If any line was late, the
-summary ends with a line such as `late       2 lines, by up to 940 ticks`.
+but a `link`, an `unlink` or a `rewrite` holds up the rest, and so may put off a loop. If any line
+was late, the summary ends with a line such as `late       2 lines, by up to 940 ticks`.
 
 ## Leaving contents behind
 A collection only needs a record's links. With `--carry BYTES`, a larger record moves without its
@@ -41,6 +41,15 @@ shipped on request, the reads that waited for them and the longest wait. `apart`
 records that don't end at the same site as their contents. To watch a read wait, run
 `tmp/herd examples/moving.txt --horizon 0 --carry 0 --trace`.
 
+## Rewriting a record
+`rewrite RECORD BYTES` gives a record new contents at the site where it is, and costs no message. A
+shipment counts at the size of the contents that it carries, and all else at a record's last size.
+So a loop's line may say `shipped 1,000 of 301 bytes`.
+
+With `--carry`, each move goes by the record's size at that time. If the old contents were left at
+another site, they serve no more reads there, and are dropped at once. If they've been requested,
+they're still shipped first, and serve any reads that were waiting at a site that the record has left.
+
 ## Input
 The files are read as one scenario, and `-` is standard input. `#` starts a comment. A name has to be
 declared before it's used. FROM is a record, or a site, which stands for that site's users.
@@ -51,6 +60,7 @@ declared before it's used. FROM is a record, or a site, which stands for that si
 | `record NAME SITE BYTES` | Creates a record at a site. |
 | `link FROM RECORD`, `unlink FROM RECORD` | Adds or removes a link. |
 | `read FROM RECORD` | Follows a link, over the network and through any forwarding notes. |
+| `rewrite RECORD BYTES` | Replaces a record's contents with new ones of that size. Its links stay. |
 | `delay SITE SITE TICKS` | Sets a link's delay, in both directions. |
 | `at TIME CHANGE` | Does any of these but `sites` at that time. The default is time 0. |
 
@@ -61,7 +71,7 @@ declared before it's used. FROM is a record, or a site, which stands for that si
 | `--horizon N` | 16 | A record is suspect if it's more than N site crossings from every user. With less, dead loops go sooner, and more live ones move. |
 | `--patience N` | 8 | The crossings that a loop waits, in case it's part of a larger one with a higher site. With less, loops go sooner, and more records move twice. |
 | `--carry BYTES` | | A record of more than BYTES bytes moves without its contents. By default, all move whole. |
-| `--trace` | | Prints every move, read, wait, dropped note and reclaimed record too, and all contents that are shipped or dropped by themselves. |
+| `--trace` | | Prints every move, read, rewrite, wait, dropped note and reclaimed record too, and all contents that are shipped or dropped by themselves. |
 
 It exits with 1 for a mistake in the scenario, which it names by file and line, and with 2 for a bad
 option, a file that it can't read or output that it can't write.
@@ -113,14 +123,21 @@ The rules are numbered as in NOTES.md. A proof covers every run that doesn't pan
 - The rule for a record's new address refuses it if a higher, and so newer, home is known. That a
   site follows this rule is only tested.
 - A read that waits for contents keeps its place in line, whatever becomes of the record. When they
-  arrive, the site serves each such read once, in order (rule 9). That they do arrive is only tested.
+  arrive, or the record is rewritten at that site, it serves each such read once, in order (rule 9).
+  That they do arrive is only tested.
+- Once a site has been told that contents which were left with it are old, it serves no new read
+  from them (rule 9). That each such site is told is only tested.
+- Counting a rewrite leaves the counts of shipped bytes as they were (rule 14). That a shipment
+  counts at the right size, and that those counts are what's printed, are only tested.
+- The site that rewrites a record sends nothing for it, and leaves its heap and its planned moves
+  alone (rule 15). That no time changes in the whole archive is only tested.
 - A site only acts on a request or a word to drop if it has the contents, and then it has them no
   longer (rule 11). That they're in just one place in the whole archive isn't proved, but is checked.
 
 **Checked on every run,** which panics otherwise: nothing links to a reclaimed record, every message
 finds the record or note that it needs, and no garbage is left at the end. Contents are only shipped,
-read or dropped at the one site that has them, are only dropped once their record is reclaimed, and
-don't outlast it at the end.
+read or dropped at the one site that has them, are only dropped once their record is reclaimed or
+rewritten, and are then gone by the end.
 
 **Only tested**
 - Rules 3, 6, 7 and 10, and the rest of 1, 2 and 5. A referee (src/referee.tests) holds thousands of
@@ -138,6 +155,10 @@ don't outlast it at the end.
   each read, request and word to drop in a plain model of the contents (src/plain_contents.tests),
   and compares the three totals. As many runs, in which no delay is shortened, have the same moves,
   notes, loops and script times with the option as without, and ship no more.
+- Rewrites. The referee and that model follow a thousand more runs, whose records are rewritten as
+  they move and while reads wait. As many have the same moves, notes and loops at the same times
+  without their rewrites, once those that hold up the script are left out. There, no delay is
+  shortened in a run with `--carry`.
 - A collection against a full trace, and that everyday changes to a large heap trace only a few
   records. Scripts of over a million such changes run in seconds (test/scale.sh).
 - Unlinked records make no difference to when anything happens to the others, and nor does a `delay`
