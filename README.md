@@ -48,7 +48,8 @@ So a loop's line may say `shipped 1,000 of 301 bytes`.
 
 With `--carry`, each move goes by the record's size at that time. If the old contents were left at
 another site, they serve no more reads there, and are dropped at once. If they've been requested,
-they're still shipped first, and serve any reads that were waiting at a site that the record has left.
+they're still shipped first, and serve any reads that were already waiting at a site which the
+record has left.
 
 ## Input
 The files are read as one scenario, and `-` is standard input. `#` starts a comment. A name has to be

@@ -64,8 +64,7 @@ fn Site.reclaim_contents(edit self, record: RecordId) {
 }
 
 // Gives a record that's here new contents, and serves the reads that were waiting for the old ones.
-// Returns those, if they're somewhere else. A rewrite sends nothing, so the caller tells their
-// site.
+// If the old contents are elsewhere, it returns where, so that the caller can tell that site.
 pub fn Site.rewrite(edit self, record: RecordId, load: Load) -> Remains? {
   // It sends nothing and leaves the heap alone, and serves each waiting read once, in order.
   claim identical(self, Site { ..old self, depot: @depot, notices: @notices })
