@@ -107,33 +107,39 @@ about a tenth to a run's time and memory.
 The rules are numbered as in NOTES.md. A proof covers every run that doesn't panic.
 
 **Proved**
+
+Most of these are about one step at one site, and go by that site's own account of its links and
+contents. It's only tested that this account matches the script, and that each line of the script
+and each message leads to the right step.
+
 - A site only ships a record to a higher-ranked site (rule 4).
-- A site never ships a record while links in its heap lead to it from its users (rule 2). A path
-  that leaves the site and comes back doesn't count. That the heap has just the links that the
-  script made is only tested.
-- A collection never frees a record, a note or a reference that a user links to, that another site
-  holds, or that a surviving record at that site links to (rule 1). That it frees all the rest is
-  only tested.
-- After every step, the two ends of every reference agree on its count, once the messages on their
-  way are added in. So a record or its note stays as long as another site's reference leads to it
-  (rules 1 and 5). That such references end at the record, that no read is still on its way when a
-  note goes, and that a note does go, aren't proved.
+- A site never ships a record that its own users reach by links inside that site (rule 2). A path
+  that leaves the site and comes back doesn't count.
+- A collection never frees a record, a note or a reference that the site's users link to, that
+  another site holds, or that a surviving record at that site links to (rule 1). That it frees all
+  the rest is only tested.
+- A record or its note stays as long as another site's reference leads to it (rules 1 and 5), since
+  the two sites always agree on how many such references there are, counting those on the wire. It's
+  only tested that references lead to the record in the end, that no read is still on its way when a
+  note goes, and that a note does go.
 - The network hands over each packet once, and after all those that were sent before it on its wire.
   A packet is due after the delay that was last set for its link, or with the packet ahead of it if
   that's later. Keeping the clock by those times is only tested.
-- The rule for a record's new address refuses it if a higher, and so newer, home is known. That a
-  site follows this rule is only tested.
-- A read that waits for contents keeps its place in line, whatever becomes of the record. When they
-  arrive, or the record is rewritten at that site, it serves each such read once, in order (rule 9).
-  That they do arrive is only tested.
+- The check on a record's new address refuses it if a higher, and so newer, home is known. That a
+  site obeys this check is only tested.
+- Once a read is in line for contents, it keeps its place, whatever becomes of the record. When the
+  site accepts the contents, or rewrites the record, it serves each such read once, in order (rule
+  9). It's only tested that a read joins the line, that the contents arrive, and that the site
+  doesn't mistake them for old ones and drop them.
 - Once a site has been told that contents which were left with it are old, it serves no new read
   from them (rule 9). That each such site is told is only tested.
-- Counting a rewrite leaves the counts of shipped bytes as they were (rule 14). That a shipment
+- A rewrite leaves the report's counts of shipped bytes as they were (rule 14). That a shipment
   counts at the right size, and that those counts are what's printed, are only tested.
-- The site that rewrites a record sends nothing for it, and leaves its heap and its planned moves
+- The site that rewrites a record sends nothing for it, and leaves its links and its planned moves
   alone (rule 15). That no time changes in the whole archive is only tested.
-- A site only acts on a request or a word to drop if it has the contents, and then it has them no
-  longer (rule 11). That they're in just one place in the whole archive isn't proved, but is checked.
+- When a site is asked to ship or drop contents, it only does so if it has them, and then it has them
+  no longer (rule 11). That they're in just one place in the whole archive isn't proved, but is
+  checked on every run.
 
 **Checked on every run,** which panics otherwise: nothing links to a reclaimed record, every message
 finds the record or note that it needs, and no garbage is left at the end. Contents are only shipped,
