@@ -70,3 +70,96 @@ README.md or NOTES.md names each of these gaps. I tried them, and they could hur
 - Times, delays and sizes of 2^63 - 1; bad numbers and options; a byte order mark, CR LF, no last
   newline and empty input; keywords as names; a file given twice; a folder; a full disk; and herd
   piped into itself.
+
+## 2027-01-08, of 82e51aa
+The code is the same as in the review above, so its two bugs are still there.
+
+### Bugs, worst first
+**1. A live list with back links is shipped many times over, if it grows onto higher sites.** Here an
+archive fills its 16 sites in order, two at a time, and the users hold the newest record:
+
+    awk -v k=16 'BEGIN { for (s = 0; s < k; s++) print "sites s" s
+      for (i = 0; i < (k - 1) * 100; i++) {
+        at = "at " 100 * i
+        print at, "record r" i, "s" int(i / 100) + i % 2, 1000 "\n" at, "link s0 r" i
+        if (!i) continue
+        print at, "link r" i, "r" i - 1 "\n" at, "link r" i - 1, "r" i "\n" at, "unlink s0 r" i - 1
+      } }' | tmp/main -
+
+- Right: about 1,500,000 bytes. NOTES.md says that a live loop which has been gathered "then stays
+  there. So a long live list with back links ships about its own size", and SPEC.md wants few bytes.
+- Seen: `shipped 11,242,000 bytes in 11,242 moves`, or 7.5 times the archive, with nothing reclaimed.
+  `--trace` shows `r0` moving 15 times, to each site in turn. With k = 50 it's 24 times the archive.
+- With every line at time 0, it still ships twice its size. A list that grows on random sites ships
+  just under its size.
+
+**2. Opening records that share one target takes minutes.** There's no loop, and nothing moves:
+
+    awk -v n=100000 'BEGIN { print "sites a b\nrecord dict a 1"
+      for (i = 0; i < n; i++) print "record r" i, "a 1\nlink r" i, "dict\nlink b r" i
+      for (i = 0; i < n; i++) {
+        print "at", 10 * i, "link a r" i
+        if (i) print "at", 10 * i, "unlink a r" i - 1
+      } }' | tmp/main -
+
+- Right: a second or so. README.md says that most changes only cost time for the records whose labels
+  they alter, and for those records' links. Each step alters two, which have one link each. `a`'s
+  users reach `dict` throughout, so its label never alters.
+- Seen: the right answer, after 2 minutes. With n = 10,000 it takes 0.6 seconds, and with 40,000, 18.
+  With `link a dict` added, or without the links to `dict`, 100,000 take 0.4 seconds.
+- A chain of 100,000 snapshots that go round 16 sites, of which the users hold the newest, takes 84
+  seconds if each also links to one base record, and 3 if not.
+
+**3. Removing entries from a catalog that's waiting to leave takes minutes, if its link is slow.**
+
+    awk -v d=1000 'BEGIN { print "sites u a b c\ndelay a b", d "\nrecord catalog a 1\nrecord copy b 1"
+      print "link catalog copy\nlink copy catalog\nlink u catalog"
+      for (i = 0; i < 100000; i++) {
+        print "record r" i, "a 1\nlink catalog r" i "\nlink r" i, "catalog"
+        print "at", 10 * i, "unlink catalog r" i
+      } }' | tmp/main - --horizon 0
+
+- Right: a few seconds. Each `unlink` alters only the label of the entry that it drops, and the rest
+  still lead round the loop. This is neither of the two deep shapes that NOTES.md allows.
+- Seen: it ends after 2 minutes. With d = 5 it takes 1.5 seconds, for about as many moves and
+  messages, and without the `unlink` lines, 0.5. With d = 10,000, I stopped it after 5 minutes.
+- It takes as long with the default options, if `u` reaches the catalog by a chain of 18 records
+  that alternate between `a` and `u`.
+
+### For the owner to decide
+- **Updating a copy-on-write tree costs far more than the tree holds.** Take a binary tree of 65,535
+  records of 1,000 bytes, on 16 sites at random. Each update copies the 16 records from a leaf to the
+  root, onto random sites, and the users swap the old root for the new. A thousand updates move
+  nothing, but send 165 million messages, with an overhead of 1.6 GB, and take over 2 minutes.
+  README.md warns of inputs that alter many labels, but NOTES.md only allows for its two shapes.
+- **A live loop can be shipped although it's never more than 3 crossings from a user.** NOTES.md only
+  allows for one that's wholly beyond the horizon. After `sites v w a b`, let `a`'s users hold `x`, on
+  a loop with `y` at `b`. A chain of 20 crossings leads from `x` to `p` at `v`, and then `p` links to
+  `q` at `w`, and `q` to `x`. With `delay v w 500`, `at 10000 link v p` and `at 10000 unlink a x`, `x`
+  is shipped at 10,200. If that's fine, NOTES.md should say that news of a user takes time too.
+- **A link that's slow for two ticks can put off a loop by nine times that delay.** A loop on `a` and
+  `b`, after `sites a b c`, goes at 350. With `at 179 delay a b 100000` and `at 181 delay a b 5`, it
+  goes at 900,300, since its wait isn't shortened again. NOTES.md goes by the delay "as it is now".
+- **Many lines with one time can wait far longer than any link takes,** since they need all their
+  records off the wire at once. Rewriting a list of 100,000 records while it was being gathered made
+  every line 62,828 ticks late, though no delay was over 1,000. The summary does say so.
+- **A large `--horizon` costs time in proportion, for each dead loop.** README.md's first example takes
+  11 seconds with 10,000,000. The option accepts 400 times that, which someone might try for "never".
+- **A file whose lines end in CR alone is skipped with no warning, if it starts with a comment.** With
+  examples/script.txt saved that way, README.md's first example reports no loops, and exits with 0.
+
+### Tried, with nothing found
+- 171,000 random scenarios in which users only touch what they can reach, with reads, rewrites,
+  changing delays and varied options. Of those, 10,000 had up to 40 sites and hundreds of records. None
+  panicked, hung or was refused. Each came to rest up to four times. A separate model checked at each
+  rest that just the garbage was gone, that every note had been dropped and every read served, and
+  that records had only moved upward, and only if on a loop since the last rest (rule 7). In 18, a
+  record moved that had been within the horizon since that rest, which led to the case above.
+- Rule 8, in 97,000 scenarios of loops that lead to other loops. Each loop's line stayed the same when
+  every link that shouldn't count for it got another delay.
+- About 15 more shapes of 40,000 records, such as mirrored pairs, histories with merges, backups that
+  share chunks, stars, repeated links, and one loop held by 40,000 sites. The slowest took 27 seconds.
+  Dead lists on random sites with uneven delays shipped at most 1.11 times the least.
+- Symbolic links and a loop of them; a named pipe and standard input that stall for 40 seconds; `-`
+  twice; closed input and output; a line of 80 MB; 300,000 sites; names in other scripts; UTF-16 and
+  Latin-1; and a file name that isn't UTF-8.
