@@ -1,9 +1,7 @@
 # Notes
 
 ## Open questions
-- **What should a `rewrite` do with old contents that `--carry` left at another site?** The ticket doesn't say. A rewrite takes effect at once and adds no overhead, so today that site knows at once and for nothing, as it would of a `link`. A word to drop them would be truer to life, but would cost 5 bytes, and let reads get the old contents until it arrived.
-- **May a read that's waiting at a site which its record has left get the old contents?** It does today (rule 9), since it was made before the rewrite. That site may no longer know where the record is, and to hold up the rewrite would let a read make a line late.
-- **Does rule 13's exception cover rule 15?** It does today, but only with `--carry`. There a rewrite changes which contents are requested, and a request can keep back other packets.
+None.
 
 ## Rules that must always hold
 1. No record that a user can reach is ever reclaimed.
@@ -27,7 +25,7 @@
 - Sites collect at multiples of the period, before anything else that happens at that time. So a change or a packet at time 100 is first seen by the collection at 110.
 - The script runs in order of time, and lines with the same time run in the order they were read, with no collection between them. So link a new record at the time that it's created, or it's garbage.
 - A `link`, an `unlink`, a `record` or a `rewrite` takes effect at once and costs no message. Only a `read` crosses the network, and only a `read` waits for contents.
-- If a `link`, an `unlink` or a `rewrite` needs a record that's on the wire, the script waits for it to arrive. So do the other lines with the same time, and all later ones, reads included. That may put off a loop, whatever links the record is crossing.
+- If a `link`, an `unlink` or a `rewrite` needs a record that's on the wire, the script waits for it to arrive. So do the other lines with the same time, and all later ones, reads included. That may put off a loop, whatever links the record is crossing. Lines with one time wait until all their records are off the wire at once, which may take longer than any link does.
 - A `read` whose FROM is on the wire waits by itself. It's made as soon as that record arrives, in script order and before any later line, and only then is a missing link a mistake. A `read` doesn't wait for its target.
 - The script may name garbage that hasn't been reclaimed yet, and a link can bring it back to life, though a rewrite can't. Naming a record that's gone, or a link that doesn't exist, ends the run as a mistake.
 - A note is dropped at its site's first collection after the last holder has released it. If that site's own records or users still link to the record, they keep an ordinary reference to it.
@@ -36,9 +34,10 @@
 - A record that its own site's users only reach by a path that leaves the site, or through a record that's still on the wire, may move like any other suspect.
 - A record goes straight to the highest site of its loop, whether or not that site refers to it directly.
 - A live loop that's wholly beyond the horizon may be gathered like a dead one, even if it's part of a larger loop that users are near. It then stays there. So a long live list with back links ships about its own size.
+- News of a user takes time, so a live loop near one may be gathered meanwhile.
 - A record may still move after another site has broken its loop, for as long as rule 7 allows.
-- A found loop waits one crossing for each that its probe made, plus the patience, so that its records leave together. The highest site of all needs no patience.
-- A crossing is taken to be the period plus the delay, as it is now, of the slowest link that the news of the loop came by, or that leads into a record on its way. Since others may be slower still, a found loop adds the amount by which that link is slower than the one that its probe left by. So if the links that count (rule 8) all have one delay, a crossing is the period plus that delay.
+- A found loop waits one crossing for each that its probe made, plus the patience, so that its records leave together. Only the highest declared site needs no patience, even if it's unused.
+- A crossing is taken to be the period plus the delay, as it is when the wait starts, of the slowest link that the news of the loop came by, or that leads into a record on its way. Since others may be slower still, a found loop adds the amount by which that link is slower than the one that its probe left by. So if the links that count (rule 8) all have one delay, a crossing is the period plus that delay. A found loop's wait isn't shortened when a delay is.
 - Removing a link from a record that's waiting to leave calls off its move, and those of the waiting records at its site that lead to it, unless they still lead on round the loop. Records at other sites may go all the same.
 - With `--carry BYTES`, a record that has more than BYTES bytes when it moves always goes without its contents, even if they've been fetched before. They stay where they are.
 - A read is served at the first site on its usual way that has the contents, even the one where it starts. It doesn't stop at a site that has only requested them, unless the record is there.
@@ -46,10 +45,11 @@
 - When a record is reclaimed, contents that are with it go too. Otherwise that site at once tells the site that has them, which drops them on hearing.
 - Once a site has requested contents, the next request or word to drop them goes to that site. It's acted on once they've arrived and that site's waiting reads are served. A site needs no message to tell itself.
 - A rewrite puts the new contents where the record is, and the reads that wait there are served at once. They still count in `fetched` as reads that waited.
-- Old contents at another site are dropped at once, unless they've been requested. A request isn't called back: they're shipped, at their old size, and the last site that requested them drops them once they've arrived and its waiting reads are served. `--trace` calls them "the contents" too.
+- A site that has old contents learns of the rewrite at once and for nothing, and drops them, unless they've been requested. A request isn't called back: they're shipped, at their old size, and the last site that requested them drops them once they've arrived and its waiting reads are served. `--trace` calls them "the contents" too.
 - `all quiet` waits until all contents have arrived or been dropped.
 - `shipped` and a loop's line count bytes once contents have set out, at the size that those contents have. So a loop's line leaves out those that set out after it disappears. A move without contents is still a move, and a shipment of contents isn't one.
 - `reclaimed`, `apart` and the second number in a loop's line use each record's last size. `saved` uses its size at each move, and is never negative.
 - The overhead counts 5 to 25 bytes for each message (src/message.stet), including a moved record's links. It doesn't count a label's word of the slowest link. A move without contents costs 4 bytes more than a whole one, and a request, a shipment of contents and a word to drop them are each one message of 5 bytes.
-- The two deep shapes in README.md may take as long to simulate as it says. A large run takes about as long with `--carry` as without.
+- The two deep shapes in README.md may take as long to simulate as it says. A large horizon takes long too. So may opening and closing a large catalog, emptying one that's waiting to leave, updating a copy-on-write tree, and swapping the users' only link into a structure with back links for a distant one.
+- A large run takes about as long with `--carry` as without.
 - Times, delays, sizes and the BYTES of `--carry` are whole numbers from 0 to 2^63 - 1.
