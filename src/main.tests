@@ -661,3 +661,52 @@ test "rewriting a record that's gone, or a site, is a mistake" with scenarios {
       == CommandResult { exit_code: 1, stdout, stderr: "herd: -:6: {message}\n" }
   })
 }
+
+test "a script whose lines end in CR alone isn't lost in its first comment" with scenarios {
+  files = [
+    ("archive.txt", "sites a b\nrecord x a 100\nrecord y b 1\nlink x y\nlink y x\nlink a x\n"),
+    ("script.txt", "# The users let go.\rat 100 unlink a x\r"),
+  ]
+
+  stdout = """
+        330  loop [x y] from 2 sites disappears at b: shipped 100 of 101 bytes
+        330  all quiet
+
+    loops      1
+    reclaimed  101 bytes in 2 records
+    shipped    100 bytes in 1 move
+    overhead   364 bytes in 28 messages
+    reads      0 served, 0 of them forwarded
+    live       0 records
+
+    """
+  scenarios.run(main, autostart: false, files: files.map(x => (x.0, x.1.bytes)), () => {
+    expect run_command("archive.txt script.txt") == CommandResult { stdout }
+  })
+}
+
+test "one input may mix LF, CR LF and CR" with scenarios {
+  expect_printed(
+    "",
+    "sites a b # two\rrecord x a 100\r\nrecord y b 1\nlink x y\r\rlink y x\r",
+    """
+          230  loop [x y] from 2 sites disappears at b: shipped 100 of 101 bytes
+          230  all quiet
+
+      loops      1
+      reclaimed  101 bytes in 2 records
+      shipped    100 bytes in 1 move
+      overhead   504 bytes in 42 messages
+      reads      0 served, 0 of them forwarded
+      live       0 records
+
+      """,
+  )
+}
+
+test "a lone CR counts toward a mistake's line number" with scenarios {
+  with_tool(() => {
+    expect run_command("-", input: "# A slip.\rsites a\r\n\rrecord x a 1\nlink a y\r")
+      == CommandResult { exit_code: 1, stderr: "herd: -:5: no earlier line declares y\n" }
+  })
+}
