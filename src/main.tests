@@ -1,5 +1,6 @@
 // These tests run the real main on a simulated machine.
 import server/scenarios { CommandResult, run_command }
+import ./scenario { parse }
 
 const archive = """
   sites low high
@@ -708,5 +709,37 @@ test "a lone CR counts toward a mistake's line number" with scenarios {
   with_tool(() => {
     expect run_command("-", input: "# A slip.\rsites a\r\n\rrecord x a 1\nlink a y\r")
       == CommandResult { exit_code: 1, stderr: "herd: -:5: no earlier line declares y\n" }
+  })
+}
+
+type LineEnd = lf | cr_lf | cr
+type Filler = blank | comment | record | commented_record
+
+test "how the lines end changes nothing, even in a mistake" (lines: List<(Filler, LineEnd)>)
+    with scenarios {
+  var plain = "sites a\n", mixed = "sites a\n"
+  for i, (filler, end) in lines {
+    line = match filler {
+      :blank => if mixed.ends_with("\r") and end is :lf { " " } else { "" }  // Or it makes a CR LF.
+      :comment => "# record r{i} a 1"
+      :record => "record r{i} a 1"
+      :commented_record => "record r{i} a 1 # garbage"
+    }
+
+    plain.add("{line}\n")
+    mixed.add(
+      line + match end {
+        :lf => "\n"
+        :cr_lf => "\r\n"
+        :cr => "\r"
+      }
+    )
+  }
+
+  last = each("", "link a nothing")
+  expect parse(mixed + "# end") == parse(plain + "# end")
+  with_tool(() => {
+    expect run_command("- --trace", input: mixed + last)
+      == run_command("- --trace", input: plain + last)
   })
 }
