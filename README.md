@@ -52,8 +52,9 @@ they're still shipped first, and serve any reads that were already waiting at a 
 record has left.
 
 ## Input
-The files are read as one scenario, and `-` is standard input. `#` starts a comment. A name has to be
-declared before it's used. FROM is a record, or a site, which stands for that site's users.
+The files are read as one scenario, and `-` is standard input. A line ends in LF, CR LF or a lone CR,
+and `#` starts a comment. A name has to be declared before it's used. FROM is a record, or a site,
+which stands for that site's users.
 
 | Line | Meaning |
 |-|-|

@@ -5,7 +5,7 @@ import system
 import ./ids { Ticks }
 import ./label { Hops }
 import ./report { Report }
-import ./scenario { Bytes, Mistake, Parser, Position, Scenario }
+import ./scenario { Bytes, Mistake, Parser, Scenario }
 import ./simulation { Period, Settings, Simulation }
 
 const defaults = Settings {}
@@ -28,11 +28,8 @@ Options is cli.Cli { files as "FILE", carry as "--carry BYTES" }
 fn read_scenario(files: [cli.FileOrDash]) -> Scenario {
   var parser = Parser()
   for index, file in files {
-    var line_number = 0
-    io.reader_or_stdin(file.path()).each_line(line => {
-      line_number += 1
-      parser.add_line(Position { file: index, line: line_number }, line)
-    })
+    parser.start_file(index)
+    io.reader_or_stdin(file.path()).each_line(piece => parser.add_lines(piece))
   }
 
   parser.finish()

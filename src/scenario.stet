@@ -40,8 +40,17 @@ pub type Parser {
 
 pub fn Parser.new() -> Parser { Parser {} }
 
-pub fn Parser.add_line(edit self, position: Position, line: [u8]) {
-  @position = position
+pub fn Parser.start_file(edit self, file: Size) { @position = Position { file, line: 0 } }
+
+// Takes the file's next piece, up to an LF or a CR LF. A lone CR ends a line too.
+pub fn Parser.add_lines(edit self, piece: [u8]) {
+  for line in piece.split('\r') {
+    @position.line += 1
+    @add_line(line)
+  }
+}
+
+fn Parser.add_line(edit self, line: [u8]) {
   text = line.utf8() else fail @mistake("the line isn't UTF-8")
   (code, _) = text.cut('#')
   words = code.words().list()
@@ -62,7 +71,7 @@ pub fn Parser.finish(take self) -> Scenario {
 
 pub fn parse(text: Str) -> Scenario {
   var parser = Parser()
-  for index, line in text.lines() { parser.add_line(Position { file: 0, line: index + 1 }, line) }
+  for piece in text.lines() { parser.add_lines(piece) }
   parser.finish()
 }
 

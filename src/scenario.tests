@@ -62,8 +62,5 @@ test "a number has to be whole, and fit" {
 
 test "a line has to be UTF-8" {
   var parser = Parser()
-  expect parser.add_line(Position { file: 0, line: 1 }, [0xff]) fails Mistake {
-    message: "the line isn't UTF-8",
-    ..,
-  }
+  expect parser.add_lines([0xff]) fails Mistake { message: "the line isn't UTF-8", .. }
 }
