@@ -743,3 +743,25 @@ test "how the lines end changes nothing, even in a mistake" (lines: List<(Filler
       == run_command("- --trace", input: plain + last)
   })
 }
+
+test "a ring goes at its usual time after a record that nothing links to" with scenarios {
+  expect_printed(
+    "",
+    """
+      sites u a b c; record other u 1; record x c 100; record y a 100; record z b 100
+      link x y; link y z; link z x
+      """,
+    """
+          250  loop [x y z] from 3 sites disappears at c: shipped 200 of 300 bytes
+          250  all quiet
+
+      loops      1
+      reclaimed  301 bytes in 4 records
+      shipped    200 bytes in 2 moves
+      overhead   908 bytes in 75 messages
+      reads      0 served, 0 of them forwarded
+      live       0 records
+
+      """,
+  )
+}

@@ -153,6 +153,14 @@ test "a loop disappears at the same time, however busy its sites are with other 
     == history(pair, settings).filter(line => line.contains(" x"))
 }
 
+test "a loop disappears at the same time, wherever an unlinked record is declared" {
+  var lines: List<Text> = ["record x high 100", "record y low 100", "record z mid 100"]
+  links = "link x y; link y z; link z x; link x z"
+  alone = history("{lines.join("; ")}; {links}")
+  lines.insert(each(0..=3), each("record other low 1", "record other low 1; link low other"))
+  expect history("{lines.join("; ")}; {links}").filter(line => not line.contains("other")) == alone
+}
+
 test "a link with the default delay makes no difference, whether or not it's been used" {
   scene = "{pair}; delay low mid 1"
   extra = each("delay mid high 500", "record z high 1; link mid z")
