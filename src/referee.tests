@@ -373,6 +373,51 @@ test "records that nothing links to make no difference to the others" (seed: Int
   expect timeline(busy, settings) == timeline(idle, settings)
 }
 
+// Returns the lines that --trace prints, apart from the totals and those about the extra records.
+fn story(lines: [Text], settings: Settings) -> List<Text> {
+  printout(playable(lines, settings), settings).text
+    .lines()
+    .filter(
+      line => line.starts_with(" ") and not line.contains("extra") and not line.contains("quiet")
+    )
+    .map(line => Text(line))
+}
+
+fn check_unlinked(seed: Int) {
+  var rng = random.new(seed)
+  (lines, settings) = if rng.chance(0.5) {
+    (random_lines(edit rng), hasty_settings(edit rng))
+  } else {
+    (wide_lines(edit rng), if rng.chance(0.5) { Settings {} } else { hasty_settings(edit rng) })
+  }
+
+  var busy = copy lines
+  input = parse(lines.join("\n"))
+  for i in 0..rng.between(1, 30) {
+    site = input.sites[rng.below(input.sites.size)]
+    times = List.filled_by(2, _ => input.script[rng.below(input.script.size)].time).sorted()
+    var extra: List<Text> = ["at {times[0]} record extra{i} {site} 1"]
+    if rng.chance(0.5) {
+      extra.push("at {times[0]} link {site} extra{i}")
+      if rng.chance(0.5) { extra.push("at {times[1]} unlink {site} extra{i}") }
+    }
+
+    at = rng.between(1, busy.size)
+    for line in reverse extra { busy.insert(at, line) }
+  }
+
+  expect story(busy, settings) == story(lines, settings)
+}
+
+test "nor do they wherever they're declared, or if their own site's users hold them" (seed: Int) {
+  check_unlinked(seed)
+}
+
+test "nor do they in a fixed set of runs" {
+  set_time_limit(120s)
+  for seed in 0..200 { check_unlinked(seed) }
+}
+
 test "a delay line that repeats the default makes no difference" (seed: Int) {
   var rng = random.new(seed)
   lines = random_lines(edit rng)
