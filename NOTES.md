@@ -19,6 +19,7 @@ None.
 13. Links keep their order. So just after a delay is shortened, unrelated traffic may put things off: a packet that was sent while the link was slow keeps back all that follow it. That may be the news that a loop is broken, and then a record moves that would have stayed. This is an exception to rules 8, 9 and 12, and with `--carry` to rule 15, for moves and bytes as well as times, though a link that nothing crosses still changes nothing.
 14. A rewrite never alters the count of bytes that were shipped before it.
 15. Unless it holds up the script, a rewrite changes no time at which a record moves or a loop disappears.
+16. A record with no links, which at most its own site's users hold, changes nothing that happens to the others, wherever it's declared.
 
 ## Other rules
 - Links between sites lose nothing. Contents, requests for them and words to drop them use the same links as all else. Sites don't crash.
@@ -37,6 +38,7 @@ None.
 - News of a user takes time, so a live loop near one may be gathered meanwhile.
 - A record may still move after another site has broken its loop, for as long as rule 7 allows.
 - A found loop waits one crossing for each that its probe made, plus the patience, so that its records leave together. Only the highest declared site needs no patience, even if it's unused.
+- Which of a loop's references finds it goes by a hash of the records' names. So renaming a record may change its loop's time and moves.
 - A crossing is taken to be the period plus the delay, as it is when the wait starts, of the slowest link that the news of the loop came by, or that leads into a record on its way. Since others may be slower still, a found loop adds the amount by which that link is slower than the one that its probe left by. So if the links that count (rule 8) all have one delay, a crossing is the period plus that delay. A found loop's wait isn't shortened when a delay is.
 - Removing a link from a record that's waiting to leave calls off its move, and those of the waiting records at its site that lead to it, unless they still lead on round the loop. Records at other sites may go all the same.
 - With `--carry BYTES`, a record that has more than BYTES bytes when it moves always goes without its contents, even if they've been fetched before. They stay where they are.

@@ -36,9 +36,9 @@ fn Plain.collect(edit self) {
 const some_labels: List<Label> = [
   :near(1),
   :near(2),
-  :far(Probe { epoch: 0, site: 1, record: 0 }, 0),
-  :far(Probe { epoch: 0, site: 1, record: 0 }, 3),
-  :far(Probe { epoch: 1, site: 0, record: 0 }, 0),
+  :far(Probe { epoch: 0, site: 1, lot: 0 }, 0),
+  :far(Probe { epoch: 0, site: 1, lot: 0 }, 3),
+  :far(Probe { epoch: 1, site: 0, lot: 0 }, 0),
   :unheard,
 ]
 

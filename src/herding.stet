@@ -41,7 +41,9 @@ fn Site.find_call(self, id: SlotId, beat: Beat) -> Call? {
   slot = @heap.slot(id)
   :far(probe, hops) = slot.label else return none
   if slot.place is :away(exit) {
-    if probe.site != @id or probe.record != slot.record or exit.label.probe() != probe {
+    if probe.site != @id
+        or probe.lot != beat.lots[Int(slot.record)]
+        or exit.label.probe() != probe {
       return none
     }
 

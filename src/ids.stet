@@ -3,8 +3,13 @@
 // A site's number is also its rank, so a greater SiteId outranks a lesser one.
 pub type SiteId = distinct u32
 
-// A record keeps its id wherever it moves.
+// A record keeps its id wherever it moves. It counts the records that were declared before it, so
+// only the order of two ids may affect a run.
 pub type RecordId = distinct u32
+
+// A record's place in a draw of them all, which breaks ties between one site's probes. The first
+// wins.
+pub type Lot = distinct u32
 
 // One direction of the link between two sites.
 pub data WireId { from: SiteId, to: SiteId }

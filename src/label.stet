@@ -7,12 +7,12 @@
 // that there is a loop, and that it's the place to gather it.
 //
 // Labels only choose what moves. A stale one can waste bytes, but can't lose a record.
-import ./ids { RecordId, SiteId }
+import ./ids { Lot, SiteId }
 
 pub type Hops = u32
 
-// A probe starts from the reference that `site` holds to `record`.
-pub data Probe { epoch: u32, site: SiteId, record: RecordId }
+// A probe starts from the reference that `site` holds to the record with this lot.
+pub data Probe { epoch: u32, site: SiteId, lot: Lot }
 
 pub type Label =
   | near(Hops)        // A user is this many crossings away.
@@ -45,15 +45,11 @@ pub fn Label.beats(self, other: Label) -> Bool {
 }
 
 fn Probe.beats(self, other: Probe) -> Bool {
-  (@epoch, @site, shuffled(@record)) > (other.epoch, other.site, shuffled(other.record))
+  (@epoch, @site, other.lot) > (other.epoch, other.site, @lot)
 }
 
-// Breaks ties between one site's probes. If they went by plain ids, then in a loop that's numbered
-// in order, each probe would get past all the weaker ones, and the messages would be quadratic.
-fn shuffled(record: RecordId) -> u32 { u32(record) *% 0x9e37_79b1 }
-
 // One site's reference to a record that's elsewhere, and the label that it last gave it.
-pub data Crossing { site: SiteId, record: RecordId, previous: Label }
+pub data Crossing { site: SiteId, lot: Lot, previous: Label }
 
 // Returns the label to send along a reference, given the strongest one that reaches it.
 pub fn Crossing.next_label(self, reaching: Label, horizon: Hops) -> Label {
@@ -78,5 +74,5 @@ pub fn Crossing.next_label(self, reaching: Label, horizon: Hops) -> Label {
 }
 
 fn Crossing.own_probe(self, epoch: u32) -> Label {
-  :far(Probe { epoch, site: @site, record: @record }, 0)
+  :far(Probe { epoch, site: @site, lot: @lot }, 0)
 }

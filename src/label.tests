@@ -1,10 +1,8 @@
-fn far(epoch: u32, site: SiteId, hops: Hops) -> Label {
-  :far(Probe { epoch, site, record: 0 }, hops)
-}
+fn far(epoch: u32, site: SiteId, hops: Hops) -> Label { :far(Probe { epoch, site, lot: 0 }, hops) }
 
 // What site 5 sends on, with a horizon of 3.
 fn sent(reaching: Label, previous: Label = :unheard) -> Label {
-  Crossing { site: 5, record: 0, previous }.next_label(reaching, 3)
+  Crossing { site: 5, lot: 0, previous }.next_label(reaching, 3)
 }
 
 test "near beats far, and probes go by epoch, rank and then hops" {

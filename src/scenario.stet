@@ -1,5 +1,6 @@
 // Reads the input: the sites, their records, the link delays and the script of changes.
-import ./ids { RecordId, SiteId, Source, Ticks }
+import xxh
+import ./ids { Lot, RecordId, SiteId, Source, Ticks }
 
 pub type Bytes = Int where it >= 0
 pub data Record { name: Text, home: SiteId, size: Bytes }  // It has that size at first.
@@ -30,6 +31,17 @@ pub fn Scenario.source_name(self, source: Source) -> Str {
     :users(site) => @site_name(site)
     :record(record) => @record(record).name
   }
+}
+
+// Returns each record's lot. The draw goes by their names, so that no record has a say in the order
+// of two others. If it went by plain ids, then in a loop that's numbered in order, each probe would
+// get past all the weaker ones, and the messages would be quadratic.
+pub fn Scenario.draw_lots(self) -> List<Lot> {
+  var draw = List.filled_by(@records.size, index => (xxh.xxh32(@records[index].name), index))
+  draw.sort_by_int(((hash, _)) => Int(hash))
+  var lots = List.filled(@records.size, Lot(0))
+  for place, (_, index) in draw { lots[index] = Lot(place) }
+  lots
 }
 
 pub type Parser {

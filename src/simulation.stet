@@ -1,6 +1,6 @@
 // Runs the sites, the network and the script on one clock, until nothing is left to do.
 import ./census { Census }
-import ./ids { RecordId, SiteId, Source, Ticks, Time, earlier }
+import ./ids { Lot, RecordId, SiteId, Source, Ticks, Time, earlier }
 import ./label { Hops }
 import ./message { Load, Message, Read, given_by, has_move, released_by }
 import ./network { Network }
@@ -45,6 +45,7 @@ pub type Simulation {
   sites: List<Site>,
   network: Network<List<Message>>,
   is_uniform: Bool,  // The script has no delay lines.
+  lots: List<Lot>,
   census: Census,
   next_step: Size = 0,
   awaited: RecordId? = none,  // The script is waiting for this record to arrive.
@@ -107,6 +108,7 @@ pub fn Simulation.new(scenario: Scenario, settings: Settings) -> Simulation {
     }),
     network: Network(settings.delay),
     is_uniform: not scenario.script.any(step => step.change is :delay(_, _, _)),
+    lots: scenario.draw_lots(),
     census: Census(scenario.records.size),
     next_collections: List.filled(scenario.sites.size, none),
   }
@@ -186,7 +188,14 @@ fn Simulation.collect(edit self) {
   (_, id) = @agenda.pop((a, b) => a < b) else panic("a collection is due")
   @next_collections[Int(id)] = none
 
-  beat = Beat { now: @now, period: @settings.period, network: @network, is_uniform: @is_uniform }
+  beat = Beat {
+    now: @now,
+    period: @settings.period,
+    network: @network,
+    lots: @lots,
+    is_uniform: @is_uniform,
+  }
+
   Sweep { reclaimed: records, dropped_notes } = @sites[Int(id)].collect(beat)
   for record in dropped_notes { @events.push(:note_dropped(record, id)) }
   if not records.is_empty() {

@@ -7,7 +7,7 @@ part accounts, fetching, herding, migration, news, pacing
 
 import ./depot { Depot, Order, Remains }
 import ./heap { LocalHeap, Slot, SlotId, marks_are_complete }
-import ./ids { RecordId, SiteId, Source, Ticks, Time, WireId, earlier }
+import ./ids { Lot, RecordId, SiteId, Source, Ticks, Time, WireId, earlier }
 import ./label { Crossing, Hops, Label, Probe, local }
 import ./message { Count, Load, Message, Read, Target, given_by, released_by }
 import ./network { Network }
@@ -32,6 +32,7 @@ pub data Beat {
   now: Time,
   period: Ticks,
   network: read Network<List<Message>>,
+  lots: [Lot],               // By record.
   is_uniform: Bool = false,  // Every wire has the same delay, for the whole run.
 }
 
@@ -215,7 +216,8 @@ pub fn Site.collect(edit self, beat: Beat) -> Sweep {
 fn Site.update_label(edit self, id: SlotId, beat: Beat) {
   Slot { record, place, label: reaching, .. } = @heap.slot(id)
   :away(before) = place else return
-  label = Crossing { site: @id, record, previous: before.label }.next_label(reaching, @horizon)
+  crossing = Crossing { site: @id, lot: beat.lots[Int(record)], previous: before.label }
+  label = crossing.next_label(reaching, @horizon)
   if label == before.label { return }
   exit = Exit { ..before, label }
   @heap.set_place(id, :away(exit))

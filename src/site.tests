@@ -3,6 +3,7 @@ import ./depot { Fetch }
 const low: SiteId = 0
 const mid: SiteId = 1
 const high: SiteId = 2
+const lots = List.filled_by(10, record => Lot(record))
 
 // One end's count of the references that `holder` has to a record's slot at `host`.
 pub data Tally { record: RecordId, holder: SiteId, host: SiteId, count: Int }
@@ -44,7 +45,7 @@ fn Site.mail(edit self) -> List<(SiteId, Message)> {
 
 // Unless the network says otherwise, news takes 10 ticks to get from any site to the next.
 fn Site.collect_at(edit self, now: Time, network: Network<List<Message>> = Network(5)) -> Sweep {
-  @collect(Beat { now, period: 5, network })
+  @collect(Beat { now, period: 5, network, lots })
 }
 
 fn wire(from: SiteId, to: SiteId) -> WireId { WireId { from, to } }
@@ -91,7 +92,7 @@ fn site_with_note() -> Site {
   id = site.slot_id(1)
   site.depart(id, high)
   network = Network<List<Message>>.new(5)
-  site.update_label(id, Beat { now: 0, period: 5, network })
+  site.update_label(id, Beat { now: 0, period: 5, network, lots })
   site.send_links(id, high)
   site
 }
@@ -160,9 +161,9 @@ test "a site whose probe comes back summons the holder that brought it" {
   site.link(:record(2), 1)
   site.export_record(2, low)
   site.export_record(2, mid)
-  probe = Probe { epoch: 0, site: high, record: 1 }
+  probe = Probe { epoch: 0, site: high, lot: 1 }
   site.receive(low, :label(2, :far(probe, 1), wire(low, high)))
-  site.receive(mid, :label(2, :far(Probe { epoch: 0, site: mid, record: 2 }, 0), wire(mid, high)))
+  site.receive(mid, :label(2, :far(Probe { epoch: 0, site: mid, lot: 2 }, 0), wire(mid, high)))
   _ = site.collect_at(100)
   expect site.mail()
     == [(low, :label(1, :far(probe, 0), wire(mid, high))), (low, :summons(2, probe, 140))]
@@ -172,7 +173,7 @@ test "a site whose probe comes back summons the holder that brought it" {
 test "a summoned record leaves on time, unless a user or a higher site has claimed it" {
   var site = low_site()
   site.export_record(1, mid)
-  probe = Probe { epoch: 0, site: mid, record: 1 }
+  probe = Probe { epoch: 0, site: mid, lot: 1 }
   site.receive(mid, :label(1, :far(probe, 0), wire(mid, low)))
   site.receive(high, :summons(2, probe, 140))
   _ = site.collect_at(100)
@@ -199,7 +200,7 @@ fn called_site(probe: Probe) -> Site {
   site
 }
 
-const high_probe = Probe { epoch: 0, site: high, record: 9 }
+const high_probe = Probe { epoch: 0, site: high, lot: 9 }
 
 test "a holder that brings the probe late is summoned too" {
   var site = called_site(high_probe)
@@ -220,7 +221,7 @@ test "a suspect that's linked into a called loop joins it" {
 
 test "a suspect that links into two called loops joins the one whose probe it carries" {
   var site = called_site(high_probe)
-  weaker = Probe { epoch: 0, site: mid, record: 8 }
+  weaker = Probe { epoch: 0, site: mid, lot: 8 }
   site.import_record(4, mid)
   for record in [3, 5] {
     site.create(RecordId(record))
