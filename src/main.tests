@@ -765,3 +765,50 @@ test "a ring goes at its usual time after a record that nothing links to" with s
       """,
   )
 }
+
+test "snapshots that replace each other leave their catalog alone" with scenarios {
+  expect_printed(
+    "",
+    """
+      sites a; record catalog a 1; record r0 a 1; link catalog r0; link r0 catalog
+      record r1 a 1; link catalog r1; link r1 catalog
+      record r2 a 1; link catalog r2; link r2 catalog
+      at 0 record v0 a 1; at 0 link v0 catalog; at 0 link a v0
+      at 10 record v1 a 1; at 10 link v1 catalog; at 10 link a v1; at 10 unlink a v0
+      at 20 record v2 a 1; at 20 link v2 catalog; at 20 link a v2; at 20 unlink a v1
+      """,
+    """
+           30  all quiet
+
+      loops      0
+      reclaimed  2 bytes in 2 records
+      shipped    0 bytes in 0 moves
+      overhead   0 bytes in 0 messages
+      reads      0 served, 0 of them forwarded
+      live       5 records
+
+      """,
+  )
+}
+
+test "opening records that share one target sends nothing more" with scenarios {
+  expect_printed(
+    "",
+    """
+      sites a b; record dict a 1; record r0 a 1; link r0 dict; link b r0
+      record r1 a 1; link r1 dict; link b r1; record r2 a 1; link r2 dict; link b r2
+      at 0 link a r0; at 10 link a r1; at 10 unlink a r0; at 20 link a r2; at 20 unlink a r1
+      """,
+    """
+           30  all quiet
+
+      loops      0
+      reclaimed  0 bytes in 0 records
+      shipped    0 bytes in 0 moves
+      overhead   30 bytes in 3 messages
+      reads      0 served, 0 of them forwarded
+      live       4 records
+
+      """,
+  )
+}
