@@ -170,3 +170,72 @@ test "a change to a large live structure traces only the slots around it" {
     expect heap.collect().traced.size <= 1 and heap.ids.size == ids.size
   }
 }
+
+// What holds one of a structure's ways in: the users, another site, or a record that users hold.
+type Opener = users | site | record(SlotId)
+
+fn Opener.open(self, edit heap: LocalHeap<Bool>, id: SlotId) {
+  match self {
+    :users => heap.link_from_users(id)
+    :site => heap.hold(id, 1, :near(1))
+    :record(from) => heap.link(from, id)
+  }
+}
+
+fn Opener.close(self, edit heap: LocalHeap<Bool>, id: SlotId) {
+  match self {
+    :users => heap.unlink_from_users(id)
+    :site => heap.release(id, 1, 1)
+    :record(from) => heap.unlink(from, id)
+  }
+}
+
+// Adds a chain of slots that leads to the target, and returns its first.
+fn add_way(edit heap: LocalHeap<Bool>, length: Int, target: SlotId, edit count: Int) -> SlotId {
+  var first = target
+  for _ in 0..length {
+    id = heap.add(RecordId(count), true)
+    count += 1
+    heap.link(id, first)
+    first = id
+  }
+
+  first
+}
+
+test "swapping one way into a structure for another traces only the slots whose labels change" (
+  seed: u32,
+) {
+  var rng = random.new(seed), heap = LocalHeap<Bool>.new()
+  ids = List.filled_by(200, _ => add_slot(edit heap))
+  for (from, to) in Shape.all[rng.below(Shape.all.size)].links(ids.size, edit rng) {
+    heap.link(ids[from], ids[to])
+  }
+
+  if rng.chance(0.5) {
+    for id in ids[1..] { heap.link(id, ids[0]) }
+  }
+
+  session = add_slot(edit heap)
+  heap.link_from_users(session)
+  opener = [Opener.users, :site, :record(session)][rng.below(3)]
+
+  // The ways are new each time, or else are kept by a site that's further from the users.
+  var count = heap.ids.size
+  length = rng.between(1, 3)
+  kept =
+    List.filled_by([0, 2, 100][rng.below(3)], _ => add_way(edit heap, length, ids[0], edit count))
+  for way in kept { heap.hold(way, 2, :near(2)) }
+
+  var open: SlotId? = none, wasted_traces = 0
+  for _ in 0..50 {
+    way = rng.choice(kept) else add_way(edit heap, length, ids[0], edit count)
+    opener.open(edit heap, way)
+    if open is some(last) { opener.close(edit heap, last) }
+    traced = heap.collect().traced
+    if open is not none and (traced.has(ids[0]) or traced.size > 2 * length) { wasted_traces += 1 }
+    open = way
+  }
+
+  expect wasted_traces <= 1  // It may take one for the heap to learn that a slot is popular.
+}
