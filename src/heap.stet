@@ -153,6 +153,7 @@ pub fn LocalHeap.link(edit self, from: SlotId, to: SlotId) {
 
   @gain(to, from.label)
   @graph.attach(from, to)
+  @graph.note_support(from, to)
 }
 
 pub fn LocalHeap.unlink(edit self, from: SlotId, to: SlotId) {
@@ -243,10 +244,12 @@ pub fn LocalHeap.collect(edit self) -> Collection<Place> {
     }
   }
 
-  @settle_doubts()
+  early = @settle_changes()
   spec unmarked = @graph
   region = @stale.take()
-  traced = @graph.trace(region)
+  var traced = @graph.trace(region)
+  @graph.review(traced)
+  traced.append(early)
   spec marked = @graph
 
   // The trace has revived no freed slot, and has left stale only what no user or holder keeps.
@@ -303,15 +306,56 @@ pub fn LocalHeap.collect(edit self) -> Collection<Place> {
   Collection { traced, freed }
 }
 
-// Makes stale each doubted slot that has no other support, and doubts those that it supported.
-fn LocalHeap.settle_doubts(edit self) {
+// Leaves stale all that still has to be traced, and returns the slots that it has labeled itself.
+//
+// Spreading the gains first lets what the users have just opened support whatever lies beyond the
+// record that they've just closed. But it's wasted on a link from a slot that's about to lose its
+// label. The labels end the same either way, so this takes the order that has wasted less so far.
+fn LocalHeap.settle_changes(edit self) -> List<SlotId> {
   claim @graph.is_relabeled(old @graph) and identical(@ids, old @ids) and @doubted.is_empty()
 
-  var search = Search { budget: @stale.size + looks_per_change * @doubted.size }
+  if @graph.waste <= 0 or @doubted.is_empty() {
+    @settle_doubts([])
+    return []
+  }
+
+  var traced = @spread_gains()
+  @settle_doubts(traced)
+  @graph.waste -= traced.count(id => id.is_stale)
+  traced.retain(id => not id.is_stale)
+  traced
+}
+
+// Traces the stale slots as if no doubted one had lost its label, and returns those that it labels.
+fn LocalHeap.spread_gains(edit self) -> List<SlotId> {
+  claim @graph.is_relabeled(old @graph) and identical(@ids, old @ids)
+
+  region = @stale.take()
+  @graph.is_early = true
+  traced = @graph.trace(region)
+  @graph.is_early = false
+  @graph.note_supports(traced)
+  @stale = region.filter(id => id.is_stale)
+
+  // A slot that has fallen no longer supports what it links to.
+  for (id, had) in @graph.early_labels {
+    if had is some(label) and label.beats(id.label) {
+      for link in id.links { @doubted.push(link.slot) }
+    }
+  }
+
+  traced
+}
+
+// Makes stale each doubted slot that has no other support, and doubts those that it supported.
+fn LocalHeap.settle_doubts(edit self, traced: [SlotId]) {
+  claim @graph.is_relabeled(old @graph) and identical(@ids, old @ids) and @doubted.is_empty()
+
+  var search = Search { budget: traced.size + @stale.size + looks_per_change * @doubted.size }
   while @doubted.pop() is some(id) {
     :at(depth) = id.depth else continue
     search.budget += looks_per_doubt
-    if @graph.find_support(id, depth, edit search) { continue }
+    if @graph.find_support(id, depth, edit search) or @graph.recall_support(id) { continue }
     for at in 0..id.links.size { @lose_link(id, id.links[at].slot) }
     id.depth = :lost
     @touch(id)

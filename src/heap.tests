@@ -43,8 +43,9 @@ const some_labels: List<Label> = [
 ]
 
 // Makes the same random change to both.
-fn change_both(edit heap: LocalHeap<Bool>, edit plain: Plain, edit rng: random.Rng) {
-  (a, b) = (RecordId(rng.below(12)), RecordId(rng.below(12)))
+fn change_both(edit heap: LocalHeap<Bool>, edit plain: Plain, has_hub: Bool, edit rng: random.Rng) {
+  (a, b) =
+    (RecordId(rng.below(12)), RecordId(if has_hub and rng.chance(0.3) { 0 } else { rng.below(12) }))
   for record in [a, b] {
     if heap.find(record) is none { _ = heap.add(record, true) }
     plain.records.push_unique(record)
@@ -59,7 +60,7 @@ fn change_both(edit heap: LocalHeap<Bool>, edit plain: Plain, edit rng: random.R
     1 | 2 => if plain.roots.size > 0 {
       heap.unlink_from_users(heap.ids[plain.roots.swap_remove(rng.below(plain.roots.size))])
     }
-    3..=5 => {
+    3..=5 => for _ in 0..if has_hub and b == 0 { rng.between(1, 40) } else { 1 } {
       heap.link(heap.ids[a], heap.ids[b])
       plain.links.push((a, b))
     }
@@ -80,8 +81,10 @@ fn change_both(edit heap: LocalHeap<Bool>, edit plain: Plain, edit rng: random.R
 
 test "a collection has the result of a full trace" (seed: u32) {
   var rng = random.new(seed), heap = LocalHeap<Bool>.new(), plain = Plain {}
+  has_hub = each(false, true)
   for _ in 0..30 {
-    for _ in 0..rng.below(15) { change_both(edit heap, edit plain, edit rng) }
+    for _ in 0..rng.below(15) { change_both(edit heap, edit plain, has_hub, edit rng) }
+    heap.graph.waste = rng.below(2)  // It may settle the doubts first, or spread the gains.
     (had, old_labels) = (plain.records, plain.labels)
     collection = heap.collect()
     plain.collect()
@@ -90,9 +93,13 @@ test "a collection has the result of a full trace" (seed: u32) {
     expect collection.freed.map(each => each.0).sorted()
       == had.filter(record => not plain.labels.has(record)).sorted()
     for record, label in plain.labels {
-      if old_labels.get(record) != label { expect collection.traced.has(heap.ids[record]) }
+      id = heap.ids[record]
+      expect (old_labels.get(record) != label)
+        == (collection.traced.has(id) and heap.slot(id).last_trace == :changed)
     }
 
+    expect Set.of(collection.traced).size == collection.traced.size
+    expect collection.traced.all(id => heap.find(heap.slot(id).record) == id)
     for _, id in heap.ids {
       slot = heap.slot(id)
       expect slot.is_source_of(slot.label)
@@ -237,5 +244,25 @@ test "swapping one way into a structure for another traces only the slots whose 
     open = way
   }
 
-  expect wasted_traces <= 1  // It may take one for the heap to learn that a slot is popular.
+  expect wasted_traces <= 1  // The heap learns from the first.
+}
+
+test "a heap stops spreading gains first once that has wasted more than it saved" {
+  var heap = LocalHeap<Bool>.new()
+  ids = List.filled_by(1000, _ => add_slot(edit heap))
+  for i in 1..ids.size { heap.link(ids[i - 1], ids[i]) }
+  heap.hold(ids[0], 1, :near(1))
+  heap.graph.waste = 10
+
+  // Each slot gets a link to the chain just as the users let go of it.
+  traced = List.filled_by(20, _ => {
+    id = add_slot(edit heap)
+    heap.link_from_users(id)
+    _ = heap.collect()
+    heap.link(id, ids[0])
+    heap.unlink_from_users(id)
+    heap.collect().traced.size
+  })
+
+  expect traced[1..].all(count => count == 1)
 }

@@ -1,7 +1,17 @@
 // The slots as a graph: the links between them, and the trace that spreads labels along those.
 part of heap
 
-type Graph<Place: Copy> { slots: List<Slot<Place>> = [] }
+type Graph<Place: Copy> {
+  slots: List<Slot<Place>> = [],
+  // For a few popular slots, the referrers that have supported each. Some may no longer do so.
+  supporters: Map<SlotId, List<SlotId>> = Map(),
+  // Popular slots that this collection gave up, only to confirm their labels.
+  missed: List<SlotId> = [],
+  // The slots that were traced for nothing after the doubts were settled, less those before.
+  waste: Int = 0,
+  is_early: Bool = false,  // The trace that's under way comes before the doubts are settled.
+  early_labels: List<(SlotId, Label?)> = [],  // What each slot had before that trace labeled it.
+}
   // Each link is in its target's referrers, and each referrer has its link.
   claim every from, slot in @slots {
     every at, link in slot.links {
@@ -100,6 +110,7 @@ fn Graph.trace(edit self, region: [SlotId]) -> List<SlotId> {
   var seeds = region.filter_map(id => (id, try @label_from_outside(id)))
   seeds.sort_with((a, b) => a.1.beats(b.1))
   var traced = List<SlotId>()
+  traced.reserve(region.size)
   prove every seed in seeds { region.has(seed.0) }
   prove every id in region {
     Int(id) < @slots.size
@@ -197,10 +208,30 @@ fn Graph.offer(edit self, id: SlotId, label: Label, edit traced: List<SlotId>) {
   if id.is_stale or label.beats(id.label) {
     id.depth = @depth_for(id, label)
     is_same = label == id.label and id.last_trace != :untraced
+    if @is_early {
+      @early_labels.push((id, if id.last_trace is :untraced { none } else { id.label }))
+    } else if is_same {
+      @waste += 1
+      if id.is_popular() { @missed.push(id) }
+    }
+
     id.last_trace = if is_same { :confirmed } else { :changed }
     id.label = label
     id.is_stale = false
     id.has_gained = false
     traced.push(id)
   }
+}
+
+// Follows a collection's last trace. A slot that was labeled twice has only changed if it doesn't
+// end with the label that it began with.
+fn Graph.review(edit self, traced: [SlotId]) {
+  claim @is_relabeled(old self) and every id: SlotId { @standing(id) == (old self).standing(id) }
+
+  while @early_labels.pop() is some((id, had)) {
+    id.last_trace = if had == id.label { :confirmed } else { :changed }
+  }
+
+  @note_supports(traced)
+  while @missed.pop() is some(id) { @list_supporters(id) }
 }
