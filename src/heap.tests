@@ -266,3 +266,38 @@ test "a heap stops spreading gains first once that has wasted more than it saved
 
   expect traced[1..].all(count => count == 1)
 }
+
+// Returns the records that a collection traces and frees, in order, apart from those above 11.
+fn work_done(edit heap: LocalHeap<Bool>) -> List<RecordId> {
+  collection = heap.collect()
+  records = collection.traced.map(id => heap.slot(id).record) + collection.freed.map(each => each.0)
+  records.filter(record => record < 12)
+}
+
+test "slots without links don't alter what a collection traces, or the order in which it frees" (
+  seed: u32,
+) {
+  var rng = random.new(seed), idle = LocalHeap<Bool>.new(), busy = LocalHeap<Bool>.new()
+  var idle_plain = Plain {}, busy_plain = Plain {}
+  for _ in 0..30 {
+    for _ in 0..rng.below(15) {
+      change = rng.next()
+      var first = random.new(change), second = random.new(change)
+      change_both(edit idle, edit idle_plain, true, edit first)
+      change_both(edit busy, edit busy_plain, true, edit second)
+    }
+
+    for record in 12..20 {
+      id = busy.find(RecordId(record)) else busy.add(RecordId(record), true)
+      if busy.slot(id).user_links > 0 {
+        busy.unlink_from_users(id)
+      } else if rng.chance(0.5) {
+        busy.link_from_users(id)
+      }
+    }
+
+    expect work_done(edit busy) == work_done(edit idle)
+    idle_plain.collect()
+    busy_plain.collect()
+  }
+}
