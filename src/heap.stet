@@ -314,7 +314,7 @@ pub fn LocalHeap.collect(edit self) -> Collection<Place> {
 fn LocalHeap.settle_changes(edit self) -> List<SlotId> {
   claim @graph.is_relabeled(old @graph) and identical(@ids, old @ids) and @doubted.is_empty()
 
-  if @graph.waste <= 0 or @doubted.is_empty() {
+  if @graph.waste <= 0 or @graph.count_linked(@doubted) == 0 {
     @settle_doubts([])
     return []
   }
@@ -351,10 +351,12 @@ fn LocalHeap.spread_gains(edit self) -> List<SlotId> {
 fn LocalHeap.settle_doubts(edit self, traced: [SlotId]) {
   claim @graph.is_relabeled(old @graph) and identical(@ids, old @ids) and @doubted.is_empty()
 
-  var search = Search { budget: traced.size + @stale.size + looks_per_change * @doubted.size }
+  if @doubted.is_empty() { return }
+  changes = @graph.count_linked(traced) + @graph.count_linked(@stale)
+  var search = Search { budget: changes + looks_per_change * @graph.count_linked(@doubted) }
   while @doubted.pop() is some(id) {
     :at(depth) = id.depth else continue
-    search.budget += looks_per_doubt
+    if id.is_linked() { search.budget += looks_per_doubt }
     if @graph.find_support(id, depth, edit search) or @graph.recall_support(id) { continue }
     for at in 0..id.links.size { @lose_link(id, id.links[at].slot) }
     id.depth = :lost

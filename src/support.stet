@@ -25,6 +25,12 @@ data Lead { slot: SlotId, depth: Int, toward: Size }
 // work. They also share a list, to save allocating one each.
 data Search { budget: Int, leads: List<Lead> = [] }
 
+// Only such slots add to a budget. It affects the order in which garbage is found, and that mustn't
+// depend on a record that has nothing to do with any other.
+fn Slot.is_linked(self) -> Bool { not @links.is_empty() or not @referrers.is_empty() }
+
+fn Graph.count_linked(self, ids: [SlotId]) -> Size { ids.count(id => @slots[id].is_linked()) }
+
 fn Slot.is_source_of(self, label: Label) -> Bool {
   if label == local { @user_links > 0 } else { @holders.any(holder => holder.label == label) }
 }
