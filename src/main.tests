@@ -812,3 +812,26 @@ test "opening records that share one target sends nothing more" with scenarios {
       """,
   )
 }
+
+test "a growing list that's within the horizon ships nothing" with scenarios {
+  var scenario = "sites s0 s1 s2"
+  for i in 0..8 {
+    at = "; at {100 * i}"
+    scenario.add("{at} record r{i} s{i / 4 + i % 2} 1000{at} link s0 r{i}")
+    if i > 0 {
+      scenario.add("{at} link r{i} r{i - 1}{at} link r{i - 1} r{i}{at} unlink s0 r{i - 1}")
+    }
+  }
+
+  expect_printed("", scenario, """
+        770  all quiet
+
+    loops      0
+    reclaimed  0 bytes in 0 records
+    shipped    0 bytes in 0 moves
+    overhead   377 bytes in 38 messages
+    reads      0 served, 0 of them forwarded
+    live       8 records
+
+    """)
+}
