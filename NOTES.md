@@ -34,12 +34,13 @@ None.
 - Loops that share a record are reported as one. A loop inside one site is reported too. "From 3 sites" counts the sites where its records were created.
 - A record that its own site's users only reach by a path that leaves the site, or through a record that's still on the wire, may move like any other suspect.
 - A record goes straight to the highest site of its loop, whether or not that site refers to it directly.
-- A live loop that's wholly beyond the horizon may be gathered like a dead one, even if it's part of a larger loop that users are near. It then stays there. So a long live list with back links ships about its own size.
+- A live loop that's wholly beyond the horizon may be gathered like a dead one, even if it's part of a larger loop that users are near.
+- A summons stops at a record that has moved twice and would have to move again, so what's only on the loop by way of that record stays too. The record asks when it would have left. An answer holds for all that the answering reference leads to, so no loop there is gathered until the way from it is cut. If there's none, the loop's other records leave without asking.
 - News of a user takes time, so a live loop near one may be gathered meanwhile.
 - A record may still move after another site has broken its loop, for as long as rule 7 allows.
 - A found loop waits one crossing for each that its probe made, plus the patience, so that its records leave together. Only the highest declared site needs no patience, even if it's unused.
 - Which of a loop's references finds it goes by a hash of the records' names. So renaming a record may change its loop's time and moves.
-- A crossing is taken to be the period plus the delay, as it is when the wait starts, of the slowest link that the news of the loop came by, or that leads into a record on its way. Since others may be slower still, a found loop adds the amount by which that link is slower than the one that its probe left by. So if the links that count (rule 8) all have one delay, a crossing is the period plus that delay. A found loop's wait isn't shortened when a delay is.
+- A crossing is taken to be the period plus the delay, as it is when the wait starts, of the slowest link that the news of the loop came by, or that leads into a record on its way. Since others may be slower still, a found loop adds the amount by which that link is slower than the one that its probe left by. A record that asks goes by the slowest link that the news or the summons came by. So if the links that count (rule 8) all have one delay, a crossing is the period plus that delay. A found loop's wait isn't shortened when a delay is.
 - Removing a link from a record that's waiting to leave calls off its move, and those of the waiting records at its site that lead to it, unless they still lead on round the loop. Records at other sites may go all the same.
 - With `--carry BYTES`, a record that has more than BYTES bytes when it moves always goes without its contents, even if they've been fetched before. They stay where they are.
 - A read is served at the first site on its usual way that has the contents, even the one where it starts. It doesn't stop at a site that has only requested them, unless the record is there.
@@ -51,7 +52,7 @@ None.
 - `all quiet` waits until all contents have arrived or been dropped.
 - `shipped` and a loop's line count bytes once contents have set out, at the size that those contents have. So a loop's line leaves out those that set out after it disappears. A move without contents is still a move, and a shipment of contents isn't one.
 - `reclaimed`, `apart` and the second number in a loop's line use each record's last size. `saved` uses its size at each move, and is never negative.
-- The overhead counts 5 to 25 bytes for each message (src/message.stet), including a moved record's links. It doesn't count a label's word of the slowest link. A move without contents costs 4 bytes more than a whole one, and a request, a shipment of contents and a word to drop them are each one message of 5 bytes.
+- The overhead counts 5 to 25 bytes for each message (src/message.stet), including a moved record's links. It doesn't count a label's or a summons's word of the slowest link. A move without contents costs 4 bytes more than a whole one, and a request, a shipment of contents and a word to drop them are each one message of 5 bytes.
 - The two deep shapes in README.md may take as long to simulate as it says. A large horizon takes long too. So may opening and closing a large catalog, emptying one that's waiting to leave, updating a copy-on-write tree, and swapping the users' only link into a structure with back links for a distant one.
 - A large run takes about as long with `--carry` as without.
 - Times, delays, sizes and the BYTES of `--carry` are whole numbers from 0 to 2^63 - 1.

@@ -24,7 +24,7 @@ pub fn Site.read(edit self, request: Read) {
 fn Site.serve(edit self, request: Read) {
   // The contents are here, by themselves or as part of a record that moves whole.
   proved require @depot.holds(request.record)
-    or (@heap.place_of(request.record) is some(:here) and not @depot.lacks(request.record))
+    or (@heap.place_of(request.record) is some(:here(_)) and not @depot.lacks(request.record))
 
   @notices.push(:served(request))
 }
@@ -71,7 +71,7 @@ pub fn Site.rewrite(edit self, record: RecordId, load: Load) -> Remains? {
   claim @notices
     == old @notices + (old @depot).waiting(record).map(request => Notice.served(request))
 
-  if @heap.slot(@slot_id(record)).place is not :here {
+  if @heap.slot(@slot_id(record)).place is not :here(_) {
     panic("a site only rewrites its own records")
   }
 

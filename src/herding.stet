@@ -6,22 +6,24 @@
 // shipped.
 part of site
 
-// The probe whose loop a slot is on, and the time for that loop's records to leave.
-data Call { probe: Probe, departure: Time }
-
 type Herd {
-  calls: Map<RecordId, Call> = Map(),      // A call lasts as long as its slot carries its probe.
-  summonses: List<(RecordId, Call)> = [],  // Those that have come since the last collection.
+  calls: Map<RecordId, Call> = Map(),  // A call lasts as long as its slot carries its probe.
+  // Those that have come since the last collection.
+  summonses: List<(RecordId, Call, WireId)> = [],
   departures: Heap<(Time, RecordId)> = Heap(),
 }
 
 // Brings the calls up to date with the labels, after a collection.
 fn Site.update_calls(edit self, traced: [SlotId], beat: Beat) {
-  if not @herd.calls.is_empty() {
+  if not @herd.calls.is_empty() or not @inquiries.stays.is_empty() {
     for id in traced {
       Slot { record, label, .. } = @heap.slot(id)
       if @herd.calls.get(record) is some(call) and label.probe() != call.probe {
         @herd.calls.swap_remove(record)
+      }
+
+      if @inquiries.stays.get(record) is some(stay) and label.probe() != stay.probe {
+        @inquiries.stays.swap_remove(record)
       }
     }
   }
@@ -30,8 +32,9 @@ fn Site.update_calls(edit self, traced: [SlotId], beat: Beat) {
     if @find_call(id, beat) is some(call) { @spread_call(id, call) }
   }
 
-  for (record, call) in @herd.summonses.take() {
-    if @heap.find(record) is some(id) { @spread_call(id, call) }
+  for (record, call, wire) in @herd.summonses.take() {
+    id = @heap.find(record) else continue
+    @spread_call(id, Call { ..call, slowest: beat.slower(call.slowest, wire) })
   }
 }
 
@@ -48,8 +51,9 @@ fn Site.find_call(self, id: SlotId, beat: Beat) -> Call? {
     }
 
     // The summons has time to get round the loop, so that its records all leave together.
-    pace = beat.cautious_pace(@slowest_wire(id, exit), @wire_to(exit.site))
-    return Call { probe, departure: beat.now + (i128(hops) + @patience) * pace }
+    slowest = @slowest_wire(id, exit)
+    pace = beat.cautious_pace(slowest, @wire_to(exit.site))
+    return Call { probe, departure: beat.now + (i128(hops) + @patience) * pace, slowest }
   }
 
   if @herd.calls.is_empty() or @herd.calls.has(slot.record) { return none }
@@ -67,6 +71,7 @@ fn Site.spread_call(edit self, start: SlotId, call: Call) {
   while pending.pop() is some(id) {
     Slot { record, label, .. } = @heap.slot(id)
     if label.probe() != call.probe or @herd.calls.has(record) { continue }
+    if @stops_call(id, call) { continue }
     @herd.calls[record] = call
     if @destination(id) is not none { @herd.departures.push((call.departure, record), is_sooner) }
 
@@ -93,7 +98,7 @@ fn Site.withdraw_call(edit self, start: SlotId) {
 // Tells a holder that its reference is on a loop, if its label has the probe of the slot's call.
 fn Site.summon(edit self, holder: SiteId, record: RecordId, label: Label) {
   if label is :far(probe, _) and @herd.calls.get(record) is some(call) and call.probe == probe {
-    @send(holder, :summons(record, probe, call.departure))
+    @send(holder, :summons(record, call))
   }
 }
 
@@ -101,7 +106,7 @@ fn Site.summon(edit self, holder: SiteId, record: RecordId, label: Label) {
 fn Site.destination(self, id: SlotId) -> SiteId? {
   slot = @heap.slot(id)
   probe = try slot.label.probe()
-  if slot.place is :here and probe.site > @id and @herd.calls.has(slot.record) {
+  if slot.place is :here(_) and probe.site > @id and @herd.calls.has(slot.record) {
     probe.site
   } else {
     none
@@ -111,7 +116,7 @@ fn Site.destination(self, id: SlotId) -> SiteId? {
 // Returns the first record in line to leave, after dropping those whose calls no longer stand.
 fn Site.next_to_leave(edit self) -> (Time, SlotId, SiteId)? {
   claim if result is some((_, id, to)) { to > @id and @heap.slot(id).label != local }
-  claim if result is some((_, id, _)) { @heap.is_in_use(id) and @heap.slot(id).place is :here }
+  claim if result is some((_, id, _)) { @heap.is_in_use(id) and @heap.slot(id).place is :here(_) }
 
   loop {
     (time, record) = try @herd.departures.peek()

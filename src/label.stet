@@ -11,19 +11,31 @@ import ./ids { Lot, SiteId }
 
 pub type Hops = u32
 
+// A later epoch overrides all that's left of an earlier one beyond the horizon.
+pub type Epoch = u32
+
 // A probe starts from the reference that `site` holds to the record with this lot.
-pub data Probe { epoch: u32, site: SiteId, lot: Lot }
+pub data Probe { epoch: Epoch, site: SiteId, lot: Lot }
 
 pub type Label =
-  | near(Hops)        // A user is this many crossings away.
-  | far(Probe, Hops)  // No user is within the horizon. The probe has made this many crossings.
-  | unheard           // The reference is new, and its holder hasn't labeled it yet.
+  | near(Hops)            // A user is this many crossings away.
+  | far(Probe, Hops)      // No user is within the horizon. The probe has made this many crossings.
+  | vouched(Epoch, Hops)  // It has answered a question (inquiry.stet), this many crossings back.
+  | unheard               // The reference is new, and its holder hasn't labeled it yet.
 
 // The label of a record that its own site's users reach.
 pub const local: Label = :near(0)
 
 pub fn Label.probe(self) -> Probe? {
   if self is :far(probe, _) { probe } else { none }
+}
+
+pub fn Label.epoch(self) -> Epoch {
+  match self {
+    :far(probe, _) => probe.epoch
+    :vouched(epoch, _) => epoch
+    :near(_) | :unheard => 0
+  }
 }
 
 pub fn Label.beats(self, other: Label) -> Bool {
@@ -39,7 +51,11 @@ pub fn Label.beats(self, other: Label) -> Bool {
     } else {
       probe.beats(other_probe)
     }
-    (:far(_, _), :unheard) => true
+    (:vouched(epoch, hops), :vouched(other_epoch, other_hops)) =>
+      (epoch, other_hops) > (other_epoch, hops)
+    (:vouched(epoch, _), :far(probe, _)) => epoch >= probe.epoch
+    (:far(probe, _), :vouched(epoch, _)) => probe.epoch > epoch
+    (:far(_, _) | :vouched(_, _), :unheard) => true
     else => false
   }
 }
@@ -49,7 +65,7 @@ fn Probe.beats(self, other: Probe) -> Bool {
 }
 
 // One site's reference to a record that's elsewhere, and the label that it last gave it.
-pub data Crossing { site: SiteId, lot: Lot, previous: Label }
+pub data Crossing { site: SiteId, lot: Lot, previous: Label, answer: Label? = none }
 
 // Returns the label to send along a reference, given the strongest one that reaches it.
 pub fn Crossing.next_label(self, reaching: Label, horizon: Hops) -> Label {
@@ -58,21 +74,26 @@ pub fn Crossing.next_label(self, reaching: Label, horizon: Hops) -> Label {
   claim result != local and result != :unheard
 
   // Probes only get stronger, so one whose source has gone can't circle forever.
-  claim if @previous is :far(_, _) { not @previous.beats(result) }
+  claim if @previous is not :near(_) { not @previous.beats(result) }
 
   if reaching is :near(hops) and hops < horizon { return :near(hops + 1) }
 
-  epoch = max(reaching.probe()?.epoch else 0, @previous.probe()?.epoch else 0)
-  var label = @own_probe(epoch)
-  if reaching is :far(probe, hops) and Label.far(probe, hops + 1).beats(label) {
-    label = :far(probe, hops + 1)
+  epoch = max(reaching.epoch(), @previous.epoch())
+  own = @own_probe(epoch)
+  passed_on: Label = match reaching {
+    :far(probe, hops) => :far(probe, hops + 1)
+    :vouched(vouched_in, hops) => :vouched(vouched_in, hops + 1)
+    :near(_) => @answer else own
+    :unheard => own
   }
+
+  label = if passed_on.beats(own) { passed_on } else { own }
 
   // A weaker label means that the path from the old probe's source was cut. That probe may still
   // be keeping itself alive in a loop downstream, so a new epoch overrides it.
-  if @previous is :far(_, _) and @previous.beats(label) { @own_probe(epoch + 1) } else { label }
+  if @previous is not :near(_) and @previous.beats(label) { @own_probe(epoch + 1) } else { label }
 }
 
-fn Crossing.own_probe(self, epoch: u32) -> Label {
+fn Crossing.own_probe(self, epoch: Epoch) -> Label {
   :far(Probe { epoch, site: @site, lot: @lot }, 0)
 }

@@ -5,11 +5,13 @@ fn sent(reaching: Label, previous: Label = :unheard) -> Label {
   Crossing { site: 5, lot: 0, previous }.next_label(reaching, 3)
 }
 
-test "near beats far, and probes go by epoch, rank and then hops" {
+test "near beats far, an answer beats its epoch's probes, and those go by rank and then hops" {
   ranked: List<Label> = [
     local,
     :near(9),
     far(1, 0, 7),
+    :vouched(0, 3),
+    :vouched(0, 8),
     far(0, 2, 1),
     far(0, 2, 4),
     far(0, 1, 0),
@@ -41,4 +43,18 @@ test "a probe whose path was cut is overridden by a new epoch" {
   expect sent(far(2, 6, 10), previous: far(2, 6, 11)) == far(2, 6, 11)
   expect sent(far(2, 6, 14), previous: far(2, 6, 11)) == far(3, 5, 0)
   expect sent(far(2, 6, 14), previous: far(3, 5, 0)) == far(3, 5, 0)
+}
+
+test "a reference that's been asked only answers while it's at the horizon" {
+  asked = Crossing { site: 5, lot: 0, previous: far(2, 5, 0), answer: :vouched(2, 3) }
+  expect asked.next_label(:near(3), 3) == :vouched(2, 3)
+  expect asked.next_label(:near(2), 3) == :near(3)
+  expect asked.next_label(far(2, 6, 0), 3) == far(2, 6, 1)
+}
+
+test "an answer is passed on, until its path is cut" {
+  expect sent(:vouched(2, 3), previous: far(2, 9, 0)) == :vouched(2, 4)
+  expect sent(:vouched(2, 3), previous: far(3, 5, 0)) == far(3, 5, 0)
+  expect sent(:vouched(2, 5), previous: :vouched(2, 4)) == far(3, 5, 0)
+  expect sent(far(2, 9, 0), previous: :vouched(2, 4)) == far(3, 5, 0)
 }

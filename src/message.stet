@@ -1,6 +1,6 @@
 // What sites say to each other, and what that costs.
 import ./ids { RecordId, SiteId, Source, Time, WireId }
-import ./label { Label, Probe }
+import ./label { Epoch, Label, Probe }
 
 // A user's request to follow a link. `crossings` counts the wires that it has been down.
 pub data Read { from: Source, record: RecordId, crossings: u32 = 0 }
@@ -11,15 +11,35 @@ pub type Load = whole | bare
 // A number of references.
 pub type Count = Int where it >= 1
 
+// How often a record has moved.
+pub type Moves = u32
+
+// The probe whose loop a slot is on, and the time for that loop's records to leave.
+pub data Call {
+  probe: Probe,
+  departure: Time,
+  slowest: WireId,              // The slowest wire behind the probe, or that the call has come by.
+  is_unanswered: Bool = false,  // A record has asked about the loop, and no user was found.
+}
+
+// Asks whether a user leads to a loop whose probe has this epoch. It lapses at the deadline.
+pub data Question { deadline: Time, epoch: Epoch }
+
+// Returns one question that stands for both.
+pub fn Question.merged(self, other: Question) -> Question {
+  Question { deadline: max(@deadline, other.deadline), epoch: max(@epoch, other.epoch) }
+}
+
 pub type Message =
   | read(Read)
   // My reference to your record now has this label, and this is the slowest wire behind that news.
   | label(RecordId, Label, WireId)
-  | release(RecordId, Count)        // I give up this many references to your record.
-  | summons(RecordId, Probe, Time)  // Your reference is on this probe's loop, which leaves then.
+  | release(RecordId, Count)  // I give up this many references to your record.
+  | summons(RecordId, Call)   // Your reference is on this call's loop.
+  | ask(RecordId, Question)   // Does a user lead to your reference?
   // This record is now yours, and I hold one reference to it. If it comes without its contents,
   // that site is their keeper.
-  | move(RecordId, SiteId?)
+  | move(RecordId, SiteId?, Moves)
   | link(RecordId, RecordId, Target)  // A link of a record that moves in this same packet.
   | refer(RecordId, SiteId)  // Pass this on to the record's home: that site needs its address.
   | grant(RecordId)  // The record is here, and you hold one more reference to it.
@@ -33,16 +53,19 @@ pub type Target =
   | lent   // You hold one more reference to my slot, which leads to it.
 
 // The bytes that a message would take on the wire, with a byte for each tag, eight for a time and
-// four for any other number. A record's own bytes are counted apart. A label's wire only sets
-// the simulated timers, and isn't counted.
+// four for any other number. A record's own bytes are counted apart. The wire that a label or a
+// call names only sets the simulated timers, and isn't counted. A tag has room to say whether a
+// call is unanswered, and whether a record has moved once or more often.
 pub fn Message.overhead(self) -> Int {
   match self {
     :read(_) => 13
     :label(_, :near(_), _) => 10
+    :label(_, :vouched(_, _), _) => 14
     :label(_, _, _) => 22
-    :release(_, _) | :link(_, _, _) | :refer(_, _) | :move(_, some(_)) => 9
-    :summons(_, _, _) => 25
-    :move(_, none) | :grant(_) | :request(_) | :contents(_) | :drop(_) => 5
+    :release(_, _) | :link(_, _, _) | :refer(_, _) | :move(_, some(_), _) => 9
+    :summons(_, _) => 25
+    :ask(_, _) => 17
+    :move(_, none, _) | :grant(_) | :request(_) | :contents(_) | :drop(_) => 5
   }
 }
 
@@ -59,13 +82,13 @@ pub spec fn Message.gives(self, record: RecordId) -> Int {
 pub spec fn Message.releases(self, record: RecordId) -> Int {
   match self {
     :release(about, count) if about == record => count
-    :move(about, _) if about == record => -1
+    :move(about, _, _) if about == record => -1
     else => 0
   }
 }
 
 pub spec fn has_move(messages: [Message], record: RecordId) -> Bool {
-  any message in messages { message is :move(about, _) and about == record }
+  any message in messages { message is :move(about, _, _) and about == record }
 }
 
 pub spec fn given_by(messages: [Message], record: RecordId) -> Int {

@@ -11,14 +11,15 @@ fn Site.depart(edit self, id: SlotId, to: SiteId) {
   proved require to > @id
   proved require @heap.slot(id).label != local
   proved require @heap.is_in_use(id) and not @heap.has_changed()  // So that label is up to date.
-  proved require @heap.slot(id).place is :here
+  proved require @heap.slot(id).place is :here(_)
   claim not @heap.has_changed()
 
-  record = @heap.slot(id).record
+  Slot { record, place, .. } = @heap.slot(id)
+  :here(moves) = place else panic("the record is here")
   @heap.set_place(id, :away(Exit { site: to, kind: :note }))
   proof marks_are_complete(@heap, id)
   keeper = @depot.depart(record, @id)
-  @send(to, :move(record, keeper))
+  @send(to, :move(record, keeper, moves + 1))
   for holder in copy @heap.slot(id).holders {
     if holder.site != to { @send(to, :refer(record, holder.site)) }
   }
@@ -58,13 +59,13 @@ fn Site.retire_note(edit self, id: SlotId) -> Bool {
   true
 }
 
-fn Site.admit(edit self, record: RecordId, keeper: SiteId?, from: SiteId) {
-  claim @has_booked(old self, from, :move(record, keeper))
+fn Site.admit(edit self, record: RecordId, keeper: SiteId?, moves: Moves, from: SiteId) {
+  claim @has_booked(old self, from, :move(record, keeper, moves))
 
   if keeper is some(site) { @depot.admit(record, site) }
-  id = @heap.find(record) else @heap.add(record, :here)
+  id = @heap.find(record) else @heap.add(record, :here(moves))
   if @heap.slot(id).place is :away(exit) { @send(exit.site, :release(record, exit.count)) }
-  @heap.set_place(id, :here)
+  @heap.set_place(id, :here(moves))
   @heap.hold(id, from, :unheard)
   @pacing.quiet.swap_remove(record)
 
@@ -104,6 +105,9 @@ fn Site.refer(edit self, record: RecordId, holder: SiteId) {
   } else if holder != @id {
     @heap.hold(id, holder, :unheard)
     @send(holder, :grant(record))
+    if @inquiries.asked.get(record)?.question is some(question) {
+      @send(holder, :ask(record, question))
+    }
   }
 }
 

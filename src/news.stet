@@ -26,6 +26,10 @@ type News {
 // Returns about how long news takes along the wire, from one site's collection to the other's.
 fn Beat.pace(self, wire: WireId) -> Time { i128(@period) + @network.delay_of(wire) }
 
+fn Beat.slower(self, one: WireId, other: WireId) -> WireId {
+  if @is_uniform or @pace(one) >= @pace(other) { one } else { other }
+}
+
 // Where a loop's wires differ, one that it hasn't heard of may be slower still. So this adds the
 // amount by which the slowest is slower than the wire that the loop's probe left by.
 fn Beat.cautious_pace(self, slowest: WireId, first: WireId) -> Time {

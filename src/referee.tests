@@ -8,7 +8,7 @@ import ./plain_contents { Contents }
 import ./report { Report }
 import ./scenario { Change, Mistake, Record, Scenario, Step, parse }
 import ./simulation { Event, Lateness, Period, Settings, Simulation, Traffic, View, view_of }
-import ./site { Site, has_calls, next_hop, references_given, references_held }
+import ./site { Restraint, Site, has_calls, next_hop, references_given, references_held }
 
 // Follows a run in the plain model, and checks the rules in NOTES.md at each event.
 type Referee {
@@ -126,9 +126,9 @@ fn check_counts(view: View) {
         :grant(record) | :link(_, record, :lent) =>
           unexplained.get_or_insert((record, to, from), 0) -= 1
         :release(record, count) => unexplained.get_or_insert((record, from, to), 0) -= count
-        :move(record, _) => unexplained.get_or_insert((record, from, to), 0) += 1
-        :link(_, _, :known) | :read(_) | :label(_, _, _) | :summons(_, _, _) | :refer(_, _) => {}
-        :request(_) | :contents(_) | :drop(_) => {}
+        :move(record, _, _) => unexplained.get_or_insert((record, from, to), 0) += 1
+        :link(_, _, :known) | :read(_) | :label(_, _, _) | :summons(_, _) | :refer(_, _) => {}
+        :ask(_, _) | :request(_) | :contents(_) | :drop(_) => {}
       }
     }
   }
@@ -175,7 +175,7 @@ fn is_needed(record: RecordId, host: SiteId, view: View) -> Bool {
       packet.to == host and about == record
     :grant(about) | :link(_, about, :lent) => packet.from == host and about == record
     :link(_, about, :known) => packet.to == host and about == record
-    :summons(_, _, _) | :move(_, _) | :request(_) | :contents(_) | :drop(_) => false
+    :summons(_, _) | :ask(_, _) | :move(_, _, _) | :request(_) | :contents(_) | :drop(_) => false
   }))
 }
 
@@ -583,13 +583,18 @@ fn well_read(take lines: List<Text>, settings: Settings, edit rng: random.Rng) -
   playable(lines, settings)
 }
 
+// Lets a live record climb as far as its scene leads it, so that its contents trail far behind.
+fn climbing(settings: Settings) -> Settings {
+  Settings { ..settings, horizon: 0, restraint: Restraint { free_moves: 10 } }
+}
+
 // Returns a scenario's lines, and settings by which some or all of its records move without
 // contents.
 fn carry_scene(edit rng: random.Rng) -> (List<Text>, Settings) {
   hasty = hasty_settings(edit rng)
   match rng.below(10) {
     0..=4 => (random_lines(edit rng), Settings { ..hasty, carry: 0 })
-    5..=8 => (climbing_lines(edit rng), Settings { ..hasty, horizon: 0, carry: rng.below(2) })
+    5..=8 => (climbing_lines(edit rng), Settings { ..climbing(hasty), carry: rng.below(2) })
     else => {
       settings = if rng.chance(0.3) { Settings {} } else { hasty }
       (wide_lines(edit rng), Settings { ..settings, carry: rng.below(Int(10).pow(rng.below(8))) })
@@ -753,7 +758,7 @@ fn rewrite_scene(edit rng: random.Rng) -> (List<Text>, Settings) {
   (lines, settings) = if rng.chance(0.6) {
     carry_scene(edit rng)
   } else {
-    (trailing_lines(edit rng), Settings { ..hasty_settings(edit rng), horizon: 0, carry: 1 })
+    (trailing_lines(edit rng), Settings { ..climbing(hasty_settings(edit rng)), carry: 1 })
   }
 
   (lines, if rng.chance(0.2) { Settings { ..settings, carry: none } } else { settings })

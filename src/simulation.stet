@@ -5,7 +5,7 @@ import ./label { Hops }
 import ./message { Load, Message, Read, given_by, has_move, released_by }
 import ./network { Network }
 import ./scenario { Bytes, Change, Mistake, Scenario, Step }
-import ./site { Beat, Site, Sweep }
+import ./site { Beat, Restraint, Site, Sweep }
 
 pub type Period = Int where it >= 1
 
@@ -15,6 +15,9 @@ pub data Settings {
   horizon: Hops = 16,    // A record is suspect if it's more crossings than this from every user.
   patience: Hops = 8,    // The crossings that a loop waits, in case a higher site is on it too.
   carry: Bytes? = none,  // A record that's larger than this moves without its contents.
+
+  // No option sets this.
+  restraint: Restraint = Restraint {},
 }
 
 fn Settings.load_for(self, size: Bytes) -> Load {
@@ -104,7 +107,12 @@ pub fn Simulation.new(scenario: Scenario, settings: Settings) -> Simulation {
     settings,
     sites: List.filled_by(scenario.sites.size, rank => {
       is_highest = rank == scenario.sites.size - 1
-      Site(SiteId(rank), settings.horizon, if is_highest { 0 } else { settings.patience })
+      Site(
+        SiteId(rank),
+        settings.horizon,
+        if is_highest { 0 } else { settings.patience },
+        settings.restraint,
+      )
     }),
     network: Network(settings.delay),
     is_uniform: not scenario.script.any(step => step.change is :delay(_, _, _)),
@@ -160,11 +168,11 @@ fn Simulation.deliver(edit self) {
       }
     }
 
-    if message is :move(record, none) | :contents(record) {
+    if message is :move(record, none, _) | :contents(record) {
       @census.settle_contents(record, packet.to)
     }
 
-    if message is :move(record, _) {
+    if message is :move(record, _, _) {
       @census.settle(record, packet.to)
       if @awaited == record { @awaited = none }
       if @waiting_reads.swap_remove(record) is some(reads) { @due_reads.extend(reads) }
@@ -242,12 +250,12 @@ fn Simulation.follow_up(edit self, id: SiteId) {
     @traffic.messages += messages.size
     for message in messages {
       @traffic.overhead_bytes += message.overhead()
-      if message is :move(record, none) | :contents(record) {
+      if message is :move(record, none, _) | :contents(record) {
         @census.ship_contents(record, id, to)
       }
 
       if message is :contents(record) { @events.push(:contents_shipped(record, id, to)) }
-      if message is :move(record, keeper) {
+      if message is :move(record, keeper, _) {
         @census.depart(record, id)
         @events.push(:shipped(record, id, to, if keeper is none { :whole } else { :bare }))
       }

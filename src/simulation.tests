@@ -435,7 +435,7 @@ fn growing_archive(edit rng: random.Rng) -> (Scenario, Int) {
   (parse(lines.join("\n")), end)
 }
 
-test "no record of a growing archive moves more than twice while it's live, and once after" (
+test "no record of a growing archive moves more than twice while it's live, or three times in all" (
   seed: Int,
 ) {
   var rng = random.new(seed)

@@ -3,13 +3,15 @@
 // A reference to another site is counted at both ends. The holder releases its count once a
 // collection finds that nothing here needs the reference, and the slot at the other end stays
 // until every count is released.
-part accounts, fetching, herding, migration, news, pacing
+part accounts, fetching, herding, inquiry, migration, news, pacing
 
 import ./depot { Depot, Order, Remains }
-import ./heap { LocalHeap, Slot, SlotId, marks_are_complete }
+import ./heap { End, LocalHeap, Slot, SlotId, marks_are_complete }
 import ./ids { Lot, RecordId, SiteId, Source, Ticks, Time, WireId, earlier }
 import ./label { Crossing, Hops, Label, Probe, local }
-import ./message { Count, Load, Message, Read, Target, given_by, released_by }
+import ./message {
+  Call, Count, Load, Message, Moves, Question, Read, Target, given_by, released_by,
+}
 import ./network { Network }
 
 // Where a record that isn't here can be found.
@@ -25,7 +27,7 @@ type ExitKind =
   | note    // The same, and it was here before that, so we forward for its old holders.
   | relay   // That site only lent us its own reference, until the record's home grants us one.
 
-type Place = here | away(Exit)
+type Place = here(Moves) | away(Exit)
 
 // The time of a collection, and what sets the pace of news. A site only asks `network` for delays.
 pub data Beat {
@@ -45,8 +47,10 @@ pub type Site {
   id: SiteId,
   horizon: Hops,
   patience: Hops,  // How long a loop that we find waits for a higher site to claim it.
+  restraint: Restraint,
   heap: LocalHeap<Place> = LocalHeap(),
   herd: Herd = Herd {},
+  inquiries: Inquiries = Inquiries {},
   news: News = News {},
   pacing: Pacing = Pacing {},
   depot: Depot = Depot(),
@@ -66,22 +70,31 @@ pub type Site {
     accept_grant,
   ] { @has_same_balances(old self) }
 
-pub fn Site.new(id: SiteId, horizon: Hops, patience: Hops) -> Site {
+pub fn Site.new(
+  id: SiteId,
+  horizon: Hops,
+  patience: Hops,
+  restraint: Restraint = Restraint {},
+) -> Site {
   claim every record: RecordId {
     every site: SiteId {
       result.credit(record, site) == 0 and result.debt(record, site) == 0
     }
   }
 
-  Site { id, horizon, patience }
+  Site { id, horizon, patience, restraint }
 }
 
 pub fn Site.knows(self, record: RecordId) -> Bool { @heap.find(record) is not none }
 
 // Returns the time from which a collection would have something to do.
 pub fn Site.next_work(edit self, now: Time) -> Time? {
-  if @heap.has_changed() or not @herd.summonses.is_empty() { return now }
-  max(now, try earlier(@herd.departures.peek()?.0, @pacing.next_retry()?.0))
+  if @heap.has_changed() or not @herd.summonses.is_empty() or not @inquiries.questions.is_empty() {
+    return now
+  }
+
+  timer = earlier(@pacing.next_retry()?.0, @inquiries.next_timer()?.0)
+  max(now, try earlier(@herd.departures.peek()?.0, timer))
 }
 
 // Returns the messages to send, by their destination.
@@ -94,14 +107,14 @@ pub fn Site.take_outbox(edit self) -> Map<SiteId, List<Message>> {
 pub fn Site.take_notices(edit self) -> List<Notice> { @notices.take() }
 
 pub fn Site.create(edit self, record: RecordId, load: Load = :whole) {
-  _ = @heap.add(record, :here)
+  _ = @heap.add(record, :here(0))
   if load is :bare { @depot.store(record) }
 }
 
 // With `import_record` at the holder, this sets up a reference for a link in the script. A user has
 // just handled the record, so it starts out as near.
 pub fn Site.export_record(edit self, record: RecordId, holder: SiteId) {
-  claim @has_booked(old self, holder, :move(record, none))  // It has one more, as after a move.
+  claim @has_booked(old self, holder, :move(record, none, 1))  // It has one more, as after a move.
 
   @heap.hold(@slot_id(record), holder, :near(1))
 }
@@ -121,6 +134,11 @@ pub fn Site.link(edit self, from: Source, to: RecordId) {
 
       // The link may put it on a loop that's been called. A later call will find it by itself.
       if @herd.calls.has(to) and not @herd.calls.has(record) { @heap.touch(id) }
+
+      // A question has to follow a link that comes after it, as those of a moving record may.
+      if @inquiries.asked.get(to)?.question is some(question) {
+        @inquiries.questions.push((record, question))
+      }
     }
   }
 }
@@ -151,8 +169,9 @@ pub fn Site.receive(edit self, from: SiteId, message: Message) {
       @heap.release(id, from, count)
       @review_note(id)
     }
-    :summons(record, probe, departure) => @herd.summonses.push((record, Call { probe, departure }))
-    :move(record, keeper) => @admit(record, keeper, from)
+    :summons(record, call) => @herd.summonses.push((record, call, WireId { from, to: @id }))
+    :ask(record, question) => @inquiries.questions.push((record, question))
+    :move(record, keeper, moves) => @admit(record, keeper, moves, from)
     :link(record, to, target) => @admit_link(record, to, target, from)
     :refer(record, holder) => @refer(record, holder)
     :grant(record) => @accept_grant(record, from)
@@ -187,8 +206,10 @@ pub fn Site.collect(edit self, beat: Beat) -> Sweep {
 
     @herd.calls.swap_remove(record)
     @pacing.quiet.swap_remove(record)
+    @inquiries.stays.swap_remove(record)
+    @inquiries.asked.swap_remove(record)
     match place {
-      :here => sweep.reclaimed.push(record)
+      :here(_) => sweep.reclaimed.push(record)
       :away(exit) => {
         @send(exit.site, :release(record, exit.count))
         if exit.kind is :note { sweep.dropped_notes.push(record) }
@@ -204,6 +225,7 @@ pub fn Site.collect(edit self, beat: Beat) -> Sweep {
 
   @retry_labels(beat)
   @update_calls(collection.traced, beat)
+  @review_stays(beat)
   @ship_due(beat)
   @news.forget(collection.traced)
 
@@ -216,7 +238,13 @@ pub fn Site.collect(edit self, beat: Beat) -> Sweep {
 fn Site.update_label(edit self, id: SlotId, beat: Beat) {
   Slot { record, place, label: reaching, .. } = @heap.slot(id)
   :away(before) = place else return
-  crossing = Crossing { site: @id, lot: beat.lots[Int(record)], previous: before.label }
+  crossing = Crossing {
+    site: @id,
+    lot: beat.lots[Int(record)],
+    previous: before.label,
+    answer: @inquiries.answer(record),
+  }
+
   label = crossing.next_label(reaching, @horizon)
   if label == before.label { return }
   exit = Exit { ..before, label }
@@ -226,7 +254,7 @@ fn Site.update_label(edit self, id: SlotId, beat: Beat) {
 
 fn Site.send(edit self, to: SiteId, take message: Message) {
   // A record only goes upward, and never while links inside this site lead to it from its users.
-  proved require if message is :move(record, _) {
+  proved require if message is :move(record, _, _) {
     to > @id and @heap.find(record) is some(id) and not @heap.users_reach(id)
   }
 

@@ -1,4 +1,5 @@
 import ./depot { Fetch }
+import ./label { Epoch }
 
 const low: SiteId = 0
 const mid: SiteId = 1
@@ -50,6 +51,10 @@ fn Site.collect_at(edit self, now: Time, network: Network<List<Message>> = Netwo
 
 fn wire(from: SiteId, to: SiteId) -> WireId { WireId { from, to } }
 
+fn call(probe: Probe, departure: Time) -> Call {
+  Call { probe, departure, slowest: wire(high, mid) }
+}
+
 // The low site, with record 1, which links to record 2 at the high site.
 fn low_site() -> Site {
   var site = Site(low, 4, 0)
@@ -100,7 +105,7 @@ fn site_with_note() -> Site {
 test "a record leaves with its links, and its new home is asked to update the holders" {
   var site = site_with_note()
   expect site.mail() == [
-    (high, :move(1, none)),
+    (high, :move(1, none, 1)),
     (high, :refer(1, mid)),
     (high, :label(1, :near(2), wire(low, high))),
     (high, :link(1, 2, :known)),
@@ -138,7 +143,7 @@ test "a note that no other site ever held goes at once, and leaves a reference f
 test "the new home grants its address, and trades a lent reference for a direct one" {
   var site = Site(high, 4, 0)
   site.import_record(1, low)
-  arrivals: List<Message> = [:move(1, none), :refer(1, mid), :link(1, 3, :lent)]
+  arrivals: List<Message> = [:move(1, none, 1), :refer(1, mid), :link(1, 3, :lent)]
   for message in arrivals { site.receive(low, message) }
   expect site.mail() == [(low, :release(1, 1)), (low, :refer(3, high)), (mid, :grant(1))]
 
@@ -165,8 +170,10 @@ test "a site whose probe comes back summons the holder that brought it" {
   site.receive(low, :label(2, :far(probe, 1), wire(low, high)))
   site.receive(mid, :label(2, :far(Probe { epoch: 0, site: mid, lot: 2 }, 0), wire(mid, high)))
   _ = site.collect_at(100)
-  expect site.mail()
-    == [(low, :label(1, :far(probe, 0), wire(mid, high))), (low, :summons(2, probe, 140))]
+  expect site.mail() == [
+    (low, :label(1, :far(probe, 0), wire(mid, high))),
+    (low, :summons(2, Call { probe, departure: 140, slowest: wire(mid, high) })),
+  ]
   expect site.next_work(100) is none
 }
 
@@ -175,9 +182,9 @@ test "a summoned record leaves on time, unless a user or a higher site has claim
   site.export_record(1, mid)
   probe = Probe { epoch: 0, site: mid, lot: 1 }
   site.receive(mid, :label(1, :far(probe, 0), wire(mid, low)))
-  site.receive(high, :summons(2, probe, 140))
+  site.receive(high, :summons(2, call(probe, 140)))
   _ = site.collect_at(100)
-  expect site.mail().has((mid, :summons(1, probe, 140))) and site.next_work(100) == 140
+  expect site.mail().has((mid, :summons(1, call(probe, 140)))) and site.next_work(100) == 140
 
   rival = each("nobody", "user", "site")
   if rival == "user" { site.link(:users(low), 1) }
@@ -186,7 +193,7 @@ test "a summoned record leaves on time, unless a user or a higher site has claim
   }
 
   _ = site.collect_at(140)
-  expect site.mail().has((mid, :move(1, none))) == (rival == "nobody")
+  expect site.mail().has((mid, :move(1, none, 1))) == (rival == "nobody")
 }
 
 // The low site, whose reference to record 2 has been called for this probe.
@@ -194,7 +201,7 @@ fn called_site(probe: Probe) -> Site {
   var site = low_site()
   site.export_record(1, mid)
   site.receive(mid, :label(1, :far(probe, 0), wire(mid, low)))
-  site.receive(high, :summons(2, probe, 140))
+  site.receive(high, :summons(2, call(probe, 140)))
   _ = site.collect_at(100)
   _ = site.mail()
   site
@@ -206,7 +213,7 @@ test "a holder that brings the probe late is summoned too" {
   var site = called_site(high_probe)
   site.export_record(1, high)
   site.receive(high, :label(1, :far(high_probe, 5), wire(high, low)))
-  expect site.mail() == [(high, :summons(1, high_probe, 140))]
+  expect site.mail() == [(high, :summons(1, call(high_probe, 140)))]
 }
 
 test "a suspect that's linked into a called loop joins it" {
@@ -216,7 +223,7 @@ test "a suspect that's linked into a called loop joins it" {
   _ = site.collect_at(110)
   site.link(:record(3), 2)
   _ = site.collect_at(140)
-  expect site.mail().has((high, :move(3, none)))
+  expect site.mail().has((high, :move(3, none, 1)))
 }
 
 test "a suspect that links into two called loops joins the one whose probe it carries" {
@@ -230,12 +237,12 @@ test "a suspect that links into two called loops joins the one whose probe it ca
   }
 
   site.link(:record(3), 4)
-  site.receive(mid, :summons(4, weaker, 130))
+  site.receive(mid, :summons(4, call(weaker, 130)))
   _ = site.collect_at(110)
   site.link(:record(5), 2)
   site.link(:record(5), 4)
   _ = site.collect_at(130)
-  expect site.mail().has((mid, :move(5, none)))
+  expect site.mail().has((mid, :move(5, none, 1)))
 }
 
 test "a record that arrives where its reference was called goes on with the loop" {
@@ -245,13 +252,83 @@ test "a record that arrives where its reference was called goes on with the loop
   site.link(:record(1), 2)
   site.export_record(1, high)
   site.receive(high, :label(1, :far(high_probe, 0), wire(high, mid)))
-  site.receive(low, :summons(2, high_probe, 140))
+  site.receive(low, :summons(2, call(high_probe, 140)))
   _ = site.collect_at(100)
 
-  arrivals: List<Message> = [:move(2, none), :link(2, 1, :known)]
+  arrivals: List<Message> = [:move(2, none, 1), :link(2, 1, :known)]
   for message in arrivals { site.receive(low, message) }
   _ = site.collect_at(140)
-  expect site.mail().has((high, :move(2, none)))
+  expect site.mail().has((high, :move(2, none, 2)))
+}
+
+// The middle site, with record 1, which has moved twice and is due to leave again at 140. The low
+// site holds it, and it links to record 2 at the high site.
+fn wary_site() -> Site {
+  var site = Site(mid, 4, 0)
+  site.import_record(2, high)
+  arrivals: List<Message> = [
+    :move(1, none, 2),
+    :link(1, 2, :known),
+    :label(1, :far(high_probe, 1), wire(low, mid)),
+  ]
+  for message in arrivals { site.receive(low, message) }
+  site.receive(high, :summons(2, call(high_probe, 140)))
+  _ = site.collect_at(100)
+  expect not site.mail().any(((_, message)) => message is :summons(_, _))
+  site
+}
+
+test "a record that has moved twice asks first, and the call only goes on if nobody answers" {
+  var site = wary_site()
+  expect site.next_work(100) == 140
+  _ = site.collect_at(140)
+  expect site.mail() == [(low, :ask(1, Question { deadline: 780, epoch: 0 }))]
+
+  expect site.next_work(140) == 780
+  _ = site.collect_at(780)
+  expect site.mail() == [(low, :summons(1, Call { ..call(high_probe, 1420), is_unanswered: true }))]
+
+  expect site.next_work(780) == 1420
+  _ = site.collect_at(1420)
+  expect site.mail().has((high, :move(1, none, 3)))
+}
+
+test "an answer calls off the move, and the wait" {
+  var site = wary_site()
+  _ = site.collect_at(140)
+  _ = site.mail()
+  site.receive(low, :label(1, :vouched(0, 7), wire(low, mid)))
+  _ = site.collect_at(200)
+  expect site.mail().map(((to, _)) => to) == [high] and site.next_work(200) is none
+}
+
+test "a record needn't ask if another of its loop has had no answer" {
+  var site = wary_site()
+  site.withdraw_call(site.slot_id(2))
+  site.receive(high, :summons(2, Call { ..call(high_probe, 130), is_unanswered: true }))
+  _ = site.collect_at(130)
+  expect site.mail().has((high, :move(1, none, 3)))
+}
+
+test "a question is passed on unless it has lapsed, or adds nothing to an earlier one" {
+  var site = low_site()
+  site.export_record(1, mid)
+  site.receive(mid, :label(1, :far(high_probe, 0), wire(mid, low)))
+  _ = site.collect_at(0)
+  _ = site.mail()
+
+  questions: List<(Time, Epoch)> = [(100, 0), (900, 1), (800, 1), (800, 2)]
+  var asked = List<(SiteId, Message)>()
+  for (deadline, epoch) in questions {
+    site.receive(high, :ask(2, Question { deadline, epoch }))
+    _ = site.collect_at(100)
+    asked.append(site.mail())
+  }
+
+  expect asked == [
+    (mid, :ask(1, Question { deadline: 900, epoch: 1 })),
+    (mid, :ask(1, Question { deadline: 900, epoch: 2 })),
+  ]
 }
 
 test "after a well-traveled probe, the next one waits, and only the latest is sent" {
@@ -319,14 +396,14 @@ fn Site.see_off(edit self) -> SiteId? {
   _ = @collect_at(0)
   _ = @mail()
   @depart(@slot_id(1), high)
-  [(_, :move(_, keeper)), ..] = @mail() else panic("the record leaves")
+  [(_, :move(_, keeper, _)), ..] = @mail() else panic("the record leaves")
   keeper
 }
 
 // The middle site, with record 1, which has left its contents at the low site.
 fn site_apart() -> Site {
   var site = Site(mid, 4, 0)
-  site.receive(low, :move(1, low))
+  site.receive(low, :move(1, low, 1))
   site
 }
 
