@@ -108,8 +108,7 @@ fn Site.spread_question(edit self, start: SlotId, latest: Question, beat: Beat) 
   }
 }
 
-// Returns the label that a reference gives while it's at the horizon, if it's been asked.
-fn Inquiries.answer(self, record: RecordId) -> Label? {
+fn Inquiries.answer(self, record: RecordId) -> (Epoch, Hops)? {
   asked = try @asked.get(record)
-  :vouched(asked.question.epoch, asked.distance)
+  (asked.question.epoch, asked.distance)
 }

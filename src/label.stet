@@ -64,14 +64,20 @@ fn Probe.beats(self, other: Probe) -> Bool {
   (@epoch, @site, other.lot) > (other.epoch, other.site, @lot)
 }
 
-// One site's reference to a record that's elsewhere, and the label that it last gave it.
-pub data Crossing { site: SiteId, lot: Lot, previous: Label, answer: Label? = none }
+// One site's reference to a record that's elsewhere, the label that it last gave it, and what it
+// vouches with while it's at the horizon, if it's been asked.
+pub data Crossing { site: SiteId, lot: Lot, previous: Label, answer: (Epoch, Hops)? = none }
 
 // Returns the label to send along a reference, given the strongest one that reaches it.
 pub fn Crossing.next_label(self, reaching: Label, horizon: Hops) -> Label {
   // A record looks near exactly if its referrer is inside the horizon, and it never looks local.
   claim (result is :near(_)) == (reaching is :near(hops) and hops < horizon)
   claim result != local and result != :unheard
+
+  // A dead loop can't vouch for itself: an answer starts at the horizon, and weakens as it goes.
+  claim if result is :vouched(_, _) {
+    reaching is :near(_) | :vouched(_, _) and reaching.beats(result)
+  }
 
   // Probes only get stronger, so one whose source has gone can't circle forever.
   claim if @previous is not :near(_) { not @previous.beats(result) }
@@ -83,7 +89,7 @@ pub fn Crossing.next_label(self, reaching: Label, horizon: Hops) -> Label {
   passed_on: Label = match reaching {
     :far(probe, hops) => :far(probe, hops + 1)
     :vouched(vouched_in, hops) => :vouched(vouched_in, hops + 1)
-    :near(_) => @answer else own
+    :near(_) => if @answer is some((asked_in, hops)) { :vouched(asked_in, hops) } else { own }
     :unheard => own
   }
 

@@ -1,5 +1,4 @@
 import ./depot { Fetch }
-import ./label { Epoch }
 
 const low: SiteId = 0
 const mid: SiteId = 1
