@@ -306,7 +306,13 @@ fn hasty_settings(edit rng: random.Rng) -> Settings {
     delay: rng.below(20),
     horizon: u32(rng.below(4)),
     patience: u32(rng.below(3)),
+    restraint: if rng.chance(0.6) { Restraint {} } else { wary_restraint(edit rng) },
   }
+}
+
+// Few records of a small scene move twice. With this, most have to ask, and many give up too soon.
+fn wary_restraint(edit rng: random.Rng) -> Restraint {
+  Restraint { free_moves: u32(rng.below(2)), wait: u32(rng.between(1, 12)) }
 }
 
 fn referee_random_run(seed: Int) {
