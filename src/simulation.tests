@@ -407,6 +407,14 @@ test "a live loop stays put if any of it is within the horizon" {
     == ["ship a high", "ship b high"]
 }
 
+test "a loop disappears at the same time, although one that hangs off it has asked for a user" {
+  settings = Settings { horizon: 2, restraint: Restraint { free_moves: 0 } }
+  held = "record a low 1; record b mid 1; link a b; link b a; link mid b; at 5000 unlink mid b"
+  hanger = "record c mid 1; record x low 1; record y high 1; link a c; link c x; link x y; link y x"
+  expect history("{held}; {hanger}", settings).filter(line => line.ends_with("loop a b"))
+    == history(held, settings).filter(line => line.ends_with("loop a b"))
+}
+
 // Returns a live archive that grows onto ever higher sites, and is let go at the time returned.
 // Each record is linked both ways with a recent one, and the users hold the newest or the oldest.
 fn growing_archive(edit rng: random.Rng) -> (Scenario, Int) {
