@@ -26,14 +26,15 @@ was late, the summary ends with a line such as `late       2 lines, by up to 940
 
 ## Live loops
 A live loop that's beyond the horizon looks like a dead one, and may be gathered too. So that it
-isn't gathered again at each higher site that it grows onto, **a record that has moved twice asks
-whether any user leads to it before it moves again, and stays if one does.** A list with back links
-that grows over 16 or 50 sites ships about 1.5 times its size, however slowly it grows, and 2.5 times
-in all if it's then let go.
+isn't gathered again at each higher site that it grows onto, **a record that has moved twice first
+asks round its loop, and stays if any of the loop is near a user.** A list with back links that grows
+over 16 or 50 sites ships about 1.5 times its size, however slowly it grows, and 2.5 times in all if
+it's then let go.
 
-The limit is that a record only waits 64 crossings for the answer, which comes from the horizon. So
-it may move again while it's live if it's more than about 30 crossings beyond the horizon, or if the
-links on the way there are much slower than those of its loop.
+The limit is that the question has to get round to the horizon, and the answer back, in 64 crossings.
+So a live record may still move again and again if users only reach its loop by a one-way path that's
+longer than the horizon, if the way round is longer than that wait, or if the links on the way are
+much slower than those near the record.
 
 A dead loop with such a record waits for that answer, and then as long again for its records to leave
 together. With the defaults, that's about 2,000 ticks more. A long dead list may do so several times.
@@ -100,7 +101,7 @@ A site sees only its own heap, its messages and the links' delays.
 2. Suspect references then carry probes, and only the highest site's probe gets round the loop. That
    site summons the loop's records, and nothing that merely hangs off it (src/herding.stet).
    Their wait to leave goes by the links that lead to the loop, and no others (src/news.stet).
-   A record that has moved twice first asks back along the links that lead to it (src/inquiry.stet).
+   A record that has moved twice first asks round the loop whether a user is near (src/inquiry.stet).
 3. They go straight there, and leave forwarding notes until every holder has the new address and has
    released the old one (src/migration.stet).
 4. The loop is now inside one heap, and its next collections free it (src/heap.stet).

@@ -1,10 +1,12 @@
 // Keeps a live loop from being shipped again each time that it grows onto a higher site.
 //
 // A record that has used its free moves doesn't follow a call at once. When it's due to leave, it
-// asks back along all that leads to it whether any user does. A reference that's at the horizon
-// answers by vouching for its target. That label overrides the loop's probe, which ends the call,
-// and it lasts until the way from that reference is cut. If no answer comes in time, the call goes
-// on, and nothing else that it reaches has to ask. It's given as long again to get round the loop.
+// sends a question round its loop. A reference that's at the horizon answers by vouching for its
+// target. That label overrides the loop's probe, which ends the call, and it lasts until the way
+// from that reference is cut. If no answer comes in time, the call goes on, and nothing else that
+// it reaches has to ask. It's given as long again to get round the loop.
+//
+// A question only follows links forward, so it can't affect a loop that merely leads to the record.
 part of site
 
 // How often a record moves before it has to ask, and the crossings that it then waits for an
@@ -75,39 +77,43 @@ fn Site.review_stays(edit self, beat: Beat) {
       @inquiries.questions.push((record, Question { deadline, epoch: stay.probe.epoch }))
     }
   }
+}
 
+// This comes before a collection, which may drop a note that has a question to forward.
+fn Site.pass_questions_on(edit self, now: Time) {
   for (record, question) in @inquiries.questions.take() {
-    if question.deadline <= beat.now { continue }
-    if @heap.find(record) is some(id) { @spread_question(id, question, beat) }
+    if question.deadline <= now { continue }
+    if @heap.find(record) is some(id) { @spread_question(id, question) }
   }
 }
 
-// Passes the question to all that leads to the slot, here and at other sites. Within the horizon,
-// it only follows the shortest ways to the users.
-fn Site.spread_question(edit self, start: SlotId, latest: Question, beat: Beat) {
+// Passes the question to all that the slot leads to, here and at other sites, unless it's well
+// inside the horizon.
+fn Site.spread_question(edit self, start: SlotId, latest: Question) {
   var pending: List<SlotId> = [start]
   while pending.pop() is some(id) {
-    Slot { record, label, .. } = @heap.slot(id)
+    Slot { record, place, label, .. } = @heap.slot(id)
     last = @inquiries.asked.get(record)?.question
     question = latest.merged(last else latest)
     if question == last { continue }
 
     distance: Hops? = if label is :near(hops) { hops } else { none }
     @inquiries.asked[record] = Asked { question, distance: distance else @horizon }
-    @update_label(id, beat)
+    if place is :away(_) and distance is not none { @heap.touch(id) }  // It may have to answer.
     if label == local or (distance is some(hops) and hops + answers_ahead <= @horizon) { continue }
 
-    for End { slot: from, .. } in @heap.slot(id).referrers {
-      if distance is none or @heap.slot(from).label == label { pending.push(from) }
-    }
+    for link in @heap.slot(id).links { pending.push(link.slot) }
+    if place is :away(exit) { @send(exit.site, :ask(record, question)) }
 
+    // A reference that leads in from outside the loop may be at the horizon too.
     for at in 0..@heap.slot(id).holders.size {
       holder = @heap.slot(id).holders[at]
-      if distance is none or holder.label == label { @send(holder.site, :ask(record, question)) }
+      if holder.label is not :near(_) { @send(holder.site, :ask(record, question)) }
     }
   }
 }
 
+// Returns what a reference vouches with while it's at the horizon, if it's been asked.
 fn Inquiries.answer(self, record: RecordId) -> (Epoch, Hops)? {
   asked = try @asked.get(record)
   (asked.question.epoch, asked.distance)

@@ -22,7 +22,7 @@ pub data Call {
   is_unanswered: Bool = false,  // A record has asked about the loop, and no user was found.
 }
 
-// Asks whether a user leads to a loop whose probe has this epoch. It lapses at the deadline.
+// Asks whether a user is near a loop whose probe has this epoch. It lapses at the deadline.
 pub data Question { deadline: Time, epoch: Epoch }
 
 // Returns one question that stands for both.
@@ -36,7 +36,7 @@ pub type Message =
   | label(RecordId, Label, WireId)
   | release(RecordId, Count)  // I give up this many references to your record.
   | summons(RecordId, Call)   // Your reference is on this call's loop.
-  | ask(RecordId, Question)   // Does a user lead to your reference?
+  | ask(RecordId, Question)   // If your slot, or one that it leads to, is at the horizon, say so.
   // This record is now yours, and I hold one reference to it. If it comes without its contents,
   // that site is their keeper.
   | move(RecordId, SiteId?, Moves)

@@ -71,6 +71,7 @@ fn Site.admit(edit self, record: RecordId, keeper: SiteId?, moves: Moves, from: 
 
   // A call that the slot had as a reference didn't put the record in line to leave.
   @herd.calls.swap_remove(record)
+  @inquiries.asked.swap_remove(record)  // Nor did a question go on along its links.
   @heap.touch(id)
 }
 
@@ -105,9 +106,6 @@ fn Site.refer(edit self, record: RecordId, holder: SiteId) {
   } else if holder != @id {
     @heap.hold(id, holder, :unheard)
     @send(holder, :grant(record))
-    if @inquiries.asked.get(record)?.question is some(question) {
-      @send(holder, :ask(record, question))
-    }
   }
 }
 

@@ -134,11 +134,6 @@ pub fn Site.link(edit self, from: Source, to: RecordId) {
 
       // The link may put it on a loop that's been called. A later call will find it by itself.
       if @herd.calls.has(to) and not @herd.calls.has(record) { @heap.touch(id) }
-
-      // A question has to follow a link that comes after it, as those of a moving record may.
-      if @inquiries.asked.get(to)?.question is some(question) {
-        @inquiries.questions.push((record, question))
-      }
     }
   }
 }
@@ -187,6 +182,7 @@ pub fn Site.receive(edit self, from: SiteId, message: Message) {
 
 // Runs a local collection, and ships the records that are due to leave.
 pub fn Site.collect(edit self, beat: Beat) -> Sweep {
+  @pass_questions_on(beat.now)
   collection = @heap.collect()
   var sweep = Sweep {}
   for done, (record, place) in collection.freed {

@@ -281,9 +281,11 @@ test "a record that has moved twice asks first, and the call only goes on if nob
   var site = wary_site()
   expect site.next_work(100) == 140
   _ = site.collect_at(140)
-  expect site.mail() == [(low, :ask(1, Question { deadline: 780, epoch: 0 }))]
+  _ = site.collect_at(145)
+  question = Question { deadline: 780, epoch: 0 }
+  expect site.mail() == [(low, :ask(1, question)), (high, :ask(2, question))]
 
-  expect site.next_work(140) == 780
+  expect site.next_work(145) == 780
   _ = site.collect_at(780)
   expect site.mail() == [(low, :summons(1, Call { ..call(high_probe, 1420), is_unanswered: true }))]
 
@@ -295,6 +297,7 @@ test "a record that has moved twice asks first, and the call only goes on if nob
 test "an answer calls off the move, and the wait" {
   var site = wary_site()
   _ = site.collect_at(140)
+  _ = site.collect_at(145)
   _ = site.mail()
   site.receive(low, :label(1, :vouched(0, 7), wire(low, mid)))
   _ = site.collect_at(200)
@@ -319,15 +322,24 @@ test "a question is passed on unless it has lapsed, or adds nothing to an earlie
   questions: List<(Time, Epoch)> = [(100, 0), (900, 1), (800, 1), (800, 2)]
   var asked = List<(SiteId, Message)>()
   for (deadline, epoch) in questions {
-    site.receive(high, :ask(2, Question { deadline, epoch }))
+    site.receive(mid, :ask(1, Question { deadline, epoch }))
     _ = site.collect_at(100)
-    asked.append(site.mail())
+    asked.append(site.mail().filter(((to, _)) => to == high))
   }
 
   expect asked == [
-    (mid, :ask(1, Question { deadline: 900, epoch: 1 })),
-    (mid, :ask(1, Question { deadline: 900, epoch: 2 })),
+    (high, :ask(2, Question { deadline: 900, epoch: 1 })),
+    (high, :ask(2, Question { deadline: 900, epoch: 2 })),
   ]
+}
+
+test "a note forwards a question, although the same collection drops it" {
+  var site = site_with_note()
+  _ = site.mail()
+  question = Question { deadline: 900, epoch: 0 }
+  site.receive(mid, :ask(1, question))
+  site.receive(mid, :release(1, 1))
+  expect site.collect_at(100).dropped_notes == [1] and site.mail().has((high, :ask(1, question)))
 }
 
 test "after a well-traveled probe, the next one waits, and only the latest is sent" {
