@@ -320,8 +320,11 @@ test "a plain ring ships the least that it could, whatever the ranks and delays"
     if home != top { expected.push("ship r{i} {names[top]}") }
   }
 
-  settings = Settings { horizon: u32(rng.below(20)), patience: u32(rng.below(3)) }
-  expect only(["ship"], history(lines.join("\n"), settings)).sorted() == expected.sorted()
+  // With no free moves, its records all count as having moved before.
+  for restraint in [Restraint {}, Restraint { free_moves: 0 }] {
+    settings = Settings { horizon: u32(rng.below(20)), patience: u32(rng.below(3)), restraint }
+    expect only(["ship"], history(lines.join("\n"), settings)).sorted() == expected.sorted()
+  }
 }
 
 // What it took to gather one dead structure, against the least that it could have taken.
@@ -462,6 +465,22 @@ test "no record of a growing archive moves more than twice while it's live, or t
   }
 
   expect loops == [input.records.size]
+}
+
+test "a loop whose records have moved 40 times disappears once, and each moves once more" {
+  // Users only reach it by a one-way path, so no question is answered, and it climbs every site.
+  var lines = List.filled_by(42, i => "sites s{i}")
+  lines.extend(["record way s1 1", "record r0 s0 1", "link s0 way", "link way r0"])
+  for i in 1..=41 {
+    at = "at {100_000 * i}"
+    lines.extend(["{at} record r{i} s{i} 1", "{at} link r{i} r0", "{at} link r0 r{i}"])
+  }
+
+  lines.push("at 4100000 unlink s0 way")
+  events = history(lines.join("\n"), Settings { horizon: 0 })
+  expect events.count(line => line.contains("ship r0 ")) == 41
+  expect only(["ship"], events).count(line => line.ends_with(" s41")) == 41
+  expect only(["loop"], events).map(line => line.words().list().size) == [1 + 42]
 }
 
 const bare = Settings { horizon: 0, carry: 0 }
