@@ -1,7 +1,7 @@
 # Notes
 
 ## Open questions
-None.
+- A dead loop shouldn't ship more because its records have moved before. Is it enough that waiting for an answer adds no move of its own? A long dead list is gathered in pieces, and the waits change their order, so now and then it does ship a little more (README.md gives the figures). Today that's allowed.
 
 ## Rules that must always hold
 1. No record that a user can reach is ever reclaimed.
@@ -35,7 +35,7 @@ None.
 - A record that its own site's users only reach by a path that leaves the site, or through a record that's still on the wire, may move like any other suspect.
 - A record goes straight to the highest site of its loop, whether or not that site refers to it directly.
 - A live loop that's wholly beyond the horizon may be gathered like a dead one, even if it's part of a larger loop that users are near.
-- A summons stops at a record that has moved twice and would have to move again, so what's only on the loop by way of that record stays too. The record asks when it would have left. An answer holds for all that the answering reference leads to, so no loop there is gathered until the way from it is cut. If there's none, the loop's other records leave without asking.
+- A summons stops at a record that has moved twice and would have to move again, so what's only on the loop by way of that record stays too. The record asks when it would have left. An answer holds for all that the answering reference leads to, so no loop there is gathered until the way from it is cut. Such a loop may take a few crossings longer to go. If there's no answer, the asker's whole loop leaves without asking again.
 - News of a user takes time, so a live loop near one may be gathered meanwhile.
 - A record may still move after another site has broken its loop, for as long as rule 7 allows.
 - A found loop waits one crossing for each that its probe made, plus the patience, so that its records leave together. Only the highest declared site needs no patience, even if it's unused.

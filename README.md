@@ -37,7 +37,7 @@ longer than the horizon, if the way round is longer than that wait, or if the li
 much slower than those near the record.
 
 A dead loop with such a record waits for that answer, and then as long again for its records to leave
-together. With the defaults, that's about 2,000 ticks more. A long dead list may do so several times.
+together. With the defaults, that's about 2,000 ticks more. A long dead list may do so many times.
 
 ## Leaving contents behind
 A collection only needs a record's links. With `--carry BYTES`, a larger record moves without its
@@ -154,6 +154,9 @@ and each message leads to the right step.
   counts at the right size, and that those counts are what's printed, are only tested.
 - The site that rewrites a record sends nothing for it, and leaves its links and its planned moves
   alone (rule 15). That no time changes in the whole archive is only tested.
+- A reference only says that a user is near a loop if it's at the horizon, or is passing on such an
+  answer, which weakens at each crossing. That the answer is withdrawn once the users have gone is
+  only tested.
 - When a site is asked to ship or drop contents, it only does so if it has them, and then it has them
   no longer (rule 11). That they're in just one place in the whole archive isn't proved, but is
   checked on every run.
@@ -168,7 +171,8 @@ rewritten, and are then gone by the end.
   random runs to rules 1 to 7 and 10, against a plain model, while users change and read links,
   records move and delays change. After every step it also compares the counts, follows every
   reference to its record, and sees that each note stays while it's needed, and goes within a period
-  after. The runs have up to 12 sites and 100 records, and some use the default options.
+  after. The runs have up to 12 sites and 100 records, and some use the default options. In others,
+  records have to ask for a user before their first or second move.
 - Rule 8. Random runs print the same when every link that nothing crossed gets another delay. Their
   loops also keep their times when busy outposts are added, with records that hang off the loops.
 - Rule 9. Random runs make their other lines at the same times with their reads and without. The
@@ -184,18 +188,24 @@ rewritten, and are then gone by the end.
   without their rewrites, once those that hold up the script are left out. There, no delay is
   shortened in a run with `--carry`.
 - A collection against a full trace, and that everyday changes to a large heap trace only a few
-  records. Scripts of over a million such changes run in seconds (test/scale.sh).
-- Unlinked records make no difference to when anything happens to the others, and nor does a `delay`
-  line that repeats the default.
+  records. Scripts of over a million such changes run in seconds (test/scale.sh), and so do 100,000
+  swaps of a snapshot, or of records that share a target (test/swaps.sh).
+- Rule 16. Random runs print the same trace of their own records when unlinked ones are added,
+  wherever those are declared. A `delay` line that repeats the default makes no difference either.
+- A growing archive. In random ones on up to 20 sites, no record moves more than twice while it's
+  live, or three times in all. On 16 and 50 sites, at three speeds, one ships at most three times its
+  size, even once it's let go (test/growth.sh).
 - The bytes shipped. The least possible is each record that isn't at its loop's highest site, once.
   These are results on the tests' samples, and not limits for every input:
 
   | Dead structure | Ships |
   |-|-|
-  | A plain ring | the least |
+  | A plain ring, even if its records have to ask | the least |
   | A tree with parent links or a tangle, of up to 300 records on 16 sites | the least |
   | A doubly linked list of up to 10 records | the least |
   | A longer one, of up to 10,000 records on 50 sites | at most 1.6 times the least |
 
-  With more sites, a long list's records move more often: about twice each on 200 sites.
+  With more sites, a long list's records move more often: about twice each on 200 sites. Waiting for
+  answers changes the order in which such a list is gathered. That mostly ships the same or less, but
+  in about one sample in fifty it shipped more, by up to 15%.
 - The parser, the report and the exit codes.
