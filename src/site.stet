@@ -6,7 +6,7 @@
 part accounts, fetching, herding, inquiry, migration, news, pacing
 
 import ./depot { Depot, Order, Remains }
-import ./heap { End, LocalHeap, Slot, SlotId, marks_are_complete }
+import ./heap { LocalHeap, Slot, SlotId, marks_are_complete }
 import ./ids { Lot, RecordId, SiteId, Source, Ticks, Time, WireId, earlier }
 import ./label { Crossing, Epoch, Hops, Label, Probe, local }
 import ./message {
