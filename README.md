@@ -117,6 +117,10 @@ so many labels that the time grows much faster than their size:
 | A live doubly linked list that grows a record at a time | 25 seconds | minutes |
 | A dead chain in which each record also links to a random older one | 2 seconds | 25 seconds |
 
+A large horizon takes long too. So may opening and closing a large catalog, emptying one that's waiting
+to leave, updating a copy-on-write tree, and swapping the users' only link into a structure with back
+links for a distant one.
+
 A scenario with `delay` lines takes up to a quarter longer than these times. `--carry` adds up to
 about a tenth to a run's time and memory.
 
@@ -153,7 +157,7 @@ and each message leads to the right step.
 - A rewrite leaves the report's counts of shipped bytes as they were (rule 14). That a shipment
   counts at the right size, and that those counts are what's printed, are only tested.
 - The site that rewrites a record sends nothing for it, and leaves its links and its planned moves
-  alone (rule 15). That no time changes in the whole archive is only tested.
+  alone (rule 14). That no time changes in the whole archive is only tested.
 - A reference only says that a user is near a loop if it's at the horizon, or is passing on such an
   answer, which weakens at each crossing. That the answer is withdrawn once the users have gone is
   only tested.
@@ -175,7 +179,7 @@ rewritten, and are then gone by the end.
   records have to ask for a user before their first or second move.
 - Rule 8. Random runs print the same when every link that nothing crossed gets another delay. Their
   loops also keep their times when busy outposts are added, with records that hang off the loops.
-- Rule 9. Random runs make their other lines at the same times with their reads and without. The
+- Rules 9 and 10. Random runs make their other lines at the same times with their reads and without. The
   referee sees that each read is made as soon as its record is there, and is served once. The tests
   of outposts and of runs without reads don't change a delay that counts, since shortening one is
   the exception in rule 13.
@@ -190,7 +194,7 @@ rewritten, and are then gone by the end.
 - A collection against a full trace, and that everyday changes to a large heap trace only a few
   records. Scripts of over a million such changes run in seconds (test/scale.sh), and so do 100,000
   swaps of a snapshot, or of records that share a target (test/swaps.sh).
-- Rule 16. Random runs print the same trace of their own records when unlinked ones are added,
+- Rule 15. Random runs print the same trace of their own records when unlinked ones are added,
   wherever those are declared. A `delay` line that repeats the default makes no difference either.
 - A growing archive. In random ones on up to 20 sites, no record moves more than twice while it's
   live, or three times in all. On 16 and 50 sites, at three speeds, one ships at most three times its
