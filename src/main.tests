@@ -17,6 +17,33 @@ fn with_tool(scene: fn()) {
   scenarios.run(main, autostart: false, files: files.map(x => (x.0, x.1.bytes)), scene)
 }
 
+// Expects a run to print just this. The scenario's lines are separated by semicolons.
+fn expect_printed(options: Str, scenario: Str, take stdout: Text) {
+  input = scenario.replace("; ", "\n")
+  with_tool(() => {
+    expect run_command("- {options}", input: input) == CommandResult { stdout }
+  })
+}
+
+// Most scenarios have a loop of x and y, in which x moves from a to the site that y is at.
+const loop_to_b = "record x a 1000; record y b 1; link x y; link y x"
+const loop_to_c = "record x a 1000; record y c 1; link x y; link y x"
+
+// Nobody holds these.
+const on_two_sites = "sites a b; {loop_to_b}"
+const on_three_sites = "sites a b c; {loop_to_b}"
+
+// Users hold these, but with a horizon of 0 they're gathered all the same.
+const live_to_c = "sites a b c; {loop_to_c}; link b y"
+const live_to_b = "sites u a b c; {loop_to_b}; link u y"
+
+// This puts x on a loop with a record at c too.
+fn joined_by_z(time: Int) -> Text {
+  "at {time} record z c 1; at {time} link x z; at {time} link z x"
+}
+
+// ---- Files, options and mistakes
+
 test "reads several files, or standard input, as one scenario" with scenarios {
   expected = CommandResult {
     stdout: """
@@ -58,167 +85,6 @@ test "the options set the timing, and ask for a trace" with scenarios {
   })
 }
 
-// Expects a run to print just this. The scenario's lines are separated by semicolons.
-fn expect_printed(options: Str, scenario: Str, take stdout: Text) {
-  input = scenario.replace("; ", "\n")
-  with_tool(() => {
-    expect run_command("- {options}", input: input) == CommandResult { stdout }
-  })
-}
-
-const pair = "sites a b c; record x a 1000; record y b 1; link x y; link y x"
-
-test "a loop doesn't wait for an idle link, whether a line or --delay makes it slow"
-    with scenarios {
-  (options, line) = each(("", "delay b c 100000"), ("--delay 500", "delay a b 5"))
-  expect_printed(
-    options,
-    "{pair}; {line}",
-    """
-          350  loop [x y] from 2 sites disappears at b: shipped 1,000 of 1,001 bytes
-          350  all quiet
-
-      loops      1
-      reclaimed  1,001 bytes in 2 records
-      shipped    1,000 bytes in 1 move
-      overhead   504 bytes in 42 messages
-      reads      0 served, 0 of them forwarded
-      live       0 records
-
-      """,
-  )
-}
-
-test "a loop doesn't wait for a slow link that's busy with other records" with scenarios {
-  expect_printed(
-    "",
-    "{pair}; record z c 7; link b z; read b z; delay b c 100000",
-    """
-          350  loop [x y] from 2 sites disappears at b: shipped 1,000 of 1,001 bytes
-       100020  all quiet
-
-      loops      1
-      reclaimed  1,001 bytes in 2 records
-      shipped    1,000 bytes in 1 move
-      overhead   527 bytes in 44 messages
-      reads      1 served, 0 of them forwarded
-      live       1 record
-
-      """,
-  )
-}
-
-test "a loop doesn't wait for a slow link to a record that hangs off it" with scenarios {
-  expect_printed(
-    "",
-    "{pair}; record scan c 5000; link y scan; delay b c 100000",
-    """
-          350  loop [x y] from 2 sites disappears at b: shipped 1,000 of 1,001 bytes
-       100360  all quiet
-
-      loops      1
-      reclaimed  6,001 bytes in 3 records
-      shipped    1,000 bytes in 1 move
-      overhead   685 bytes in 59 messages
-      reads      0 served, 0 of them forwarded
-      live       0 records
-
-      """,
-  )
-}
-
-test "a loop does wait for a slow link of its own" with scenarios {
-  expect_printed(
-    "",
-    "{pair}; delay a b 200; delay b c 100000",
-    """
-         6090  loop [x y] from 2 sites disappears at b: shipped 1,000 of 1,001 bytes
-         6090  all quiet
-
-      loops      1
-      reclaimed  1,001 bytes in 2 records
-      shipped    1,000 bytes in 1 move
-      overhead   504 bytes in 42 messages
-      reads      0 served, 0 of them forwarded
-      live       0 records
-
-      """,
-  )
-}
-
-// With these options, x is on the wire from 3040 to 4040. The loop of p and q has no part in that.
-const slow_move = "--horizon 0 --delay 1000"
-const two_loops = """
-  sites a b c; record x a 1000; record y c 1; link x y; link y x; link b x
-  record p b 10; record q b 20; link p q; link q p; link b p
-  """
-
-test "a read from a moving record waits by itself" with scenarios {
-  expect_printed(
-    slow_move,
-    "{two_loops}; at 3100 read x y; at 3200 unlink b p",
-    """
-         3210  loop [p q] from 1 site disappears at b: shipped 0 of 30 bytes
-         7060  all quiet
-
-      loops      1
-      reclaimed  30 bytes in 2 records
-      shipped    1,000 bytes in 1 move
-      overhead   293 bytes in 18 messages
-      reads      1 served, 0 of them forwarded
-      live       2 records
-      late       1 line, by up to 940 ticks
-
-      """,
-  )
-}
-
-test "a change to a moving record holds up the script, and the summary says so" with scenarios {
-  script = "at 3100 unlink x y; at 3200 unlink b p; at 3200 read b x; at 4040 read b x"
-  expect_printed(
-    slow_move,
-    "{two_loops}; {script}",
-    """
-         4050  loop [p q] from 1 site disappears at b: shipped 0 of 30 bytes
-         7060  all quiet
-
-      loops      1
-      reclaimed  31 bytes in 3 records
-      shipped    1,000 bytes in 1 move
-      overhead   345 bytes in 22 messages
-      reads      2 served, 2 of them forwarded
-      live       1 record
-      late       3 lines, by up to 940 ticks
-
-      """,
-  )
-}
-
-test "a waiting read is made before a later change to its link" with scenarios {
-  expect_printed(
-    "{slow_move} --trace",
-    "{two_loops}; at 3100 read x y; at 3200 unlink x y",
-    """
-         3040  a ships x to c
-         3100  the read x -> y waits for x to arrive
-         3200  the script waits for x to arrive
-         4040  c serves the read x -> y, after 0 crossings
-         4060  c reclaims y
-         6050  a drops its forwarding note for x
-         7060  all quiet
-
-      loops      0
-      reclaimed  1 byte in 1 record
-      shipped    1,000 bytes in 1 move
-      overhead   293 bytes in 18 messages
-      reads      1 served, 0 of them forwarded
-      live       3 records
-      late       2 lines, by up to 940 ticks
-
-      """,
-  )
-}
-
 test "--carry takes any size that a record can have, and nothing else" with scenarios {
   with_tool(() => {
     top = Int.max_value()
@@ -226,425 +92,6 @@ test "--carry takes any size that a record can have, and nothing else" with scen
     bad = run_command("archive --carry {each("", "-1", "{i128(top) + 1}", "1.5", "1k", "all")}")
     expect bad.exit_code == 2 and bad.stdout == ""
   })
-}
-
-test "a dead loop's contents are never shipped, and are dropped where they are" with scenarios {
-  expect_printed(
-    "--carry 0 --trace",
-    "sites a b; record x a 1000; record y b 1; link x y; link y x",
-    """
-          200  a ships x to b, without its contents
-          220  a drops its forwarding note for x
-          230  b reclaims x
-          230  b reclaims y
-          230  loop [x y] from 2 sites disappears at b: shipped 0 of 1,001 bytes
-          235  a drops the contents of x
-          235  all quiet
-
-      loops      1
-      reclaimed  1,001 bytes in 2 records
-      shipped    0 bytes in 1 move
-      saved      1,000 bytes
-      fetched    0 bytes for 0 reads, after up to 0 ticks
-      apart      0 bytes in 0 records
-      overhead   513 bytes in 43 messages
-      reads      0 served, 0 of them forwarded
-      live       0 records
-
-      """,
-  )
-}
-
-test "a record that's no larger than --carry moves whole" with scenarios {
-  expect_printed(
-    "--carry 100",
-    """
-      sites a b c; record x a 1000; record w a 100; record v b 101; record y c 5000; link x w
-      link w v; link v y; link y x
-      """,
-    """
-          250  loop [x w v y] from 3 sites disappears at c: shipped 100 of 6,201 bytes
-          255  all quiet
-
-      loops      1
-      reclaimed  6,201 bytes in 4 records
-      shipped    100 bytes in 3 moves
-      saved      1,101 bytes
-      fetched    0 bytes for 0 reads, after up to 0 ticks
-      apart      0 bytes in 0 records
-      overhead   996 bytes in 82 messages
-      reads      0 served, 0 of them forwarded
-      live       0 records
-
-      """,
-  )
-}
-
-test "reads that wait for contents share one request, and aren't late" with scenarios {
-  expect_printed(
-    "--carry 0 --horizon 0 --trace",
-    """
-      sites a b c; record x a 1000; record y c 1; link x y; link y x; link b y
-      at 500 read y x; at 504 read y x; at 600 read y x
-      """,
-    """
-           50  a ships x to c, without its contents
-           70  a drops its forwarding note for x
-          500  the read y -> x waits at c for the contents
-          504  the read y -> x waits at c for the contents
-          505  a ships the contents of x to c
-          510  c serves the read y -> x, after 0 crossings
-          510  c serves the read y -> x, after 0 crossings
-          600  c serves the read y -> x, after 0 crossings
-          600  all quiet
-
-      loops      0
-      reclaimed  0 bytes in 0 records
-      shipped    1,000 bytes in 1 move
-      saved      0 bytes
-      fetched    1,000 bytes for 2 reads, after up to 10 ticks
-      apart      0 bytes in 0 records
-      overhead   240 bytes in 15 messages
-      reads      3 served, 0 of them forwarded
-      live       2 records
-
-      """,
-  )
-}
-
-test "a read is served where it starts, if the contents are there" with scenarios {
-  expect_printed(
-    "--carry 0 --horizon 0 --trace",
-    """
-      sites a b c; record x a 1000; record y c 1; link x y; link y x; link b y
-      at 500 link a x; at 600 read a x
-      """,
-    """
-           50  a ships x to c, without its contents
-           70  a drops its forwarding note for x
-          600  a serves the read a -> x, after 0 crossings
-          600  all quiet
-
-      loops      0
-      reclaimed  0 bytes in 0 records
-      shipped    0 bytes in 1 move
-      saved      1,000 bytes
-      fetched    0 bytes for 0 reads, after up to 0 ticks
-      apart      1,000 bytes in 1 record
-      overhead   252 bytes in 14 messages
-      reads      1 served, 0 of them forwarded
-      live       2 records
-
-      """,
-  )
-}
-
-test "a read is served at a forwarding note, if the contents are there" with scenarios {
-  expect_printed(
-    "--carry 0 --horizon 0 --trace",
-    """
-      sites tromso bergen oslo; record photo tromso 5000; record album oslo 200; link photo album
-      link album photo; link bergen photo
-      at 40 read bergen photo; at 47 read bergen photo; at 80 read bergen photo
-      """,
-    """
-           45  tromso serves the read bergen -> photo, after 1 crossing
-           50  tromso ships photo to oslo, without its contents
-           52  tromso serves the read bergen -> photo, after 1 crossing
-           70  tromso drops its forwarding note for photo
-           85  the read bergen -> photo waits at oslo for the contents
-           90  tromso ships the contents of photo to oslo
-           95  oslo serves the read bergen -> photo, after 1 crossing
-           95  all quiet
-
-      loops      0
-      reclaimed  0 bytes in 0 records
-      shipped    5,000 bytes in 1 move
-      saved      0 bytes
-      fetched    5,000 bytes for 1 read, after up to 10 ticks
-      apart      0 bytes in 0 records
-      overhead   324 bytes in 22 messages
-      reads      3 served, 0 of them forwarded
-      live       2 records
-
-      """,
-  )
-}
-
-test "a read that waits for contents is served after its record is reclaimed" with scenarios {
-  expect_printed(
-    "--carry 0 --horizon 0 --trace",
-    """
-      sites a b c; record x a 1000; record y c 1; link x y; link y x; link b y; delay a c 100
-      at 2000 read y x; at 2001 unlink b y
-      """,
-    """
-          340  a ships x to c, without its contents
-          550  a drops its forwarding note for x
-         2000  the read y -> x waits at c for the contents
-         2020  c reclaims y
-         2020  c reclaims x
-         2020  loop [x y] from 2 sites disappears at c: shipped 0 of 1,001 bytes
-         2100  a ships the contents of x to c
-         2200  c serves the read y -> x, after 0 crossings
-         2200  c drops the contents of x
-         2200  all quiet
-
-      loops      1
-      reclaimed  1,001 bytes in 2 records
-      shipped    1,000 bytes in 1 move
-      saved      0 bytes
-      fetched    1,000 bytes for 1 read, after up to 200 ticks
-      apart      0 bytes in 0 records
-      overhead   249 bytes in 16 messages
-      reads      1 served, 0 of them forwarded
-      live       0 records
-
-      """,
-  )
-}
-
-test "a request goes to the last site that made one, and waits for its reads" with scenarios {
-  expect_printed(
-    "--carry 1 --horizon 0 --trace",
-    """
-      sites u a b c; record x a 1000; record y b 1; link x y; link y x; link u y; delay a b 100
-      at 2000 read y x; at 2000 record z c 1; at 2000 link x z; at 2000 link z x; at 2150 read z x
-      """,
-    """
-         1220  a ships x to b, without its contents
-         1430  a drops its forwarding note for x
-         2000  the read y -> x waits at b for the contents
-         2050  b ships x to c, without its contents
-         2050  b ships y to c
-         2070  b drops its forwarding note for x
-         2070  b drops its forwarding note for y
-         2100  a ships the contents of x to b
-         2150  the read z -> x waits at c for the contents
-         2200  b serves the read y -> x, after 0 crossings
-         2200  b ships the contents of x to c
-         2205  c serves the read z -> x, after 0 crossings
-         2205  all quiet
-
-      loops      0
-      reclaimed  0 bytes in 0 records
-      shipped    2,001 bytes in 3 moves
-      saved      0 bytes
-      fetched    2,000 bytes for 2 reads, after up to 200 ticks
-      apart      0 bytes in 0 records
-      overhead   604 bytes in 40 messages
-      reads      2 served, 0 of them forwarded
-      live       3 records
-
-      """,
-  )
-}
-
-test "contents go straight to the site that requests them" with scenarios {
-  expect_printed(
-    "--carry 1 --horizon 0 --trace",
-    """
-      sites u a b c; record x a 1000; record y b 1; link x y; link y x; link u y; delay a b 100
-      delay a c 40
-      at 2000 record z c 1; at 2000 link x z; at 2000 link z x; at 2150 read z x
-      """,
-    """
-         1220  a ships x to b, without its contents
-         1430  a drops its forwarding note for x
-         2050  b ships x to c, without its contents
-         2050  b ships y to c
-         2070  b drops its forwarding note for x
-         2070  b drops its forwarding note for y
-         2150  the read z -> x waits at c for the contents
-         2190  a ships the contents of x to c
-         2230  c serves the read z -> x, after 0 crossings
-         2230  all quiet
-
-      loops      0
-      reclaimed  0 bytes in 0 records
-      shipped    1,001 bytes in 3 moves
-      saved      1,000 bytes
-      fetched    1,000 bytes for 1 read, after up to 80 ticks
-      apart      0 bytes in 0 records
-      overhead   594 bytes in 38 messages
-      reads      1 served, 0 of them forwarded
-      live       3 records
-
-      """,
-  )
-}
-
-const two_sites = "sites a b; record x a 1000; record y b 1; link x y; link y x"
-
-test "a record that's rewritten before it moves is shipped at its new size" with scenarios {
-  expect_printed(
-    "--trace",
-    "{two_sites}; at 100 rewrite x 300",
-    """
-          100  a rewrites x as 300 bytes
-          200  a ships x to b
-          220  a drops its forwarding note for x
-          230  b reclaims x
-          230  b reclaims y
-          230  loop [x y] from 2 sites disappears at b: shipped 300 of 301 bytes
-          230  all quiet
-
-      loops      1
-      reclaimed  301 bytes in 2 records
-      shipped    300 bytes in 1 move
-      overhead   504 bytes in 42 messages
-      reads      0 served, 0 of them forwarded
-      live       0 records
-
-      """,
-  )
-}
-
-test "a rewrite doesn't alter the bytes that were shipped before it" with scenarios {
-  expect_printed(
-    "--trace",
-    "{two_sites}; at 210 rewrite x 5000; at 210 rewrite y 0",
-    """
-          200  a ships x to b
-          210  b rewrites x as 5,000 bytes
-          210  b rewrites y as 0 bytes
-          220  a drops its forwarding note for x
-          230  b reclaims x
-          230  b reclaims y
-          230  loop [x y] from 2 sites disappears at b: shipped 1,000 of 5,000 bytes
-          230  all quiet
-
-      loops      1
-      reclaimed  5,000 bytes in 2 records
-      shipped    1,000 bytes in 1 move
-      overhead   504 bytes in 42 messages
-      reads      0 served, 0 of them forwarded
-      live       0 records
-
-      """,
-  )
-}
-
-test "a rewrite waits for a record that's on the wire" with scenarios {
-  expect_printed(
-    "--trace",
-    "{two_sites}; at 202 rewrite x 1",
-    """
-          200  a ships x to b
-          202  the script waits for x to arrive
-          205  b rewrites x as 1 byte
-          220  a drops its forwarding note for x
-          230  b reclaims x
-          230  b reclaims y
-          230  loop [x y] from 2 sites disappears at b: shipped 1,000 of 2 bytes
-          230  all quiet
-
-      loops      1
-      reclaimed  2 bytes in 2 records
-      shipped    1,000 bytes in 1 move
-      overhead   504 bytes in 42 messages
-      reads      0 served, 0 of them forwarded
-      live       0 records
-      late       1 line, by up to 3 ticks
-
-      """,
-  )
-}
-
-test "each move counts at the size that the record has then" with scenarios {
-  expect_printed(
-    "--horizon 0",
-    """
-      sites u a b c; record x a 1000; record y b 1; link x y; link y x; link u y; delay a b 100
-      at 2000 record z c 1; at 2000 link x z; at 2000 link z x; at 3000 unlink u y
-      at 1500 rewrite x 40; at 2500 rewrite x 7
-      """,
-    """
-         3020  loop [x y z] from 3 sites disappears at c: shipped 1,041 of 9 bytes
-         3020  all quiet
-
-      loops      1
-      reclaimed  9 bytes in 3 records
-      shipped    1,041 bytes in 3 moves
-      overhead   585 bytes in 37 messages
-      reads      0 served, 0 of them forwarded
-      live       0 records
-
-      """,
-  )
-}
-
-test "--carry goes by the size that a record has when it moves" with scenarios {
-  expect_printed(
-    "--carry 100 --trace",
-    """
-      sites a b c; record x a 50; record w a 9000; record v b 101; record y c 5000; link x w
-      link w v; link v y; link y x; rewrite x 1000; at 30 rewrite w 100
-      """,
-    """
-            0  a rewrites x as 1,000 bytes
-           30  a rewrites w as 100 bytes
-          220  a ships x to c, without its contents
-          220  a ships w to c
-          220  b ships v to c, without its contents
-          230  a drops its forwarding note for w
-          240  a drops its forwarding note for x
-          240  b drops its forwarding note for v
-          250  c reclaims x
-          250  c reclaims w
-          250  c reclaims v
-          250  c reclaims y
-          250  loop [x w v y] from 3 sites disappears at c: shipped 100 of 6,201 bytes
-          255  a drops the contents of x
-          255  b drops the contents of v
-          255  all quiet
-
-      loops      1
-      reclaimed  6,201 bytes in 4 records
-      shipped    100 bytes in 3 moves
-      saved      1,101 bytes
-      fetched    0 bytes for 0 reads, after up to 0 ticks
-      apart      0 bytes in 0 records
-      overhead   996 bytes in 82 messages
-      reads      0 served, 0 of them forwarded
-      live       0 records
-
-      """,
-  )
-}
-
-test "a rewrite replaces contents that were fetched" with scenarios {
-  expect_printed(
-    "--carry 0 --horizon 0 --trace",
-    """
-      sites a b c; record x a 1000; record y c 1; link x y; link y x; link b y
-      at 500 read y x; at 600 read y x; at 700 unlink b y; at 550 rewrite x 4000
-      """,
-    """
-           50  a ships x to c, without its contents
-           70  a drops its forwarding note for x
-          500  the read y -> x waits at c for the contents
-          505  a ships the contents of x to c
-          510  c serves the read y -> x, after 0 crossings
-          550  c rewrites x as 4,000 bytes
-          600  c serves the read y -> x, after 0 crossings
-          720  c reclaims y
-          720  c reclaims x
-          720  loop [x y] from 2 sites disappears at c: shipped 1,000 of 4,001 bytes
-          720  all quiet
-
-      loops      1
-      reclaimed  4,001 bytes in 2 records
-      shipped    1,000 bytes in 1 move
-      saved      0 bytes
-      fetched    1,000 bytes for 1 read, after up to 10 ticks
-      apart      0 bytes in 0 records
-      overhead   249 bytes in 16 messages
-      reads      2 served, 0 of them forwarded
-      live       0 records
-
-      """,
-  )
 }
 
 test "rewriting a record that's gone, or a site, is a mistake" with scenarios {
@@ -658,10 +105,12 @@ test "rewriting a record that's gone, or a site, is a mistake" with scenarios {
   )
 
   with_tool(() => {
-    expect run_command("-", input: "{two_sites}; {line}".replace("; ", "\n"))
+    expect run_command("-", input: "{on_two_sites}; {line}".replace("; ", "\n"))
       == CommandResult { exit_code: 1, stdout, stderr: "herd: -:6: {message}\n" }
   })
 }
+
+// ---- Line ends
 
 test "a script whose lines end in CR alone isn't lost in its first comment" with scenarios {
   files = [
@@ -744,6 +193,86 @@ test "how the lines end changes nothing, even in a mistake" (lines: List<(Filler
   })
 }
 
+// ---- When a loop goes
+
+test "a loop doesn't wait for an idle link, whether a line or --delay makes it slow"
+    with scenarios {
+  (options, line) = each(("", "delay b c 100000"), ("--delay 500", "delay a b 5"))
+  expect_printed(
+    options,
+    "{on_three_sites}; {line}",
+    """
+          350  loop [x y] from 2 sites disappears at b: shipped 1,000 of 1,001 bytes
+          350  all quiet
+
+      loops      1
+      reclaimed  1,001 bytes in 2 records
+      shipped    1,000 bytes in 1 move
+      overhead   504 bytes in 42 messages
+      reads      0 served, 0 of them forwarded
+      live       0 records
+
+      """,
+  )
+}
+
+test "a loop doesn't wait for a slow link that's busy with other records" with scenarios {
+  expect_printed(
+    "",
+    "{on_three_sites}; record z c 7; link b z; read b z; delay b c 100000",
+    """
+          350  loop [x y] from 2 sites disappears at b: shipped 1,000 of 1,001 bytes
+       100020  all quiet
+
+      loops      1
+      reclaimed  1,001 bytes in 2 records
+      shipped    1,000 bytes in 1 move
+      overhead   527 bytes in 44 messages
+      reads      1 served, 0 of them forwarded
+      live       1 record
+
+      """,
+  )
+}
+
+test "a loop doesn't wait for a slow link to a record that hangs off it" with scenarios {
+  expect_printed(
+    "",
+    "{on_three_sites}; record scan c 5000; link y scan; delay b c 100000",
+    """
+          350  loop [x y] from 2 sites disappears at b: shipped 1,000 of 1,001 bytes
+       100360  all quiet
+
+      loops      1
+      reclaimed  6,001 bytes in 3 records
+      shipped    1,000 bytes in 1 move
+      overhead   685 bytes in 59 messages
+      reads      0 served, 0 of them forwarded
+      live       0 records
+
+      """,
+  )
+}
+
+test "a loop does wait for a slow link of its own" with scenarios {
+  expect_printed(
+    "",
+    "{on_three_sites}; delay a b 200; delay b c 100000",
+    """
+         6090  loop [x y] from 2 sites disappears at b: shipped 1,000 of 1,001 bytes
+         6090  all quiet
+
+      loops      1
+      reclaimed  1,001 bytes in 2 records
+      shipped    1,000 bytes in 1 move
+      overhead   504 bytes in 42 messages
+      reads      0 served, 0 of them forwarded
+      live       0 records
+
+      """,
+  )
+}
+
 test "a ring goes at its usual time after a record that nothing links to" with scenarios {
   expect_printed(
     "",
@@ -765,6 +294,8 @@ test "a ring goes at its usual time after a record that nothing links to" with s
       """,
   )
 }
+
+// ---- Live records
 
 test "snapshots that replace each other leave their catalog alone" with scenarios {
   expect_printed(
@@ -834,4 +365,476 @@ test "a growing list that's within the horizon ships nothing" with scenarios {
     live       8 records
 
     """)
+}
+
+// ---- Lines that wait for a record on the wire
+
+// With these options, x is on the wire from 3040 to 4040. The loop of p and q has no part in that.
+const slow_move = "--horizon 0 --delay 1000"
+const two_loops = """
+  sites a b c; {loop_to_c}; link b x
+  record p b 10; record q b 20; link p q; link q p; link b p
+  """
+
+test "a read from a moving record waits by itself" with scenarios {
+  expect_printed(
+    slow_move,
+    "{two_loops}; at 3100 read x y; at 3200 unlink b p",
+    """
+         3210  loop [p q] from 1 site disappears at b: shipped 0 of 30 bytes
+         7060  all quiet
+
+      loops      1
+      reclaimed  30 bytes in 2 records
+      shipped    1,000 bytes in 1 move
+      overhead   293 bytes in 18 messages
+      reads      1 served, 0 of them forwarded
+      live       2 records
+      late       1 line, by up to 940 ticks
+
+      """,
+  )
+}
+
+test "a change to a moving record holds up the script, and the summary says so" with scenarios {
+  script = "at 3100 unlink x y; at 3200 unlink b p; at 3200 read b x; at 4040 read b x"
+  expect_printed(
+    slow_move,
+    "{two_loops}; {script}",
+    """
+         4050  loop [p q] from 1 site disappears at b: shipped 0 of 30 bytes
+         7060  all quiet
+
+      loops      1
+      reclaimed  31 bytes in 3 records
+      shipped    1,000 bytes in 1 move
+      overhead   345 bytes in 22 messages
+      reads      2 served, 2 of them forwarded
+      live       1 record
+      late       3 lines, by up to 940 ticks
+
+      """,
+  )
+}
+
+test "a waiting read is made before a later change to its link" with scenarios {
+  expect_printed(
+    "{slow_move} --trace",
+    "{two_loops}; at 3100 read x y; at 3200 unlink x y",
+    """
+         3040  a ships x to c
+         3100  the read x -> y waits for x to arrive
+         3200  the script waits for x to arrive
+         4040  c serves the read x -> y, after 0 crossings
+         4060  c reclaims y
+         6050  a drops its forwarding note for x
+         7060  all quiet
+
+      loops      0
+      reclaimed  1 byte in 1 record
+      shipped    1,000 bytes in 1 move
+      overhead   293 bytes in 18 messages
+      reads      1 served, 0 of them forwarded
+      live       3 records
+      late       2 lines, by up to 940 ticks
+
+      """,
+  )
+}
+
+test "a rewrite waits for a record that's on the wire" with scenarios {
+  expect_printed(
+    "--trace",
+    "{on_two_sites}; at 202 rewrite x 1",
+    """
+          200  a ships x to b
+          202  the script waits for x to arrive
+          205  b rewrites x as 1 byte
+          220  a drops its forwarding note for x
+          230  b reclaims x
+          230  b reclaims y
+          230  loop [x y] from 2 sites disappears at b: shipped 1,000 of 2 bytes
+          230  all quiet
+
+      loops      1
+      reclaimed  2 bytes in 2 records
+      shipped    1,000 bytes in 1 move
+      overhead   504 bytes in 42 messages
+      reads      0 served, 0 of them forwarded
+      live       0 records
+      late       1 line, by up to 3 ticks
+
+      """,
+  )
+}
+
+// ---- Leaving contents behind
+
+test "a dead loop's contents are never shipped, and are dropped where they are" with scenarios {
+  expect_printed("--carry 0 --trace", on_two_sites, """
+        200  a ships x to b, without its contents
+        220  a drops its forwarding note for x
+        230  b reclaims x
+        230  b reclaims y
+        230  loop [x y] from 2 sites disappears at b: shipped 0 of 1,001 bytes
+        235  a drops the contents of x
+        235  all quiet
+
+    loops      1
+    reclaimed  1,001 bytes in 2 records
+    shipped    0 bytes in 1 move
+    saved      1,000 bytes
+    fetched    0 bytes for 0 reads, after up to 0 ticks
+    apart      0 bytes in 0 records
+    overhead   513 bytes in 43 messages
+    reads      0 served, 0 of them forwarded
+    live       0 records
+
+    """)
+}
+
+test "a record that's no larger than --carry moves whole" with scenarios {
+  expect_printed(
+    "--carry 100",
+    """
+      sites a b c; record x a 1000; record w a 100; record v b 101; record y c 5000; link x w
+      link w v; link v y; link y x
+      """,
+    """
+          250  loop [x w v y] from 3 sites disappears at c: shipped 100 of 6,201 bytes
+          255  all quiet
+
+      loops      1
+      reclaimed  6,201 bytes in 4 records
+      shipped    100 bytes in 3 moves
+      saved      1,101 bytes
+      fetched    0 bytes for 0 reads, after up to 0 ticks
+      apart      0 bytes in 0 records
+      overhead   996 bytes in 82 messages
+      reads      0 served, 0 of them forwarded
+      live       0 records
+
+      """,
+  )
+}
+
+test "reads that wait for contents share one request, and aren't late" with scenarios {
+  expect_printed(
+    "--carry 0 --horizon 0 --trace",
+    "{live_to_c}; at 500 read y x; at 504 read y x; at 600 read y x",
+    """
+           50  a ships x to c, without its contents
+           70  a drops its forwarding note for x
+          500  the read y -> x waits at c for the contents
+          504  the read y -> x waits at c for the contents
+          505  a ships the contents of x to c
+          510  c serves the read y -> x, after 0 crossings
+          510  c serves the read y -> x, after 0 crossings
+          600  c serves the read y -> x, after 0 crossings
+          600  all quiet
+
+      loops      0
+      reclaimed  0 bytes in 0 records
+      shipped    1,000 bytes in 1 move
+      saved      0 bytes
+      fetched    1,000 bytes for 2 reads, after up to 10 ticks
+      apart      0 bytes in 0 records
+      overhead   240 bytes in 15 messages
+      reads      3 served, 0 of them forwarded
+      live       2 records
+
+      """,
+  )
+}
+
+test "a read is served where it starts, if the contents are there" with scenarios {
+  expect_printed(
+    "--carry 0 --horizon 0 --trace",
+    "{live_to_c}; at 500 link a x; at 600 read a x",
+    """
+           50  a ships x to c, without its contents
+           70  a drops its forwarding note for x
+          600  a serves the read a -> x, after 0 crossings
+          600  all quiet
+
+      loops      0
+      reclaimed  0 bytes in 0 records
+      shipped    0 bytes in 1 move
+      saved      1,000 bytes
+      fetched    0 bytes for 0 reads, after up to 0 ticks
+      apart      1,000 bytes in 1 record
+      overhead   252 bytes in 14 messages
+      reads      1 served, 0 of them forwarded
+      live       2 records
+
+      """,
+  )
+}
+
+test "a read is served at a forwarding note, if the contents are there" with scenarios {
+  expect_printed(
+    "--carry 0 --horizon 0 --trace",
+    """
+      sites tromso bergen oslo; record photo tromso 5000; record album oslo 200; link photo album
+      link album photo; link bergen photo
+      at 40 read bergen photo; at 47 read bergen photo; at 80 read bergen photo
+      """,
+    """
+           45  tromso serves the read bergen -> photo, after 1 crossing
+           50  tromso ships photo to oslo, without its contents
+           52  tromso serves the read bergen -> photo, after 1 crossing
+           70  tromso drops its forwarding note for photo
+           85  the read bergen -> photo waits at oslo for the contents
+           90  tromso ships the contents of photo to oslo
+           95  oslo serves the read bergen -> photo, after 1 crossing
+           95  all quiet
+
+      loops      0
+      reclaimed  0 bytes in 0 records
+      shipped    5,000 bytes in 1 move
+      saved      0 bytes
+      fetched    5,000 bytes for 1 read, after up to 10 ticks
+      apart      0 bytes in 0 records
+      overhead   324 bytes in 22 messages
+      reads      3 served, 0 of them forwarded
+      live       2 records
+
+      """,
+  )
+}
+
+test "a read that waits for contents is served after its record is reclaimed" with scenarios {
+  expect_printed(
+    "--carry 0 --horizon 0 --trace",
+    "{live_to_c}; delay a c 100; at 2000 read y x; at 2001 unlink b y",
+    """
+          340  a ships x to c, without its contents
+          550  a drops its forwarding note for x
+         2000  the read y -> x waits at c for the contents
+         2020  c reclaims y
+         2020  c reclaims x
+         2020  loop [x y] from 2 sites disappears at c: shipped 0 of 1,001 bytes
+         2100  a ships the contents of x to c
+         2200  c serves the read y -> x, after 0 crossings
+         2200  c drops the contents of x
+         2200  all quiet
+
+      loops      1
+      reclaimed  1,001 bytes in 2 records
+      shipped    1,000 bytes in 1 move
+      saved      0 bytes
+      fetched    1,000 bytes for 1 read, after up to 200 ticks
+      apart      0 bytes in 0 records
+      overhead   249 bytes in 16 messages
+      reads      1 served, 0 of them forwarded
+      live       0 records
+
+      """,
+  )
+}
+
+test "a request goes to the last site that made one, and waits for its reads" with scenarios {
+  expect_printed(
+    "--carry 1 --horizon 0 --trace",
+    "{live_to_b}; delay a b 100; at 2000 read y x; {joined_by_z(2000)}; at 2150 read z x",
+    """
+         1220  a ships x to b, without its contents
+         1430  a drops its forwarding note for x
+         2000  the read y -> x waits at b for the contents
+         2050  b ships x to c, without its contents
+         2050  b ships y to c
+         2070  b drops its forwarding note for x
+         2070  b drops its forwarding note for y
+         2100  a ships the contents of x to b
+         2150  the read z -> x waits at c for the contents
+         2200  b serves the read y -> x, after 0 crossings
+         2200  b ships the contents of x to c
+         2205  c serves the read z -> x, after 0 crossings
+         2205  all quiet
+
+      loops      0
+      reclaimed  0 bytes in 0 records
+      shipped    2,001 bytes in 3 moves
+      saved      0 bytes
+      fetched    2,000 bytes for 2 reads, after up to 200 ticks
+      apart      0 bytes in 0 records
+      overhead   604 bytes in 40 messages
+      reads      2 served, 0 of them forwarded
+      live       3 records
+
+      """,
+  )
+}
+
+test "contents go straight to the site that requests them" with scenarios {
+  expect_printed(
+    "--carry 1 --horizon 0 --trace",
+    "{live_to_b}; delay a b 100; delay a c 40; {joined_by_z(2000)}; at 2150 read z x",
+    """
+         1220  a ships x to b, without its contents
+         1430  a drops its forwarding note for x
+         2050  b ships x to c, without its contents
+         2050  b ships y to c
+         2070  b drops its forwarding note for x
+         2070  b drops its forwarding note for y
+         2150  the read z -> x waits at c for the contents
+         2190  a ships the contents of x to c
+         2230  c serves the read z -> x, after 0 crossings
+         2230  all quiet
+
+      loops      0
+      reclaimed  0 bytes in 0 records
+      shipped    1,001 bytes in 3 moves
+      saved      1,000 bytes
+      fetched    1,000 bytes for 1 read, after up to 80 ticks
+      apart      0 bytes in 0 records
+      overhead   594 bytes in 38 messages
+      reads      1 served, 0 of them forwarded
+      live       3 records
+
+      """,
+  )
+}
+
+// ---- Rewrites
+
+test "a record that's rewritten before it moves is shipped at its new size" with scenarios {
+  expect_printed(
+    "--trace",
+    "{on_two_sites}; at 100 rewrite x 300",
+    """
+          100  a rewrites x as 300 bytes
+          200  a ships x to b
+          220  a drops its forwarding note for x
+          230  b reclaims x
+          230  b reclaims y
+          230  loop [x y] from 2 sites disappears at b: shipped 300 of 301 bytes
+          230  all quiet
+
+      loops      1
+      reclaimed  301 bytes in 2 records
+      shipped    300 bytes in 1 move
+      overhead   504 bytes in 42 messages
+      reads      0 served, 0 of them forwarded
+      live       0 records
+
+      """,
+  )
+}
+
+test "a rewrite doesn't alter the bytes that were shipped before it" with scenarios {
+  expect_printed(
+    "--trace",
+    "{on_two_sites}; at 210 rewrite x 5000; at 210 rewrite y 0",
+    """
+          200  a ships x to b
+          210  b rewrites x as 5,000 bytes
+          210  b rewrites y as 0 bytes
+          220  a drops its forwarding note for x
+          230  b reclaims x
+          230  b reclaims y
+          230  loop [x y] from 2 sites disappears at b: shipped 1,000 of 5,000 bytes
+          230  all quiet
+
+      loops      1
+      reclaimed  5,000 bytes in 2 records
+      shipped    1,000 bytes in 1 move
+      overhead   504 bytes in 42 messages
+      reads      0 served, 0 of them forwarded
+      live       0 records
+
+      """,
+  )
+}
+
+test "each move counts at the size that the record has then" with scenarios {
+  expect_printed(
+    "--horizon 0",
+    """
+      {live_to_b}; delay a b 100; {joined_by_z(2000)}; at 3000 unlink u y
+      at 1500 rewrite x 40; at 2500 rewrite x 7
+      """,
+    """
+         3020  loop [x y z] from 3 sites disappears at c: shipped 1,041 of 9 bytes
+         3020  all quiet
+
+      loops      1
+      reclaimed  9 bytes in 3 records
+      shipped    1,041 bytes in 3 moves
+      overhead   585 bytes in 37 messages
+      reads      0 served, 0 of them forwarded
+      live       0 records
+
+      """,
+  )
+}
+
+test "--carry goes by the size that a record has when it moves" with scenarios {
+  expect_printed(
+    "--carry 100 --trace",
+    """
+      sites a b c; record x a 50; record w a 9000; record v b 101; record y c 5000; link x w
+      link w v; link v y; link y x; rewrite x 1000; at 30 rewrite w 100
+      """,
+    """
+            0  a rewrites x as 1,000 bytes
+           30  a rewrites w as 100 bytes
+          220  a ships x to c, without its contents
+          220  a ships w to c
+          220  b ships v to c, without its contents
+          230  a drops its forwarding note for w
+          240  a drops its forwarding note for x
+          240  b drops its forwarding note for v
+          250  c reclaims x
+          250  c reclaims w
+          250  c reclaims v
+          250  c reclaims y
+          250  loop [x w v y] from 3 sites disappears at c: shipped 100 of 6,201 bytes
+          255  a drops the contents of x
+          255  b drops the contents of v
+          255  all quiet
+
+      loops      1
+      reclaimed  6,201 bytes in 4 records
+      shipped    100 bytes in 3 moves
+      saved      1,101 bytes
+      fetched    0 bytes for 0 reads, after up to 0 ticks
+      apart      0 bytes in 0 records
+      overhead   996 bytes in 82 messages
+      reads      0 served, 0 of them forwarded
+      live       0 records
+
+      """,
+  )
+}
+
+test "a rewrite replaces contents that were fetched" with scenarios {
+  expect_printed(
+    "--carry 0 --horizon 0 --trace",
+    "{live_to_c}; at 500 read y x; at 600 read y x; at 700 unlink b y; at 550 rewrite x 4000",
+    """
+           50  a ships x to c, without its contents
+           70  a drops its forwarding note for x
+          500  the read y -> x waits at c for the contents
+          505  a ships the contents of x to c
+          510  c serves the read y -> x, after 0 crossings
+          550  c rewrites x as 4,000 bytes
+          600  c serves the read y -> x, after 0 crossings
+          720  c reclaims y
+          720  c reclaims x
+          720  loop [x y] from 2 sites disappears at c: shipped 1,000 of 4,001 bytes
+          720  all quiet
+
+      loops      1
+      reclaimed  4,001 bytes in 2 records
+      shipped    1,000 bytes in 1 move
+      saved      0 bytes
+      fetched    1,000 bytes for 1 read, after up to 10 ticks
+      apart      0 bytes in 0 records
+      overhead   249 bytes in 16 messages
+      reads      2 served, 0 of them forwarded
+      live       0 records
+
+      """,
+  )
 }
