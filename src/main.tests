@@ -78,6 +78,13 @@ test "a mistake exits with 1, and a file or an option that can't be used with 2"
   })
 }
 
+test "a bad option is named, and nothing is printed" with scenarios {
+  with_tool(() => {
+    result = run_command("- --period 0", input: "sites a\n")
+    expect result.exit_code == 2 and result.stdout == "" and result.stderr.contains("period")
+  })
+}
+
 test "the options set the timing, and ask for a trace" with scenarios {
   with_tool(() => {
     output = run_command("archive script --trace --period 7 --delay 100").stdout
@@ -295,6 +302,50 @@ test "a ring goes at its usual time after a record that nothing links to" with s
   )
 }
 
+test "a move is called off when its record's link round the loop is removed" with scenarios {
+  expect_printed(
+    "--trace",
+    "{on_three_sites}; at 310 link c y; at 310 unlink x y",
+    """
+          330  all quiet
+
+      loops      0
+      reclaimed  0 bytes in 0 records
+      shipped    0 bytes in 0 moves
+      overhead   445 bytes in 38 messages
+      reads      0 served, 0 of them forwarded
+      live       2 records
+
+      """,
+  )
+}
+
+test "loops that share a record go as one, once both of the users' links are removed"
+    with scenarios {
+  expect_printed(
+    "--period 7 --patience 2",
+    """
+      sites a b c d; record r0 a 1; record r1 b 10; record r2 c 100; record r3 a 1000
+      record r4 b 1; record r5 c 10; record r6 a 100; record r7 b 1000
+      link r0 r1; link r1 r2; link r2 r3; link r3 r4; link r4 r0
+      link r0 r5; link r5 r6; link r6 r7; link r7 r0
+      link a r0; link a r0; at 100 unlink a r0; at 1000 unlink a r0
+      """,
+    """
+         1225  loop [r0 r1 r2 r3 r4 r5 and 2 more] from 3 sites disappears at c: shipped 2,112 of 2,222 bytes
+         1225  all quiet
+
+      loops      1
+      reclaimed  2,222 bytes in 8 records
+      shipped    2,112 bytes in 6 moves
+      overhead   2,314 bytes in 178 messages
+      reads      0 served, 0 of them forwarded
+      live       0 records
+
+      """,
+  )
+}
+
 // ---- Live records
 
 test "snapshots that replace each other leave their catalog alone" with scenarios {
@@ -365,6 +416,77 @@ test "a growing list that's within the horizon ships nothing" with scenarios {
     live       8 records
 
     """)
+}
+
+// x moves to b, and then to c. At 2000 its loop grows onto d, so it has to ask.
+const growing_loop = """
+  sites u a b c d; {loop_to_b}; {joined_by_z(1000)}
+  at 2000 record w d 1; at 2000 link x w; at 2000 link w x
+  """
+
+test "a record that has moved twice stays while a user is near" with scenarios {
+  expect_printed(
+    "--horizon 0 --trace",
+    "{growing_loop}; link u x; at 9000 unlink u x",
+    """
+          170  a ships x to b
+          190  a drops its forwarding note for x
+         1170  b ships x to c
+         1170  b ships y to c
+         1180  b drops its forwarding note for y
+         1190  b drops its forwarding note for x
+        10990  c ships x to d
+        10990  c ships y to d
+        10990  c ships z to d
+        11000  c drops its forwarding note for y
+        11000  c drops its forwarding note for z
+        11010  c drops its forwarding note for x
+        11020  d reclaims x
+        11020  d reclaims w
+        11020  d reclaims z
+        11020  d reclaims y
+        11020  loop [x y z w] from 4 sites disappears at d: shipped 3,003 of 1,003 bytes
+        11020  all quiet
+
+      loops      1
+      reclaimed  1,003 bytes in 4 records
+      shipped    3,003 bytes in 6 moves
+      overhead   1,256 bytes in 80 messages
+      reads      0 served, 0 of them forwarded
+      live       0 records
+
+      """,
+  )
+}
+
+test "a record that has moved twice moves again if its question gets no answer" with scenarios {
+  expect_printed(
+    "--horizon 0 --trace",
+    "{growing_loop}; record way a 1; link u way; link way x",
+    """
+          170  a ships x to b
+          190  a drops its forwarding note for x
+         1190  b ships x to c
+         1190  b ships y to c
+         1200  b drops its forwarding note for y
+         1210  b drops its forwarding note for x
+         3990  c ships x to d
+         3990  c ships y to d
+         3990  c ships z to d
+         4000  c drops its forwarding note for y
+         4000  c drops its forwarding note for z
+         4010  c drops its forwarding note for x
+         4020  all quiet
+
+      loops      0
+      reclaimed  0 bytes in 0 records
+      shipped    3,003 bytes in 6 moves
+      overhead   1,164 bytes in 73 messages
+      reads      0 served, 0 of them forwarded
+      live       5 records
+
+      """,
+  )
 }
 
 // ---- Lines that wait for a record on the wire
@@ -834,6 +956,72 @@ test "a rewrite replaces contents that were fetched" with scenarios {
       overhead   249 bytes in 16 messages
       reads      2 served, 0 of them forwarded
       live       0 records
+
+      """,
+  )
+}
+
+test "a rewrite serves a read that waits where the record is" with scenarios {
+  expect_printed(
+    "--carry 0 --horizon 0 --trace",
+    "{live_to_c}; at 500 read y x; at 502 rewrite x 7",
+    """
+           50  a ships x to c, without its contents
+           70  a drops its forwarding note for x
+          500  the read y -> x waits at c for the contents
+          502  c rewrites x as 7 bytes
+          502  c serves the read y -> x, after 0 crossings
+          505  a ships the contents of x to c
+          510  c drops the contents of x
+          510  all quiet
+
+      loops      0
+      reclaimed  0 bytes in 0 records
+      shipped    1,000 bytes in 1 move
+      saved      0 bytes
+      fetched    1,000 bytes for 1 read, after up to 2 ticks
+      apart      0 bytes in 0 records
+      overhead   240 bytes in 15 messages
+      reads      1 served, 0 of them forwarded
+      live       2 records
+
+      """,
+  )
+}
+
+test "a read that waits where the record was gets the old contents" with scenarios {
+  expect_printed(
+    "--carry 0 --horizon 0 --trace",
+    """
+      sites u a b c; record x a 1000; record y b 0; link x y; link y x; link u y
+      at 900 delay a b 500; at 900 read y x
+      at 1000 record z c 0; at 1000 link x z; at 1000 link z x
+      at 1200 rewrite x 5; at 1300 read y x
+      """,
+    """
+          170  a ships x to b, without its contents
+          190  a drops its forwarding note for x
+          900  the read y -> x waits at b for the contents
+         1050  b ships x to c, without its contents
+         1050  b ships y to c
+         1070  b drops its forwarding note for x
+         1070  b drops its forwarding note for y
+         1200  c rewrites x as 5 bytes
+         1300  c serves the read y -> x, after 0 crossings
+         1400  a ships the contents of x to b
+         1900  b serves the read y -> x, after 0 crossings
+         1900  b drops the contents of x
+         1900  all quiet
+
+      loops      0
+      reclaimed  0 bytes in 0 records
+      shipped    1,000 bytes in 3 moves
+      saved      1,000 bytes
+      fetched    1,000 bytes for 1 read, after up to 1,000 ticks
+      apart      0 bytes in 0 records
+      overhead   594 bytes in 38 messages
+      reads      2 served, 0 of them forwarded
+      live       3 records
 
       """,
   )
