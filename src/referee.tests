@@ -6,8 +6,9 @@ import ./plain {
 }
 import ./plain_contents { Contents }
 import ./report { Report }
-import ./scenario { Change, Mistake, Record, Scenario, Step, parse }
-import ./simulation { Event, Lateness, Period, Settings, Simulation, Traffic, View, view_of }
+import ./runs { change_times, first_mistake, play, printout, timeline }
+import ./scenario { Change, Record, Scenario, Step, parse }
+import ./simulation { Event, Lateness, Period, Settings, Traffic, View, view_of }
 import ./site { Restraint, Site, has_calls, next_hop, references_given, references_held }
 
 // Follows a run in the plain model, and checks the rules in NOTES.md at each event.
@@ -259,41 +260,34 @@ fn playable(take lines: List<Text>, settings: Settings) -> Scenario {
   }
 }
 
-fn first_mistake(input: Scenario, settings: Settings) -> Mistake? {
-  var simulation = Simulation(input, settings)
-  while (simulation.advance() catch mistake { return mistake }) {}
-  none
-}
-
 fn referee_run(input: Scenario, settings: Settings) -> ignorable Referee {
-  var simulation = Simulation(input, settings), referee = Referee {}, steps_seen = 0
-  var report = Report(input, false), printed = "", timekeeper = Timekeeper {}
-  while simulation.advance() {
-    view = view_of(simulation)
+  var referee = Referee {}, timekeeper = Timekeeper {}, steps_seen = 0
+  var report = Report(input, false), printed = ""
+  end = play(input, settings, run => {
+    view = view_of(run)
     steps = input.script[steps_seen..view.steps_done]
     for step in steps { referee.see_change(input, settings, step.change, view) }
     steps_seen = view.steps_done
     referee.contents.see_arrivals(view)
-    for event in simulation.events {
+    for event in run.events {
       referee.see_event(settings, event, view)
-      referee.contents.see_event(simulation.now, event, view)
-      report.add(simulation.now, event, edit printed)
+      referee.contents.see_event(run.now, event, view)
+      report.add(run.now, event, edit printed)
     }
 
     expect referee.open_rewrites.is_empty()
     open_reads = referee.open_reads.size - referee.contents.waiter_count()
-    timekeeper.see(simulation.now, steps, open_reads, view)
+    timekeeper.see(run.now, steps, open_reads, view)
     referee.contents.check(view)
     if view.is_at_rest { referee.see_rest(view) }
     check_counts(view)
     referee.check_routes(view)
-    referee.check_notes(view, simulation.now, settings.period)
-  }
+    referee.check_notes(view, run.now, settings.period)
+  })
 
   expect steps_seen == input.script.size
-  referee.see_end(input, view_of(simulation).sites)
-  apart = simulation.records_apart()
-  summary = report.summary(simulation.now, simulation.traffic, simulation.lateness, apart)
+  referee.see_end(input, view_of(end).sites)
+  summary = report.summary(end.now, end.traffic, end.lateness, end.records_apart())
   referee.see_summary(summary)
   timekeeper.see_summary(summary)
   if settings.carry is not none { referee.contents.see_end(summary) }
@@ -348,19 +342,6 @@ test "every rule holds in a fixed set of larger runs" {
   expect moves.count(count => count > 0) > 200  // Runs in which nothing moves would test little.
 }
 
-// Returns each event with its time, apart from the reclaiming of the records named "extra".
-fn timeline(input: Scenario, settings: Settings) -> List<(Time, Event)> {
-  var simulation = Simulation(input, settings), events = List<(Time, Event)>()
-  while simulation.advance() {
-    for event in simulation.events {
-      if event is :reclaimed(record, _) and input.record(record).name == "extra" { continue }
-      events.push((simulation.now, event))
-    }
-  }
-
-  events
-}
-
 // Each extra record makes its site collect when it might have been idle.
 test "records that nothing links to make no difference to the others" (seed: Int) {
   var rng = random.new(seed)
@@ -376,7 +357,11 @@ test "records that nothing links to make no difference to the others" (seed: Int
   }
 
   busy.script.sort_by_int(step => step.time)
-  expect timeline(busy, settings) == timeline(idle, settings)
+  var events = timeline(busy, settings)
+  events.retain(
+    ((_, event)) => not (event is :reclaimed(id, _) and busy.record(id).name == "extra")
+  )
+  expect events == timeline(idle, settings)
 }
 
 // Returns the lines that --trace prints, apart from the totals and those about the extra records.
@@ -439,22 +424,6 @@ test "a delay line that repeats the default makes no difference" (seed: Int) {
   }
 
   expect timeline(explicit, settings) == timeline(implicit, settings)
-}
-
-// All that the command prints with --trace, and the links that were crossed, in either direction.
-data Printout { text: Text = "", crossed: Set<(SiteId, SiteId)> = Set() }
-
-fn printout(input: Scenario, settings: Settings) -> Printout {
-  var simulation = Simulation(input, settings), report = Report(input, true), result = Printout {}
-  while simulation.advance() {
-    for event in simulation.events { report.add(simulation.now, event, edit result.text) }
-    for packet in view_of(simulation).packets {
-      result.crossed.extend([(packet.from, packet.to), (packet.to, packet.from)])
-    }
-  }
-
-  result.text.add(report.summary(simulation.now, simulation.traffic, simulation.lateness))
-  result
 }
 
 test "the delay of a link that nothing crosses changes nothing that's printed" (seed: Int) {
@@ -521,19 +490,6 @@ test "no loop depends on a link to a site where nothing leads to it" (seed: Int)
 test "nor does one in a fixed set of runs" {
   set_time_limit(120s)
   for seed in 0..1000 { check_bystanders(seed) }
-}
-
-// Returns the time at which each line but the reads is made, by its line number.
-fn change_times(input: Scenario, settings: Settings) -> List<(Size, Time)> {
-  var simulation = Simulation(input, settings), times = List<(Size, Time)>(), steps_seen = 0
-  while simulation.advance() {
-    for step in input.script[steps_seen..view_of(simulation).steps_done] {
-      if step.change is not :read(_, _) { times.push((step.position.line, simulation.now)) }
-      steps_seen += 1
-    }
-  }
-
-  times
 }
 
 // Returns whether any read had to wait.
@@ -636,14 +592,16 @@ data Outcome {
 
 // Also returns the bytes shipped.
 fn outcome(input: Scenario, settings: Settings) -> (Outcome, Int) {
-  var simulation = Simulation(input, settings), result = Outcome {}, shipped = 0
+  var result = Outcome {}, shipped = 0
   var crossings = 0, bare_moves = 0, errands = 0, keepers = Map<RecordId, SiteId>()
   var sizes = input.records.map(record => record.size), left_sizes = Map<(RecordId, SiteId), Int>()
-  while simulation.advance() {
-    for event in simulation.events {
+  end = play(
+    input,
+    settings,
+    run => for event in run.events {
       match event {
         :shipped(record, from, to, load) => {
-          result.events.push((simulation.now, :shipped(record, from, to, :whole)))
+          result.events.push((run.now, :shipped(record, from, to, :whole)))
           if load is :whole {
             shipped += sizes[Int(record)]
           } else {
@@ -663,23 +621,23 @@ fn outcome(input: Scenario, settings: Settings) -> (Outcome, Int) {
         :contents_dropped(_, _) => {}
         :served(request, _) => crossings += request.crossings
         :contents_awaited(request, site) => keepers[request.record] = site
-        else => result.events.push((simulation.now, event))
+        else => result.events.push((run.now, event))
       }
 
       if event is :reclaimed(record, site) and (keepers.get(record) else site) != site {
         errands += 1  // The word to drop the contents.
       }
-    }
-  }
+    },
+  )
 
-  Traffic { messages, overhead_bytes } = simulation.traffic
+  Traffic { messages, overhead_bytes } = end.traffic
   result.other_traffic = Traffic {
     messages: messages - crossings - errands,
     overhead_bytes: overhead_bytes - 13 * crossings - 4 * bare_moves - 5 * errands,
   }
 
   result.line_times = change_times(input, settings)
-  result.lateness = simulation.lateness
+  result.lateness = end.lateness
   (result, shipped)
 }
 
@@ -788,17 +746,17 @@ test "so it does in a fixed set of runs, in some of which a rewrite finds a fetc
 
 // Returns the first rewrite that the script waits for, by its position in the script.
 fn first_holdup(input: Scenario, settings: Settings) -> Size? {
-  var simulation = Simulation(input, settings)
-  while simulation.advance() {
-    [:script_waits(record)] = simulation.events else continue
-    first = view_of(simulation).steps_done
+  var holdups = List<Size>()
+  play(input, settings, run => {
+    [:script_waits(record)] = run.events else return
+    first = view_of(run).steps_done
     for at in first..input.script.size {
       if input.script[at].time != input.script[first].time { break }
-      if input.script[at].change is :rewrite(each, _) and each == record { return at }
+      if input.script[at].change is :rewrite(each, _) and each == record { holdups.push(at) }
     }
-  }
+  })
 
-  none
+  holdups.first()
 }
 
 // Returns how many rewrites were made without holding up the script.

@@ -1,6 +1,7 @@
 import random
 import ./network { Packet, packets_on }
 import ./plain { Shape }
+import ./runs { play, timeline }
 import ./scenario { parse }
 
 // What the referee sees of a run, between two of its steps.
@@ -25,12 +26,7 @@ pub fn view_of(run: Simulation) -> View {
 // Runs a scenario, and returns a line for each event.
 fn history(text: Str, settings: Settings = Settings {}) -> List<Text> {
   input = parse("sites low mid high\n" + text.replace("; ", "\n"))
-  var simulation = Simulation(input, settings), lines = List<Text>()
-  while simulation.advance() {
-    for event in simulation.events { lines.push("{simulation.now} {describe(input, event)}") }
-  }
-
-  lines
+  timeline(input, settings).map(((time, event)) => "{time} {describe(input, event)}")
 }
 
 fn describe(input: Scenario, event: Event) -> Text {
@@ -289,9 +285,8 @@ test "a long chain of loops doesn't cost a quadratic number of messages" {
   }
 
   input = parse(text)
-  var simulation = Simulation(input, Settings { horizon: 4 })
-  while simulation.advance() {}
-  expect simulation.traffic.messages < 150_000  // It takes 580,000 with no pacing.
+  end = play(input, Settings { horizon: 4 }, _ => {})
+  expect end.traffic.messages < 150_000  // It takes 580,000 with no pacing.
 }
 
 test "a summons that comes while a passing probe is held back isn't lost" {
@@ -344,11 +339,9 @@ fn cost_of(shape: Shape, size: Int, site_count: Int, edit rng: random.Rng) -> Co
   }
 
   input = parse(lines.join("\n"))
-  var simulation = Simulation(input, Settings {}), moves = Map<RecordId, Int>()
-  while simulation.advance() {
-    for event in simulation.events {
-      if event is :shipped(record, _, _, _) { moves.increment(record) }
-    }
+  var moves = Map<RecordId, Int>()
+  for (_, event) in timeline(input, Settings {}) {
+    if event is :shipped(record, _, _, _) { moves.increment(record) }
   }
 
   top = input.records.map(record => record.home).max()
@@ -451,17 +444,14 @@ test "no record of a growing archive moves more than twice while it's live, or t
 ) {
   var rng = random.new(seed)
   (input, end) = growing_archive(edit rng)
-  var simulation = Simulation(input, Settings { horizon: u32(rng.below(5)) })
   var moves = Map<RecordId, Int>(), loops = List<Size>()
-  while simulation.advance() {
-    for event in simulation.events {
-      if event is :shipped(record, _, _, _) {
-        moves.increment(record)
-        expect moves[record] <= if simulation.now < end { 2 } else { 3 }
-      }
-
-      if event is :loop_gone(members, _) { loops.push(members.size) }
+  for (time, event) in timeline(input, Settings { horizon: u32(rng.below(5)) }) {
+    if event is :shipped(record, _, _, _) {
+      moves.increment(record)
+      expect moves[record] <= if time < end { 2 } else { 3 }
     }
+
+    if event is :loop_gone(members, _) { loops.push(members.size) }
   }
 
   expect loops == [input.records.size]

@@ -1,0 +1,55 @@
+// Plays whole runs for the tests, and collects what happens in them.
+import ./ids { SiteId, Time }
+import ./report { Report }
+import ./scenario { Mistake, Scenario }
+import ./simulation { Event, Settings, Simulation, view_of }
+
+// Runs the scenario to its end, and shows the simulation to `watch` after each step.
+pub fn play(input: Scenario, settings: Settings, watch: fn(Simulation)) -> ignorable Simulation {
+  var run = Simulation(input, settings)
+  while run.advance() { watch(run) }
+  run
+}
+
+pub fn first_mistake(input: Scenario, settings: Settings) -> Mistake? {
+  _ = play(input, settings, _ => {}) catch mistake { return mistake }
+  none
+}
+
+// Returns each event with its time.
+pub fn timeline(input: Scenario, settings: Settings) -> List<(Time, Event)> {
+  var events = List<(Time, Event)>()
+  play(input, settings, run => for event in run.events { events.push((run.now, event)) })
+  events
+}
+
+// All that the command prints with --trace, and the links that were crossed, in either direction.
+pub data Printout { text: Text = "", crossed: Set<(SiteId, SiteId)> = Set() }
+
+pub fn printout(input: Scenario, settings: Settings) -> Printout {
+  var report = Report(input, true), result = Printout {}
+  end = play(input, settings, run => {
+    for event in run.events { report.add(run.now, event, edit result.text) }
+    for packet in view_of(run).packets {
+      result.crossed.extend([(packet.from, packet.to), (packet.to, packet.from)])
+    }
+  })
+
+  result.text.add(report.summary(end.now, end.traffic, end.lateness))
+  result
+}
+
+// Returns the time at which each line but the reads is made, by its line number.
+pub fn change_times(input: Scenario, settings: Settings) -> List<(Size, Time)> {
+  var times = List<(Size, Time)>(), steps_seen = 0
+  play(
+    input,
+    settings,
+    run => for step in input.script[steps_seen..view_of(run).steps_done] {
+      if step.change is not :read(_, _) { times.push((step.position.line, run.now)) }
+      steps_seen += 1
+    },
+  )
+
+  times
+}
