@@ -181,8 +181,8 @@ rewritten, and are then gone by the end.
   loops also keep their times when busy outposts are added, with records that hang off the loops.
 - Rules 9 and 10. Random runs make their other lines at the same times with their reads and without. The
   referee sees that each read is made as soon as its record is there, and is served once. The tests
-  of outposts and of runs without reads don't change a delay that counts, since shortening one is
-  the exception in rule 13.
+  of outposts and of runs without reads don't shorten a delay that counts, since that's the
+  exception in rule 13.
 - The rest of rule 11, and rule 12. In a thousand more runs with `--carry`, the referee also follows
   each read, request and word to drop in a plain model of the contents (src/plain_contents.tests),
   and compares the three totals. As many runs, in which no delay is shortened, have the same moves,

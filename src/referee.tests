@@ -6,8 +6,8 @@ import ./plain {
 }
 import ./plain_contents { Contents }
 import ./report { Report }
-import ./runs { change_times, first_mistake, play, printout, timeline }
-import ./scenario { Change, Record, Scenario, Step, parse }
+import ./runs { change_times, play, playable, printout, scenario_of, timeline }
+import ./scenario { Change, Record, Scenario, Step }
 import ./simulation { Event, Lateness, Period, Settings, Traffic, View, view_of }
 import ./site { Restraint, Site, has_calls, next_hop, references_given, references_held }
 
@@ -250,16 +250,6 @@ fn Timekeeper.see_summary(self, summary: Str) {
   expect summary.ends_with("\nlate       {lines}, by up to {ticks}\n")
 }
 
-// Reads the scenario, without the lines that name a record or a link that's gone by their time.
-fn playable(take lines: List<Text>, settings: Settings) -> Scenario {
-  loop {
-    input = parse(lines.join("\n"))
-    mistake = first_mistake(input, settings) else return input
-    expect mistake.message.contains("is gone") or mistake.message.contains("has no link")
-    lines.remove(mistake.position.line - 1)
-  }
-}
-
 fn referee_run(input: Scenario, settings: Settings) -> ignorable Referee {
   var referee = Referee {}, timekeeper = Timekeeper {}, steps_seen = 0
   var report = Report(input, false), printed = ""
@@ -313,14 +303,14 @@ fn referee_random_run(seed: Int) {
   var rng = random.new(seed)
   lines = random_lines(edit rng)
   settings = hasty_settings(edit rng)
-  referee_run(playable(lines, settings), settings)
+  referee_run(playable(scenario_of(lines), settings), settings)
 }
 
 fn referee_wide_run(seed: Int) -> ignorable Size {
   var rng = random.new(seed)
   lines = wide_lines(edit rng)
   settings = if rng.chance(0.6) { Settings {} } else { hasty_settings(edit rng) }
-  referee_run(playable(lines, settings), settings).shipped_sizes.size
+  referee_run(playable(scenario_of(lines), settings), settings).shipped_sizes.size
 }
 
 test "every rule holds while users and all the sites act at once" (seed: Int) {
@@ -347,7 +337,7 @@ test "records that nothing links to make no difference to the others" (seed: Int
   var rng = random.new(seed)
   lines = random_lines(edit rng)
   settings = hasty_settings(edit rng)
-  idle = playable(lines, settings)
+  idle = playable(scenario_of(lines), settings)
 
   var busy = copy idle
   for _ in 0..300 {
@@ -366,7 +356,7 @@ test "records that nothing links to make no difference to the others" (seed: Int
 
 // Returns the lines that --trace prints, apart from the totals and those about the extra records.
 fn story(lines: [Text], settings: Settings) -> List<Text> {
-  printout(playable(lines, settings), settings).text
+  printout(playable(scenario_of(lines), settings), settings).text
     .lines()
     .filter(
       line => line.starts_with(" ") and not line.contains("extra") and not line.contains("quiet")
@@ -383,7 +373,7 @@ fn check_unlinked(seed: Int) {
   }
 
   var busy = copy lines
-  input = parse(lines.join("\n"))
+  input = scenario_of(lines)
   for i in 0..rng.between(1, 30) {
     site = input.sites[rng.below(input.sites.size)]
     times = List.filled_by(2, _ => input.script[rng.below(input.script.size)].time).sorted()
@@ -413,7 +403,7 @@ test "a delay line that repeats the default makes no difference" (seed: Int) {
   var rng = random.new(seed)
   lines = random_lines(edit rng)
   settings = hasty_settings(edit rng)
-  implicit = playable(lines, settings)
+  implicit = playable(scenario_of(lines), settings)
 
   var explicit = copy implicit
   for one in 0..implicit.sites.size {
@@ -430,7 +420,7 @@ test "the delay of a link that nothing crosses changes nothing that's printed" (
   var rng = random.new(seed)
   lines = wide_lines(edit rng)
   settings = if rng.chance(0.5) { Settings {} } else { hasty_settings(edit rng) }
-  input = playable(lines, settings)
+  input = playable(scenario_of(lines), settings)
   before = printout(input, settings)
 
   var retimed = copy input
@@ -449,29 +439,25 @@ test "the delay of a link that nothing crosses changes nothing that's printed" (
 }
 
 // Returns the moves and the loops of the records whose names begin with r, with their times.
-fn herding_of(take lines: List<Text>, settings: Settings) -> List<Text> {
-  printout(playable(lines, settings), settings).text
+fn herding_of(lines: [Text], settings: Settings) -> List<Text> {
+  printout(playable(scenario_of(lines), settings), settings).text
     .lines()
     .filter(line => line.contains(" ships r") or line.contains(" loop [r"))
     .map(line => Text(line))
     .sorted()
 }
 
-// A delay that's shortened makes packets queue behind whatever else is on that wire (NOTES.md).
-fn with_fixed_delays(lines: [Text]) -> List<Text> {
-  lines.filter(line => not line.contains("delay") or line.starts_with("at 0 "))
-}
-
 fn check_bystanders(seed: Int) {
   var rng = random.new(seed)
   settings = hasty_settings(edit rng)
 
-  var lines = with_fixed_delays(random_lines(edit rng))
+  var lines = random_lines(edit rng)
   own_sites = lines[0].words().map(word => Text(word)).split_off(1)
   for at, one in own_sites {
     for other in own_sites[..at] { lines.insert(1, "delay {one} {other} {rng.below(40)}") }
   }
 
+  lines = with_growing_delays(lines, settings.delay)
   outposts = List.filled_by(rng.between(1, 3), i => "outpost{i}")
   var ranked = own_sites + outposts
   rng.shuffle(edit ranked)
@@ -496,10 +482,10 @@ test "nor does one in a fixed set of runs" {
 fn check_readers(seed: Int) -> ignorable Bool {
   var rng = random.new(seed)
   settings = Settings { ..hasty_settings(edit rng), delay: rng.below(60) }
-  var lines = with_fixed_delays(random_lines(edit rng))
+  var lines = with_growing_delays(random_lines(edit rng), settings.delay)
 
   // Someone follows each link of a record soon after it leaves.
-  plain = playable(lines, settings)
+  plain = playable(scenario_of(lines), settings)
   for (time, event) in timeline(plain, settings) {
     :shipped(record, _, _, _) = event else continue
     for step in plain.script {
@@ -510,7 +496,7 @@ fn check_readers(seed: Int) -> ignorable Bool {
     }
   }
 
-  input = playable(lines, settings)
+  input = playable(scenario_of(lines), settings)
   var unread = copy input
   unread.script.retain(step => step.change is not :read(_, _))
   expect change_times(input, settings) == change_times(unread, settings)
@@ -526,7 +512,7 @@ test "nor does one in a fixed set of runs, of which many have a read that waits"
 
 // Returns a random scenario in which records are often read as they move, and just before they go.
 fn well_read(take lines: List<Text>, settings: Settings, edit rng: random.Rng) -> Scenario {
-  plain = playable(lines, settings)
+  plain = playable(scenario_of(lines), settings)
   for (time, event) in timeline(plain, settings) {
     (record, start) = match event {
       :shipped(record, _, _, _) => (record, time - 10)
@@ -542,7 +528,7 @@ fn well_read(take lines: List<Text>, settings: Settings, edit rng: random.Rng) -
     }
   }
 
-  playable(lines, settings)
+  playable(scenario_of(lines), settings)
 }
 
 // Lets a live record climb as far as its scene leads it, so that its contents trail far behind.
@@ -656,10 +642,11 @@ fn compare_carry(input: Scenario, settings: Settings) -> ignorable Bool {
   bytes < most_bytes
 }
 
-// Leaves out the lines that would shorten a delay after time 0 (rule 13).
+// Leaves out the lines that would shorten a delay after time 0, since packets would then queue
+// behind whatever else is on that wire (rule 13).
 fn with_growing_delays(lines: [Text], default_delay: Int) -> List<Text> {
   var delays = Map<(SiteId, SiteId), Int>(), shortening = Set<Size>()
-  for step in parse(lines.join("\n")).script {
+  for step in scenario_of(lines).script {
     :delay(one, other, ticks) = step.change else continue
     edit delay = delays.get_or_insert((min(one, other), max(one, other)), default_delay)
     if step.time > 0 and ticks < delay {
@@ -706,15 +693,7 @@ fn well_rewritten(take lines: List<Text>, settings: Settings, edit rng: random.R
   input.script.append(rewrites)
   for at, edit step in input.script { step.position.line = at + 1 }
   input.script.sort_by_int(step => step.time)
-  drop_mistakes(edit input, settings)
-  input
-}
-
-fn drop_mistakes(edit input: Scenario, settings: Settings) {
-  while first_mistake(input, settings) is some(mistake) {
-    expect mistake.message.contains("is gone") or mistake.message.contains("has no link")
-    input.script.retain(step => step.position != mistake.position)
-  }
+  playable(input, settings)
 }
 
 // Most of these scenes have --carry.
@@ -770,7 +749,7 @@ fn check_rewrites(seed: Int) -> ignorable Size {
   // Taking a line out changes the times of those that it held up, which may make them mistakes.
   while first_holdup(input, settings) is some(at) {
     _ = input.script.remove(at)
-    drop_mistakes(edit input, settings)
+    input = playable(input, settings)
   }
 
   var unwritten = copy input

@@ -1,8 +1,10 @@
 // Plays whole runs for the tests, and collects what happens in them.
 import ./ids { SiteId, Time }
 import ./report { Report }
-import ./scenario { Mistake, Scenario }
+import ./scenario { Mistake, Scenario, parse }
 import ./simulation { Event, Settings, Simulation, view_of }
+
+pub fn scenario_of(lines: [Text]) -> Scenario { parse(lines.join("\n")) }
 
 // Runs the scenario to its end, and shows the simulation to `watch` after each step.
 pub fn play(input: Scenario, settings: Settings, watch: fn(Simulation)) -> ignorable Simulation {
@@ -11,7 +13,17 @@ pub fn play(input: Scenario, settings: Settings, watch: fn(Simulation)) -> ignor
   run
 }
 
-pub fn first_mistake(input: Scenario, settings: Settings) -> Mistake? {
+// Returns the scenario without the steps that name a record or a link that's gone by their time.
+pub fn playable(take input: Scenario, settings: Settings) -> Scenario {
+  while first_mistake(input, settings) is some(mistake) {
+    expect mistake.message.contains("is gone") or mistake.message.contains("has no link")
+    input.script.retain(step => step.position != mistake.position)
+  }
+
+  input
+}
+
+fn first_mistake(input: Scenario, settings: Settings) -> Mistake? {
   _ = play(input, settings, _ => {}) catch mistake { return mistake }
   none
 }
