@@ -1,6 +1,6 @@
 import random
 import ./label { Probe }
-import ./plain { Shape }
+import ./scenes { Shape }
 
 // The plain version: lists of facts, and a full trace that repeats until nothing changes.
 type Plain {

@@ -1,15 +1,17 @@
 // Holds whole runs, most of them random, to the rules in NOTES.md.
 import random
 import ./ids { RecordId, SiteId, Source, Time }
-import ./plain {
-  Archive, bystander_lines, climbing_lines, random_lines, trailing_lines, wide_lines,
-}
+import ./plain { Archive }
 import ./plain_contents { Contents }
 import ./report { Report }
 import ./runs { change_times, play, playable, printout, scenario_of, timeline }
 import ./scenario { Change, Record, Scenario, Step }
+import ./scenes {
+  bystander_lines, carry_scene, hasty_settings, random_lines, rewrite_scene, well_read,
+  well_rewritten, wide_lines, with_growing_delays,
+}
 import ./simulation { Event, Lateness, Period, Settings, Traffic, View, view_of }
-import ./site { Restraint, Site, has_calls, next_hop, references_given, references_held }
+import ./site { Site, has_calls, next_hop, references_given, references_held }
 
 // Follows a run in the plain model, and checks the rules in NOTES.md at each event.
 type Referee {
@@ -284,21 +286,6 @@ fn referee_run(input: Scenario, settings: Settings) -> ignorable Referee {
   referee
 }
 
-fn hasty_settings(edit rng: random.Rng) -> Settings {
-  Settings {
-    period: rng.between(1, 12),
-    delay: rng.below(20),
-    horizon: u32(rng.below(4)),
-    patience: u32(rng.below(3)),
-    restraint: if rng.chance(0.6) { Restraint {} } else { wary_restraint(edit rng) },
-  }
-}
-
-// Few records of a small scene move twice. With this, most have to ask, and many give up too soon.
-fn wary_restraint(edit rng: random.Rng) -> Restraint {
-  Restraint { free_moves: u32(rng.below(2)), wait: u32(rng.between(1, 12)) }
-}
-
 fn referee_random_run(seed: Int) {
   var rng = random.new(seed)
   lines = random_lines(edit rng)
@@ -510,46 +497,6 @@ test "nor does one in a fixed set of runs, of which many have a read that waits"
   expect List.filled_by(1000, seed => check_readers(seed)).count(has_waited => has_waited) > 150
 }
 
-// Returns a random scenario in which records are often read as they move, and just before they go.
-fn well_read(take lines: List<Text>, settings: Settings, edit rng: random.Rng) -> Scenario {
-  plain = playable(scenario_of(lines), settings)
-  for (time, event) in timeline(plain, settings) {
-    (record, start) = match event {
-      :shipped(record, _, _, _) => (record, time - 10)
-      :reclaimed(record, _) => (record, time - 60)
-      else => continue
-    }
-
-    for step in plain.script {
-      if step.change is :link(from, to) and to == record and rng.chance(0.4) {
-        link = "{plain.source_name(from)} {plain.record(to).name}"
-        lines.push("at {max(start + rng.below(60), step.time)} read {link}")
-      }
-    }
-  }
-
-  playable(scenario_of(lines), settings)
-}
-
-// Lets a live record climb as far as its scene leads it, so that its contents trail far behind.
-fn climbing(settings: Settings) -> Settings {
-  Settings { ..settings, horizon: 0, restraint: Restraint { free_moves: 10 } }
-}
-
-// Returns a scenario's lines, and settings by which some or all of its records move without
-// contents.
-fn carry_scene(edit rng: random.Rng) -> (List<Text>, Settings) {
-  hasty = hasty_settings(edit rng)
-  match rng.below(10) {
-    0..=4 => (random_lines(edit rng), Settings { ..hasty, carry: 0 })
-    5..=8 => (climbing_lines(edit rng), Settings { ..climbing(hasty), carry: rng.below(2) })
-    else => {
-      settings = if rng.chance(0.3) { Settings {} } else { hasty }
-      (wide_lines(edit rng), Settings { ..settings, carry: rng.below(Int(10).pow(rng.below(8))) })
-    }
-  }
-}
-
 fn referee_carry_run(seed: Int) -> ignorable Contents {
   var rng = random.new(seed)
   (lines, settings) = carry_scene(edit rng)
@@ -642,28 +589,6 @@ fn compare_carry(input: Scenario, settings: Settings) -> ignorable Bool {
   bytes < most_bytes
 }
 
-// Leaves out the lines that would shorten a delay after time 0, since packets would then queue
-// behind whatever else is on that wire (rule 13).
-fn with_growing_delays(lines: [Text], default_delay: Int) -> List<Text> {
-  var delays = Map<(SiteId, SiteId), Int>(), shortening = Set<Size>()
-  for step in scenario_of(lines).script {
-    :delay(one, other, ticks) = step.change else continue
-    edit delay = delays.get_or_insert((min(one, other), max(one, other)), default_delay)
-    if step.time > 0 and ticks < delay {
-      shortening.add(step.position.line - 1)
-    } else {
-      delay = ticks
-    }
-  }
-
-  var kept = List<Text>()
-  for at, line in lines {
-    if not shortening.has(at) { kept.push(line) }
-  }
-
-  kept
-}
-
 test "--carry changes the time of nothing but reads, and ships no more" (seed: Int) {
   check_carry(seed)
 }
@@ -671,40 +596,6 @@ test "--carry changes the time of nothing but reads, and ships no more" (seed: I
 test "the same holds in a fixed set of runs, in many of which it ships less" {
   set_time_limit(120s)
   expect List.filled_by(1000, seed => check_carry(seed)).count(has_saved => has_saved) > 400
-}
-
-// Returns a random scenario in which records are rewritten at any time, but most often around their
-// moves and while reads wait for their contents. The new sizes are on both sides of --carry.
-fn well_rewritten(take lines: List<Text>, settings: Settings, edit rng: random.Rng) -> Scenario {
-  var input = well_read(lines, settings, edit rng), rewrites = List<Step>()
-  for (time, event) in timeline(input, settings) {
-    record = match event {
-      :shipped(record, _, _, _) | :reclaimed(record, _) if rng.chance(0.3) => record
-      :contents_awaited(request, _) if rng.chance(0.5) => request.record
-      else => continue
-    }
-
-    birth = input.script.first_where(step => step.change == :create(record)) else panic("it exists")
-    when = max(Int(time) - 10 + rng.below(if rng.chance(0.5) { 30 } else { 1000 }), birth.time)
-    size = (settings.carry else 0) + if rng.chance(0.3) { 0 } else { rng.below(1000) }
-    rewrites.push(Step { ..birth, time: when, change: :rewrite(record, size) })
-  }
-
-  input.script.append(rewrites)
-  for at, edit step in input.script { step.position.line = at + 1 }
-  input.script.sort_by_int(step => step.time)
-  playable(input, settings)
-}
-
-// Most of these scenes have --carry.
-fn rewrite_scene(edit rng: random.Rng) -> (List<Text>, Settings) {
-  (lines, settings) = if rng.chance(0.6) {
-    carry_scene(edit rng)
-  } else {
-    (trailing_lines(edit rng), Settings { ..climbing(hasty_settings(edit rng)), carry: 1 })
-  }
-
-  (lines, if rng.chance(0.2) { Settings { ..settings, carry: none } } else { settings })
 }
 
 fn referee_rewrite_run(seed: Int) -> ignorable Contents {

@@ -1,8 +1,8 @@
 import random
 import ./network { Packet, packets_on }
-import ./plain { Shape }
 import ./runs { play, timeline }
 import ./scenario { parse }
+import ./scenes { Shape, growing_archive }
 
 // What the referee sees of a run, between two of its steps.
 pub data View {
@@ -409,34 +409,6 @@ test "a loop disappears at the same time, although one that hangs off it has ask
   hanger = "record c mid 1; record x low 1; record y high 1; link a c; link c x; link x y; link y x"
   expect history("{held}; {hanger}", settings).filter(line => line.ends_with("loop a b"))
     == history(held, settings).filter(line => line.ends_with("loop a b"))
-}
-
-// Returns a live archive that grows onto ever higher sites, and is let go at the time returned.
-// Each record is linked both ways with a recent one, and the users hold the newest or the oldest.
-fn growing_archive(edit rng: random.Rng) -> (Scenario, Int) {
-  (site_count, per_site, reach) = (rng.between(5, 20), rng.between(1, 8), rng.between(1, 3))
-  gap = 1000 * Int(10).pow(rng.below(9))
-  holds_newest = rng.chance(0.7)
-  var lines = List.filled_by(site_count, i => "sites s{i}"), held = 0
-  for one in 0..site_count {
-    for other in 0..one { lines.push("delay s{one} s{other} {rng.between(5, 30)}") }
-  }
-
-  lines.extend(["record r0 s0 1", "link s0 r0"])
-  size = (site_count - 1) * per_site
-  for i in 1..size {
-    (at, older) = ("at {gap * i}", "r{max(i - rng.between(1, reach), 0)}")
-    lines.push("{at} record r{i} s{i / per_site + rng.below(2)} 1")
-    lines.extend(["{at} link r{i} {older}", "{at} link {older} r{i}"])
-    if holds_newest {
-      lines.extend(["{at} link s0 r{i}", "{at} unlink s0 r{held}"])
-      held = i
-    }
-  }
-
-  end = gap * (size + 100)
-  lines.push("at {end} unlink s0 r{held}")
-  (parse(lines.join("\n")), end)
 }
 
 test "no record of a growing archive moves more than twice while it's live, or three times in all" (
