@@ -191,7 +191,7 @@ test "a record stays if its own site removes the link that put it on a loop" {
   expect history("{pair}; at 310 link high y; at 310 unlink x y").is_empty()
 }
 
-test "so do the records that led round the loop through it, even on a loop of their own" {
+test "records that led round a loop by a removed link stay, even on a loop of their own" {
   scene = """
     record w low 1; record x low 1; record y mid 1; link y w; link w x; link x w; link x y
     at 310 link high y; at 310 unlink x y
@@ -361,7 +361,7 @@ test "small loops that share records ship the least that they could" {
   }
 }
 
-test "so do a bushy tree with parent links and a tangle, of 300 records on 16 sites" {
+test "a bushy tree with parent links or a tangle, of 300 records on 16 sites, ships the least" {
   var rng = random.new(each(0..10))
   cost = cost_of(each(Shape.parent_tree, :tangle), 300, 16, edit rng)
   expect cost.bytes == cost.least_bytes
@@ -369,7 +369,7 @@ test "so do a bushy tree with parent links and a tangle, of 300 records on 16 si
 
 // Parts of a long list are gathered before the highest site's probe gets to them, and move again.
 // These limits are just above what's measured, so that a change for the worse is noticed.
-test "a long doubly linked list ships a little more" {
+test "a long doubly linked list ships a little more than the least that it could" {
   set_time_limit(120s)
   (size, site_count, most_percent) = each((30, 16, 110), (300, 16, 115), (500, 50, 150))
   var rng = random.new(1)
@@ -387,7 +387,7 @@ test "with patience, loops that share a record go straight to the highest site o
     == ["ship a high", "ship b high"]
 }
 
-test "so do they if the slow link is far from the sites that find the first loop" {
+test "a list goes straight to its highest site, although its slow link is far from the first loop" {
   list = """
     record a low 1; record b mid 1; record c low 1; record d high 1
     link a b; link b a; link b c; link c b; link c d; link d c; delay low high {each(100, 100_000)}
@@ -529,7 +529,7 @@ test "contents keep their link's order, so they can put off a loop after a delay
   expect history("{live_loop}; {script}", Settings { horizon: 0, carry }).last() == last
 }
 
-test "a request can then hold back the news that would have called off a move" {
+test "after a delay is shortened, a request can hold back the news that would call off a move" {
   script = """
     at 1000 record p low 1; at 1000 record q high 0; at 1000 link p q; at 1000 link q p
     at 1031 delay low high 5000; at 1031 read b a; at 1032 delay low high 5; at 1032 unlink q p
