@@ -3,7 +3,7 @@
 //
 // A collection has the result of a full trace, but only visits the slots whose labels change, and
 // those that it can't quickly tell are still supported.
-part heap_terms, support, tracing
+part heap_terms, popular, support, tracing
 
 import ./ids { RecordId, SiteId }
 import ./label { Label, local }
@@ -43,6 +43,7 @@ pub type LocalHeap<Place: Copy> {
   vacant: List<SlotId> = [],
   stale: List<SlotId> = [],
   doubted: List<SlotId> = [],  // These have lost one source of their label, and may have no other.
+  supporters: Supporters = Supporters {},
 }
   // What the users reach is marked, or will be by the next collection.
   claim @graph.is_marking_sound()
@@ -153,7 +154,7 @@ pub fn LocalHeap.link(edit self, from: SlotId, to: SlotId) {
 
   @gain(to, from.label)
   @graph.attach(from, to)
-  @graph.note_support(from, to)
+  @supporters.note_link(@graph, from, to)
 }
 
 pub fn LocalHeap.unlink(edit self, from: SlotId, to: SlotId) {
@@ -248,7 +249,8 @@ pub fn LocalHeap.collect(edit self) -> Collection<Place> {
   spec unmarked = @graph
   region = @stale.take()
   var traced = @graph.trace(region)
-  @graph.review(traced)
+  @supporters.learn(@graph, traced)
+  @graph.review()
   traced.append(early)
   spec marked = @graph
 
@@ -334,7 +336,7 @@ fn LocalHeap.spread_gains(edit self) -> List<SlotId> {
   @graph.is_early = true
   traced = @graph.trace(region)
   @graph.is_early = false
-  @graph.note_supports(traced)
+  @supporters.note_trace(@graph, traced)
   @stale = region.filter(id => id.is_stale)
 
   // A slot that has fallen no longer supports what it links to.
@@ -357,7 +359,7 @@ fn LocalHeap.settle_doubts(edit self, traced: [SlotId]) {
   while @doubted.pop() is some(id) {
     :at(depth) = id.depth else continue
     if id.is_linked() { search.budget += looks_per_doubt }
-    if @graph.find_support(id, depth, edit search) or @graph.recall_support(id) { continue }
+    if @graph.find_support(id, depth, edit search) or @supporters.recall(@graph, id) { continue }
     for at in 0..id.links.size { @lose_link(id, id.links[at].slot) }
     id.depth = :lost
     @touch(id)

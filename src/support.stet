@@ -96,40 +96,3 @@ fn Graph.lift(edit self, lead: Lead, label: Label) {
     id.has_gained = true
   }
 }
-
-// Returns whether the slot has more referrers than a search can be sure to look at.
-fn Slot.is_popular(self) -> Bool { @referrers.size > looks_per_change }
-
-// Returns whether a referrer that's listed for the slot still supports it, and forgets those that
-// don't.
-fn Graph.recall_support(edit self, id: SlotId) -> Bool {
-  if @supporters.is_empty() { return false }
-  while @supporters.get(id)?.last() is some(from) {
-    if @supports(from, id) and @find_link(from, id) is not none { return true }
-    @supporters[id].pop()
-  }
-
-  @supporters.swap_remove(id)
-  false
-}
-
-fn Graph.list_supporters(edit self, id: SlotId) {
-  @supporters[id] =
-    id.referrers.filter_map(end => if @supports(end.slot, id) { end.slot } else { none })
-}
-
-// Adds the link to its target's list, if that has one, and starts afresh if the list is too long.
-fn Graph.note_support(edit self, from: SlotId, to: SlotId) {
-  if not to.is_popular() or not @supports(from, to) { return }
-  edit listed = @supporters.get(to) else return
-  listed.push(from)
-  if listed.size > 2 * to.referrers.size { @list_supporters(to) }
-}
-
-// Notes the support that a trace has given by these slots' links.
-fn Graph.note_supports(edit self, traced: [SlotId]) {
-  if @supporters.is_empty() { return }
-  for id in traced {
-    for at in 0..id.links.size { @note_support(id, id.links[at].slot) }
-  }
-}

@@ -3,10 +3,6 @@ part of heap
 
 type Graph<Place: Copy> {
   slots: List<Slot<Place>> = [],
-  // For a few popular slots, the referrers that have supported each. Some may no longer do so.
-  supporters: Map<SlotId, List<SlotId>> = Map(),
-  // Popular slots that this collection gave up, only to confirm their labels.
-  missed: List<SlotId> = [],
   // The slots that were traced for nothing after the doubts were settled, less those before.
   waste: Int = 0,
   is_early: Bool = false,  // The trace that's under way comes before the doubts are settled.
@@ -212,7 +208,6 @@ fn Graph.offer(edit self, id: SlotId, label: Label, edit traced: List<SlotId>) {
       @early_labels.push((id, if id.last_trace is :untraced { none } else { id.label }))
     } else if is_same {
       @waste += 1
-      if id.is_popular() { @missed.push(id) }
     }
 
     id.last_trace = if is_same { :confirmed } else { :changed }
@@ -225,13 +220,10 @@ fn Graph.offer(edit self, id: SlotId, label: Label, edit traced: List<SlotId>) {
 
 // Follows a collection's last trace. A slot that was labeled twice has only changed if it doesn't
 // end with the label that it began with.
-fn Graph.review(edit self, traced: [SlotId]) {
+fn Graph.review(edit self) {
   claim @is_relabeled(old self) and every id: SlotId { @standing(id) == (old self).standing(id) }
 
   while @early_labels.pop() is some((id, had)) {
     id.last_trace = if had == id.label { :confirmed } else { :changed }
   }
-
-  @note_supports(traced)
-  while @missed.pop() is some(id) { @list_supporters(id) }
 }
