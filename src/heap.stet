@@ -2,8 +2,11 @@
 // sites reach, gives each survivor the strongest label that reaches it, and frees the rest.
 //
 // A collection has the result of a full trace, but only visits the slots whose labels change, and
-// those that it can't quickly tell are still supported.
-part heap_terms, popular, support, tracing
+// those that it can't quickly tell are still supported. It makes stale each slot that may have lost
+// its label (support.stet), traces the stale slots (tracing.stet), and frees those left over.
+// That's all that a right answer needs. The shortcuts in ordering.stet and popular.stet only save
+// time.
+part heap_terms, ordering, popular, support, tracing
 
 import ./ids { RecordId, SiteId }
 import ./label { Label, local }
@@ -43,6 +46,8 @@ pub type LocalHeap<Place: Copy> {
   vacant: List<SlotId> = [],
   stale: List<SlotId> = [],
   doubted: List<SlotId> = [],  // These have lost one source of their label, and may have no other.
+  // These two are only for the shortcuts.
+  waste: Waste = Waste {},
   supporters: Supporters = Supporters {},
 }
   // What the users reach is marked, or will be by the next collection.
@@ -248,10 +253,15 @@ pub fn LocalHeap.collect(edit self) -> Collection<Place> {
   early = @settle_changes()
   spec unmarked = @graph
   region = @stale.take()
-  var traced = @graph.trace(region)
-  @supporters.learn(@graph, traced)
-  @graph.review()
-  traced.append(early)
+  var confirmed = List<SlotId>()
+  var traced = @graph.trace(region, labeling => {
+    if labeling.outcome is :confirmed { confirmed.push(labeling.slot) }
+  })
+
+  // The shortcuts learn from the slots that were traced for nothing.
+  @waste.doubts_first += confirmed.size
+  @supporters.learn(@graph, traced, confirmed)
+  @graph.merge_early(early, edit traced)
   spec marked = @graph
 
   // The trace has revived no freed slot, and has left stale only what no user or holder keeps.
@@ -306,62 +316,4 @@ pub fn LocalHeap.collect(edit self) -> Collection<Place> {
   }
 
   Collection { traced, freed }
-}
-
-// Leaves stale all that still has to be traced, and returns the slots that it has labeled itself.
-//
-// Spreading the gains first lets what the users have just opened support whatever lies beyond the
-// record that they've just closed. But it's wasted on a link from a slot that's about to lose its
-// label. The labels end the same either way, so this takes the order that has wasted less so far.
-fn LocalHeap.settle_changes(edit self) -> List<SlotId> {
-  claim @graph.is_relabeled(old @graph) and identical(@ids, old @ids) and @doubted.is_empty()
-
-  if @graph.waste <= 0 or @graph.count_linked(@doubted) == 0 {
-    @settle_doubts([])
-    return []
-  }
-
-  var traced = @spread_gains()
-  @settle_doubts(traced)
-  @graph.waste -= traced.count(id => id.is_stale)
-  traced.retain(id => not id.is_stale)
-  traced
-}
-
-// Traces the stale slots as if no doubted one had lost its label, and returns those that it labels.
-fn LocalHeap.spread_gains(edit self) -> List<SlotId> {
-  claim @graph.is_relabeled(old @graph) and identical(@ids, old @ids)
-
-  region = @stale.take()
-  @graph.is_early = true
-  traced = @graph.trace(region)
-  @graph.is_early = false
-  @supporters.note_trace(@graph, traced)
-  @stale = region.filter(id => id.is_stale)
-
-  // A slot that has fallen no longer supports what it links to.
-  for (id, had) in @graph.early_labels {
-    if had is some(label) and label.beats(id.label) {
-      for link in id.links { @doubted.push(link.slot) }
-    }
-  }
-
-  traced
-}
-
-// Makes stale each doubted slot that has no other support, and doubts those that it supported.
-fn LocalHeap.settle_doubts(edit self, traced: [SlotId]) {
-  claim @graph.is_relabeled(old @graph) and identical(@ids, old @ids) and @doubted.is_empty()
-
-  if @doubted.is_empty() { return }
-  changes = @graph.count_linked(traced) + @graph.count_linked(@stale)
-  var search = Search { budget: changes + looks_per_change * @graph.count_linked(@doubted) }
-  while @doubted.pop() is some(id) {
-    :at(depth) = id.depth else continue
-    if id.is_linked() { search.budget += looks_per_doubt }
-    if @graph.find_support(id, depth, edit search) or @supporters.recall(@graph, id) { continue }
-    for at in 0..id.links.size { @lose_link(id, id.links[at].slot) }
-    id.depth = :lost
-    @touch(id)
-  }
 }

@@ -84,7 +84,7 @@ test "a collection has the result of a full trace" (seed: u32) {
   has_hub = each(false, true)
   for _ in 0..30 {
     for _ in 0..rng.below(15) { change_both(edit heap, edit plain, has_hub, edit rng) }
-    heap.graph.waste = rng.below(2)  // It may settle the doubts first, or spread the gains.
+    heap.waste = Waste { doubts_first: rng.below(2) }  // So it may take either order.
     (had, old_labels) = (plain.records, plain.labels)
     collection = heap.collect()
     plain.collect()
@@ -252,7 +252,7 @@ test "a heap stops spreading gains first once that has wasted more than it saved
   ids = List.filled_by(1000, _ => add_slot(edit heap))
   for i in 1..ids.size { heap.link(ids[i - 1], ids[i]) }
   heap.hold(ids[0], 1, :near(1))
-  heap.graph.waste = 10
+  heap.waste = Waste { doubts_first: 10 }
 
   // Each slot gets a link to the chain just as the users let go of it.
   traced = List.filled_by(20, _ => {

@@ -23,12 +23,16 @@ fn Supporters.recall<Place: Copy>(edit self, graph: Graph<Place>, id: SlotId) ->
   false
 }
 
-// Follows a collection's last trace, and starts a list for each popular slot that it only
-// confirmed.
-fn Supporters.learn<Place: Copy>(edit self, graph: Graph<Place>, traced: [SlotId]) {
+// Follows a collection's last trace, and starts a list for each popular slot that kept its label.
+fn Supporters.learn<Place: Copy>(
+  edit self,
+  graph: Graph<Place>,
+  traced: [SlotId],
+  confirmed: [SlotId],
+) {
   @note_trace(graph, traced)
-  for id in traced {
-    if id.last_trace is :confirmed and id.is_popular() { @start_list(graph, id) }
+  for id in confirmed {
+    if id.is_popular() { @start_list(graph, id) }
   }
 }
 

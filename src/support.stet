@@ -41,7 +41,7 @@ fn Graph.supports(self, from: SlotId, to: SlotId) -> Bool {
 }
 
 // Returns the depth for a slot that the trace is about to give this label.
-fn Graph.depth_for(self, id: SlotId, label: Label) -> Depth {
+inline fn Graph.depth_for(self, id: SlotId, label: Label) -> Depth {
   if label == id.label and id.depth is :at(_) { return id.depth }
   if id.is_source_of(label) { return :at(0) }
   for End { slot: from, .. } in id.referrers {
@@ -51,6 +51,24 @@ fn Graph.depth_for(self, id: SlotId, label: Label) -> Depth {
   }
 
   panic("a label comes from somewhere")
+}
+
+// Makes stale each doubted slot that has no other support, and doubts those that it supported.
+// `traced` is the slots that this collection has labeled so far, which add to the searches' budget.
+fn LocalHeap.settle_doubts(edit self, traced: [SlotId]) {
+  claim @graph.is_relabeled(old @graph) and identical(@ids, old @ids) and @doubted.is_empty()
+
+  if @doubted.is_empty() { return }
+  changes = @graph.count_linked(traced) + @graph.count_linked(@stale)
+  var search = Search { budget: changes + looks_per_change * @graph.count_linked(@doubted) }
+  while @doubted.pop() is some(id) {
+    :at(depth) = id.depth else continue
+    if id.is_linked() { search.budget += looks_per_doubt }
+    if @graph.find_support(id, depth, edit search) or @supporters.recall(@graph, id) { continue }
+    for at in 0..id.links.size { @lose_link(id, id.links[at].slot) }
+    id.depth = :lost
+    @touch(id)
+  }
 }
 
 // Searches back from the slot for a source of its label, or a slot that's shallow enough to rely

@@ -1,13 +1,7 @@
 // The slots as a graph: the links between them, and the trace that spreads labels along those.
 part of heap
 
-type Graph<Place: Copy> {
-  slots: List<Slot<Place>> = [],
-  // The slots that were traced for nothing after the doubts were settled, less those before.
-  waste: Int = 0,
-  is_early: Bool = false,  // The trace that's under way comes before the doubts are settled.
-  early_labels: List<(SlotId, Label?)> = [],  // What each slot had before that trace labeled it.
-}
+type Graph<Place: Copy> { slots: List<Slot<Place>> = [] }
   // Each link is in its target's referrers, and each referrer has its link.
   claim every from, slot in @slots {
     every at, link in slot.links {
@@ -75,9 +69,12 @@ fn Graph.detach_all(edit self, from: SlotId) {
   }
 }
 
+// A trace has given the slot a label. `had` is none if that's its first.
+data Labeling { slot: SlotId, had: Label?, outcome: TraceOutcome }
+
 // Labels what's still reached among the stale slots, which `region` lists, and leaves the rest
-// stale. Returns every slot whose label may have changed.
-fn Graph.trace(edit self, region: [SlotId]) -> List<SlotId> {
+// stale. Returns every slot whose label may have changed, and shows `watch` what it did to each.
+fn Graph.trace(edit self, region: [SlotId], watch: fn(Labeling)) -> List<SlotId> {
   proved require @is_marking_sound()
   proved require every from: SlotId {
     every to: SlotId {
@@ -128,14 +125,16 @@ fn Graph.trace(edit self, region: [SlotId]) -> List<SlotId> {
       }
     }
 
-    @flood(id, label, edit traced)
+    @flood(id, label, edit traced, watch)
   }
 
   traced
 }
 
-// Returns the strongest label that reaches the slot without passing through a stale one.
-fn Graph.label_from_outside(self, id: SlotId) -> Label? {
+// Returns the strongest label that reaches the slot without passing through a stale one. This and
+// `depth_for` are inline because `trace` is built once for each watcher, and a call costs up to a
+// fifth.
+inline fn Graph.label_from_outside(self, id: SlotId) -> Label? {
   proved require @is_marking_sound()
   spec standing = if result is some(label) { standing_of(label) } else { 0 }
   claim @slots.get(Int(id)) is some(slot) and slot.is_due(standing)
@@ -167,13 +166,19 @@ fn stronger(label: Label, best: Label?) -> Label {
 }
 
 // Labels all that `start` reaches, apart from what already has as strong a label.
-fn Graph.flood(edit self, start: SlotId, label: Label, edit traced: List<SlotId>) {
+fn Graph.flood(
+  edit self,
+  start: SlotId,
+  label: Label,
+  edit traced: List<SlotId>,
+  watch: fn(Labeling),
+) {
   claim @is_relabeled(old self) and @standing(start) >= standing_of(label)
   claim @has_spread(old self, start, label)
   claim every from: SlotId { @is_passed_on(old self, from) }
 
   var next = traced.size
-  @offer(start, label, edit traced)
+  @offer(start, label, edit traced, watch)
   while next < traced.size {
     invariant @is_relabeled(old self) and @standing(start) >= standing_of(label)
 
@@ -193,37 +198,33 @@ fn Graph.flood(edit self, start: SlotId, label: Label, edit traced: List<SlotId>
         @standing((old self).slots[id].links[i].slot) >= standing_of(label)
       }
 
-      @offer(id.links[at].slot, label, edit traced)
+      @offer(id.links[at].slot, label, edit traced, watch)
     }
 
     next += 1
   }
 }
 
-fn Graph.offer(edit self, id: SlotId, label: Label, edit traced: List<SlotId>) {
+fn Graph.offer(
+  edit self,
+  id: SlotId,
+  label: Label,
+  edit traced: List<SlotId>,
+  watch: fn(Labeling),
+) {
   if id.is_stale or label.beats(id.label) {
     id.depth = @depth_for(id, label)
-    is_same = label == id.label and id.last_trace != :untraced
-    if @is_early {
-      @early_labels.push((id, if id.last_trace is :untraced { none } else { id.label }))
-    } else if is_same {
-      @waste += 1
-    }
+    is_first = id.last_trace is :untraced
+    id.last_trace = if label == id.label and not is_first { :confirmed } else { :changed }
+    watch(Labeling {
+      slot: id,
+      had: if is_first { none } else { id.label },
+      outcome: id.last_trace,
+    })
 
-    id.last_trace = if is_same { :confirmed } else { :changed }
     id.label = label
     id.is_stale = false
     id.has_gained = false
     traced.push(id)
-  }
-}
-
-// Follows a collection's last trace. A slot that was labeled twice has only changed if it doesn't
-// end with the label that it began with.
-fn Graph.review(edit self) {
-  claim @is_relabeled(old self) and every id: SlotId { @standing(id) == (old self).standing(id) }
-
-  while @early_labels.pop() is some((id, had)) {
-    id.last_trace = if had == id.label { :confirmed } else { :changed }
   }
 }
