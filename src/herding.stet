@@ -10,7 +10,7 @@ type Herd {
   calls: Map<RecordId, Call> = Map(),  // A call lasts as long as its slot carries its probe.
   // Those that have come since the last collection.
   summonses: List<(RecordId, Call, WireId)> = [],
-  departures: Heap<(Time, RecordId)> = Heap(),
+  departures: Timers<RecordId> = Timers(),
 }
 
 // Brings the calls up to date with the labels, after a collection.
@@ -73,7 +73,7 @@ fn Site.spread_call(edit self, start: SlotId, call: Call) {
     if label.probe() != call.probe or @herd.calls.has(record) { continue }
     if @stops_call(id, call) { continue }
     @herd.calls[record] = call
-    if @destination(id) is not none { @herd.departures.push((call.departure, record), is_sooner) }
+    if destination(@heap.slot(id), @id) is not none { @herd.departures.set(call.departure, record) }
 
     for referrer in @heap.slot(id).referrers { pending.push(referrer.slot) }
     for at in 0..@heap.slot(id).holders.size {
@@ -102,32 +102,25 @@ fn Site.summon(edit self, holder: SiteId, record: RecordId, label: Label) {
   }
 }
 
-// Returns the site that the slot's record has been called to, if it should go.
-fn Site.destination(self, id: SlotId) -> SiteId? {
-  slot = @heap.slot(id)
+// Returns where a slot that's been called is to send its record, if it should leave this site,
+// `here`.
+fn destination(slot: Slot<Place>, here: SiteId) -> SiteId? {
   probe = try slot.label.probe()
-  if slot.place is :here(_) and probe.site > @id and @herd.calls.has(slot.record) {
-    probe.site
-  } else {
-    none
-  }
+  if slot.place is :here(_) and probe.site > here { probe.site } else { none }
 }
 
-// Returns the first record in line to leave, after dropping those whose calls no longer stand.
+// Returns the first record in line to leave whose call still stands.
 fn Site.next_to_leave(edit self) -> (Time, SlotId, SiteId)? {
   claim if result is some((_, id, to)) { to > @id and @heap.slot(id).label != local }
   claim if result is some((_, id, _)) { @heap.is_in_use(id) and @heap.slot(id).place is :here(_) }
 
-  loop {
-    (time, record) = try @herd.departures.peek()
-    if @herd.calls.get(record)?.departure == time
-        and @heap.find(record) is some(id)
-        and @destination(id) is some(to) {
-      return (time, id, to)
-    }
+  (time, leaver) = try @herd.departures.next(record => {
+    call = try @herd.calls.get(record)
+    if destination(@heap.slot(try @heap.find(record)), @id) is none { none } else { call.departure }
+  })
 
-    @herd.departures.pop(is_sooner)
-  }
+  id = @slot_id(leaver)
+  (time, id, destination(@heap.slot(id), @id) else panic("a departure has a destination"))
 }
 
 // All the records go before any of their links, so that a link between two of them needs no loan.
@@ -143,5 +136,3 @@ fn Site.ship_due(edit self, beat: Beat) {
 
   for (id, to) in leavers { @send_links(id, to) }
 }
-
-fn is_sooner(a: (Time, RecordId), b: (Time, RecordId)) -> Bool { a < b }

@@ -27,7 +27,7 @@ data Asked { question: Question, distance: Hops }
 
 type Inquiries {
   stays: Map<RecordId, Stay> = Map(),  // A stay lasts as long as its slot carries its probe.
-  timers: Heap<(Time, RecordId)> = Heap(),
+  timers: Timers<RecordId> = Timers(),
   asked: Map<RecordId, Asked> = Map(),
   questions: List<(RecordId, Question)> = [],  // Those that have come since the last collection.
 }
@@ -51,16 +51,11 @@ fn Site.stops_call(edit self, id: SlotId, call: Call) -> Bool {
 
 fn Inquiries.stay(edit self, record: RecordId, stay: Stay) {
   @stays[record] = stay
-  @timers.push((stay.until, record), is_sooner)
+  @timers.set(stay.until, record)
 }
 
-// Returns the next timer that's still wanted.
 fn Inquiries.next_timer(edit self) -> (Time, RecordId)? {
-  loop {
-    (time, record) = try @timers.peek()
-    if @stays.get(record)?.until == time { return (time, record) }
-    @timers.pop(is_sooner)
-  }
+  @timers.next(record => @stays.get(record)?.until)
 }
 
 // Asks for each record that's due to leave, and lets the call go on if the answer is overdue.

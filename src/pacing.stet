@@ -11,7 +11,7 @@ data Quiet { until: Time, slowest: WireId }
 
 type Pacing {
   quiet: Map<RecordId, Quiet> = Map(),
-  retries: Heap<(Time, RecordId)> = Heap(),  // When to send a label that was held back.
+  retries: Timers<RecordId> = Timers(),  // When to send a label that was held back.
 }
 
 // Returns whether the reference may send this label now, and if so, notes that it has.
@@ -30,7 +30,7 @@ fn Pacing.admit(
   if label is :far(_, hops) and hops > horizon {
     if edit @quiet.get(record) is some(quiet) and beat.now < quiet.until {
       quiet.slowest = slowest
-      @retries.push((quiet.until, record), is_sooner)
+      @retries.set(quiet.until, record)
       return false
     }
 
@@ -42,13 +42,8 @@ fn Pacing.admit(
   true
 }
 
-// Returns the next retry that's still wanted.
 fn Pacing.next_retry(edit self) -> (Time, RecordId)? {
-  loop {
-    (time, record) = try @retries.peek()
-    if @quiet.get(record)?.until == time { return (time, record) }
-    @retries.pop(is_sooner)
-  }
+  @retries.next(record => @quiet.get(record)?.until)
 }
 
 // Sends the labels whose wait is over. One that's back to what was last sent still goes, since a

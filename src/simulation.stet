@@ -6,6 +6,7 @@ import ./message { Load, Message, Read, given_by, has_move, released_by }
 import ./network { Network }
 import ./scenario { Bytes, Change, Mistake, Scenario, Step }
 import ./site { Beat, Restraint, Site, Sweep }
+import ./timers { Timers }
 
 pub type Period = Int where it >= 1
 
@@ -56,7 +57,7 @@ pub type Simulation {
   waiting_reads: Map<RecordId, List<Size>> = Map(),
   due_reads: List<Size> = [],     // Those whose FROM has just arrived.
   next_collections: List<Time?>,  // By site. An entry in the agenda that differs is out of date.
-  agenda: Heap<(Time, SiteId)> = Heap(),
+  agenda: Timers<SiteId> = Timers(),
   pub readonly now: Time = 0,
   pub readonly events: List<Event> = [],  // What happened in the last call of `advance`.
   pub readonly traffic: Traffic = Traffic {},
@@ -131,14 +132,14 @@ pub fn Simulation.advance(edit self) -> Bool {
   arrival = @network.next_arrival()
   change = if @due_reads.is_empty() { @next_change() } else { @now }
   collection = @next_collection()
-  @now = earlier(arrival, earlier(change, collection)) else {
+  @now = earlier(arrival, earlier(change, collection?.0)) else {
     if @census.count_garbage() > 0 { panic("all garbage is reclaimed in the end") }
     if @census.has_stray_contents() { panic("contents that aren't needed go in the end") }
     return false
   }
 
-  if collection == @now {
-    @collect()
+  if collection is some((time, id)) and time == @now {
+    @collect(id)
   } else if arrival == @now {
     @deliver()
   } else if not @due_reads.is_empty() {
@@ -184,16 +185,11 @@ fn Simulation.deliver(edit self) {
   @follow_up(packet.to)
 }
 
-fn Simulation.next_collection(edit self) -> Time? {
-  loop {
-    (time, id) = try @agenda.peek()
-    if @next_collections[Int(id)] == time { return time }
-    @agenda.pop((a, b) => a < b)
-  }
+fn Simulation.next_collection(edit self) -> (Time, SiteId)? {
+  @agenda.next(id => @next_collections[Int(id)])
 }
 
-fn Simulation.collect(edit self) {
-  (_, id) = @agenda.pop((a, b) => a < b) else panic("a collection is due")
+fn Simulation.collect(edit self, id: SiteId) {
   @next_collections[Int(id)] = none
 
   beat = Beat {
@@ -268,7 +264,7 @@ fn Simulation.follow_up(edit self, id: SiteId) {
   due = collection_time(@now, ready, @settings.period)
   if @next_collections[Int(id)] is some(planned) and planned <= due { return }
   @next_collections[Int(id)] = due
-  @agenda.push((due, id), (a, b) => a < b)
+  @agenda.set(due, id)
 }
 
 // Returns the first collection that's still to come, and isn't before the work is ready.

@@ -13,6 +13,7 @@ import ./message {
   Call, Count, Load, Message, Moves, Question, Read, Target, given_by, released_by,
 }
 import ./network { Network }
+import ./timers { Timers }
 
 // Where a record that isn't here can be found.
 data Exit {
@@ -94,7 +95,7 @@ pub fn Site.next_work(edit self, now: Time) -> Time? {
   }
 
   timer = earlier(@pacing.next_retry()?.0, @inquiries.next_timer()?.0)
-  max(now, try earlier(@herd.departures.peek()?.0, timer))
+  max(now, try earlier(@herd.departures.earliest(), timer))
 }
 
 // Returns the messages to send, by their destination.
