@@ -13,21 +13,23 @@ type Herd {
   departures: Timers<RecordId> = Timers(),
 }
 
-// Brings the calls up to date with the labels, after a collection.
-fn Site.update_calls(edit self, traced: [SlotId], beat: Beat) {
-  if not @herd.calls.is_empty() or not @inquiries.stays.is_empty() {
-    for id in traced {
-      Slot { record, label, .. } = @heap.slot(id)
-      if @herd.calls.get(record) is some(call) and label.probe() != call.probe {
-        @herd.calls.swap_remove(record)
-      }
+fn Herd.forget(edit self, record: RecordId) { @calls.swap_remove(record) }
 
-      if @inquiries.stays.get(record) is some(stay) and label.probe() != stay.probe {
-        @inquiries.stays.swap_remove(record)
-      }
+// Drops the calls whose slots no longer carry their probes.
+fn Herd.follow_labels(edit self, heap: LocalHeap<Place>, traced: [SlotId]) {
+  if @calls.is_empty() { return }
+  for id in traced {
+    Slot { record, label, .. } = heap.slot(id)
+    if @calls.get(record) is some(call) and label.probe() != call.probe {
+      @calls.swap_remove(record)
     }
   }
+}
 
+// Brings the calls up to date with the labels, after a collection.
+fn Site.update_calls(edit self, traced: [SlotId], beat: Beat) {
+  @herd.follow_labels(@heap, traced)
+  @inquiries.follow_labels(@heap, traced)
   for id in traced {
     if @find_call(id, beat) is some(call) { @spread_call(id, call) }
   }
@@ -81,6 +83,11 @@ fn Site.spread_call(edit self, start: SlotId, call: Call) {
       @summon(holder.site, record, holder.label)
     }
   }
+}
+
+// A new link may put the slot on a loop that's been called. A later call will find it by itself.
+fn Site.review_call(edit self, id: SlotId, target: RecordId) {
+  if @herd.calls.has(target) and not @herd.calls.has(@heap.slot(id).record) { @heap.touch(id) }
 }
 
 // Withdraws the calls of the slot, and of all that leads to it here. The next collection calls back

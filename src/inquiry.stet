@@ -32,6 +32,22 @@ type Inquiries {
   questions: List<(RecordId, Question)> = [],  // Those that have come since the last collection.
 }
 
+fn Inquiries.forget(edit self, record: RecordId) {
+  @stays.swap_remove(record)
+  @asked.swap_remove(record)
+}
+
+// Drops the stays whose slots no longer carry their probes.
+fn Inquiries.follow_labels(edit self, heap: LocalHeap<Place>, traced: [SlotId]) {
+  if @stays.is_empty() { return }
+  for id in traced {
+    Slot { record, label, .. } = heap.slot(id)
+    if @stays.get(record) is some(stay) and label.probe() != stay.probe {
+      @stays.swap_remove(record)
+    }
+  }
+}
+
 // Returns whether the call has to stop at the slot for now.
 fn Site.stops_call(edit self, id: SlotId, call: Call) -> Bool {
   Slot { record, place, .. } = @heap.slot(id)

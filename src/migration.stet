@@ -67,11 +67,10 @@ fn Site.admit(edit self, record: RecordId, keeper: SiteId?, moves: Moves, from: 
   if @heap.slot(id).place is :away(exit) { @send(exit.site, :release(record, exit.count)) }
   @heap.set_place(id, :here(moves))
   @heap.hold(id, from, :unheard)
-  @pacing.quiet.swap_remove(record)
 
-  // A call that the slot had as a reference didn't put the record in line to leave.
-  @herd.calls.swap_remove(record)
-  @inquiries.asked.swap_remove(record)  // Nor did a question go on along its links.
+  // If the slot was a reference, its call didn't put the record in line to leave, and its question
+  // didn't go on along the record's links.
+  @forget(record)
   @heap.touch(id)
 }
 

@@ -14,6 +14,8 @@ type Pacing {
   retries: Timers<RecordId> = Timers(),  // When to send a label that was held back.
 }
 
+fn Pacing.forget(edit self, record: RecordId) { @quiet.swap_remove(record) }
+
 // Returns whether the reference may send this label now, and if so, notes that it has.
 fn Pacing.admit(
   edit self,

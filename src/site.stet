@@ -132,9 +132,7 @@ pub fn Site.link(edit self, from: Source, to: RecordId) {
     :record(record) => {
       id = @slot_id(record)
       @heap.link(id, @slot_id(to))
-
-      // The link may put it on a loop that's been called. A later call will find it by itself.
-      if @herd.calls.has(to) and not @herd.calls.has(record) { @heap.touch(id) }
+      @review_call(id, to)
     }
   }
 }
@@ -201,10 +199,7 @@ pub fn Site.collect(edit self, beat: Beat) -> Sweep {
       }
     }
 
-    @herd.calls.swap_remove(record)
-    @pacing.quiet.swap_remove(record)
-    @inquiries.stays.swap_remove(record)
-    @inquiries.asked.swap_remove(record)
+    @forget(record)
     match place {
       :here(_) => sweep.reclaimed.push(record)
       :away(exit) => {
@@ -229,6 +224,14 @@ pub fn Site.collect(edit self, beat: Beat) -> Sweep {
   // This comes last, so that the other packets leave in the same order as they would without it.
   for record in sweep.reclaimed { @reclaim_contents(record) }
   sweep
+}
+
+// Has each part forget what it keeps about a record's slot, which has been freed or starts afresh.
+// The depot isn't among them, since contents can outlast a slot.
+fn Site.forget(edit self, record: RecordId) {
+  @herd.forget(record)
+  @inquiries.forget(record)
+  @pacing.forget(record)
 }
 
 // Only a change is sent, so an archive that's at rest is silent.
