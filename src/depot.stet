@@ -10,6 +10,9 @@
 import ./ids { RecordId, SiteId }
 import ./message { Load, Read }
 
+// Whether a record's size is over the limit for moving whole.
+pub type Bulk = small | large
+
 // What a keeper is to do with the contents.
 pub type Order = ship(SiteId) | drop
 
@@ -84,11 +87,12 @@ pub fn Depot.admit(edit self, record: RecordId, keeper: SiteId) {
   @custody[record] = :elsewhere(keeper)
 }
 
-// A record is leaving this site, `here`. Returns its keeper, or none if it moves whole.
-pub fn Depot.depart(edit self, record: RecordId, here: SiteId) -> SiteId? {
-  :elsewhere(keeper) = try @custody.get(record) else return here
+// A record is leaving this site, `here`. Returns what goes with it.
+pub fn Depot.depart(edit self, record: RecordId, here: SiteId) -> Load {
+  custody = @custody.get(record) else return :whole
+  :elsewhere(keeper) = custody else return :bare(here)
   @custody.swap_remove(record)
-  keeper
+  :bare(keeper)
 }
 
 // A record has been reclaimed at this site, `here`. Contents that are with it go too. Otherwise
@@ -96,7 +100,10 @@ pub fn Depot.depart(edit self, record: RecordId, here: SiteId) -> SiteId? {
 pub fn Depot.reclaim(edit self, record: RecordId, here: SiteId) -> SiteId? {
   claim not @holds(record) and @only_differs_in(old self, record)
 
-  if not @holds(record) { return @depart(record, here) }
+  if not @holds(record) {
+    return if @depart(record, here) is :bare(keeper) { keeper } else { none }
+  }
+
   @custody.swap_remove(record)
   none
 }
@@ -148,15 +155,15 @@ pub fn Depot.give_up(edit self, record: RecordId, order: Order) -> Bool {
 }
 
 // The record is here, and has new contents. Returns the old ones, unless they were here too.
-pub fn Depot.rewrite(edit self, record: RecordId, load: Load) -> Remains? {
-  claim @holds(record) == (load is :bare) and not @lacks(record)
+pub fn Depot.rewrite(edit self, record: RecordId, bulk: Bulk) -> Remains? {
+  claim @holds(record) == (bulk is :large) and not @lacks(record)
   claim @only_differs_in(old self, record)
   claim (result is not none) == (old self).lacks(record)
   claim (old self).waiting(record)
     == if result is some(:requested(fetch)) { fetch.reads } else { [] }
 
   before = @custody.swap_remove(record)
-  if load is :bare { @custody[record] = :held }
+  if bulk is :large { @custody[record] = :held }
   match take try before {
     :held => none
     :elsewhere(keeper) => :left_at(keeper)

@@ -14,7 +14,7 @@ pub fn Site.read(edit self, request: Read) {
   if place is :away(exit) and not is_current {
     @send(exit.site, :read(Read { ..request, crossings: request.crossings + 1 }))
   } else if @depot.lacks(request.record) {
-    @notices.push(:read_waits(request))
+    @notices.push(:contents_awaited(request))
     if @depot.wait(request) is some(keeper) { @send(keeper, :request(request.record)) }
   } else {
     @serve(request)
@@ -32,7 +32,8 @@ fn Site.serve(edit self, request: Read) {
 fn Site.accept_contents(edit self, record: RecordId) {
   // The reads that waited are served once each, in order, before anything else is done.
   spec served = (old @depot).waiting(record).map(request => Notice.served(request))
-  claim @notices == old @notices + served or @notices == old @notices + served + [:dropped(record)]
+  claim @notices == old @notices + served
+    or @notices == old @notices + served + [:contents_dropped(record)]
 
   fetch = @depot.accept(record)
   for request in fetch.reads { @serve(request) }
@@ -44,7 +45,8 @@ fn Site.obey(edit self, record: RecordId, order: Order) {
   // A site only ships or drops contents that it has, and then has them no longer.
   claim not @depot.holds(record)
   spec had = (old @depot).holds(record)
-  claim @notices == old @notices + (if had and order is :drop { [:dropped(record)] } else { [] })
+  claim @notices
+    == old @notices + (if had and order is :drop { [:contents_dropped(record)] } else { [] })
   claim every site: SiteId {
     @mail_to(site)
       == (old self).mail_to(site)
@@ -54,7 +56,7 @@ fn Site.obey(edit self, record: RecordId, order: Order) {
   if not @depot.give_up(record, order) { return }
   match order {
     :ship(to) => @send(to, :contents(record))
-    :drop => @notices.push(:dropped(record))
+    :drop => @notices.push(:contents_dropped(record))
   }
 }
 
@@ -65,7 +67,7 @@ fn Site.reclaim_contents(edit self, record: RecordId) {
 
 // Gives a record that's here new contents, and serves the reads that were waiting for the old ones.
 // If the old contents are elsewhere, it returns where, so that the caller can tell that site.
-pub fn Site.rewrite(edit self, record: RecordId, load: Load) -> Remains? {
+pub fn Site.rewrite(edit self, record: RecordId, bulk: Bulk) -> Remains? {
   // It sends nothing and leaves the heap alone, and serves each waiting read once, in order.
   claim identical(self, Site { ..old self, depot: @depot, notices: @notices })
   claim @notices
@@ -75,7 +77,7 @@ pub fn Site.rewrite(edit self, record: RecordId, load: Load) -> Remains? {
     panic("a site only rewrites its own records")
   }
 
-  remains = @depot.rewrite(record, load)
+  remains = @depot.rewrite(record, bulk)
   if remains is some(:requested(fetch)) {
     for request in fetch.reads { @serve(request) }
   }

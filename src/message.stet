@@ -5,8 +5,10 @@ import ./label { Epoch, Label, Probe }
 // A user's request to follow a link. `crossings` counts the wires that it has been down.
 pub data Read { from: Source, record: RecordId, crossings: u32 = 0 }
 
-// Whether a record moves with its contents, or leaves them behind.
-pub type Load = whole | bare
+// What goes with a record that moves.
+pub type Load =
+  | whole         // Its contents do.
+  | bare(SiteId)  // They stay behind, and that site is their keeper (depot.stet).
 
 // A number of references.
 pub type Count = Int where it >= 1
@@ -35,11 +37,9 @@ pub type Message =
   // My reference to your record now has this label, and this is the slowest wire behind that news.
   | label(RecordId, Label, WireId)
   | release(RecordId, Count)  // I give up this many references to your record.
-  | summons(RecordId, Call)   // Your reference is on this call's loop.
-  | ask(RecordId, Question)   // If your slot, or one that it leads to, is at the horizon, say so.
-  // This record is now yours, and I hold one reference to it. If it comes without its contents,
-  // that site is their keeper.
-  | move(RecordId, SiteId?, Moves)
+  | summons(RecordId, Call)  // Your reference is on this call's loop.
+  | ask(RecordId, Question)  // If your slot, or one that it leads to, is at the horizon, say so.
+  | move(RecordId, Load, Moves)  // This record is now yours, and I hold one reference to it.
   | link(RecordId, RecordId, Target)  // A link of a record that moves in this same packet.
   | refer(RecordId, SiteId)  // Pass this on to the record's home: that site needs its address.
   | grant(RecordId)  // The record is here, and you hold one more reference to it.
@@ -62,10 +62,10 @@ pub fn Message.overhead(self) -> Int {
     :label(_, :near(_), _) => 10
     :label(_, :vouched(_, _), _) => 14
     :label(_, _, _) => 22
-    :release(_, _) | :link(_, _, _) | :refer(_, _) | :move(_, some(_), _) => 9
+    :release(_, _) | :link(_, _, _) | :refer(_, _) | :move(_, :bare(_), _) => 9
     :summons(_, _) => 25
     :ask(_, _) => 17
-    :move(_, none, _) | :grant(_) | :request(_) | :contents(_) | :drop(_) => 5
+    :move(_, :whole, _) | :grant(_) | :request(_) | :contents(_) | :drop(_) => 5
   }
 }
 

@@ -18,8 +18,8 @@ fn Site.depart(edit self, id: SlotId, to: SiteId) {
   :here(moves) = place else panic("the record is here")
   @heap.set_place(id, :away(Exit { site: to, kind: :note }))
   proof marks_are_complete(@heap, id)
-  keeper = @depot.depart(record, @id)
-  @send(to, :move(record, keeper, moves + 1))
+  load = @depot.depart(record, @id)
+  @send(to, :move(record, load, moves + 1))
   for holder in copy @heap.slot(id).holders {
     if holder.site != to { @send(to, :refer(record, holder.site)) }
   }
@@ -59,10 +59,10 @@ fn Site.retire_note(edit self, id: SlotId) -> Bool {
   true
 }
 
-fn Site.admit(edit self, record: RecordId, keeper: SiteId?, moves: Moves, from: SiteId) {
-  claim @has_booked(old self, from, :move(record, keeper, moves))
+fn Site.admit(edit self, record: RecordId, load: Load, moves: Moves, from: SiteId) {
+  claim @has_booked(old self, from, :move(record, load, moves))
 
-  if keeper is some(site) { @depot.admit(record, site) }
+  if load is :bare(keeper) { @depot.admit(record, keeper) }
   id = @heap.find(record) else @heap.add(record, :here(moves))
   if @heap.slot(id).place is :away(exit) { @send(exit.site, :release(record, exit.count)) }
   @heap.set_place(id, :here(moves))

@@ -91,7 +91,7 @@ pub fn Contents.waiter_count(self) -> Int { @old_and_new().sum(((_, large)) => l
 pub fn Contents.see_event(edit self, now: Time, event: Event, view: View) {
   match event {
     :shipped(record, _, to, load) => {
-      expect (load is :bare) == @large.has(record)
+      expect (load is :bare(_)) == @large.has(record)
       edit large = @large.get(record) else return
       large.record_site = to
       @left_bytes += large.size

@@ -93,7 +93,7 @@ fn Report.size_left_at(self, record: RecordId, site: SiteId) -> Bytes {
 fn Report.describe(self, event: Event) -> Text {
   match event {
     :shipped(record, from, to, :whole) => "{@site(from)} ships {@name(record)} to {@site(to)}"
-    :shipped(record, from, to, :bare) =>
+    :shipped(record, from, to, :bare(_)) =>
       "{@site(from)} ships {@name(record)} to {@site(to)}, without its contents"
     :contents_shipped(record, from, to) =>
       "{@site(from)} ships the contents of {@name(record)} to {@site(to)}"

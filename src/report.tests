@@ -74,7 +74,7 @@ test "a move without contents ships nothing until they set out" {
   input = archive(1000)
   var report = Report(input, false)
   for record in [0, 0, 2] {
-    _ = printed(edit report, :shipped(RecordId(record), 0, 1, :bare))
+    _ = printed(edit report, :shipped(RecordId(record), 0, 1, :bare(0)))
   }
 
   expect printed(edit report, :loop_gone([0, 1], 1)).ends_with("shipped 0 of 2,000 bytes\n")
@@ -127,7 +127,7 @@ test "a move counts at the size that the record had then, and the rest at its la
     :rewritten(0, 2, 7),
     :reclaimed(0, 2),
     :rewritten(2, 0, 500),
-    :shipped(2, 0, 1, :bare),
+    :shipped(2, 0, 1, :bare(0)),
   ]
 
   for event in events { _ = printed(edit report, event) }
@@ -145,10 +145,10 @@ test "contents that set out after a rewrite count at their own size" {
   input = archive(1000)
   var report = Report(input, false)
   events: List<Event> = [
-    :shipped(0, 0, 1, :bare),
+    :shipped(0, 0, 1, :bare(0)),
     :rewritten(0, 1, 9),
     :rewritten(0, 1, 40),
-    :shipped(0, 1, 2, :bare),
+    :shipped(0, 1, 2, :bare(1)),
     :rewritten(0, 2, 7),
   ]
 

@@ -1,5 +1,6 @@
 // Runs the sites, the network and the script on one clock, until nothing is left to do.
 import ./census { Census }
+import ./depot { Bulk }
 import ./ids { Lot, RecordId, SiteId, Source, Ticks, Time, earlier }
 import ./label { Hops }
 import ./message { Load, Message, Read, given_by, has_move, released_by }
@@ -21,8 +22,8 @@ pub data Settings {
   restraint: Restraint = Restraint {},
 }
 
-fn Settings.load_for(self, size: Bytes) -> Load {
-  if @carry is some(limit) and size > limit { :bare } else { :whole }
+fn Settings.bulk_of(self, size: Bytes) -> Bulk {
+  if @carry is some(limit) and size > limit { :large } else { :small }
 }
 
 pub type Event =
@@ -169,7 +170,7 @@ fn Simulation.deliver(edit self) {
       }
     }
 
-    if message is :move(record, none, _) | :contents(record) {
+    if message is :move(record, :whole, _) | :contents(record) {
       @census.settle_contents(record, packet.to)
     }
 
@@ -218,8 +219,8 @@ fn Simulation.follow_up(edit self, id: SiteId) {
         if not @census.has_contents(request.record, id) { panic("a read finds its contents") }
         @events.push(:served(request, id))
       }
-      :read_waits(request) => @events.push(:contents_awaited(request, id))
-      :dropped(record) => {
+      :contents_awaited(request) => @events.push(:contents_awaited(request, id))
+      :contents_dropped(record) => {
         @census.drop_contents(record, id)
         @events.push(:contents_dropped(record, id))
       }
@@ -246,14 +247,14 @@ fn Simulation.follow_up(edit self, id: SiteId) {
     @traffic.messages += messages.size
     for message in messages {
       @traffic.overhead_bytes += message.overhead()
-      if message is :move(record, none, _) | :contents(record) {
+      if message is :move(record, :whole, _) | :contents(record) {
         @census.ship_contents(record, id, to)
       }
 
       if message is :contents(record) { @events.push(:contents_shipped(record, id, to)) }
-      if message is :move(record, keeper, _) {
+      if message is :move(record, load, _) {
         @census.depart(record, id)
-        @events.push(:shipped(record, id, to, if keeper is none { :whole } else { :bare }))
+        @events.push(:shipped(record, id, to, load))
       }
     }
 
@@ -324,7 +325,7 @@ fn Simulation.apply(edit self, step: Step) {
   match step.change {
     :create(record) => {
       (home, size) = (@scenario.record(record).home, @scenario.record(record).size)
-      @site(home).create(record, @settings.load_for(size))
+      @site(home).create(record, @settings.bulk_of(size))
       @census.settle(record, home)
       @census.settle_contents(record, home)
       @follow_up(home)
@@ -363,7 +364,7 @@ fn Simulation.apply(edit self, step: Step) {
 fn Simulation.rewrite(edit self, record: RecordId, home: SiteId, size: Bytes) {
   @events.push(:rewritten(record, home, size))
   @census.rewrite(record, home)
-  remains = @site(home).rewrite(record, @settings.load_for(size))
+  remains = @site(home).rewrite(record, @settings.bulk_of(size))
   @follow_up(home)
   match remains {
     none => {}

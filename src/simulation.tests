@@ -32,7 +32,7 @@ fn history(text: Str, settings: Settings = Settings {}) -> List<Text> {
 fn describe(input: Scenario, event: Event) -> Text {
   match event {
     :shipped(record, _, to, :whole) => "ship {input.record(record).name} {input.site_name(to)}"
-    :shipped(record, _, to, :bare) => "bare {input.record(record).name} {input.site_name(to)}"
+    :shipped(record, _, to, :bare(_)) => "bare {input.record(record).name} {input.site_name(to)}"
     :contents_shipped(record, _, to) => "fetch {input.record(record).name} {input.site_name(to)}"
     :contents_awaited(request, site) =>
       "await {input.record(request.record).name} {input.site_name(site)}"

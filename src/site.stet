@@ -5,7 +5,7 @@
 // until every count is released.
 part accounts, fetching, herding, inquiry, migration, news, pacing
 
-import ./depot { Depot, Order, Remains }
+import ./depot { Bulk, Depot, Order, Remains }
 import ./heap { LocalHeap, Slot, SlotId, marks_are_complete }
 import ./ids { Lot, RecordId, SiteId, Source, Ticks, Time, WireId, earlier }
 import ./label { Crossing, Epoch, Hops, Label, Probe, local }
@@ -42,7 +42,7 @@ pub data Beat {
 pub data Sweep { reclaimed: List<RecordId> = [], dropped_notes: List<RecordId> = [] }
 
 // What a site has done with a read, or with contents that are no longer needed.
-pub type Notice = served(Read) | read_waits(Read) | dropped(RecordId)
+pub type Notice = served(Read) | contents_awaited(Read) | contents_dropped(RecordId)
 
 pub type Site {
   id: SiteId,
@@ -107,15 +107,16 @@ pub fn Site.take_outbox(edit self) -> Map<SiteId, List<Message>> {
 
 pub fn Site.take_notices(edit self) -> List<Notice> { @notices.take() }
 
-pub fn Site.create(edit self, record: RecordId, load: Load = :whole) {
+pub fn Site.create(edit self, record: RecordId, bulk: Bulk = :small) {
   _ = @heap.add(record, :here(0))
-  if load is :bare { @depot.store(record) }
+  if bulk is :large { @depot.store(record) }
 }
 
 // With `import_record` at the holder, this sets up a reference for a link in the script. A user has
 // just handled the record, so it starts out as near.
 pub fn Site.export_record(edit self, record: RecordId, holder: SiteId) {
-  claim @has_booked(old self, holder, :move(record, none, 1))  // It has one more, as after a move.
+  // It has one more, as after a move.
+  claim @has_booked(old self, holder, :move(record, :whole, 1))
 
   @heap.hold(@slot_id(record), holder, :near(1))
 }
@@ -165,13 +166,13 @@ pub fn Site.receive(edit self, from: SiteId, message: Message) {
     }
     :summons(record, call) => @herd.summonses.push((record, call, WireId { from, to: @id }))
     :ask(record, question) => @inquiries.questions.push((record, question))
-    :move(record, keeper, moves) => @admit(record, keeper, moves, from)
+    :move(record, load, moves) => @admit(record, load, moves, from)
     :link(record, to, target) => @admit_link(record, to, target, from)
     :refer(record, holder) => @refer(record, holder)
     :grant(record) => @accept_grant(record, from)
     :request(record) => @obey(record, :ship(from))
     :contents(record) => if @depot.refuse(record) {
-      @notices.push(:dropped(record))
+      @notices.push(:contents_dropped(record))
     } else {
       @accept_contents(record)
     }

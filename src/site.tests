@@ -104,7 +104,7 @@ fn site_with_note() -> Site {
 test "a record leaves with its links, and its new home is asked to update the holders" {
   var site = site_with_note()
   expect site.mail() == [
-    (high, :move(1, none, 1)),
+    (high, :move(1, :whole, 1)),
     (high, :refer(1, mid)),
     (high, :label(1, :near(2), wire(low, high))),
     (high, :link(1, 2, :known)),
@@ -142,7 +142,7 @@ test "a note that no other site ever held goes at once, and leaves a reference f
 test "the new home grants its address, and trades a lent reference for a direct one" {
   var site = Site(high, 4, 0)
   site.import_record(1, low)
-  arrivals: List<Message> = [:move(1, none, 1), :refer(1, mid), :link(1, 3, :lent)]
+  arrivals: List<Message> = [:move(1, :whole, 1), :refer(1, mid), :link(1, 3, :lent)]
   for message in arrivals { site.receive(low, message) }
   expect site.mail() == [(low, :release(1, 1)), (low, :refer(3, high)), (mid, :grant(1))]
 
@@ -192,7 +192,7 @@ test "a summoned record leaves on time, unless a user or a higher site has claim
   }
 
   _ = site.collect_at(140)
-  expect site.mail().has((mid, :move(1, none, 1))) == (rival == "nobody")
+  expect site.mail().has((mid, :move(1, :whole, 1))) == (rival == "nobody")
 }
 
 // The low site, whose reference to record 2 has been called for this probe.
@@ -222,7 +222,7 @@ test "a suspect that's linked into a called loop joins it" {
   _ = site.collect_at(110)
   site.link(:record(3), 2)
   _ = site.collect_at(140)
-  expect site.mail().has((high, :move(3, none, 1)))
+  expect site.mail().has((high, :move(3, :whole, 1)))
 }
 
 test "a suspect that links into two called loops joins the one whose probe it carries" {
@@ -241,7 +241,7 @@ test "a suspect that links into two called loops joins the one whose probe it ca
   site.link(:record(5), 2)
   site.link(:record(5), 4)
   _ = site.collect_at(130)
-  expect site.mail().has((mid, :move(5, none, 1)))
+  expect site.mail().has((mid, :move(5, :whole, 1)))
 }
 
 test "a record that arrives where its reference was called goes on with the loop" {
@@ -254,10 +254,10 @@ test "a record that arrives where its reference was called goes on with the loop
   site.receive(low, :summons(2, call(high_probe, 140)))
   _ = site.collect_at(100)
 
-  arrivals: List<Message> = [:move(2, none, 1), :link(2, 1, :known)]
+  arrivals: List<Message> = [:move(2, :whole, 1), :link(2, 1, :known)]
   for message in arrivals { site.receive(low, message) }
   _ = site.collect_at(140)
-  expect site.mail().has((high, :move(2, none, 2)))
+  expect site.mail().has((high, :move(2, :whole, 2)))
 }
 
 // The middle site, with record 1, which has moved twice and is due to leave again at 140. The low
@@ -266,7 +266,7 @@ fn wary_site() -> Site {
   var site = Site(mid, 4, 0)
   site.import_record(2, high)
   arrivals: List<Message> = [
-    :move(1, none, 2),
+    :move(1, :whole, 2),
     :link(1, 2, :known),
     :label(1, :far(high_probe, 1), wire(low, mid)),
   ]
@@ -291,7 +291,7 @@ test "a record that has moved twice asks first, and the call only goes on if nob
 
   expect site.next_work(780) == 1420
   _ = site.collect_at(1420)
-  expect site.mail().has((high, :move(1, none, 3)))
+  expect site.mail().has((high, :move(1, :whole, 3)))
 }
 
 test "an answer calls off the move, and the wait" {
@@ -309,7 +309,7 @@ test "a record needn't ask if another of its loop has had no answer" {
   site.withdraw_call(site.slot_id(2))
   site.receive(high, :summons(2, Call { ..call(high_probe, 130), is_unanswered: true }))
   _ = site.collect_at(130)
-  expect site.mail().has((high, :move(1, none, 3)))
+  expect site.mail().has((high, :move(1, :whole, 3)))
 }
 
 test "a question is passed on unless it has lapsed, or adds nothing to an earlier one" {
@@ -402,34 +402,34 @@ test "a label that calls for no collection isn't kept for a later one" {
 
 const reading = Read { from: :users(low), record: 1 }
 
-// Sends record 1 to the high site, and returns its keeper, or none if it went whole.
-fn Site.see_off(edit self) -> SiteId? {
+// Sends record 1 to the high site, and returns what went with it.
+fn Site.see_off(edit self) -> Load {
   _ = @collect_at(0)
   _ = @mail()
   @depart(@slot_id(1), high)
-  [(_, :move(_, keeper, _)), ..] = @mail() else panic("the record leaves")
-  keeper
+  [(_, :move(_, load, _)), ..] = @mail() else panic("the record leaves")
+  load
 }
 
 // The middle site, with record 1, which has left its contents at the low site.
 fn site_apart() -> Site {
   var site = Site(mid, 4, 0)
-  site.receive(low, :move(1, low, 1))
+  site.receive(low, :move(1, :bare(low), 1))
   site
 }
 
 test "a rewrite decides whether the record's next move is whole" {
   var site = Site(low, 4, 0)
-  site.create(1, each(Load.all))
+  site.create(1, each(Bulk.all))
   site.export_record(1, high)
-  load = each(Load.all)
-  expect site.rewrite(1, load) is none and site.mail().is_empty()
-  expect site.see_off() == if load is :bare { low } else { none }
+  bulk = each(Bulk.all)
+  expect site.rewrite(1, bulk) is none and site.mail().is_empty()
+  expect site.see_off() == if bulk is :large { :bare(low) } else { :whole }
 }
 
 test "a record that's rewritten away from its contents needs them no longer" {
   var site = site_apart()
-  expect site.rewrite(1, each(Load.all)) == :left_at(low)
+  expect site.rewrite(1, each(Bulk.all)) == :left_at(low)
   site.read(reading)
   expect site.take_notices() == [:served(reading)] and site.mail().is_empty()
 }
@@ -439,21 +439,22 @@ test "a rewrite serves the reads that wait for it, and the old contents are drop
   reads: List<Read> = [reading, Read { ..reading, crossings: 1 }]
   for request in reads { site.read(request) }
   _ = site.take_notices()
-  load = each(Load.all)
-  expect site.rewrite(1, load) == :requested(Fetch { source: low, reads })
+  bulk = each(Bulk.all)
+  expect site.rewrite(1, bulk) == :requested(Fetch { source: low, reads })
   expect site.take_notices() == reads.map(request => Notice.served(request))
   site.receive(low, :contents(1))
-  expect site.take_notices() == [:dropped(1)] and holds_contents(site, 1) == (load is :bare)
+  expect site.take_notices() == [:contents_dropped(1)]
+    and holds_contents(site, 1) == (bulk is :large)
 }
 
 test "old contents serve the reads that waited for them and meet a request, but serve no new read" {
   var site = site_apart()
   site.read(reading)
-  expect site.see_off() == mid and site.outdate(1) == low
+  expect site.see_off() == :bare(mid) and site.outdate(1) == low
   site.receive(low, :contents(1))
   site.read(reading)
   site.receive(high, :request(1))
-  expect site.take_notices() == [:read_waits(reading), :served(reading)]
+  expect site.take_notices() == [:contents_awaited(reading), :served(reading)]
   expect site.mail() == [(high, :read(Read { ..reading, crossings: 1 })), (high, :contents(1))]
   expect site.outdate(1) is none and not site.depot.is_outdated(1)
 }
