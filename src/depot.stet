@@ -22,17 +22,25 @@ pub data Fetch { source: SiteId, reads: List<Read>, order: Order? = none }
 // The old contents of a record that was rewritten while it was away from them.
 pub type Remains = left_at(SiteId) | requested(Fetch)
 
+// Contents are outdated once a rewrite at a higher site has replaced them.
+type Age = current | outdated
+
 type Custody =
-  | held               // The contents are here, whether or not the record is.
-  | requested(Fetch)   // They'll come here, whether or not the record stays.
+  | held(Age)          // The contents are here, whether or not the record is.
   | elsewhere(SiteId)  // The record is here, and that site is the keeper.
 
-// A record that moves whole has no entry.
+// Contents that we've requested. They'll come here, whether or not the record stays.
+type Delivery =
+  | awaited(Fetch, Age)
+  | unwanted  // We've since rewritten the record ourselves, so nothing waits for them.
+
+// A record that has always moved whole is in neither map.
 pub type Depot {
   custody: Map<RecordId, Custody> = Map(),
-  outdated: Set<RecordId> = Set(),  // The custody is of old contents, and the record has left.
-  unwanted: Set<RecordId> = Set(),  // Old contents will come, but the custody isn't of those.
+  deliveries: Map<RecordId, Delivery> = Map(),
 }
+  // Only unwanted contents can be on their way to a site that has others.
+  claim every record: RecordId { not (@awaits(record) and @custody.has(record)) }
   claim every record: RecordId {
     every request in @waiting(record) { request.record == record }
   }
@@ -46,53 +54,70 @@ pub type Depot {
   }
   // Old contents never pass for new ones again.
   claim every method {
-    every record in old @outdated { @is_outdated(record) or not @custody.has(record) }
+    every record: RecordId {
+      if (old self).is_outdated(record) { @is_outdated(record) or not @knows(record) }
+    }
   }
 
 pub spec fn Depot.waiting(self, record: RecordId) -> [Read] {
-  if @custody.get(record) is some(:requested(fetch)) { fetch.reads } else { [] }
+  if @deliveries.get(record) is some(:awaited(fetch, _)) { fetch.reads } else { [] }
 }
 
 spec fn Depot.order(self, record: RecordId) -> Order? {
-  if @custody.get(record) is some(:requested(fetch)) { fetch.order } else { none }
+  if @deliveries.get(record) is some(:awaited(fetch, _)) { fetch.order } else { none }
 }
 
 spec fn Depot.only_differs_in(self, before: Depot, record: RecordId) -> Bool {
   every other: RecordId {
-    other == record or @custody.get(other) == before.custody.get(other)
+    other == record
+      or (@custody.get(other) == before.custody.get(other)
+        and @deliveries.get(other) == before.deliveries.get(other))
   }
 }
 
 pub fn Depot.new() -> Depot { Depot {} }
-pub fn Depot.holds(self, record: RecordId) -> Bool { @custody.get(record) is some(:held) }
-pub fn Depot.is_outdated(self, record: RecordId) -> Bool { @outdated.has(record) }
+pub fn Depot.holds(self, record: RecordId) -> Bool { @custody.get(record) is some(:held(_)) }
+
+fn Depot.awaits(self, record: RecordId) -> Bool { @deliveries.get(record) is some(:awaited(_, _)) }
+
+fn Depot.knows(self, record: RecordId) -> Bool { @custody.has(record) or @awaits(record) }
+
+// Returns whether the contents that are here, or are awaited, are old ones.
+pub fn Depot.is_outdated(self, record: RecordId) -> Bool {
+  @custody.get(record) is some(:held(:outdated))
+    or @deliveries.get(record) is some(:awaited(_, :outdated))
+}
 
 // Returns whether a read that has reached the record here would have to wait.
 pub fn Depot.lacks(self, record: RecordId) -> Bool {
-  @custody.get(record) is some(:requested(_) | :elsewhere(_))
+  @awaits(record) or @custody.get(record) is some(:elsewhere(_))
 }
 
 // A large record has been created here.
 pub fn Depot.store(edit self, record: RecordId) {
-  require not @custody.has(record)
+  require not @knows(record)
   claim @holds(record) and @only_differs_in(old self, record)
 
-  @custody[record] = :held
+  @custody[record] = :held(:current)
 }
 
 // A record has arrived without its contents.
 pub fn Depot.admit(edit self, record: RecordId, keeper: SiteId) {
-  require not @custody.has(record)  // A record never comes back to a site.
+  require not @knows(record)  // A record never comes back to a site.
 
   @custody[record] = :elsewhere(keeper)
 }
 
 // A record is leaving this site, `here`. Returns what goes with it.
 pub fn Depot.depart(edit self, record: RecordId, here: SiteId) -> Load {
-  custody = @custody.get(record) else return :whole
-  :elsewhere(keeper) = custody else return :bare(here)
-  @custody.swap_remove(record)
-  :bare(keeper)
+  match @custody.get(record) {
+    some(:elsewhere(keeper)) => {
+      @custody.swap_remove(record)
+      :bare(keeper)
+    }
+    some(:held(_)) => :bare(here)
+    none => if @awaits(record) { :bare(here) } else { :whole }
+  }
 }
 
 // A record has been reclaimed at this site, `here`. Contents that are with it go too. Otherwise
@@ -114,28 +139,42 @@ pub fn Depot.wait(edit self, request: Read) -> SiteId? {
   claim @only_differs_in(old self, request.record)
 
   // It asks once, however many reads wait.
-  claim (result is none) == ((old @custody).get(request.record) is some(:requested(_)))
-  claim @custody.get(request.record) is some(:requested(_))
+  claim (result is none) == (old self).awaits(request.record)
+  claim @awaits(request.record)
 
-  edit custody = @custody[request.record]
-  if edit custody is :requested(fetch) {
+  if edit @deliveries.get(request.record) is some(:awaited(fetch, _)) {
     fetch.reads.push(request)
     return none
   }
 
-  :elsewhere(keeper) = custody else panic("a read only waits for contents that aren't here")
-  custody = :requested(Fetch { source: keeper, reads: [request] })
+  some(:elsewhere(keeper)) = @custody.swap_remove(request.record) else {
+    panic("a read only waits for contents that aren't here")
+  }
+
+  @deliveries[request.record] = :awaited(Fetch { source: keeper, reads: [request] }, :current)
   keeper
 }
 
-// Takes in contents that have arrived, and returns what was waiting for them.
-pub fn Depot.accept(edit self, record: RecordId) -> Fetch {
-  claim result.reads == (old self).waiting(record) and result.order == (old self).order(record)
-  claim @holds(record) and not (old self).holds(record) and @only_differs_in(old self, record)
+// Takes in contents that have arrived, and returns what was waiting for them. If they're unwanted,
+// it doesn't keep them, and returns none.
+pub fn Depot.accept(edit self, record: RecordId) -> Fetch? {
+  claim (result is not none) == (old self).awaits(record) and @only_differs_in(old self, record)
+  claim if result is some(fetch) {
+    fetch.reads == (old self).waiting(record)
+      and fetch.order == (old self).order(record)
+      and @holds(record)
+      and not (old self).holds(record)
+  } else {
+    @holds(record) == (old self).holds(record) and @waiting(record).is_empty()
+  }
 
-  match replace(edit @custody[record], :held) {
-    :requested(fetch) => fetch
-    :held | :elsewhere(_) => panic("contents only come on request")
+  delivery = @deliveries.swap_remove(record) else panic("contents only come on request")
+  match take delivery {
+    :awaited(fetch, age) => {
+      @custody[record] = :held(age)
+      fetch
+    }
+    :unwanted => none
   }
 }
 
@@ -144,13 +183,12 @@ pub fn Depot.give_up(edit self, record: RecordId, order: Order) -> Bool {
   claim result == (old self).holds(record) and (result or @order(record) == order)
   claim not @holds(record) and @only_differs_in(old self, record)
 
-  if edit @custody[record] is :requested(fetch) {
+  if edit @deliveries.get(record) is some(:awaited(fetch, _)) {
     if replace(edit fetch.order, order) is not none { panic("a keeper gets one order") }
     return false
   }
 
-  if @custody.swap_remove(record) is not some(:held) { panic("an order goes to the keeper") }
-  @outdated.swap_remove(record)
+  if @custody.swap_remove(record) is not some(:held(_)) { panic("an order goes to the keeper") }
   true
 }
 
@@ -162,14 +200,20 @@ pub fn Depot.rewrite(edit self, record: RecordId, bulk: Bulk) -> Remains? {
   claim (old self).waiting(record)
     == if result is some(:requested(fetch)) { fetch.reads } else { [] }
 
-  before = @custody.swap_remove(record)
-  if bulk is :large { @custody[record] = :held }
-  match take try before {
-    :held => none
-    :elsewhere(keeper) => :left_at(keeper)
-    :requested(fetch) => {
-      @unwanted.add(record)
-      :requested(fetch)
+  before = if bulk is :large {
+    @custody.put(record, :held(:current))
+  } else {
+    @custody.swap_remove(record)
+  }
+
+  match before {
+    some(:held(:current)) => none
+    some(:held(:outdated)) => panic("contents are only outdated where their record has left")
+    some(:elsewhere(keeper)) => :left_at(keeper)
+    none => match replace(edit try @deliveries.get(record), :unwanted) {
+      :awaited(fetch, :current) => :requested(fetch)
+      :awaited(_, :outdated) => panic("contents are only outdated where their record has left")
+      :unwanted => none
     }
   }
 }
@@ -177,12 +221,15 @@ pub fn Depot.rewrite(edit self, record: RecordId, bulk: Bulk) -> Remains? {
 // The record has been rewritten since it left. If its old contents have yet to come here, this
 // returns the site that they'll come from, which has to be told too.
 pub fn Depot.outdate(edit self, record: RecordId) -> SiteId? {
-  claim @is_outdated(record) or not @custody.has(record)
+  claim @is_outdated(record) or not @knows(record)
 
-  if not @custody.has(record) { return none }  // They've been shipped on.
-  @outdated.add(record)
-  if @custody[record] is :requested(fetch) { fetch.source } else { none }
+  if edit @deliveries.get(record) is some(:awaited(fetch, age)) {
+    age = :outdated
+    return fetch.source
+  }
+
+  edit custody = @custody.get(record) else return none  // They've been shipped on.
+  if custody is :elsewhere(_) { panic("the record has left") }
+  custody = :held(:outdated)
+  none
 }
-
-// Contents have arrived. Returns whether they're old ones that nothing waits for any more.
-pub fn Depot.refuse(edit self, record: RecordId) -> Bool { @unwanted.swap_remove(record) }

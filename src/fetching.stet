@@ -35,7 +35,11 @@ fn Site.accept_contents(edit self, record: RecordId) {
   claim @notices == old @notices + served
     or @notices == old @notices + served + [:contents_dropped(record)]
 
-  fetch = @depot.accept(record)
+  fetch = @depot.accept(record) else {
+    @notices.push(:contents_dropped(record))  // A rewrite here has served the reads that waited.
+    return
+  }
+
   for request in fetch.reads { @serve(request) }
   if fetch.order is some(order) { @obey(record, order) }
 }

@@ -171,11 +171,7 @@ pub fn Site.receive(edit self, from: SiteId, message: Message) {
     :refer(record, holder) => @refer(record, holder)
     :grant(record) => @accept_grant(record, from)
     :request(record) => @obey(record, :ship(from))
-    :contents(record) => if @depot.refuse(record) {
-      @notices.push(:contents_dropped(record))
-    } else {
-      @accept_contents(record)
-    }
+    :contents(record) => @accept_contents(record)
     :drop(record) => @obey(record, :drop)
   }
 }
