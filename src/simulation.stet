@@ -1,14 +1,14 @@
 // Runs the sites, the network and the script on one clock, until nothing is left to do.
-part script, simulation_terms
+part agenda, events, script, simulation_terms
 
 import ./census { Census }
 import ./depot { Bulk }
-import ./ids { Lot, RecordId, SiteId, Source, Ticks, Time, earlier }
+import ./ids { Lot, RecordId, SiteId, Source, Ticks, Time, WireId, earlier }
 import ./label { Hops }
 import ./message { Load, Message, Read, given_by, has_move, released_by }
 import ./network { Network }
 import ./scenario { Bytes, Change, Mistake, Scenario, Step }
-import ./site { Beat, Restraint, Site, Sweep }
+import ./site { Beat, Notice, Restraint, Site, Sweep }
 import ./timers { Timers }
 
 pub type Period = Int where it >= 1
@@ -28,21 +28,6 @@ fn Settings.bulk_of(self, size: Bytes) -> Bulk {
   if @carry is some(limit) and size > limit { :large } else { :small }
 }
 
-pub type Event =
-  | shipped(RecordId, SiteId, SiteId, Load)
-  | contents_shipped(RecordId, SiteId, SiteId)
-  | note_dropped(RecordId, SiteId)
-  | served(Read, SiteId)
-  | script_waits(RecordId)
-  | read_waits(RecordId, RecordId)  // A read from the first record, which is on the wire.
-  | contents_awaited(Read, SiteId)
-  | contents_dropped(RecordId, SiteId)  // These didn't go with their record.
-  | rewritten(RecordId, SiteId, Bytes)
-  | reclaimed(RecordId, SiteId)
-  | loop_gone(List<RecordId>, SiteId)
-
-pub data Traffic { messages: Int = 0, overhead_bytes: Int = 0 }
-
 pub type Simulation {
   scenario: read Scenario,
   settings: Settings,
@@ -52,8 +37,7 @@ pub type Simulation {
   lots: List<Lot>,
   census: Census,
   progress: Progress = Progress {},
-  next_collections: List<Time?>,  // By site. An entry in the agenda that differs is out of date.
-  agenda: Timers<SiteId> = Timers(),
+  agenda: Agenda,
   pub readonly now: Time = 0,
   pub readonly events: List<Event> = [],  // What happened in the last call of `advance`.
   pub readonly traffic: Traffic = Traffic {},
@@ -79,7 +63,7 @@ pub fn Simulation.new(scenario: Scenario, settings: Settings) -> Simulation {
     is_uniform: not scenario.script.any(step => step.change is :delay(_, _, _)),
     lots: scenario.draw_lots(),
     census: Census(scenario.records.size),
-    next_collections: List.filled(scenario.sites.size, none),
+    agenda: Agenda(settings.period, scenario.sites.size),
   }
 }
 
@@ -91,7 +75,7 @@ pub fn Simulation.advance(edit self) -> Bool {
   @events.clear()
   arrival = @network.next_arrival()
   change = @next_change()
-  collection = @next_collection()
+  collection = @agenda.next()
   @now = earlier(arrival, earlier(change, collection?.0)) else {
     if @census.count_garbage() > 0 { panic("all garbage is reclaimed in the end") }
     if @census.has_stray_contents() { panic("contents that aren't needed go in the end") }
@@ -127,28 +111,16 @@ fn Simulation.deliver(edit self) {
       }
     }
 
-    if message is :move(record, :whole, _) | :contents(record) {
-      @census.settle_contents(record, packet.to)
-    }
-
-    if message is :move(record, _, _) {
-      @census.settle(record, packet.to)
-      @progress.see_arrival(record)
-    }
-
+    see_received(message, packet.to, edit @census)
+    if message is :move(record, _, _) { @progress.see_arrival(record) }
     @sites[Int(packet.to)].receive(packet.from, message)
   }
 
   @follow_up(packet.to)
 }
 
-fn Simulation.next_collection(edit self) -> (Time, SiteId)? {
-  @agenda.next(id => @next_collections[Int(id)])
-}
-
 fn Simulation.collect(edit self, id: SiteId) {
-  @next_collections[Int(id)] = none
-
+  @agenda.cross_off(id)
   beat = Beat {
     now: @now,
     period: @settings.period,
@@ -157,32 +129,19 @@ fn Simulation.collect(edit self, id: SiteId) {
     is_uniform: @is_uniform,
   }
 
-  Sweep { reclaimed: records, dropped_notes } = @sites[Int(id)].collect(beat)
-  for record in dropped_notes { @events.push(:note_dropped(record, id)) }
-  if not records.is_empty() {
-    for record in records { @events.push(:reclaimed(record, id)) }
-    for members in take @census.reclaim(id, records) { @events.push(:loop_gone(members, id)) }
-  }
-
+  sweep = @sites[Int(id)].collect(beat)
+  @see_sweep(id, sweep)
   @follow_up(id)
 }
 
-// Sends what the site has to say, and schedules its next collection if it needs one.
+// This follows all that a site does.
 fn Simulation.follow_up(edit self, id: SiteId) {
-  for notice in @site(id).take_notices() {
-    match notice {
-      :served(request) => {
-        if not @census.has_contents(request.record, id) { panic("a read finds its contents") }
-        @events.push(:served(request, id))
-      }
-      :contents_awaited(request) => @events.push(:contents_awaited(request, id))
-      :contents_dropped(record) => {
-        @census.drop_contents(record, id)
-        @events.push(:contents_dropped(record, id))
-      }
-    }
-  }
+  for notice in @site(id).take_notices() { @see_notice(id, notice) }
+  @send_mail(id)
+  if @site(id).next_work(@now) is some(ready) { @agenda.book(id, @now, ready) }
+}
 
+fn Simulation.send_mail(edit self, id: SiteId) {
   spec sender = @sites[Int(id)]
   mail = @site(id).take_outbox().into_list()
   spec all_mail = mail
@@ -200,31 +159,11 @@ fn Simulation.follow_up(edit self, id: SiteId) {
       }
     }
 
-    @traffic.messages += messages.size
     for message in messages {
-      @traffic.overhead_bytes += message.overhead()
-      if message is :move(record, :whole, _) | :contents(record) {
-        @census.ship_contents(record, id, to)
-      }
-
-      if message is :contents(record) { @events.push(:contents_shipped(record, id, to)) }
-      if message is :move(record, load, _) {
-        @census.depart(record, id)
-        @events.push(:shipped(record, id, to, load))
-      }
+      @traffic.count(message)
+      see_sent(message, WireId { from: id, to }, edit @census, edit @events)
     }
 
     @network.send(@now, id, to, messages)
   }
-
-  ready = @site(id).next_work(@now) else return
-  due = collection_time(@now, ready, @settings.period)
-  if @next_collections[Int(id)] is some(planned) and planned <= due { return }
-  @next_collections[Int(id)] = due
-  @agenda.set(due, id)
-}
-
-// Returns the first collection that's still to come, and isn't before the work is ready.
-fn collection_time(now: Time, ready: Time, period: Period) -> Time {
-  (max(now, ready - 1) / period + 1) * period
 }

@@ -16,7 +16,7 @@ pub data View {
 pub fn view_of(run: Simulation) -> View {
   View {
     steps_done: run.progress.next_step,
-    is_at_rest: run.network.next_arrival() is none and run.next_collections.all(at => at is none),
+    is_at_rest: run.network.next_arrival() is none and run.agenda.booked.all(at => at is none),
     sites: run.sites,
     packets: packets_on(run.network),
     census: run.census,
