@@ -125,7 +125,7 @@ fn Site.spread_question(edit self, start: SlotId, latest: Question) {
 }
 
 // Returns what a reference vouches with while it's at the horizon, if it's been asked.
-fn Inquiries.answer(self, record: RecordId) -> (Epoch, Hops)? {
+fn Inquiries.answer(self, record: RecordId) -> Answer? {
   asked = try @asked.get(record)
-  (asked.question.epoch, asked.distance)
+  Answer { epoch: asked.question.epoch, distance: asked.distance }
 }

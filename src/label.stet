@@ -64,9 +64,14 @@ fn Probe.beats(self, other: Probe) -> Bool {
   (@epoch, @site, other.lot) > (other.epoch, other.site, @lot)
 }
 
+// What a reference vouches with once it's been asked (inquiry.stet): the question's epoch, and how
+// far the reference was from the users then. The label's count of crossings starts from that
+// distance.
+pub data Answer { epoch: Epoch, distance: Hops }
+
 // One site's reference to a record that's elsewhere, the label that it last gave it, and what it
 // vouches with while it's at the horizon, if it's been asked.
-pub data Crossing { site: SiteId, lot: Lot, previous: Label, answer: (Epoch, Hops)? = none }
+pub data Crossing { site: SiteId, lot: Lot, previous: Label, answer: Answer? = none }
 
 // Returns the label to send along a reference, given the strongest one that reaches it.
 pub fn Crossing.next_label(self, reaching: Label, horizon: Hops) -> Label {
@@ -89,7 +94,7 @@ pub fn Crossing.next_label(self, reaching: Label, horizon: Hops) -> Label {
   passed_on: Label = match reaching {
     :far(probe, hops) => :far(probe, hops + 1)
     :vouched(vouched_in, hops) => :vouched(vouched_in, hops + 1)
-    :near(_) => if @answer is some((asked_in, hops)) { :vouched(asked_in, hops) } else { own }
+    :near(_) => if @answer is some(answer) { :vouched(answer.epoch, answer.distance) } else { own }
     :unheard => own
   }
 

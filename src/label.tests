@@ -46,7 +46,8 @@ test "a probe whose path was cut is overridden by a new epoch" {
 }
 
 test "a reference that's been asked only answers while it's at the horizon" {
-  asked = Crossing { site: 5, lot: 0, previous: far(2, 5, 0), answer: (2, 3) }
+  answer = Answer { epoch: 2, distance: 3 }
+  asked = Crossing { site: 5, lot: 0, previous: far(2, 5, 0), answer }
   expect asked.next_label(:near(3), 3) == :vouched(2, 3)
   expect asked.next_label(:near(2), 3) == :near(3)
   expect asked.next_label(far(2, 6, 0), 3) == far(2, 6, 1)

@@ -8,7 +8,7 @@ part accounts, fetching, herding, inquiry, migration, news, pacing
 import ./depot { Bulk, Depot, Order, Remains }
 import ./heap { LocalHeap, Slot, SlotId, marks_are_complete }
 import ./ids { Lot, RecordId, SiteId, Source, Ticks, Time, WireId, earlier }
-import ./label { Crossing, Epoch, Hops, Label, Probe, local }
+import ./label { Answer, Crossing, Epoch, Hops, Label, Probe, local }
 import ./message {
   Call, Count, Load, Message, Moves, Question, Read, Target, given_by, released_by,
 }

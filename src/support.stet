@@ -19,11 +19,11 @@ const looks_per_change = 32
 const looks_per_doubt = 3
 
 // A slot on a way back from the one that's in doubt, and the depth that it would need to have.
-data Lead { slot: SlotId, depth: Int, toward: Size }
+data Waypoint { slot: SlotId, depth: Int, toward: Size }
 
 // A collection's searches share a budget, so that they cost no more than a multiple of its other
 // work. They also share a list, to save allocating one each.
-data Search { budget: Int, leads: List<Lead> = [] }
+data Search { budget: Int, waypoints: List<Waypoint> = [] }
 
 // Only such slots add to a budget. It affects the order in which garbage is found, and that mustn't
 // depend on a record that has nothing to do with any other.
@@ -75,16 +75,16 @@ fn LocalHeap.settle_doubts(edit self, traced: [SlotId]) {
 // on. If it finds one, it makes the slots on the way shallow enough too.
 fn Graph.find_support(edit self, id: SlotId, depth: Int, edit search: Search) -> Bool {
   label = id.label
-  edit leads = search.leads
-  leads.clear()
-  leads.push(Lead { slot: id, depth, toward: 0 })
+  edit waypoints = search.waypoints
+  waypoints.clear()
+  waypoints.push(Waypoint { slot: id, depth, toward: 0 })
   var next = 0
-  while leads.get(next) is some(Lead { slot, depth: needed, .. }) {
+  while waypoints.get(next) is some(Waypoint { slot, depth: needed, .. }) {
     is_shallow = slot != id and slot.depth is :at(had) and had <= needed
     if is_shallow or slot.is_source_of(label) {
       while next > 0 {
-        @lift(leads[next], label)
-        next = leads[next].toward
+        @lift(waypoints[next], label)
+        next = waypoints[next].toward
       }
 
       return true
@@ -94,7 +94,7 @@ fn Graph.find_support(edit self, id: SlotId, depth: Int, edit search: Search) ->
       if search.budget <= 0 { break }
       search.budget -= 1
       if from.depth is :new or (from.depth is :at(_) and from.label == label) {
-        leads.push(Lead { slot: from, depth: needed - 1, toward: next })
+        waypoints.push(Waypoint { slot: from, depth: needed - 1, toward: next })
       }
     }
 
@@ -104,11 +104,11 @@ fn Graph.find_support(edit self, id: SlotId, depth: Int, edit search: Search) ->
   false
 }
 
-// Makes the slot as shallow as the lead asks. A new slot also takes the label, which the trace then
-// confirms or betters.
-fn Graph.lift(edit self, lead: Lead, label: Label) {
-  id = lead.slot
-  id.depth = :at(if id.depth is :at(had) { min(had, lead.depth) } else { lead.depth })
+// Makes the slot as shallow as the waypoint asks. A new slot also takes the label, which the trace
+// then confirms or betters.
+fn Graph.lift(edit self, waypoint: Waypoint, label: Label) {
+  id = waypoint.slot
+  id.depth = :at(if id.depth is :at(had) { min(had, waypoint.depth) } else { waypoint.depth })
   if id.is_stale {
     id.label = label
     id.has_gained = true
