@@ -1,7 +1,8 @@
 // The words for claims about reference counts. None of this runs.
 //
-// For each record, a site has a credit and a debt with each other site. Only a message that it
-// receives or hands to the network can change one, by just what that message carries.
+// For each record, a site has a credit and a debt with each other site. A message that it receives
+// or hands to the network changes one by just what that message carries. A link in the script adds
+// one to a credit and its debt together. Nothing else changes them.
 part of site
 
 // The references to our slot that we've counted for `holder`, less those still in our outbox.
@@ -42,6 +43,25 @@ pub spec fn Site.has_booked(self, before: Site, sender: SiteId, message: Message
             - (if site == sender { message.releases(record) } else { 0 })
         and @debt(record, site)
           == before.debt(record, site) + (if site == sender { message.gives(record) } else { 0 })
+    }
+  }
+}
+
+// The balances with `other` for this record have risen by these amounts, and no others have
+// changed.
+pub spec fn Site.has_added(
+  self,
+  before: Site,
+  record: RecordId,
+  other: SiteId,
+  credit: Int,
+  debt: Int,
+) -> Bool {
+  every each: RecordId {
+    every site: SiteId {
+      spec is_it = each == record and site == other
+      @credit(each, site) == before.credit(each, site) + (if is_it { credit } else { 0 })
+        and @debt(each, site) == before.debt(each, site) + (if is_it { debt } else { 0 })
     }
   }
 }

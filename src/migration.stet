@@ -83,7 +83,7 @@ fn Site.admit_link(edit self, record: RecordId, to: RecordId, target: Target, fr
 
 // A loan never replaces a reference that we have, or two sites could end up relaying to each other.
 fn Site.accept_loan(edit self, record: RecordId, from: SiteId) {
-  claim @has_booked(old self, from, :grant(record))
+  claim @has_added(old self, record, from, credit: 0, debt: 1)
 
   id = @heap.find(record) else {
     _ = @heap.add(record, :away(Exit { site: from, kind: :relay }))

@@ -115,14 +115,13 @@ pub fn Site.create(edit self, record: RecordId, bulk: Bulk = :small) {
 // With `import_record` at the holder, this sets up a reference for a link in the script. A user has
 // just handled the record, so it starts out as near.
 pub fn Site.export_record(edit self, record: RecordId, holder: SiteId) {
-  // It has one more, as after a move.
-  claim @has_booked(old self, holder, :move(record, :whole, 1))
+  claim @has_added(old self, record, holder, credit: 1, debt: 0)
 
   @heap.hold(@slot_id(record), holder, :near(1))
 }
 
 pub fn Site.import_record(edit self, record: RecordId, home: SiteId) {
-  claim @has_booked(old self, home, :grant(record))
+  claim @has_added(old self, record, home, credit: 0, debt: 1)
 
   _ = @heap.add(record, :away(Exit { site: home, kind: :direct }))
 }
