@@ -137,7 +137,7 @@ fn Simulation.collect(edit self, id: SiteId) {
 // This follows all that a site does.
 fn Simulation.follow_up(edit self, id: SiteId) {
   for notice in @site(id).take_notices() { @see_notice(id, notice) }
-  @send_mail(id)
+  if @site(id).has_mail() { @send_mail(id) }
   if @site(id).next_work(@now) is some(ready) { @agenda.book(id, @now, ready) }
 }
 

@@ -98,6 +98,8 @@ pub fn Site.next_work(edit self, now: Time) -> Time? {
   max(now, try earlier(@herd.departures.earliest(), timer))
 }
 
+pub fn Site.has_mail(self) -> Bool { not @outbox.is_empty() }
+
 // Returns the messages to send, by their destination.
 pub fn Site.take_outbox(edit self) -> Map<SiteId, List<Message>> {
   claim identical(@heap, old @heap) and @outbox.is_empty() and identical(result, old @outbox)
