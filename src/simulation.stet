@@ -142,6 +142,8 @@ fn Simulation.follow_up(edit self, id: SiteId) {
 }
 
 fn Simulation.send_mail(edit self, id: SiteId) {
+  proved require Int(id) < @sites.size
+
   spec sender = @sites[Int(id)]
   mail = @site(id).take_outbox().into_list()
   spec all_mail = mail
