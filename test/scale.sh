@@ -2,14 +2,7 @@
 # Runs long scripts of small changes through the built program, $PROGRAM. Each takes it a few
 # seconds, but would take minutes if a change cost time in proportion to the archive.
 set -eu
-
-# Plays the file `scenario` with the options that follow $1, and expects $1 records to be left.
-play() {
-  live=$1
-  shift
-  (ulimit -t 30 && "$PROGRAM" scenario "$@" > out)
-  tail -n 1 out | tr -d , | grep -qx "live       $live records\?"
-}
+. "$(dirname "$0")/helpers.sh"
 
 echo "a catalog loses its entries, one at a time"
 awk 'BEGIN {
@@ -18,7 +11,7 @@ awk 'BEGIN {
   for (i = 0; i < n; i++) print "record r" i, "low 1\nlink catalog r" i
   for (i = 0; i < n; i++) print "at", 100 + i, "unlink catalog r" (i * 7919) % n
 }' > scenario
-play 1
+play 30 1
 
 # Every kind of change, at either end of a record's many links. With a horizon of 0 it's a suspect.
 for link in "hub r%d" "r%d hub"; do
@@ -37,7 +30,7 @@ for link in "hub r%d" "r%d hub"; do
   }' > scenario
   for horizon in 16 0; do
     echo "many links like $link are made, read and removed, with a horizon of $horizon"
-    play 400001 --horizon $horizon
+    play 30 400001 --horizon $horizon
   done
 done
 
@@ -50,7 +43,7 @@ awk 'BEGIN {
     print at, "link low r" i "\n" at, "unlink low r" i - 1
   }
 }' > scenario
-play 200000
+play 30 200000
 
 echo "a million reads wait for one record to arrive"
 awk 'BEGIN {
@@ -67,5 +60,5 @@ awk 'BEGIN {
   print "at 100 delay low high 500000"
   for (i = 0; i < 1000000; i++) print "at", 100 + i, "read y x"
 }' > scenario
-play 2 --horizon 0 --carry 0
+play 30 2 --horizon 0 --carry 0
 grep -qx "fetched    1 byte for 1,000,000 reads, after up to 1,000,000 ticks" out

@@ -3,12 +3,7 @@
 # another, and both lead to a record with many referrers. Each takes it about a second, but would
 # take minutes if a swap cost time in proportion to those referrers.
 set -eu
-
-# Plays the file `scenario`, and expects $1 records to be left.
-play() {
-  (ulimit -t 20 && "$PROGRAM" scenario > out)
-  tail -n 1 out | tr -d , | grep -qx "live       $1 records"
-}
+. "$(dirname "$0")/helpers.sh"
 
 echo "each snapshot links to a catalog with back links, and replaces the last"
 awk 'BEGIN {
@@ -20,7 +15,7 @@ awk 'BEGIN {
     if (i) print at, "unlink a v" i - 1
   }
 }' > scenario
-play 100002
+play 20 100002
 
 for stride in 1 7919; do
   echo "records that share one target are opened in turn, $stride apart"
@@ -33,5 +28,5 @@ for stride in 1 7919; do
       if (i) print "at", 10 * i, "unlink a r" (i - 1) * stride % n
     }
   }' > scenario
-  play 100001
+  play 20 100001
 done
