@@ -3,6 +3,19 @@
 set -eu
 examples=$(dirname "$0")/../examples
 
+"$PROGRAM" "$examples/pair.txt" > out
+diff - out <<'END'
+    330  loop [photo album] from 2 sites disappears at oslo: shipped 5,000 of 5,200 bytes
+    330  all quiet
+
+loops      1
+reclaimed  5,200 bytes in 2 records
+shipped    5,000 bytes in 1 move
+overhead   364 bytes in 28 messages
+reads      0 served, 0 of them forwarded
+live       0 records
+END
+
 "$PROGRAM" "$examples/archive.txt" "$examples/script.txt" > out
 diff - out <<'END'
     580  loop [census index manifest] from 3 sites disappears at oslo: shipped 5,000 of 7,000 bytes
